@@ -1,0 +1,31 @@
+// One register's drawer at closing time.
+import ./cash { Cash, Pesos }
+
+// These limits are far above a day at one register, so they only catch slips of the keyboard.
+pub const max_count = 9_999
+pub type Sales = Pesos where 0 <= it <= 999_999.99
+pub type Opening = Pesos where 0 <= it <= 999_999_999.99
+pub type Counted = Cash where it.counts.all(count => count <= max_count)
+
+pub data Drawer {
+  // What it held when the day began.
+  opening: Opening,
+  // The day's sales in cash.
+  sales: Sales,
+  // The sales that it should have change for tomorrow.
+  sales_tomorrow: Sales,
+  counted: Counted,
+}
+
+// How much is missing. It's negative if the drawer is over.
+pub fn Drawer.shortage(self) -> Pesos {
+  claim @counted.value() + result == @opening + @sales
+
+  @opening + @sales - @counted.value()
+}
+
+test "a drawer is short by what its opening cash and sales don't account for" {
+  counted = Cash.of([(5, :bill_100), (3, :coin_50c)])
+  expect Drawer { opening: 200, sales: 320, sales_tomorrow: 0, counted }.shortage() == 18.50
+  expect Drawer { opening: 200, sales: 300, sales_tomorrow: 0, counted }.shortage() == -1.50
+}

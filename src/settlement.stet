@@ -1,0 +1,114 @@
+// Where the counted money goes. Money can only be moved by this module's methods, so the claims
+// here hold for whatever a planner proposes.
+import ./cash { Cash, Denomination }
+import ./drawer { Drawer }
+
+// A trade between two drawers, which are named by their positions.
+pub data Swap { first: Size, second: Size, from_first: Cash, from_second: Cash }
+
+// What this swap takes out of a drawer.
+pub fn Swap.given_by(self, drawer: Size) -> Cash {
+  if drawer == @first { @from_first } else if drawer == @second { @from_second } else { Cash {} }
+}
+
+// What this swap puts into a drawer.
+pub fn Swap.received_by(self, drawer: Size) -> Cash {
+  if drawer == @first { @from_second } else if drawer == @second { @from_first } else { Cash {} }
+}
+
+// A drawer as it was counted, and what has become of its money.
+pub data Till {
+  drawer: Drawer,
+  given: Cash = Cash {},
+  received: Cash = Cash {},
+  banked: Cash = Cash {},
+  kept: Cash,
+}
+
+// The pieces that it may still swap. Those that came from another drawer aren't passed on, so the
+// swaps can be carried out in any order.
+pub fn Till.swappable(self) -> Cash { @drawer.counted.beyond(@given).shared_with(@kept) }
+
+pub type Settlement { pub readonly tills: List<Till>, pub readonly swaps: List<Swap> = [] }
+  // Every counted piece is in exactly one drawer or the deposit.
+  claim every kind in Denomination.all {
+    @tills.sum(till => till.kept.count(kind) + till.banked.count(kind))
+      == @tills.sum(till => till.drawer.counted.count(kind))
+  }
+  // A swap is between two different drawers, and is equal in value.
+  claim every swap in @swaps {
+    swap.first < swap.second < @tills.size and swap.from_first.value() == swap.from_second.value()
+  }
+  // A drawer's totals are those of the swaps that are listed.
+  claim every at, till in @tills {
+    every kind in Denomination.all {
+      till.given.count(kind) == @swaps.sum(swap => swap.given_by(at).count(kind))
+        and till.received.count(kind) == @swaps.sum(swap => swap.received_by(at).count(kind))
+    }
+  }
+  // All of its swaps together take only pieces that were counted in it, and it keeps what's left
+  // after its swaps and its deposit.
+  claim every till in @tills {
+    every kind in Denomination.all {
+      till.given.count(kind) <= till.drawer.counted.count(kind)
+        and till.kept.count(kind) + till.banked.count(kind) + till.given.count(kind)
+          == till.drawer.counted.count(kind) + till.received.count(kind)
+    }
+  }
+  // After any swaps, a drawer is short by just what it was when it was counted.
+  claim every till in @tills {
+    till.kept.value() + till.banked.value() == till.drawer.counted.value()
+  }
+  // Nothing changes what was counted, or the sales that it's measured against.
+  claim every method { @drawers() == (old self).drawers() }
+
+pub fn Settlement.new(drawers: [Drawer]) -> Settlement {
+  claim result.drawers() == drawers
+
+  Settlement { tills: drawers.map(drawer => Till { drawer, kept: drawer.counted }) }
+}
+
+pub fn Settlement.drawers(self) -> List<Drawer> { @tills.map(till => till.drawer) }
+
+pub fn Settlement.allows(self, swap: Swap) -> Bool {
+  swap.first < swap.second < @tills.size
+    and swap.from_first.value() == swap.from_second.value()
+    and @tills[swap.first].swappable().contains(swap.from_first)
+    and @tills[swap.second].swappable().contains(swap.from_second)
+}
+
+pub fn Settlement.swap(edit self, swap: Swap) {
+  require @allows(swap)
+  claim @swaps == old @swaps + [swap]
+
+  @tills[swap.first] = @tills[swap.first].after_trade(swap.from_first, swap.from_second)
+  @tills[swap.second] = @tills[swap.second].after_trade(swap.from_second, swap.from_first)
+  @swaps.push(swap)
+}
+
+fn Till.after_trade(self, given: Cash, received: Cash) -> Till {
+  Till {
+    ..self,
+    given: @given.plus(given),
+    received: @received.plus(received),
+    kept: @kept.minus(given).plus(received),
+  }
+}
+
+// Moves pieces from a drawer to the deposit.
+pub fn Settlement.bank(edit self, at: Size, pieces: Cash) {
+  require at < @tills.size and @tills[at].kept.contains(pieces)
+
+  till = @tills[at]
+  @tills[at] = Till { ..till, banked: till.banked.plus(pieces), kept: till.kept.minus(pieces) }
+}
+
+pub fn Settlement.deposit(self) -> Cash {
+  claim every kind: Denomination {
+    result.count(kind) == @tills.sum(till => till.banked.count(kind))
+  }
+
+  var deposit = Cash {}
+  for till in @tills { deposit = deposit.plus(till.banked) }
+  deposit
+}

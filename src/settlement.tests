@@ -1,0 +1,42 @@
+const twenty = Cash.of([(1, :bill_20)])
+const two_tens = Cash.of([(2, :coin_10)])
+
+// The first drawer is $30 short, and the others are right.
+fn three_drawers() -> Settlement {
+  Settlement.new([
+    Drawer { opening: 0, sales: 70, sales_tomorrow: 0, counted: Cash.of([(2, :bill_20)]) },
+    Drawer { opening: 30, sales: 0, sales_tomorrow: 0, counted: Cash.of([(3, :coin_10)]) },
+    Drawer { opening: 20, sales: 0, sales_tomorrow: 0, counted: Cash.of([(4, :coin_5)]) },
+  ])
+}
+
+test "a swap and a deposit move pieces, and leave the shortage where it was" {
+  var settlement = three_drawers()
+  settlement.swap(Swap { first: 0, second: 1, from_first: twenty, from_second: two_tens })
+  settlement.bank(0, twenty)
+  settlement.bank(1, twenty)
+  expect settlement.tills[0].kept == two_tens
+  expect settlement.tills[1].kept == Cash.of([(1, :coin_10)])
+  expect settlement.deposit() == Cash.of([(2, :bill_20)])
+  expect settlement.tills.map(till => till.drawer.shortage()) == [30, 0, 0]
+}
+
+test "a swap has to be equal in value, and between two drawers" {
+  settlement = three_drawers()
+  fair = Swap { first: 0, second: 1, from_first: twenty, from_second: two_tens }
+  expect settlement.allows(fair)
+  expect not settlement.allows(Swap { ..fair, from_second: Cash.of([(3, :coin_10)]) })
+  expect not settlement.allows(Swap { ..fair, second: 0, from_second: twenty })
+  expect not settlement.allows(Swap { ..fair, second: 3 })
+}
+
+test "a swap can't use pieces that have gone, or that came from another drawer" {
+  var settlement = three_drawers()
+  swap = Swap { first: 0, second: 1, from_first: twenty, from_second: two_tens }
+  settlement.swap(swap)
+  expect not settlement.allows(swap)
+
+  fives = Cash.of([(4, :coin_5)])
+  expect settlement.allows(Swap { first: 0, second: 2, from_first: twenty, from_second: fives })
+  expect not settlement.allows(Swap { first: 1, second: 2, from_first: twenty, from_second: fives })
+}
