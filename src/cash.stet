@@ -2,6 +2,9 @@
 
 pub type Pesos = Decimal(2)
 
+// An amount that a customer could hand over.
+pub type Payable = Pesos where 0 <= it <= 99_999.50 and it.units % 50 == 0
+
 // From the smallest to the largest.
 pub table Denomination | value: Pesos | is_coin: Bool | label: Str {
   coin_50c             | 0.50         | true          | "50c"
@@ -31,6 +34,19 @@ pub fn Cash.set(edit self, kind: Denomination, count: Pieces) { @counts[Int(kind
 pub fn Cash.of(pieces: [(Pieces, Denomination)]) -> Cash {
   var cash = Cash {}
   for (count, kind) in pieces { cash.set(kind, cash.count(kind) + count) }
+  cash
+}
+
+// The fewest pieces that make up an amount, with twenties as bills.
+pub fn Cash.fewest_for(amount: Payable) -> Cash {
+  claim result.value() == amount
+
+  var cash = Cash {}, rest = amount.units
+  for kind in reverse Denomination.all {
+    cash.set(kind, rest / kind.value.units)
+    rest %= kind.value.units
+  }
+
   cash
 }
 

@@ -23,6 +23,10 @@ fn reachable_amounts(cash: Cash) -> List<Bool> {
 }
 
 expect Cash.of([(3, :coin_50c), (1, :coin_20), (2, :bill_20), (1, :bill_1000)]).value() == 1061.50
+
+expect Cash.fewest_for(74.50)
+  == Cash.of([(1, :bill_50), (1, :bill_20), (2, :coin_2), (1, :coin_50c)])
+
 expect money(1250.50) == "$1,250.50" and money(-20) == "-$20.00" and money(0) == "$0.00"
 
 test "picking prefers large pieces, but backs off when they don't add up" {
