@@ -31,9 +31,11 @@ pub fn Cash.count(self, kind: Denomination) -> Pieces { @counts[Int(kind)] }
 
 pub fn Cash.set(edit self, kind: Denomination, count: Pieces) { @counts[Int(kind)] = count }
 
+pub fn Cash.add(edit self, count: Pieces, kind: Denomination) { @set(kind, @count(kind) + count) }
+
 pub fn Cash.of(pieces: [(Pieces, Denomination)]) -> Cash {
   var cash = Cash {}
-  for (count, kind) in pieces { cash.set(kind, cash.count(kind) + count) }
+  for (count, kind) in pieces { cash.add(count, kind) }
   cash
 }
 

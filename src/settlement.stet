@@ -97,7 +97,13 @@ fn Till.after_trade(self, given: Cash, received: Cash) -> Till {
 
 // Moves pieces from a drawer to the deposit.
 pub fn Settlement.bank(edit self, at: Size, pieces: Cash) {
-  require at < @tills.size and @tills[at].kept.contains(pieces)
+  proved require at < @tills.size and @tills[at].kept.contains(pieces)
+  claim @tills.size == (old @tills).size
+  claim every other, till in @tills { other == at or till == (old @tills)[other] }
+  claim every kind: Denomination {
+    @tills[at].kept.count(kind) == (old @tills)[at].kept.count(kind) - pieces.count(kind)
+      and @tills[at].banked.count(kind) == (old @tills)[at].banked.count(kind) + pieces.count(kind)
+  }
 
   till = @tills[at]
   @tills[at] = Till { ..till, banked: till.banked.plus(pieces), kept: till.kept.minus(pieces) }

@@ -1,0 +1,55 @@
+// The proposal for a closing: the deposit, and the order for rolls.
+import ./cash { Cash, Denomination }
+import ./drawer { Drawer }
+import ./replay { Purchases, change_needed }
+import ./reserve { RollSizes, covers, to_bank, to_order }
+import ./settlement { Settlement, Till }
+
+// `needs` and `ordered` have an entry for each drawer. `ordered` counts coins, and not rolls.
+pub data Plan { settlement: Settlement, needs: List<Cash>, ordered: List<Cash>, rolls: RollSizes }
+  where needs.size == settlement.tills.size and ordered.size == settlement.tills.size
+
+// The drawer has given up no piece that it needs, and has banked no coin.
+spec fn keeps_its_change(till: Till, need: Cash) -> Bool {
+  every kind in Denomination.all {
+    till.kept.count(kind) >= min(till.drawer.counted.count(kind), need.count(kind))
+      and (not kind.is_coin or till.banked.count(kind) == 0)
+  }
+}
+
+pub fn propose(drawers: [Drawer], purchases: Purchases, rolls: RollSizes) -> Plan {
+  claim result.settlement.drawers() == drawers and result.rolls == rolls
+  claim every at, till in result.settlement.tills {
+    keeps_its_change(till, result.needs[at])
+      and covers(till.kept, result.ordered[at], result.needs[at])
+  }
+
+  needs = drawers.map(drawer => change_needed(purchases, drawer.sales_tomorrow))
+  var settlement = Settlement.new(drawers), ordered = List<Cash>()
+  for at, need in needs {
+    invariant settlement.drawers() == drawers and ordered.size == at
+    invariant every other, till in settlement.tills { keeps_its_change(till, needs[other]) }
+    invariant every done in 0..at {
+      covers(settlement.tills[done].kept, ordered[done], needs[done])
+    }
+
+    settlement.bank(at, to_bank(need, settlement.tills[at].kept))
+    ordered.push(to_order(need, settlement.tills[at].kept, rolls))
+  }
+
+  Plan { settlement, needs, ordered, rolls }
+}
+
+// What a drawer holds once its rolls have come.
+pub fn Plan.opening(self, at: Size) -> Cash { @settlement.tills[at].kept.plus(@ordered[at]) }
+
+// All of the coins that are ordered.
+pub fn Plan.order(self) -> Cash {
+  claim every kind: Denomination {
+    result.count(kind) == @ordered.sum(coins => coins.count(kind))
+  }
+
+  var order = Cash {}
+  for coins in @ordered { order = order.plus(coins) }
+  order
+}

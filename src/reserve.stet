@@ -1,0 +1,125 @@
+// Turns a drawer's need for change into what it keeps, what it banks and what is ordered for it.
+import ./cash { Cash, Denomination, Pieces }
+
+pub type Coin = Denomination where it.is_coin
+pub type RollSize = Int where 1 <= it <= 999
+
+// How many coins the bank puts in a roll, from the 50c to the $20.
+pub data RollSizes { sizes: [RollSize; 6] = [50, 50, 50, 40, 25, 20] }
+
+pub fn RollSizes.of(self, coin: Coin) -> RollSize { @sizes[Int(coin)] }
+
+pub fn RollSizes.set(edit self, coin: Coin, size: RollSize) { @sizes[Int(coin)] = size }
+
+// The value of the pieces that are no larger than `largest`.
+spec fn value_up_to(cash: Cash, largest: Denomination) -> Int {
+  Denomination.all.sum(kind => {
+    if Int(kind) <= Int(largest) { kind.value.units * cash.count(kind) } else { 0 }
+  })
+}
+
+// Whether the two heaps together hold every coin in `need`, and every bill or its value in smaller
+// pieces.
+pub spec fn covers(kept: Cash, ordered: Cash, need: Cash) -> Bool {
+  every kind in Denomination.all {
+    value_up_to(kept, kind) + value_up_to(ordered, kind) >= value_up_to(need, kind)
+      and (not kind.is_coin or kept.count(kind) + ordered.count(kind) >= need.count(kind))
+  }
+}
+
+// What a drawer should open with, if it can get only the bills in `available`. Bills can't be
+// ordered, so each that's missing is made up of the next smaller pieces, down to coins.
+pub fn reserve_for(need: Cash, available: Cash) -> Cash {
+  claim result.value() == need.value() and covers(result, Cash {}, need)
+  claim every kind: Denomination {
+    result.count(kind) >= min(need.count(kind), available.count(kind))
+      and (kind.is_coin or result.count(kind) <= available.count(kind))
+  }
+
+  var reserve = need
+  missing_1000 = drop_missing(edit reserve, :bill_1000, available)
+  reserve.add(2 * missing_1000, :bill_500)
+  missing_500 = drop_missing(edit reserve, :bill_500, available)
+  reserve.add(2 * missing_500, :bill_200)
+  reserve.add(missing_500, :bill_100)
+  missing_200 = drop_missing(edit reserve, :bill_200, available)
+  reserve.add(2 * missing_200, :bill_100)
+  missing_100 = drop_missing(edit reserve, :bill_100, available)
+  reserve.add(2 * missing_100, :bill_50)
+  missing_50 = drop_missing(edit reserve, :bill_50, available)
+  reserve.add(2 * missing_50, :bill_20)
+  reserve.add(missing_50, :coin_10)
+  missing_20 = drop_missing(edit reserve, :bill_20, available)
+  reserve.add(missing_20, :coin_20)
+  reserve
+}
+
+// Lowers the count of a bill to what's available, and returns by how much.
+fn drop_missing(edit reserve: Cash, bill: Denomination, available: Cash) -> Pieces {
+  missing = max(reserve.count(bill) - available.count(bill), 0)
+  reserve.set(bill, reserve.count(bill) - missing)
+  missing
+}
+
+// The pieces that a drawer can do without tomorrow.
+pub fn spare(need: Cash, held: Cash) -> Cash {
+  claim every kind: Denomination {
+    result.count(kind) <= max(held.count(kind) - need.count(kind), 0)
+  }
+
+  held.beyond(reserve_for(need, held))
+}
+
+// Coins are precious, so only spare bills go to the bank.
+pub fn to_bank(need: Cash, held: Cash) -> Cash {
+  claim every kind: Denomination {
+    result.count(kind) <= if kind.is_coin { 0 } else { max(held.count(kind) - need.count(kind), 0) }
+  }
+
+  var bills = spare(need, held)
+  for kind in Denomination.all {
+    if kind.is_coin { bills.set(kind, 0) }
+  }
+
+  bills
+}
+
+// The coins to order for a drawer that keeps `kept`.
+pub fn to_order(need: Cash, kept: Cash, rolls: RollSizes) -> Cash {
+  claim covers(kept, result, need)
+
+  // They're whole rolls, and with one roll fewer the drawer wouldn't have its reserve.
+  claim every kind: Denomination {
+    if kind.is_coin and result.count(kind) > 0 {
+      result.count(kind) % rolls.of(kind) == 0
+        and kept.count(kind) + result.count(kind) - rolls.of(kind)
+          < reserve_for(need, kept).count(kind)
+    } else {
+      result.count(kind) == 0
+    }
+  }
+
+  reserve = reserve_for(need, kept)
+  order = in_whole_rolls(reserve.beyond(kept), rolls)
+  prove every kind in Denomination.all {
+    kept.count(kind) + order.count(kind) >= reserve.count(kind)
+  }
+
+  order
+}
+
+fn in_whole_rolls(lacking: Cash, rolls: RollSizes) -> Cash {
+  claim every kind: Denomination {
+    result.count(kind)
+      == if kind.is_coin { lacking.count(kind).round_up(rolls.of(kind)) } else { 0 }
+  }
+
+  var order = Cash {}
+  for kind in Denomination.all {
+    if kind.is_coin {
+      order.set(kind, lacking.count(kind).round_up(rolls.of(kind)))
+    }
+  }
+
+  order
+}
