@@ -106,13 +106,20 @@ pub fn Cash.shared_with(self, other: Cash) -> Cash { @minus(@beyond(other)) }
 // Returns pieces from this heap that are worth exactly `amount`, or none if there's no such set.
 // It prefers large pieces.
 pub fn Cash.pick(self, amount: Pesos) -> Cash? {
-  tested claim if result is some(picked) { @contains(picked) and picked.value() == amount }
+  claim if result is some(picked) { @contains(picked) and picked.value() == amount }
 
   if amount < 0 { none } else { @pick_from_smallest(Denomination.all.size, amount) }
 }
 
 // Picks from only the first `kinds` denominations.
 fn Cash.pick_from_smallest(self, kinds: Size, amount: Pesos) -> Cash? {
+  require kinds <= Denomination.all.size and amount >= 0
+  claim if result is some(picked) {
+    @contains(picked)
+      and picked.value() == amount
+      and every at in kinds..Denomination.all.size { picked.counts[at] == 0 }
+  }
+
   if amount == 0 { return Cash {} }
   if kinds == 0 { return none }
 

@@ -1,9 +1,10 @@
-// The proposal for a closing: the deposit, and the order for rolls.
+// The proposal for a closing: the swaps, the deposit, and the order for rolls.
 import ./cash { Cash, Denomination }
 import ./drawer { Drawer }
 import ./replay { Purchases, change_needed }
-import ./reserve { RollSizes, covers, to_bank, to_order }
-import ./settlement { Settlement, Till }
+import ./reserve { RollSizes, covers, spare, to_bank, to_order }
+import ./settlement { Settlement, Swap, Till }
+import ./swaps { Trader, find_swap }
 
 // `needs` and `ordered` have an entry for each drawer. `ordered` counts coins, and not rolls.
 pub data Plan { settlement: Settlement, needs: List<Cash>, ordered: List<Cash>, rolls: RollSizes }
@@ -25,7 +26,7 @@ pub fn propose(drawers: [Drawer], purchases: Purchases, rolls: RollSizes) -> Pla
   }
 
   needs = drawers.map(drawer => change_needed(purchases, drawer.sales_tomorrow))
-  var settlement = Settlement.new(drawers), ordered = List<Cash>()
+  var settlement = after_swaps(drawers, needs), ordered = List<Cash>()
   for at, need in needs {
     invariant settlement.drawers() == drawers and ordered.size == at
     invariant every other, till in settlement.tills { keeps_its_change(till, needs[other]) }
@@ -38,6 +39,36 @@ pub fn propose(drawers: [Drawer], purchases: Purchases, rolls: RollSizes) -> Pla
   }
 
   Plan { settlement, needs, ordered, rolls }
+}
+
+// Each pair of drawers swaps at most once.
+fn after_swaps(drawers: [Drawer], needs: [Cash]) -> Settlement {
+  require needs.size == drawers.size
+  claim result.drawers() == drawers
+  claim every at, till in result.tills { keeps_its_change(till, needs[at]) }
+
+  var settlement = Settlement.new(drawers)
+  for first in 0..drawers.size {
+    invariant settlement.drawers() == drawers
+    invariant every at, till in settlement.tills { keeps_its_change(till, needs[at]) }
+
+    for second in first + 1..drawers.size {
+      invariant settlement.drawers() == drawers
+      invariant every at, till in settlement.tills { keeps_its_change(till, needs[at]) }
+
+      (from_first, from_second) = find_swap(
+        as_trader(settlement.tills[first], needs[first]),
+        as_trader(settlement.tills[second], needs[second]),
+      ) else continue
+      settlement.swap(Swap { first, second, from_first, from_second })
+    }
+  }
+
+  settlement
+}
+
+fn as_trader(till: Till, need: Cash) -> Trader {
+  Trader { need, held: till.kept, spare: spare(need, till.kept).shared_with(till.swappable()) }
 }
 
 // What a drawer holds once its rolls have come.

@@ -78,8 +78,14 @@ pub fn Settlement.allows(self, swap: Swap) -> Bool {
 }
 
 pub fn Settlement.swap(edit self, swap: Swap) {
-  require @allows(swap)
-  claim @swaps == old @swaps + [swap]
+  proved require @allows(swap)
+  claim @swaps == old @swaps + [swap] and @tills.size == (old @tills).size
+  claim every at, till in @tills {
+    till.banked == (old @tills)[at].banked and every kind in Denomination.all {
+      till.kept.count(kind) + swap.given_by(at).count(kind)
+        == (old @tills)[at].kept.count(kind) + swap.received_by(at).count(kind)
+    }
+  }
 
   @tills[swap.first] = @tills[swap.first].after_trade(swap.from_first, swap.from_second)
   @tills[swap.second] = @tills[swap.second].after_trade(swap.from_second, swap.from_first)
