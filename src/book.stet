@@ -1,0 +1,120 @@
+// All that the program remembers: the table that's being filled in, and every earlier closing.
+import zone { LocalTime }
+import ./cash { Cash, Pesos }
+import ./drawer { Counted, Drawer, Opening, Sales }
+import ./plan { Plan, propose }
+import ./replay { Purchases, usual_purchases }
+import ./reserve { RollSizes }
+
+// A drawer's column of the table, which may not be complete yet.
+pub data Entry {
+  opening: Opening = 0,
+  sales: Sales? = none,
+  // If this is left out, tomorrow is expected to be like today.
+  sales_tomorrow: Sales? = none,
+  counted: Counted = Cash {},
+}
+
+pub fn Entry.completed(self) -> Drawer? {
+  sales = try @sales
+  Drawer { opening: @opening, sales, sales_tomorrow: @sales_tomorrow else sales, counted: @counted }
+}
+
+// Whether nothing has been entered about the day.
+fn Entry.is_blank(self) -> Bool { self == Entry { opening: @opening } }
+
+pub data Closing { time: LocalTime, plan: Plan }
+
+pub table Refusal  | message: Str {
+  sales_missing    | "Enter every drawer's cash sales first, even if they were 0."
+  only_drawer      | "There has to be at least one drawer."
+  drawer_in_use    | "Clear the last drawer's column before you remove it."
+  nothing_closed   | "No day has been closed yet."
+  next_day_started | "Clear today's counts and sales before you reopen the last day."
+}
+
+pub type Entries = List<Entry> where it.size > 0
+
+// A drawer is known by its position, here and in every closing.
+pub type Book {
+  pub entries: Entries = [Entry {}, Entry {}],
+  pub purchases: Purchases = usual_purchases,
+  pub rolls: RollSizes = RollSizes {},
+  // The screen copies the book for every key, so the closings are shared.
+  pub readonly closings: List<Frozen<Closing>> = [],
+}
+  // A closing stays on record, unless the manager reopens it.
+  claim every method except [reopen] {
+    @closings.size >= (old @closings).size and @closings[..(old @closings).size] == old @closings
+  }
+
+pub fn Book.new() -> Book { Book {} }
+
+// Returns none until every drawer's sales have been entered.
+pub fn Book.proposal(self) -> Plan? {
+  claim (result is none) == @entries.any(entry => entry.sales is none)
+  claim if result is some(plan) { records(plan, @entries) }
+
+  var drawers = List<Drawer>()
+  for entry in @entries { drawers.push(try entry.completed()) }
+  propose(drawers, @purchases, @rolls)
+}
+
+// Whether the plan has each drawer's own count, opening cash and sales, which give its shortage.
+spec fn records(plan: Plan, entries: [Entry]) -> Bool {
+  plan.settlement.tills.size == entries.size and every at, till in plan.settlement.tills {
+    till.drawer.counted == entries[at].counted
+      and till.drawer.opening == entries[at].opening
+      and till.drawer.sales == entries[at].sales
+  }
+}
+
+// Records the proposal, and starts tomorrow's table from what each drawer will hold.
+pub fn Book.close(edit self, time: LocalTime) {
+  claim fails == (old @entries).any(entry => entry.sales is none)
+  claim if succeeds {
+    @closings.size == (old @closings).size + 1
+      and records(@closings[@closings.size - 1].plan, old @entries)
+  }
+
+  plan = @proposal() else fail Refusal.sales_missing
+  @entries = List.filled_by(@entries.size, at => Entry { opening: plan.opening(at).value() })
+  @closings.push(Frozen.of(Closing { time, plan }))
+}
+
+// Takes back the last closing, so that a mistake in it can be corrected.
+pub fn Book.reopen(edit self) {
+  claim @closings
+    == if succeeds { (old @closings)[..(old @closings).size - 1] } else { old @closings }
+
+  closing = @closings.last() else fail Refusal.nothing_closed
+  if not @entries.all(entry => entry.is_blank()) { fail Refusal.next_day_started }
+
+  @entries = closing.plan.settlement.drawers().map(drawer => Entry {
+    opening: drawer.opening,
+    sales: drawer.sales,
+    sales_tomorrow: if drawer.sales_tomorrow == drawer.sales {
+      none
+    } else {
+      drawer.sales_tomorrow
+    },
+    counted: drawer.counted,
+  })
+
+  _ = @closings.pop()
+}
+
+pub fn Book.add_drawer(edit self) { @entries.push(Entry {}) }
+
+// Only the last drawer can go, since otherwise the next would inherit its shortages.
+pub fn Book.remove_last_drawer(edit self) {
+  if @entries.size == 1 { fail Refusal.only_drawer }
+  if @entries.last() != Entry {} { fail Refusal.drawer_in_use }
+  _ = @entries.pop()
+}
+
+// Returns none if the drawer didn't exist on that day.
+pub fn Closing.shortage(self, at: Size) -> Pesos? {
+  till = try @plan.settlement.tills.get(at)
+  till.drawer.shortage()
+}

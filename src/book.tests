@@ -1,0 +1,55 @@
+import ./samples { closing_time, evening_book }
+
+test "closing records each shortage, and carries the drawers over to tomorrow" {
+  var book = evening_book()
+  book.close(closing_time())
+  closing = book.closings[0]
+  expect closing.plan.settlement.swaps.size == 1
+  expect closing.shortage(0) == 50 and closing.shortage(1) == -3 and closing.shortage(2) is none
+
+  // The first can pay for only $70 of the coins that it wants, and gets a roll each of $1 and $2.
+  // The second banks those $70 in bills.
+  expect book.entries == [Entry { opening: 220 }, Entry { opening: 153 }]
+}
+
+test "a shortage isn't counted again the next day" {
+  var book = evening_book()
+  book.close(closing_time())
+  for at, edit entry in book.entries {
+    entry.sales = 0
+    entry.counted = book.closings[0].plan.opening(at)
+  }
+
+  book.close(closing_time())
+  expect book.closings.map(closing => closing.shortage(0)) == [50, 0]
+}
+
+test "a day can't be closed while a drawer's sales are missing" {
+  var book = evening_book()
+  book.add_drawer()
+  expect book.close(closing_time()) fails :sales_missing
+  expect book.closings.is_empty() and book.entries[..2] == evening_book().entries
+}
+
+test "reopening brings back the table, unless that would wipe out the next one" {
+  var book = evening_book()
+  expect book.reopen() fails :nothing_closed
+
+  book.close(closing_time())
+  book.entries[1].sales = 5
+  expect book.reopen() fails :next_day_started
+
+  book.entries[1].sales = none
+  book.reopen()
+  expect book == evening_book()
+}
+
+test "only an empty last drawer can be removed, and one always stays" {
+  var book = Book.new()
+  book.entries[1].opening = 1
+  expect book.remove_last_drawer() fails :drawer_in_use
+
+  book.entries[1].opening = 0
+  book.remove_last_drawer()
+  expect book.remove_last_drawer() fails :only_drawer
+}
