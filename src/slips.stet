@@ -1,0 +1,94 @@
+// The printed slips: one for each drawer, and one for the bank.
+import ./cash { Cash, Denomination, Pesos, money }
+import ./plan { Plan }
+
+// This fits a 58 mm receipt printer.
+pub const slip_width = 32
+
+pub type Slip = List<Text>
+
+pub fn drawer_name(at: Size) -> Text { "Drawer {at + 1}" }
+
+// As in "short $50.00".
+pub fn describe_shortage(shortage: Pesos) -> Text {
+  if shortage > 0 { return "short {money(shortage)}" }
+  if shortage < 0 { "over {money(-shortage)}" } else { "exact" }
+}
+
+// `caption` goes under each slip's title, to say which closing it's from.
+pub fn slips(plan: Plan, caption: Str) -> List<Slip> {
+  var all = List.filled_by(plan.settlement.tills.size, at => drawer_slip(plan, at, caption))
+  all.push(bank_slip(plan, caption))
+  all
+}
+
+// A form feed puts each slip on its own piece of paper.
+pub fn printable(all: [Slip]) -> Text { all.map(slip => slip.join("\n") + "\n").join("\x0c") }
+
+fn drawer_slip(plan: Plan, at: Size, caption: Str) -> Slip {
+  till = plan.settlement.tills[at]
+  drawer = till.drawer
+  var slip = heading(drawer_name(at), caption) + [
+    line("Opened with", money(drawer.opening)),
+    line("Cash sales", money(drawer.sales)),
+    line("Counted", money(drawer.counted.value())),
+    line("Result", describe_shortage(drawer.shortage())),
+  ]
+  for swap in plan.settlement.swaps {
+    if at != swap.first and at != swap.second { continue }
+    other = drawer_name(if at == swap.first { swap.second } else { swap.first })
+    slip += section("Give to {other}", swap.given_by(at))
+    slip += section("Get from {other}", swap.received_by(at))
+  }
+
+  slip += section("Put in the deposit", till.banked)
+  slip += section("Leave in the drawer", till.kept)
+  slip += rolls_section("Add from the bank", plan, plan.ordered[at])
+  slip + [
+    "",
+    line("Opens tomorrow", money(plan.opening(at).value())),
+    "",
+    "Signed ".pad_end(slip_width, '_'),
+  ]
+}
+
+fn bank_slip(plan: Plan, caption: Str) -> Slip {
+  heading("Bank", caption)
+    + section("Deposit", plan.settlement.deposit())[1..]
+    + rolls_section("Order", plan, plan.order())
+}
+
+fn heading(title: Str, caption: Str) -> Slip {
+  [title.upper_ascii(), Text(caption), "=".repeat(slip_width)]
+}
+
+fn section(title: Str, pieces: Cash) -> Slip {
+  listing(title, pieces, kind => "{pieces.count(kind)}".pad_start(4) + " x {kind.label}")
+}
+
+fn rolls_section(title: Str, plan: Plan, coins: Cash) -> Slip {
+  listing(title, coins, coin => {
+    rolls = coins.count(coin) / plan.rolls.of(coin)
+    "{rolls.with_noun("roll", "rolls")} of {coin.label}"
+  })
+}
+
+// A title with the total, and then a line for each denomination, from the largest down.
+fn listing(title: Str, pieces: Cash, describe: fn(Denomination) -> Text) -> Slip {
+  var lines: Slip = [
+    "",
+    line(title, if pieces.is_empty() { "nothing" } else { money(pieces.value()) }),
+  ]
+  for kind in reverse Denomination.all {
+    if pieces.count(kind) > 0 {
+      lines.push(line(" " + describe(kind), money(kind.value * pieces.count(kind))))
+    }
+  }
+
+  lines
+}
+
+// A line grows past the usual width rather than lose a digit.
+fn line(left: Str, right: Str) -> Text {
+  "{left} " + right.pad_start(max(slip_width - left.size - 1, 0))
+}
