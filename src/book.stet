@@ -1,4 +1,5 @@
 // All that the program remembers: the table that's being filled in, and every earlier closing.
+import json { Json }
 import zone { LocalTime }
 import ./cash { Cash, Pesos }
 import ./drawer { Counted, Drawer, Opening, Sales }
@@ -47,6 +48,8 @@ pub type Book {
   claim every method except [reopen] {
     @closings.size >= (old @closings).size and @closings[..(old @closings).size] == old @closings
   }
+
+pub Book is Json { is_saved = true }
 
 pub fn Book.new() -> Book { Book {} }
 

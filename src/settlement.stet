@@ -124,3 +124,30 @@ pub fn Settlement.deposit(self) -> Cash {
   for till in @tills { deposit = deposit.plus(till.banked) }
   deposit
 }
+
+// What a file holds. The moves are made again as it's read, so an edited file can't break a rule.
+pub data Moves { drawers: List<Drawer>, swaps: List<Swap>, banked: List<Cash> }
+
+pub Settlement is StandIn {
+  rejection = "must have only equal swaps, and move only pieces that are there"
+
+  fn stand_in(self) -> Moves {
+    Moves { drawers: @drawers(), swaps: @swaps, banked: @tills.map(till => till.banked) }
+  }
+
+  fn from_stand_in(take moves: Moves) -> Settlement? {
+    var settlement = Settlement.new(moves.drawers)
+    for swap in moves.swaps {
+      if not settlement.allows(swap) { return none }
+      settlement.swap(swap)
+    }
+
+    if moves.banked.size != settlement.tills.size { return none }
+    for at, pieces in moves.banked {
+      if not settlement.tills[at].kept.contains(pieces) { return none }
+      settlement.bank(at, pieces)
+    }
+
+    settlement
+  }
+}
