@@ -1,0 +1,30 @@
+import ./book { Entry }
+import ./cash { Cash }
+
+test "each field goes to its own drawer, and can be cleared" {
+  typing: List<(Field, Text)> = [
+    (:pieces(1, :coin_5), "9999"),
+    (:opening(1), "1500"),
+    (:sales(1), "820.5"),
+    (:sales_tomorrow(1), "0"),
+  ]
+  var book = Book.new()
+  for (field, typed) in typing { enter(edit book, field, typed) }
+  counted = Cash.of([(9_999, :coin_5)])
+  expect book.entries
+    == [Entry {}, Entry { opening: 1500, sales: 820.50, sales_tomorrow: 0, counted }]
+
+  for (field, _) in typing { enter(edit book, field, "") }
+  expect book == Book.new()
+}
+
+test "a number that doesn't fit its field is rejected" {
+  var book = Book.new()
+  expect enter(
+    edit book,
+    :pieces(0, :coin_1),
+    each("10000", "1.5", "9".repeat(30)),
+  ) fails :bad_count
+  expect enter(edit book, :sales(0), each("1000000", "1.005", "1.2.3", ".")) fails :bad_sales
+  expect enter(edit book, :opening(0), "1000000000") fails :bad_opening
+}

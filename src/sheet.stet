@@ -1,0 +1,42 @@
+// A table as the screen shows it.
+import ./field { Field }
+
+pub type Tone = plain | faint | strong | good | bad | notable
+
+// A cell that has a field can be typed in.
+pub data Cell { text: Text, tone: Tone = :plain, field: Field? = none }
+
+pub data Row { label: Text, cells: List<Cell> }
+
+// Every row has a cell for each title.
+pub data Sheet { titles: List<Text>, rows: List<Row> }
+
+pub data Cursor { row: Size = 0, column: Size = 0 }
+
+pub fn Sheet.field_at(self, cursor: Cursor) -> Field? {
+  row = try @rows.get(cursor.row)
+  cell = try row.cells.get(cursor.column)
+  cell.field
+}
+
+// The cursor stops at the sheet's edges.
+pub fn Sheet.moved(self, cursor: Cursor, down: Int, right: Int) -> Cursor {
+  Cursor {
+    row: max(min(cursor.row + down, @rows.size - 1), 0),
+    column: max(min(cursor.column + right, @titles.size - 1), 0),
+  }
+}
+
+// The next cell that can be typed in. The cursor stays where it is if there's none.
+pub fn Sheet.next_field(self, cursor: Cursor) -> Cursor {
+  for column in cursor.column..@titles.size {
+    for row in 0..@rows.size {
+      is_later = column > cursor.column or row > cursor.row
+      if is_later and @field_at(Cursor { row, column }) is not none {
+        return Cursor { row, column }
+      }
+    }
+  }
+
+  cursor
+}
