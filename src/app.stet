@@ -1,13 +1,23 @@
 // The state of the interface, and what the manager can do to it. There are no ports here.
 import ./book { Book }
 import ./field { enter }
+import ./plan { Plan }
 import ./sheet { Cursor, Sheet }
 import ./sheets
+
+pub table Tab | title: Str  | hint: Str {
+  count       | "Count"     | "Type a number and press Enter. Arrows move, and Delete clears a cell."
+  purchases   | "Purchases" | "What customers typically buy and pay with, and how many of them do."
+  change      | "Change"    | "Pieces counted / pieces needed to get through 20 replayed days."
+}
 
 pub data Notice { text: Text, is_problem: Bool }
 
 pub type App {
   pub readonly book: Book,
+  // The book's proposal, which is too slow to work out for every frame.
+  plan: Plan?,
+  pub readonly tab: Tab = :count,
   pub readonly cursor: Cursor = Cursor {},
   // What has been typed in the cursor's cell, and isn't in the book yet.
   pub readonly typed: Text = "",
@@ -18,9 +28,23 @@ pub type App {
   pub save_error: Text? = none,
 }
 
-pub fn App.new(take book: Book) -> App { App { book } }
+pub fn App.new(take book: Book) -> App { App { plan: book.proposal(), book } }
 
-pub fn App.sheet(self) -> Sheet { sheets.count_sheet(@book) }
+// The sheet is empty if it's about the plan, and there isn't one yet.
+pub fn App.sheet(self) -> Sheet {
+  match (@tab, @plan) {
+    (:count, _) => sheets.count_sheet(@book)
+    (:purchases, _) => sheets.purchases_sheet(@book.purchases)
+    (_, none) => Sheet { titles: [], rows: [] }
+    (:change, some(plan)) => sheets.change_sheet(plan)
+  }
+}
+
+pub fn App.turn_tab(edit self, steps: Int) {
+  if not @finish_typing() { return }
+  @tab = Tab.all[(Int(@tab) + steps).floor_mod(Tab.all.size)]
+  @cursor = Cursor {}
+}
 
 pub fn App.type_char(edit self, char: Char) {
   if @sheet().field_at(@cursor) is none { return @warn("That cell can't be typed in.") }
@@ -73,9 +97,23 @@ pub fn App.remove_drawer(edit self) {
   @note_change()
 }
 
+pub fn App.add_purchase(edit self) {
+  if not @finish_typing() { return }
+  @book.add_purchase()
+  @note_change()
+  @cursor = Cursor { row: @book.purchases.size - 1 }
+}
+
+pub fn App.remove_purchase(edit self) {
+  @cancel_typing()
+  @book.remove_purchase(@cursor.row) catch refusal { return @warn(refusal.message) }
+  @note_change()
+}
+
 // Every change to the book is followed by this.
 fn App.note_change(edit self) {
   @is_unsaved = true
+  @plan = @book.proposal()
   @cursor = @sheet().moved(@cursor, 0, 0)
 }
 

@@ -4,7 +4,7 @@ import zone { LocalTime }
 import ./cash { Cash, Pesos }
 import ./drawer { Counted, Drawer, Opening, Sales }
 import ./plan { Plan, propose }
-import ./replay { Purchases, usual_purchases }
+import ./replay { Purchase, Purchases, usual_purchases }
 import ./reserve { RollSizes }
 
 // A drawer's column of the table, which may not be complete yet.
@@ -30,6 +30,7 @@ pub table Refusal  | message: Str {
   sales_missing    | "Enter every drawer's cash sales first, even if they were 0."
   only_drawer      | "There has to be at least one drawer."
   drawer_in_use    | "Clear the last drawer's column before you remove it."
+  only_purchase    | "There has to be at least one purchase."
   nothing_closed   | "No day has been closed yet."
   next_day_started | "Clear today's counts and sales before you reopen the last day."
 }
@@ -114,6 +115,15 @@ pub fn Book.remove_last_drawer(edit self) {
   if @entries.size == 1 { fail Refusal.only_drawer }
   if @entries.last() != Entry {} { fail Refusal.drawer_in_use }
   _ = @entries.pop()
+}
+
+pub fn Book.add_purchase(edit self) {
+  @purchases.push(Purchase { price: 10, paid: 20, customers: 1 })
+}
+
+pub fn Book.remove_purchase(edit self, at: Size) {
+  if @purchases.size == 1 { fail Refusal.only_purchase }
+  _ = @purchases.remove(at)
 }
 
 // Returns none if the drawer didn't exist on that day.

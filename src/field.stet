@@ -2,17 +2,28 @@
 import ./book { Book }
 import ./cash { Denomination, Pesos }
 import ./drawer { Opening, Sales, max_count }
+import ./replay { Customers, Price, Purchase }
 
-// Each case starts with the position of its drawer.
-pub type Field = pieces(Size, Denomination) | opening(Size) | sales(Size) | sales_tomorrow(Size)
+// Each Size is the position of a drawer, or of a purchase.
+pub type Field =
+  | pieces(Size, Denomination)
+  | opening(Size)
+  | sales(Size)
+  | sales_tomorrow(Size)
+  | price(Size)
+  | paid(Size)
+  | customers(Size)
 
 pub table Rejection | message: Str {
   bad_count         | "A count is a whole number, up to 9,999."
   bad_opening       | "The opening cash is in pesos and centavos, up to $999,999,999.99."
   bad_sales         | "Sales are in pesos and centavos, up to $999,999.99."
+  bad_price         | "A price or a payment goes in steps of 50c, from $0.50 to $99,999.50."
+  underpaid         | "The payment can't be less than the price."
+  bad_customers     | "The number of customers is from 1 to 999."
 }
 
-// An empty text clears the field.
+// An empty text clears a drawer's field, and is rejected by the others.
 pub fn enter(edit book: Book, field: Field, typed: Str) {
   claim if fails { identical(book, old book) }
 
@@ -30,6 +41,21 @@ pub fn enter(edit book: Book, field: Field, typed: Str) {
     }
     :sales(at) => book.entries[at].sales = read_sales(typed)
     :sales_tomorrow(at) => book.entries[at].sales_tomorrow = read_sales(typed)
+    :price(at) => {
+      // The price is typed first, so the payment rises with it if it has to.
+      price = read_price(typed)
+      purchase = book.purchases[at]
+      book.purchases[at] = Purchase { ..purchase, price, paid: max(purchase.paid, price) }
+    }
+    :paid(at) => {
+      paid = read_price(typed)
+      if paid < book.purchases[at].price { fail Rejection.underpaid }
+      book.purchases[at].paid = paid
+    }
+    :customers(at) => {
+      number = typed.to_int() else fail Rejection.bad_customers
+      book.purchases[at].customers = Customers.of(number) else fail Rejection.bad_customers
+    }
   }
 }
 
@@ -47,4 +73,9 @@ fn read_sales(typed: Str) -> Sales? {
   if typed.is_empty() { return none }
   amount = Pesos.read(typed) else fail Rejection.bad_sales
   some(Sales.of(amount) else fail Rejection.bad_sales)
+}
+
+fn read_price(typed: Str) -> Price {
+  amount = Pesos.read(typed) else fail Rejection.bad_price
+  Price.of(amount) else fail Rejection.bad_price
 }

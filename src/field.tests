@@ -28,3 +28,16 @@ test "a number that doesn't fit its field is rejected" {
   expect enter(edit book, :sales(0), each("1000000", "1.005", "1.2.3", ".")) fails :bad_sales
   expect enter(edit book, :opening(0), "1000000000") fails :bad_opening
 }
+
+test "a purchase's price is one that coins can pay, and its payment always covers it" {
+  var book = Book.new()
+  enter(edit book, :price(0), "30.5")
+  expect book.purchases[0].price == 30.50 and book.purchases[0].paid == 30.50
+  expect enter(edit book, :paid(0), "30") fails :underpaid
+  expect enter(
+    edit book,
+    each(:price(0), :paid(0)),
+    each("0", "40.25", "", "100000"),
+  ) fails :bad_price
+  expect enter(edit book, :customers(0), each("0", "1000", "")) fails :bad_customers
+}

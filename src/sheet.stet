@@ -9,7 +9,7 @@ pub data Cell { text: Text, tone: Tone = :plain, field: Field? = none }
 pub data Row { label: Text, cells: List<Cell> }
 
 // Every row has a cell for each title.
-pub data Sheet { titles: List<Text>, rows: List<Row> }
+pub data Sheet { titles: List<Text>, rows: List<Row>, is_filled_by_rows: Bool = false }
 
 pub data Cursor { row: Size = 0, column: Size = 0 }
 
@@ -29,14 +29,18 @@ pub fn Sheet.moved(self, cursor: Cursor, down: Int, right: Int) -> Cursor {
 
 // The next cell that can be typed in. The cursor stays where it is if there's none.
 pub fn Sheet.next_field(self, cursor: Cursor) -> Cursor {
-  for column in cursor.column..@titles.size {
-    for row in 0..@rows.size {
-      is_later = column > cursor.column or row > cursor.row
-      if is_later and @field_at(Cursor { row, column }) is not none {
-        return Cursor { row, column }
-      }
+  var later = List<Cursor>()
+  for row in 0..@rows.size {
+    for column in 0..@titles.size {
+      other = Cursor { row, column }
+      if @field_at(other) is not none and @rank(other) > @rank(cursor) { later.push(other) }
     }
   }
 
-  cursor
+  later.min_by(other => @rank(other)) else cursor
+}
+
+// Cells are filled in by this order.
+fn Sheet.rank(self, cursor: Cursor) -> (Size, Size) {
+  if @is_filled_by_rows { (cursor.row, cursor.column) } else { (cursor.column, cursor.row) }
 }

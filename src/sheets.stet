@@ -2,6 +2,8 @@
 import ./book { Book, Entry }
 import ./cash { Denomination, Pesos, money }
 import ./field { Field }
+import ./plan { Plan }
+import ./replay { Purchase }
 import ./sheet { Cell, Row, Sheet }
 import ./slips { describe_shortage, drawer_name }
 
@@ -75,5 +77,46 @@ fn all_entries_column(entries: [Entry]) -> Column {
         Cell { text: "" },
         Cell { text: "" },
       ],
+  }
+}
+
+pub fn purchases_sheet(purchases: [Purchase]) -> Sheet {
+  Sheet {
+    titles: ["Price", "Paid with", "Customers", "Change"],
+    rows: List.filled_by(purchases.size, at => purchase_row(at, purchases[at])),
+    is_filled_by_rows: true,
+  }
+}
+
+fn purchase_row(at: Size, purchase: Purchase) -> Row {
+  Row {
+    label: "Purchase {at + 1}",
+    cells: [
+      Cell { text: money(purchase.price), field: :price(at) },
+      Cell { text: money(purchase.paid), field: :paid(at) },
+      count_cell(purchase.customers, :customers(at)),
+      Cell { text: money(purchase.change().value()), tone: :faint },
+    ],
+  }
+}
+
+pub fn change_sheet(plan: Plan) -> Sheet {
+  columns = List.filled_by(plan.needs.size, at => {
+    drawer = plan.settlement.tills[at].drawer
+    need = plan.needs[at]
+    Column {
+      title: drawer_name(at),
+      cells: kinds.map(kind => supply_cell(drawer.counted.count(kind), need.count(kind)))
+        + [total_cell(need.value()), total_cell(drawer.sales_tomorrow)],
+    }
+  })
+
+  from_columns(kind_labels() + ["Change needed", "For sales of"], columns)
+}
+
+fn supply_cell(counted: Int, needed: Int) -> Cell {
+  Cell {
+    text: "{counted.with_commas()} / {needed.with_commas().pad_start(4)}",
+    tone: if counted < needed { :bad } else if needed == 0 { :faint } else { :good },
   }
 }

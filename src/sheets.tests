@@ -31,3 +31,27 @@ test "the count shows each drawer's own result" {
     Sales tomorrow  same as today        $120.00
     """
 }
+
+fn evening_plan() -> Plan {
+  evening_book().proposal() else panic("its sales are entered")
+}
+
+test "the change page sets what was counted beside what is needed" {
+  expect drawn(change_sheet(evening_plan())) == """
+                    Drawer 1   Drawer 2
+    $1,000          0 /    0   0 /    0
+    $500            1 /    0   0 /    0
+    $200            0 /    0   0 /    0
+    $100            0 /    0   0 /    0
+    $50             1 /    0   0 /    0
+    $20 bill        1 /    0   0 /    0
+    $20 coin        0 /    0   0 /    0
+    $10             0 /    0   0 /    0
+    $5              0 /   10  30 /   10
+    $2              0 /   10  30 /   10
+    $1              0 /   10  13 /   10
+    50c             0 /    0   0 /    0
+    Change needed     $80.00     $80.00
+    For sales of     $120.00    $120.00
+    """
+}

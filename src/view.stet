@@ -1,7 +1,8 @@
 // What the screen shows, and what each key does.
 import extra/term_ui as ui
-import extra/tui { Style }
-import ./app { App }
+import extra/tui { Run, Style }
+import ./app { App, Tab }
+import ./book { Refusal }
 import ./grid
 
 // How many rows Page Up and Page Down move.
@@ -14,13 +15,48 @@ pub fn show(edit app: App) {
     false
   })
 
-  ui.canvas((edit frame) => grid.draw(edit frame, app.sheet(), app.cursor, app.typed))
+  tab_bar(app.tab)
+  sheet = app.sheet()
+  ui.column(height: :fill, padding: (1, 1), () => {
+    if sheet.rows.is_empty() {
+      ui.text(Refusal.sales_missing.message)
+    } else {
+      ui.canvas((edit frame) => grid.draw(edit frame, sheet, app.cursor, app.typed))
+    }
+  })
+
   status_line(app)
+
   cell_keys(edit app)
-  if ui.is_pressed(:char('a'), help: "add drawer") { app.add_drawer() }
-  if ui.is_pressed(:char('x'), help: "remove last") { app.remove_drawer() }
+  if ui.is_pressed(:tab, help: "next page") { app.turn_tab(1) }
+  if ui.is_pressed(:tab, mods: :shift) { app.turn_tab(-1) }
+  tab_keys(edit app)
   if ui.is_pressed(:char('q'), help: "quit") and app.finish_typing() { ui.quit() }
   ui.key_help()
+}
+
+fn tab_bar(current: Tab) {
+  ui.styled_text(
+    runs: Tab.all.map(tab => Run {
+      text: " {tab.title} ",
+      style: Style { color: :cyan, bold: tab == current, reverse: tab == current },
+    }),
+    wraps: false,
+  )
+}
+
+fn tab_keys(edit app: App) {
+  match app.tab {
+    :count => {
+      if ui.is_pressed(:char('a'), help: "add drawer") { app.add_drawer() }
+      if ui.is_pressed(:char('x'), help: "remove last") { app.remove_drawer() }
+    }
+    :purchases => {
+      if ui.is_pressed(:char('a'), help: "add") { app.add_purchase() }
+      if ui.is_pressed(:char('x'), help: "remove") { app.remove_purchase() }
+    }
+    :change => {}
+  }
 }
 
 fn status_line(app: App) {
@@ -30,9 +66,7 @@ fn status_line(app: App) {
   } else if app.save_error is some(error) {
     ui.label("Not saved: {error}", style: alarm)
   } else {
-    ui.label("Type a number and press Enter. Arrows move, and Delete clears a cell.", style: Style {
-      dim: true,
-    })
+    ui.label(app.tab.hint, style: Style { dim: true })
   }
 }
 

@@ -1,11 +1,14 @@
 // A Session runs the view with no terminal.
 import ./book { Book, Entry }
 import ./cash { Cash }
+import ./replay { Purchase }
+import ./samples { evening_book }
 import ./sheet { Cursor }
 
 const down = "\x1b[B"
 const up = "\x1b[A"
 const right = "\x1b[C"
+const back_tab = "\x1b[Z"
 const delete = "\x1b[3~"
 const escape = "\x1b"
 
@@ -54,4 +57,22 @@ test "drawers are added and removed, and the table scrolls to the new one" {
   expect screen.text.contains("Drawer 8") and screen.text.contains("◂")
   expect after_typing("aaxx").app.book == Book.new()
   expect after_typing("a5x").text.contains("Clear the last drawer's column")
+}
+
+test "Tab and Shift-Tab turn the pages, and keep a number that was being typed" {
+  screen = after_typing("12\t")
+  expect screen.text.contains("Paid with") and screen.app.book.entries[0].opening == 12
+  expect after_typing("\t{back_tab}").app.tab == :count
+  expect after_typing(back_tab).app.tab == Tab.all.last()
+}
+
+test "there's no plan until the sales are entered" {
+  expect after_typing("\t\t").text.contains("Enter every drawer's cash sales first")
+}
+
+test "a purchase is filled in along its row, and the need for change follows it" {
+  screen = after_typing("\ta6\r50\r3\r{up}x\t", evening_book())
+  expect screen.app.book.purchases == [Purchase { price: 6, paid: 50, customers: 3 }]
+  expect screen.text.contains("30 /   40")
+  expect after_typing("\tx", evening_book()).text.contains("at least one purchase")
 }
