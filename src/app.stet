@@ -9,6 +9,9 @@ pub table Tab | title: Str  | hint: Str {
   count       | "Count"     | "Type a number and press Enter. Arrows move, and Delete clears a cell."
   purchases   | "Purchases" | "What customers typically buy and pay with, and how many of them do."
   change      | "Change"    | "Pieces counted / pieces needed to get through 20 replayed days."
+  swaps       | "Swaps"     | "What each drawer hands to another. The swaps can be made in any order."
+  deposit     | "Deposit"   | "What stays in each drawer after the swaps, and what goes to the bank."
+  rolls       | "Rolls"     | "Rolls to order for each drawer. Type how many coins your bank puts in one."
 }
 
 pub data Notice { text: Text, is_problem: Bool }
@@ -37,6 +40,9 @@ pub fn App.sheet(self) -> Sheet {
     (:purchases, _) => sheets.purchases_sheet(@book.purchases)
     (_, none) => Sheet { titles: [], rows: [] }
     (:change, some(plan)) => sheets.change_sheet(plan)
+    (:swaps, some(plan)) => sheets.swaps_sheet(plan)
+    (:deposit, some(plan)) => sheets.deposit_sheet(plan)
+    (:rolls, some(plan)) => sheets.rolls_sheet(plan)
   }
 }
 

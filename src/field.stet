@@ -3,6 +3,7 @@ import ./book { Book }
 import ./cash { Denomination, Pesos }
 import ./drawer { Opening, Sales, max_count }
 import ./replay { Customers, Price, Purchase }
+import ./reserve { Coin, RollSize }
 
 // Each Size is the position of a drawer, or of a purchase.
 pub type Field =
@@ -13,6 +14,7 @@ pub type Field =
   | price(Size)
   | paid(Size)
   | customers(Size)
+  | roll_size(Coin)
 
 pub table Rejection | message: Str {
   bad_count         | "A count is a whole number, up to 9,999."
@@ -21,6 +23,7 @@ pub table Rejection | message: Str {
   bad_price         | "A price or a payment goes in steps of 50c, from $0.50 to $99,999.50."
   underpaid         | "The payment can't be less than the price."
   bad_customers     | "The number of customers is from 1 to 999."
+  bad_roll_size     | "A roll holds from 1 to 999 coins."
 }
 
 // An empty text clears a drawer's field, and is rejected by the others.
@@ -55,6 +58,10 @@ pub fn enter(edit book: Book, field: Field, typed: Str) {
     :customers(at) => {
       number = typed.to_int() else fail Rejection.bad_customers
       book.purchases[at].customers = Customers.of(number) else fail Rejection.bad_customers
+    }
+    :roll_size(coin) => {
+      number = typed.to_int() else fail Rejection.bad_roll_size
+      book.rolls.set(coin, RollSize.of(number) else fail Rejection.bad_roll_size)
     }
   }
 }

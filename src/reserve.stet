@@ -9,6 +9,9 @@ pub data RollSizes { sizes: [RollSize; 6] = [50, 50, 50, 40, 25, 20] }
 
 pub fn RollSizes.of(self, coin: Coin) -> RollSize { @sizes[Int(coin)] }
 
+// How many rolls the coins of one kind in an order come to.
+pub fn RollSizes.count_in(self, order: Cash, coin: Coin) -> Int { order.count(coin) / @of(coin) }
+
 pub fn RollSizes.set(edit self, coin: Coin, size: RollSize) { @sizes[Int(coin)] = size }
 
 // The value of the pieces that are no larger than `largest`.

@@ -1,9 +1,10 @@
 // What each of the program's tables holds.
 import ./book { Book, Entry }
-import ./cash { Denomination, Pesos, money }
+import ./cash { Cash, Denomination, Pesos, money }
 import ./field { Field }
 import ./plan { Plan }
 import ./replay { Purchase }
+import ./reserve { RollSizes }
 import ./sheet { Cell, Row, Sheet }
 import ./slips { describe_shortage, drawer_name }
 
@@ -118,5 +119,61 @@ fn supply_cell(counted: Int, needed: Int) -> Cell {
   Cell {
     text: "{counted.with_commas()} / {needed.with_commas().pad_start(4)}",
     tone: if counted < needed { :bad } else if needed == 0 { :faint } else { :good },
+  }
+}
+
+fn cash_column(title: Str, cash: Cash) -> Column {
+  Column {
+    title,
+    cells: kinds.map(kind => count_cell(cash.count(kind))) + [total_cell(cash.value())],
+  }
+}
+
+// Each swap has two columns, one for each direction.
+pub fn swaps_sheet(plan: Plan) -> Sheet {
+  var columns = List<Column>()
+  for swap in plan.settlement.swaps {
+    columns.push(cash_column("{swap.first + 1} to {swap.second + 1}", swap.from_first))
+    columns.push(cash_column("{swap.second + 1} to {swap.first + 1}", swap.from_second))
+  }
+
+  from_columns(kind_labels() + ["Total"], columns)
+}
+
+pub fn deposit_sheet(plan: Plan) -> Sheet {
+  var columns = List<Column>(), counted = Cash {}
+  for at, till in plan.settlement.tills {
+    columns.push(cash_column(drawer_name(at), till.kept))
+    columns[at].cells.push(shortage_cell(till.drawer.shortage()))
+    counted = counted.plus(till.drawer.counted)
+  }
+
+  for (title, cash) in [("Deposit", plan.settlement.deposit()), ("Counted", counted)] {
+    columns.push(Column { title, cells: cash_column(title, cash).cells + [Cell { text: "" }] })
+  }
+
+  from_columns(kind_labels() + ["Total", "Result"], columns)
+}
+
+pub fn rolls_sheet(plan: Plan) -> Sheet {
+  coins = kinds.filter(kind => kind.is_coin)
+  sizes = Column {
+    title: "Per roll",
+    cells: coins.map(coin => count_cell(plan.rolls.of(coin), :roll_size(coin)))
+      + [Cell { text: "" }],
+  }
+
+  drawers = List.filled_by(plan.ordered.size, at => {
+    rolls_column(drawer_name(at), coins, plan.ordered[at], plan.rolls)
+  })
+
+  order = rolls_column("Order", coins, plan.order(), plan.rolls)
+  from_columns(coins.map(coin => Text(coin.label)) + ["Cost"], [sizes] + drawers + [order])
+}
+
+fn rolls_column(title: Str, coins: [Denomination], order: Cash, rolls: RollSizes) -> Column {
+  Column {
+    title,
+    cells: coins.map(coin => count_cell(rolls.count_in(order, coin))) + [total_cell(order.value())],
   }
 }

@@ -55,3 +55,55 @@ test "the change page sets what was counted beside what is needed" {
     For sales of     $120.00    $120.00
     """
 }
+
+test "a swap is shown from both sides" {
+  expect drawn(swaps_sheet(evening_plan())) == """
+                1 to 2    2 to 1
+    $1,000           ·         ·
+    $500             ·         ·
+    $200             ·         ·
+    $100             ·         ·
+    $50              1         ·
+    $20 bill         1         ·
+    $20 coin         ·         ·
+    $10              ·         ·
+    $5               ·        10
+    $2               ·         9
+    $1               ·         2
+    50c              ·         ·
+    Total       $70.00    $70.00
+    """
+}
+
+test "the drawers and the deposit add up to what was counted, and the shortage hasn't moved" {
+  expect drawn(deposit_sheet(evening_plan())) == """
+                  Drawer 1      Drawer 2       Deposit       Counted
+    $1,000               ·             ·             ·             ·
+    $500                 ·             ·             1             1
+    $200                 ·             ·             ·             ·
+    $100                 ·             ·             ·             ·
+    $50                  ·             ·             1             1
+    $20 bill             ·             ·             1             1
+    $20 coin             ·             ·             ·             ·
+    $10                  ·             ·             ·             ·
+    $5                  10            20             ·            30
+    $2                   9            21             ·            30
+    $1                   2            11             ·            13
+    50c                  ·             ·             ·             ·
+    Total           $70.00       $153.00       $570.00       $793.00
+    Result    short $50.00    over $3.00
+    """
+}
+
+test "the order is shown in rolls" {
+  expect drawn(rolls_sheet(evening_plan())) == """
+              Per roll  Drawer 1  Drawer 2     Order
+    $20 coin        20         ·         ·         ·
+    $10             25         ·         ·         ·
+    $5              40         ·         ·         ·
+    $2              50         1         ·         1
+    $1              50         1         ·         1
+    50c             50         ·         ·         ·
+    Cost                 $150.00     $0.00   $150.00
+    """
+}

@@ -68,7 +68,7 @@ fn section(title: Str, pieces: Cash) -> Slip {
 
 fn rolls_section(title: Str, plan: Plan, coins: Cash) -> Slip {
   listing(title, coins, coin => {
-    rolls = coins.count(coin) / plan.rolls.of(coin)
+    rolls = plan.rolls.count_in(coins, coin)
     "{rolls.with_noun("roll", "rolls")} of {coin.label}"
   })
 }

@@ -20,6 +20,8 @@ pub fn show(edit app: App) {
   ui.column(height: :fill, padding: (1, 1), () => {
     if sheet.rows.is_empty() {
       ui.text(Refusal.sales_missing.message)
+    } else if sheet.titles.is_empty() {
+      ui.text("The drawers have nothing to swap.")
     } else {
       ui.canvas((edit frame) => grid.draw(edit frame, sheet, app.cursor, app.typed))
     }
@@ -55,7 +57,7 @@ fn tab_keys(edit app: App) {
       if ui.is_pressed(:char('a'), help: "add") { app.add_purchase() }
       if ui.is_pressed(:char('x'), help: "remove") { app.remove_purchase() }
     }
-    :change => {}
+    :change | :swaps | :deposit | :rolls => {}
   }
 }
 

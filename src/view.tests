@@ -76,3 +76,15 @@ test "a purchase is filled in along its row, and the need for change follows it"
   expect screen.text.contains("30 /   40")
   expect after_typing("\tx", evening_book()).text.contains("at least one purchase")
 }
+
+test "the order follows the size of the bank's rolls" {
+  to_two_pesos = "\t".repeat(5) + down.repeat(3)
+  expect after_typing(to_two_pesos + "10\r", evening_book()).text.contains("$70.00")
+  expect after_typing(to_two_pesos + "0\r", evening_book()).text.contains("A roll holds from 1")
+}
+
+test "it says so if there's nothing to swap" {
+  var book = evening_book()
+  book.entries.truncate(1)
+  expect after_typing("\t\t\t", book).text.contains("nothing to swap")
+}
