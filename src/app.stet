@@ -1,9 +1,11 @@
 // The state of the interface, and what the manager can do to it. There are no ports here.
-import ./book { Book }
+import zone { LocalTime }
+import ./book { Book, Refusal }
 import ./field { enter }
 import ./plan { Plan }
 import ./sheet { Cursor, Sheet }
 import ./sheets
+import ./slips { closing_slips, slips }
 
 pub table Tab | title: Str  | hint: Str {
   count       | "Count"     | "Type a number and press Enter. Arrows move, and Delete clears a cell."
@@ -12,18 +14,25 @@ pub table Tab | title: Str  | hint: Str {
   swaps       | "Swaps"     | "What each drawer hands to another. The swaps can be made in any order."
   deposit     | "Deposit"   | "What stays in each drawer after the swaps, and what goes to the bank."
   rolls       | "Rolls"     | "Rolls to order for each drawer. Type how many coins your bank puts in one."
+  slips       | "Slips"     | "A slip for each drawer, and one for the bank. Arrows and Page Down scroll."
+  history     | "History"   | "Each drawer's result at every closing."
 }
+
+pub type Question = close | reopen
 
 pub data Notice { text: Text, is_problem: Bool }
 
 pub type App {
   pub readonly book: Book,
   // The book's proposal, which is too slow to work out for every frame.
-  plan: Plan?,
+  pub readonly plan: Plan?,
   pub readonly tab: Tab = :count,
   pub readonly cursor: Cursor = Cursor {},
   // What has been typed in the cursor's cell, and isn't in the book yet.
   pub readonly typed: Text = "",
+  // The closing whose slips are shown, in place of the proposal's.
+  pub readonly shown_closing: Size? = none,
+  pub question: Question? = none,
   // This is shown until the next key.
   pub notice: Notice? = none,
   pub is_unsaved: Bool = false,
@@ -35,21 +44,29 @@ pub fn App.new(take book: Book) -> App { App { plan: book.proposal(), book } }
 
 // The sheet is empty if it's about the plan, and there isn't one yet.
 pub fn App.sheet(self) -> Sheet {
+  if @shown_closing is some(at) {
+    return sheets.slips_sheet(closing_slips(at, @book.closings[at]))
+  }
+
   match (@tab, @plan) {
     (:count, _) => sheets.count_sheet(@book)
     (:purchases, _) => sheets.purchases_sheet(@book.purchases)
+    (:history, _) => sheets.history_sheet(@book)
     (_, none) => Sheet { titles: [], rows: [] }
     (:change, some(plan)) => sheets.change_sheet(plan)
     (:swaps, some(plan)) => sheets.swaps_sheet(plan)
     (:deposit, some(plan)) => sheets.deposit_sheet(plan)
     (:rolls, some(plan)) => sheets.rolls_sheet(plan)
+    (:slips, some(plan)) => sheets.slips_sheet(slips(plan, "Proposal, not closed yet"))
   }
 }
 
 pub fn App.turn_tab(edit self, steps: Int) {
-  if not @finish_typing() { return }
-  @tab = Tab.all[(Int(@tab) + steps).floor_mod(Tab.all.size)]
-  @cursor = Cursor {}
+  if @finish_typing() { @open(Tab.all[(Int(@tab) + steps).floor_mod(Tab.all.size)]) }
+}
+
+fn App.open(edit self, tab: Tab, closing: Size? = none) {
+  (@tab, @shown_closing, @cursor) = (tab, closing, Cursor {})
 }
 
 pub fn App.type_char(edit self, char: Char) {
@@ -114,6 +131,30 @@ pub fn App.remove_purchase(edit self) {
   @cancel_typing()
   @book.remove_purchase(@cursor.row) catch refusal { return @warn(refusal.message) }
   @note_change()
+}
+
+pub fn App.ask_to_close(edit self) {
+  if not @finish_typing() { return }
+  if @plan is none { return @warn(Refusal.sales_missing.message) }
+  @question = :close
+}
+
+pub fn App.close(edit self, now: LocalTime) {
+  @question = none
+  @book.close(now) catch refusal { return @warn(refusal.message) }
+  @open(:slips, closing: @book.closings.size - 1)
+  @note_change()
+}
+
+pub fn App.reopen(edit self) {
+  @question = none
+  @book.reopen() catch refusal { return @warn(refusal.message) }
+  @open(:count)
+  @note_change()
+}
+
+pub fn App.show_selected_closing(edit self) {
+  if sheets.closing_in_row(@book, @cursor.row) is some(at) { @open(:slips, closing: at) }
 }
 
 // Every change to the book is followed by this.

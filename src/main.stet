@@ -5,7 +5,9 @@ import cli
 import io
 import json
 import screen_io { ScreenIo }
+import system
 import terminal
+import zone { Zone }
 import extra/term_ui as ui
 import ./app { App }
 import ./storage
@@ -36,11 +38,11 @@ fn autosave(folder: Path, edit app: App) {
 }
 
 // Takes over the terminal, runs the view until it ends, and then puts the terminal back.
-fn run_on_screen(folder: Path, edit app: App) -> ui.Ending {
+fn run_on_screen(folder: Path, local: Zone, edit app: App) -> ui.Ending {
   options = ui.Options { uses_mouse: false, uses_alt: false }
   (ending, received) = terminal.full_screen(time_to_stop, screen => with ScreenIo = screen.io() {
     ui.run(edit app, options, (edit draft, edit provider) => with ui.View = edit provider {
-      view.show(edit draft)
+      view.show(edit draft, local.to_local(Clock.now()))
       autosave(folder, edit draft)
     })
   })
@@ -65,6 +67,7 @@ fn lock(folder: Path) -> io.Lock {
 }
 
 fn run(folder: Path) -> ui.Ending {
+  local = zone.local(system.time_zone()) catch e { fail Failure { message: "{e}" } }
   _lock = lock(folder)
   book = storage.load(folder) catch e {
     fail match e {
@@ -74,7 +77,7 @@ fn run(folder: Path) -> ui.Ending {
   }
 
   var app = App.new(book)
-  ending = run_on_screen(folder, edit app) catch e {
+  ending = run_on_screen(folder, local, edit app) catch e {
     fail Failure { message: "can't use the terminal: {e}" }
   }
 

@@ -6,7 +6,7 @@ import ./plan { Plan }
 import ./replay { Purchase }
 import ./reserve { RollSizes }
 import ./sheet { Cell, Row, Sheet }
-import ./slips { describe_shortage, drawer_name }
+import ./slips { Slip, closing_name, describe_shortage, drawer_name, slip_width }
 
 // A column of a sheet, which has a cell for each label.
 data Column { title: Text, cells: List<Cell> }
@@ -176,4 +176,47 @@ fn rolls_column(title: Str, coins: [Denomination], order: Cash, rolls: RollSizes
     title,
     cells: coins.map(coin => count_cell(rolls.count_in(order, coin))) + [total_cell(order.value())],
   }
+}
+
+// The slips are side by side, under their first lines.
+pub fn slips_sheet(slips: [Slip]) -> Sheet {
+  height = slips.map(slip => slip.size - 1).max() else 0
+  from_columns(
+    List.filled(height, Text()),
+    slips.map(slip => Column {
+      title: slip[0].pad_end(slip_width),
+      cells: List.filled_by(height, at => Cell {
+        text: (slip.get(at + 1) else "").pad_end(slip_width),
+      }),
+    }),
+  )
+}
+
+// The history begins with these totals. They're apart, so that a surplus can't hide a shortage.
+const history_totals: List<Text> = ["Short in all", "Over in all"]
+
+// Which closing a row of the history shows. The latest comes first.
+pub fn closing_in_row(book: Book, row: Size) -> Size? {
+  if row < history_totals.size { return none }
+  Size.of(book.closings.size - 1 - (row - history_totals.size))
+}
+
+pub fn history_sheet(book: Book) -> Sheet {
+  var labels = history_totals, drawers = book.entries.size
+  for at, closing in reverse book.closings {
+    labels.push(closing_name(at, closing))
+    drawers = max(drawers, closing.plan.settlement.tills.size)
+  }
+
+  from_columns(labels, List.filled_by(drawers, at => {
+    shortages = book.closings.reversed().map(closing => closing.shortage(at))
+    amounts = shortages.filter_map(shortage => shortage)
+    Column {
+      title: drawer_name(at),
+      cells: [
+        total_cell(amounts.sum(amount => max(amount, 0))),
+        total_cell(amounts.sum(amount => max(-amount, 0))),
+      ] + shortages.map(shortage => shortage_cell(shortage)),
+    }
+  }))
 }

@@ -1,6 +1,6 @@
 import extra/tui { Frame }
 import ./grid
-import ./samples { evening_book }
+import ./samples { closing_time, evening_book }
 import ./sheet { Cursor }
 
 fn drawn(sheet: Sheet) -> Text {
@@ -106,4 +106,21 @@ test "the order is shown in rolls" {
     50c             50         ·         ·         ·
     Cost                 $150.00     $0.00   $150.00
     """
+}
+
+test "the history keeps each shortage under its own drawer, apart from any surplus" {
+  var book = evening_book()
+  book.close(closing_time())
+  book.add_drawer()
+  for edit entry in book.entries { entry.sales = 0 }
+  book.entries[0].counted = Cash.of([(5, :bill_50)])
+  book.close(closing_time())
+  expect drawn(history_sheet(book)) == """
+                              Drawer 1       Drawer 2       Drawer 3
+    Short in all                $50.00        $153.00          $0.00
+    Over in all                 $30.00          $3.00          $0.00
+    #2 2027-01-08 21:40    over $30.00  short $153.00          exact
+    #1 2027-01-08 21:40   short $50.00     over $3.00
+    """
+  expect [1, 2, 3, 4].map(row => closing_in_row(book, row)) == [none, 1, 0, none]
 }

@@ -1,4 +1,5 @@
 // The printed slips: one for each drawer, and one for the bank.
+import ./book { Closing }
 import ./cash { Cash, Denomination, Pesos, money }
 import ./plan { Plan }
 
@@ -20,6 +21,16 @@ pub fn slips(plan: Plan, caption: Str) -> List<Slip> {
   var all = List.filled_by(plan.settlement.tills.size, at => drawer_slip(plan, at, caption))
   all.push(bank_slip(plan, caption))
   all
+}
+
+// `at` is the closing's position in the book.
+pub fn closing_name(at: Size, closing: Closing) -> Text {
+  time = closing.time.time
+  "#{at + 1} {closing.time.date} {time.hour.zero_pad(2)}:{time.minute.zero_pad(2)}"
+}
+
+pub fn closing_slips(at: Size, closing: Closing) -> List<Slip> {
+  slips(closing.plan, "Closing {closing_name(at, closing)}")
 }
 
 // A form feed puts each slip on its own piece of paper.

@@ -1,15 +1,17 @@
 // What the screen shows, and what each key does.
+import zone { LocalTime }
 import extra/term_ui as ui
 import extra/tui { Run, Style }
 import ./app { App, Tab }
 import ./book { Refusal }
+import ./cash { money }
 import ./grid
-
-// How many rows Page Up and Page Down move.
-const page_rows = 15
+import ./plan { Plan }
+import ./sheet { Sheet }
+import ./slips { describe_shortage, drawer_name }
 
 // This runs again after every key or timer, so it changes the state only inside a handler.
-pub fn show(edit app: App) {
+pub fn show(edit app: App, now: LocalTime) {
   ui.intercept_keys(_ => {
     app.notice = none
     false
@@ -23,7 +25,7 @@ pub fn show(edit app: App) {
     } else if sheet.titles.is_empty() {
       ui.text("The drawers have nothing to swap.")
     } else {
-      ui.canvas((edit frame) => grid.draw(edit frame, sheet, app.cursor, app.typed))
+      scrolling_grid(edit app, sheet)
     }
   })
 
@@ -33,8 +35,51 @@ pub fn show(edit app: App) {
   if ui.is_pressed(:tab, help: "next page") { app.turn_tab(1) }
   if ui.is_pressed(:tab, mods: :shift) { app.turn_tab(-1) }
   tab_keys(edit app)
+  if ui.is_pressed(:char('c'), help: "close the day") { app.ask_to_close() }
   if ui.is_pressed(:char('q'), help: "quit") and app.finish_typing() { ui.quit() }
   ui.key_help()
+
+  if app.question is :close and app.plan is some(plan) { close_dialog(edit app, plan, now) }
+  if app.question is :reopen { reopen_dialog(edit app) }
+}
+
+fn scrolling_grid(edit app: App, sheet: Sheet) {
+  ui.with_size((_, rows) => {
+    ui.canvas((edit frame) => grid.draw(edit frame, sheet, app.cursor, app.typed))
+
+    // One of the rows has the titles.
+    if ui.is_pressed(:page_up) { app.move(1 - rows, 0) }
+    if ui.is_pressed(:page_down) { app.move(rows - 1, 0) }
+  })
+}
+
+fn close_dialog(edit app: App, plan: Plan, now: LocalTime) {
+  ui.dialog("close", "Close the day?", () => {
+    for at, till in plan.settlement.tills {
+      ui.label("{drawer_name(at)}: {describe_shortage(till.drawer.shortage())}")
+    }
+
+    ui.label("Deposit: {money(plan.settlement.deposit().value())}")
+    ui.label("Rolls to order: {money(plan.order().value())}")
+    if is_confirmed(edit app) { app.close(now) }
+  })
+}
+
+fn reopen_dialog(edit app: App) {
+  ui.dialog("reopen", "Reopen the last day?", () => {
+    ui.text("Its count comes back to the table, and it leaves the history until it's closed again.")
+    if is_confirmed(edit app) { app.reopen() }
+  })
+}
+
+// Ends a dialog with its keys. Enter isn't one, since it's pressed so often while counting.
+fn is_confirmed(edit app: App) -> Bool {
+  is_yes = ui.is_pressed(:char('y'), help: "yes")
+  if ui.is_pressed(:char('n'), help: "no") { app.question = none }
+  if ui.is_pressed(:escape) { app.question = none }
+  ui.separator()
+  ui.key_help()
+  is_yes
 }
 
 fn tab_bar(current: Tab) {
@@ -57,8 +102,14 @@ fn tab_keys(edit app: App) {
       if ui.is_pressed(:char('a'), help: "add") { app.add_purchase() }
       if ui.is_pressed(:char('x'), help: "remove") { app.remove_purchase() }
     }
-    :change | :swaps | :deposit | :rolls => {}
+    :change | :swaps | :deposit | :rolls | :slips => {}
+    :history => {
+      if ui.is_pressed(:enter, help: "see slips") { app.show_selected_closing() }
+      if ui.is_pressed(:char('r'), help: "reopen last") { app.question = :reopen }
+    }
   }
+
+  if app.tab != :history and ui.is_pressed(:enter) { app.next_field() }
 }
 
 fn status_line(app: App) {
@@ -80,11 +131,8 @@ fn cell_keys(edit app: App) {
   if ui.is_pressed(:backspace) { app.delete_char() }
   if ui.is_pressed(:escape) { app.cancel_typing() }
   if ui.is_pressed(:delete) { app.clear_cell() }
-  if ui.is_pressed(:enter) { app.next_field() }
   if ui.is_pressed(:up) { app.move(-1, 0) }
   if ui.is_pressed(:down) { app.move(1, 0) }
   if ui.is_pressed(:left) { app.move(0, -1) }
   if ui.is_pressed(:right) { app.move(0, 1) }
-  if ui.is_pressed(:page_up) { app.move(-page_rows, 0) }
-  if ui.is_pressed(:page_down) { app.move(page_rows, 0) }
 }

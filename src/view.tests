@@ -2,12 +2,13 @@
 import ./book { Book, Entry }
 import ./cash { Cash }
 import ./replay { Purchase }
-import ./samples { evening_book }
+import ./samples { closing_time, evening_book }
 import ./sheet { Cursor }
 
 const down = "\x1b[B"
 const up = "\x1b[A"
 const right = "\x1b[C"
+const page_down = "\x1b[6~"
 const back_tab = "\x1b[Z"
 const delete = "\x1b[3~"
 const escape = "\x1b"
@@ -17,7 +18,10 @@ data Screen { app: App, text: Text, has_quit: Bool }
 fn after_typing(keys: Str, take book: Book = Book.new(), size: (Int, Int) = (80, 24)) -> Screen {
   var app = App.new(book), session = ui.Session.new(size)
   session.send_keys(keys, uses_alt: false)
-  frame = session.render((edit provider) => with ui.View = edit provider { show(edit app) })
+  frame = session.render((edit provider) => with ui.View = edit provider {
+    show(edit app, closing_time())
+  })
+
   Screen { app, text: frame.text(), has_quit: session.has_quit() }
 }
 
@@ -87,4 +91,61 @@ test "it says so if there's nothing to swap" {
   var book = evening_book()
   book.entries.truncate(1)
   expect after_typing("\t\t\t", book).text.contains("nothing to swap")
+}
+
+test "closing asks first, and then shows the slips" {
+  question = after_typing("c\r", evening_book())
+  expect question.text.contains("Drawer 1: short $50.00")
+    and question.text.contains("Deposit: $570.00")
+  expect after_typing("c" + each("n", escape) + "y", evening_book()).app.book == evening_book()
+
+  closed = after_typing("cy", evening_book())
+  expect closed.app.book.closings.size == 1 and closed.text.contains("Closing #1 2027-01-08 21:40")
+  expect after_typing("cy{page_down}{page_down}", evening_book()).text.contains("Signed")
+}
+
+test "a day isn't closed without its sales, so it can't be closed twice by mistake" {
+  screen = after_typing("cyc", evening_book())
+  expect screen.text.contains("Enter every drawer's cash sales") and screen.app.question is none
+}
+
+test "the history leads to a closing's slips, and can reopen the last one" {
+  expect after_typing("cy\t{down}{down}\r", evening_book()).app.shown_closing == 0
+  expect after_typing("cy\t\r", evening_book()).app.tab == :history
+
+  reopened = after_typing("cy\try", evening_book())
+  expect reopened.app.book == evening_book() and reopened.app.tab == :count
+  expect after_typing("{back_tab}ry").text.contains("No day has been closed")
+}
+
+type Presses = List<u8> where it.size <= 40
+
+test "no keys upset the screen, whatever its size" (presses: Presses, columns: u8, rows: u8) {
+  keys: List<Text> = [
+    "\t",
+    "\t\t\t",
+    back_tab,
+    up,
+    down,
+    right,
+    page_down,
+    delete,
+    escape,
+    "\r",
+    "0\r",
+    "35\r",
+    ".",
+    "a",
+    "x",
+    "c",
+    "cy",
+    "y",
+    "n",
+    "r",
+    "p",
+  ]
+  typed = presses.map(press => keys[press % keys.size]).join("")
+  app = after_typing(typed, evening_book(), (columns, rows % 40)).app
+  expect app.plan == app.book.proposal()
+  expect app.sheet().moved(app.cursor, 0, 0) == app.cursor
 }
