@@ -35,6 +35,8 @@ pub type App {
   pub question: Question? = none,
   // This is shown until the next key.
   pub notice: Notice? = none,
+  // The closings whose slips are waiting to be printed.
+  pub to_print: List<Size> = [],
   pub is_unsaved: Bool = false,
   // This is shown until a save succeeds.
   pub save_error: Text? = none,
@@ -143,18 +145,26 @@ pub fn App.close(edit self, now: LocalTime) {
   @question = none
   @book.close(now) catch refusal { return @warn(refusal.message) }
   @open(:slips, closing: @book.closings.size - 1)
+  @print_shown_closing()
   @note_change()
 }
 
 pub fn App.reopen(edit self) {
   @question = none
   @book.reopen() catch refusal { return @warn(refusal.message) }
+  @to_print.retain(at => at < @book.closings.size)
   @open(:count)
   @note_change()
 }
 
 pub fn App.show_selected_closing(edit self) {
   if sheets.closing_in_row(@book, @cursor.row) is some(at) { @open(:slips, closing: at) }
+}
+
+// Only a closed day is printed, so that paper always matches the book.
+pub fn App.print_shown_closing(edit self) {
+  at = @shown_closing else return @warn("These slips are printed when you close the day.")
+  @to_print.push_unique(at)
 }
 
 // Every change to the book is followed by this.

@@ -9,7 +9,8 @@ import system
 import terminal
 import zone { Zone }
 import extra/term_ui as ui
-import ./app { App }
+import ./app { App, Notice }
+import ./printer
 import ./storage
 import ./view
 
@@ -30,11 +31,21 @@ fn save_changes(folder: Path, edit app: App) {
   (app.is_unsaved, app.save_error) = (false, none)
 }
 
-// The count goes on after a save has failed, and the save is tried again.
-fn autosave(folder: Path, edit app: App) {
-  if app.is_unsaved and ui.every("save", save_interval) {
-    save_changes(folder, edit app) catch e { app.save_error = "{e}" }
+fn print_waiting(folder: Path, edit app: App) {
+  for at in replace(edit app.to_print, []) { printer.print(folder, app.book, at) }
+}
+
+// The count goes on after a save has failed, and the save is tried again. Slips wait for it, so
+// that nobody acts on a closing that isn't on record.
+fn save_and_print(folder: Path, edit app: App) {
+  save_changes(folder, edit app) catch e {
+    app.save_error = "{e}"
+    return
   }
+
+  if app.to_print.is_empty() { return }
+  print_waiting(folder, edit app) catch e { return app.warn(e.message) }
+  app.notice = Notice { text: "The slips have gone to the printer.", is_problem: false }
 }
 
 // Takes over the terminal, runs the view until it ends, and then puts the terminal back.
@@ -43,7 +54,8 @@ fn run_on_screen(folder: Path, local: Zone, edit app: App) -> ui.Ending {
   (ending, received) = terminal.full_screen(time_to_stop, screen => with ScreenIo = screen.io() {
     ui.run(edit app, options, (edit draft, edit provider) => with ui.View = edit provider {
       view.show(edit draft, local.to_local(Clock.now()))
-      autosave(folder, edit draft)
+      has_work = draft.is_unsaved or not draft.to_print.is_empty()
+      if has_work and ui.every("save", save_interval) { save_and_print(folder, edit draft) }
     })
   })
 
@@ -84,6 +96,8 @@ fn run(folder: Path) -> ui.Ending {
   save_changes(folder, edit app) catch e {
     fail Failure { message: "the latest changes weren't saved: {e}" }
   }
+
+  print_waiting(folder, edit app) catch e { fail Failure { message: "{e.message}" } }
 
   ending
 }

@@ -1,9 +1,14 @@
 // These tests run the real main on a simulated machine, where waiting takes no time.
+import exec { Script }
 import tasks
 import extra/tui
+import ./book { Book }
+import ./samples { evening_book }
 import server/scenarios {
   HostProcess, becomes_true, main_host, read_file, start_command, write_file,
 }
+
+with scenarios
 
 fn screen(till: HostProcess) -> Text {
   var pane = tui.Pane.new(80, 24, 0)
@@ -23,7 +28,7 @@ fn start() -> HostProcess {
   till
 }
 
-test "the count is still there after the program ends, however it ends" with scenarios {
+test "the count is still there after the program ends, however it ends" {
   scenarios.run(main, autostart: false, () => {
     till = start()
     press(till, "750\r2\r", "$2,000.00")
@@ -43,7 +48,7 @@ test "the count is still there after the program ends, however it ends" with sce
   })
 }
 
-test "q is a success, and Ctrl-C isn't" with scenarios {
+test "q is a success, and Ctrl-C isn't" {
   scenarios.run(main, autostart: false, () => {
     (key, code) = each(("q", 0), ("\x03", 130))
     till = start()
@@ -52,7 +57,7 @@ test "q is a success, and Ctrl-C isn't" with scenarios {
   })
 }
 
-test "a second copy can't open the same folder" with scenarios {
+test "a second copy can't open the same folder" {
   scenarios.run(main, autostart: false, () => {
     first = start()
     second = start_command("shop", has_terminal: true)
@@ -61,7 +66,7 @@ test "a second copy can't open the same folder" with scenarios {
   })
 }
 
-test "a damaged book is reported and left alone" with scenarios {
+test "a damaged book is reported and left alone" {
   scenarios.run(main, autostart: false, () => {
     write_file("shop/book.json", "flour, eggs")
     till = start_command("shop", has_terminal: true)
@@ -70,7 +75,7 @@ test "a damaged book is reported and left alone" with scenarios {
   })
 }
 
-test "a failed save is shown, and tried again until it works" with scenarios {
+test "a failed save is shown, and tried again until it works" {
   scenarios.run(main, autostart: false, () => {
     till = start()
     main_host().edit_disk(disk => disk.free_bytes = 0)
@@ -81,7 +86,7 @@ test "a failed save is shown, and tried again until it works" with scenarios {
   })
 }
 
-test "quitting with changes that can't be saved is a failure" with scenarios {
+test "quitting with changes that can't be saved is a failure" {
   scenarios.run(main, autostart: false, () => {
     till = start()
     main_host().edit_disk(disk => disk.free_bytes = 0)
@@ -90,9 +95,52 @@ test "quitting with changes that can't be saved is a failure" with scenarios {
   })
 }
 
-test "it says so if there's no terminal" with scenarios {
+test "it says so if there's no terminal" {
   scenarios.run(main, autostart: false, () => {
     result = scenarios.run_command("shop")
     expect result.exit_code == 1 and result.stderr.contains("can't use the terminal")
+  })
+}
+
+fn start_in_the_evening(printer_exit_code: u8 = 0) -> HostProcess {
+  Exec.register("lp", Script { code: printer_exit_code })
+  write_file("shop/book.json", json.encode(evening_book()))
+  start()
+}
+
+fn closings_saved() -> Size {
+  json.decode<Book>(read_file("shop/book.json") else panic("there's a book")).closings.size
+}
+
+test "closing saves the day and prints its slips, and p prints them again" {
+  scenarios.run(main, autostart: false, () => {
+    till = start_in_the_evening()
+    press(till, "cy", "gone to the printer")
+    expect closings_saved() == 1 and Exec.calls == [["lp", "--", "./shop/slips/1.txt"]]
+    expect read_file("shop/slips/1.txt") is some(paper)
+      and paper.split('\x0c').map(slip => slip.cut('\n').0) == ["DRAWER 1", "DRAWER 2", "BANK"]
+
+    till.type_text("pq")
+    expect till.wait_for_exit(1s) == 0 and Exec.calls.size == 2
+  })
+}
+
+test "if the printer fails, the day is still closed and the slips are in a file" {
+  scenarios.run(main, autostart: false, () => {
+    press(start_in_the_evening(printer_exit_code: 1), "cy", "The slips are in shop/slips/1.txt")
+    expect closings_saved() == 1 and read_file("shop/slips/1.txt") is not none
+  })
+}
+
+test "slips aren't printed until the closing has been saved" {
+  scenarios.run(main, autostart: false, () => {
+    till = start_in_the_evening()
+    main_host().edit_disk(disk => disk.free_bytes = 0)
+    press(till, "cy", "Not saved")
+    expect closings_saved() == 0 and Exec.calls.is_empty()
+
+    main_host().edit_disk(disk => disk.free_bytes = 1 << 20)
+    press(till, "", "gone to the printer")
+    expect closings_saved() == 1 and Exec.calls.size == 1
   })
 }

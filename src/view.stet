@@ -102,7 +102,8 @@ fn tab_keys(edit app: App) {
       if ui.is_pressed(:char('a'), help: "add") { app.add_purchase() }
       if ui.is_pressed(:char('x'), help: "remove") { app.remove_purchase() }
     }
-    :change | :swaps | :deposit | :rolls | :slips => {}
+    :change | :swaps | :deposit | :rolls => {}
+    :slips => if ui.is_pressed(:char('p'), help: "print") { app.print_shown_closing() }
     :history => {
       if ui.is_pressed(:enter, help: "see slips") { app.show_selected_closing() }
       if ui.is_pressed(:char('r'), help: "reopen last") { app.question = :reopen }

@@ -149,3 +149,10 @@ test "no keys upset the screen, whatever its size" (presses: Presses, columns: u
   expect app.plan == app.book.proposal()
   expect app.sheet().moved(app.cursor, 0, 0) == app.cursor
 }
+
+test "only a day that is closed gets printed" {
+  proposal = after_typing("{back_tab}{back_tab}p", evening_book())
+  expect proposal.text.contains("printed when you close") and proposal.app.to_print.is_empty()
+  expect after_typing("cyp", evening_book()).app.to_print == [0]
+  expect after_typing("cy\try", evening_book()).app.to_print.is_empty()
+}

@@ -1,0 +1,30 @@
+// Prints a closing's slips.
+import exec { any_argument }
+import io
+import ./book { Book }
+import ./slips { closing_slips, printable }
+
+const print_timeout = 10s
+
+pub data NotPrinted { message: Text }
+
+// Sends the slips of the closing at this position to the default printer. They're saved as a file
+// first, for a shop that has none.
+pub fn print(folder: Path, book: Book, at: Size) {
+  file: Path = "{folder}/slips/{at + 1}.txt"
+  {
+    io.make_folders("{folder}/slips")
+    io.save(file, printable(closing_slips(at, book.closings[at])))
+  } catch e {
+    fail NotPrinted { message: "Not printed: {e}" }
+  }
+
+  saved = "The slips are in {file.display()}"
+  result = exec.run("lp -- {any_argument(file)}", timeout: print_timeout) catch e {
+    fail NotPrinted { message: "Not printed. {saved}. {e}" }
+  }
+
+  if result.status is not :exited(0) {
+    fail NotPrinted { message: "Not printed, as lp failed. {saved}" }
+  }
+}
