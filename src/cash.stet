@@ -100,6 +100,19 @@ pub fn Cash.beyond(self, other: Cash) -> Cash {
   rest
 }
 
+pub fn Cash.bills(self) -> Cash {
+  claim every kind: Denomination {
+    result.count(kind) == if kind.is_coin { 0 } else { @count(kind) }
+  }
+
+  var bills = self
+  for kind in Denomination.all {
+    if kind.is_coin { bills.set(kind, 0) }
+  }
+
+  bills
+}
+
 // The pieces that both heaps have.
 pub fn Cash.shared_with(self, other: Cash) -> Cash { @minus(@beyond(other)) }
 

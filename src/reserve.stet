@@ -79,12 +79,7 @@ pub fn to_bank(need: Cash, held: Cash) -> Cash {
     result.count(kind) <= if kind.is_coin { 0 } else { max(held.count(kind) - need.count(kind), 0) }
   }
 
-  var bills = spare(need, held)
-  for kind in Denomination.all {
-    if kind.is_coin { bills.set(kind, 0) }
-  }
-
-  bills
+  spare(need, held).bills()
 }
 
 // The coins to order for a drawer that keeps `kept`.

@@ -50,7 +50,9 @@ fn trade(offered: Cash, buyer_spare: Cash, goods: Cash, seller_spare: Cash) -> (
     bought = goods.minus(left_out)
     if bought.is_empty() { continue }
 
-    (payment, change) = pay(owed, purse, seller_spare.minus(bought)) else continue
+    // Paying in bills leaves the buyer's spare coins for a drawer that lacks them.
+    float = seller_spare.minus(bought)
+    (payment, change) = pay(owed, purse.bills(), float) else pay(owed, purse, float) else continue
     from_buyer = offered.plus(payment)
     from_seller = bought.plus(change)
     both_ways = from_buyer.shared_with(from_seller)

@@ -30,6 +30,14 @@ test "a large bill gets change" {
     == (heap([(1, :bill_500)]), heap([(15, :coin_2), (2, :bill_200), (1, :bill_50), (1, :bill_20)]))
 }
 
+test "coins pay for a swap only if bills can't" {
+  seller = trader([], [(3, :bill_20), (1, :bill_100)])
+  rich = trader([(3, :bill_20)], [(1, :bill_200), (60, :coin_1)])
+  expect find_swap(rich, seller) == (heap([(60, :coin_1)]), heap([(3, :bill_20)]))
+  expect find_swap(rich, trader([], [(5, :bill_20), (1, :bill_100)]))
+    == (heap([(1, :bill_200)]), heap([(5, :bill_20), (1, :bill_100)]))
+}
+
 test "a drawer that can't pay for everything takes the smallest coins" {
   buyer = trader([(20, :coin_1), (6, :coin_10)], [(1, :bill_50)])
   seller = trader([], [(20, :coin_1), (6, :coin_10)])
