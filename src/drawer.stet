@@ -4,8 +4,11 @@ import ./cash { Cash, Pesos }
 // These limits are far above a day at one register, so they only catch slips of the keyboard.
 pub const max_count = 9_999
 pub type Sales = Pesos where 0 <= it <= 999_999.99
-pub type Opening = Pesos where 0 <= it <= 999_999_999.99
 pub type Counted = Cash where it.counts.all(count => count <= max_count)
+
+// This has to fit the change for the most customers that `Sales` allows, which is two million, at
+// a little over $1,000 each.
+pub type Opening = Pesos where 0 <= it <= 9_999_999_999.99
 
 pub data Drawer {
   // What it held when the day began.

@@ -18,7 +18,7 @@ pub type Field =
 
 pub table Rejection | message: Str {
   bad_count         | "A count is a whole number, up to 9,999."
-  bad_opening       | "The opening cash is in pesos and centavos, up to $999,999,999.99."
+  bad_opening       | "The opening cash is in pesos and centavos, up to $9,999,999,999.99."
   bad_sales         | "Sales are in pesos and centavos, up to $999,999.99."
   bad_price         | "A price or a payment goes in steps of 50c, from $0.50 to $99,999.50."
   underpaid         | "The payment can't be less than the price."
@@ -35,6 +35,8 @@ pub fn enter(edit book: Book, field: Field, typed: Str) {
       count = if typed.is_empty() { 0 } else { read_count(typed) else fail Rejection.bad_count }
       var counted = book.entries[at].counted
       counted.set(kind, count)
+
+      // allow(slow-guard): there are only twelve counts.
       book.entries[at].counted = counted
     }
     :opening(at) => book.entries[at].opening = if typed.is_empty() {

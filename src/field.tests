@@ -26,7 +26,7 @@ test "a number that doesn't fit its field is rejected" {
     each("10000", "1.5", "9".repeat(30)),
   ) fails :bad_count
   expect enter(edit book, :sales(0), each("1000000", "1.005", "1.2.3", ".")) fails :bad_sales
-  expect enter(edit book, :opening(0), "1000000000") fails :bad_opening
+  expect enter(edit book, :opening(0), "10000000000") fails :bad_opening
 }
 
 test "a purchase's price is one that coins can pay, and its payment always covers it" {

@@ -1,0 +1,80 @@
+#!/usr/bin/env python3
+"""Closes a day in the built program, $PROGRAM, with the largest numbers and a ten-year history."""
+import fcntl
+import json
+import os
+import pty
+import signal
+import struct
+import subprocess
+import termios
+import time
+
+signal.alarm(120)  # A program that never quits fails the test.
+
+# This stands in for the printer, so that the test never uses paper.
+os.mkdir("bin")
+with open("bin/lp", "w") as file:
+    file.write('#!/bin/sh\ncat "$2" > paper.txt\n')
+os.chmod("bin/lp", 0o755)
+environment = {**os.environ, "PATH": os.path.abspath("bin") + os.pathsep + os.environ["PATH"]}
+
+
+def type_keys(folder, keys):
+    """Types the keys and then q, and returns the book that was saved."""
+    started = time.time()
+    keyboard, terminal = pty.openpty()
+    fcntl.ioctl(terminal, termios.TIOCSWINSZ, struct.pack("4H", 24, 80, 0, 0))
+    program = subprocess.Popen(
+        [os.environ["PROGRAM"], folder], stdin=terminal, stdout=terminal, env=environment
+    )
+    os.close(terminal)
+    screen = b""
+    while b"Opened with" not in screen:
+        screen += os.read(keyboard, 4096)
+
+    os.write(keyboard, keys.encode() + b"q")
+    try:
+        while os.read(keyboard, 4096):
+            pass
+    except OSError:
+        pass  # On Linux, this is how a read says that the program has closed the terminal.
+
+    assert program.wait() == 0
+    print(f"{folder}: {time.time() - started:.1f} s")
+    with open(f"{folder}/book.json") as file:
+        return json.load(file)
+
+
+def write_book(folder, book):
+    os.makedirs(folder, exist_ok=True)
+    with open(f"{folder}/book.json", "w") as file:
+        json.dump(book, file)
+
+
+# Twenty drawers with the most sales. Half are full of coins, and half of bills.
+entries = [
+    {"sales": 999999.99, "counted": {"counts": [9999 * (at % 2)] * 6 + [9999 * (1 - at % 2)] * 6}}
+    for at in range(20)
+]
+write_book("full", {"entries": entries})
+book = type_keys("full", "\t" * 8 + "cy")
+assert len(book["closings"][0]["plan"]["settlement"]["swaps"]) >= 10
+with open("paper.txt") as file:
+    assert len(file.read().split("\f")) == 21
+
+# The greatest need for change: two million customers each pay for 50c with $1,000.
+purchases = [{"price": 0.5, "paid": 1000, "customers": 999}]
+write_book("greedy", {"entries": [{"sales": 999999.99}], "purchases": purchases})
+book = type_keys("greedy", "cy")
+assert book["entries"][0]["opening"] >= 2_000_000 * 999.5, book["entries"]
+
+# Ten years of closings, and then one more.
+write_book("years", {"entries": [{**entry, "sales": 5000} for entry in entries[:3]]})
+book = type_keys("years", "cy")
+book["closings"] *= 3650
+for entry in book["entries"]:
+    entry["sales"] = 5000
+write_book("years", book)
+book = type_keys("years", "cy\t" + "\x1b[6~" * 20)
+assert len(book["closings"]) == 3651
