@@ -2,7 +2,7 @@
 import ./cash { Cash, Denomination }
 import ./drawer { Drawer }
 import ./replay { Purchases, change_needed }
-import ./reserve { RollSizes, covers, spare, to_bank, to_order }
+import ./reserve { RollSizes, covers, is_whole_rolls, spare, to_bank, to_order }
 import ./settlement { Settlement, Swap, Till }
 import ./swaps { Trader, find_swap }
 
@@ -23,6 +23,7 @@ pub fn propose(drawers: [Drawer], purchases: Purchases, rolls: RollSizes) -> Pla
   claim every at, till in result.settlement.tills {
     keeps_its_change(till, result.needs[at])
       and covers(till.kept, result.ordered[at], result.needs[at])
+      and is_whole_rolls(result.ordered[at], rolls)
   }
 
   needs = drawers.map(drawer => change_needed(purchases, drawer.sales_tomorrow))
@@ -32,6 +33,7 @@ pub fn propose(drawers: [Drawer], purchases: Purchases, rolls: RollSizes) -> Pla
     invariant every other, till in settlement.tills { keeps_its_change(till, needs[other]) }
     invariant every done in 0..at {
       covers(settlement.tills[done].kept, ordered[done], needs[done])
+        and is_whole_rolls(ordered[done], rolls)
     }
 
     settlement.bank(at, to_bank(need, settlement.tills[at].kept))

@@ -30,6 +30,12 @@ pub spec fn covers(kept: Cash, ordered: Cash, need: Cash) -> Bool {
   }
 }
 
+pub spec fn is_whole_rolls(order: Cash, rolls: RollSizes) -> Bool {
+  every kind in Denomination.all {
+    if kind.is_coin { order.count(kind) % rolls.of(kind) == 0 } else { order.count(kind) == 0 }
+  }
+}
+
 // What a drawer should open with, if it can get only the bills in `available`. Bills can't be
 // ordered, so each that's missing is made up of the next smaller pieces, down to coins.
 pub fn reserve_for(need: Cash, available: Cash) -> Cash {
@@ -86,14 +92,12 @@ pub fn to_bank(need: Cash, held: Cash) -> Cash {
 pub fn to_order(need: Cash, kept: Cash, rolls: RollSizes) -> Cash {
   claim covers(kept, result, need)
 
-  // They're whole rolls, and with one roll fewer the drawer wouldn't have its reserve.
+  claim is_whole_rolls(result, rolls)
+
+  // With one roll fewer, the drawer wouldn't have its reserve.
   claim every kind: Denomination {
     if kind.is_coin and result.count(kind) > 0 {
-      result.count(kind) % rolls.of(kind) == 0
-        and kept.count(kind) + result.count(kind) - rolls.of(kind)
-          < reserve_for(need, kept).count(kind)
-    } else {
-      result.count(kind) == 0
+      kept.count(kind) + result.count(kind) - rolls.of(kind) < reserve_for(need, kept).count(kind)
     }
   }
 
