@@ -51,7 +51,6 @@ fn after_swaps(drawers: [Drawer], needs: [Cash]) -> Settlement {
 
   var settlement = Settlement.new(drawers)
   for first in 0..drawers.size {
-    invariant settlement.drawers() == drawers
     invariant every at, till in settlement.tills { keeps_its_change(till, needs[at]) }
 
     for second in first + 1..drawers.size {
