@@ -2,8 +2,11 @@
 
 ## Open questions
 - **Should spare coins ever be banked?** The spec calls them precious, so none is. If a shop took in more coins than it gave out, they would pile up.
-- **How are the rolls paid for?** Taken here to be charged to the bank account, so the deposit isn't reduced, and to be in the drawers by the next closing.
+- **How are the rolls paid for?** Taken here to be charged to the bank account, so the deposit isn't reduced, and to be in the drawers by the next closing. If they don't come, the manager has to lower "Opened with", or the drawer shows short.
 - **What about 10¢ and 20¢ coins?** They're left out, since shops round cash to 50¢.
+- **Is cash ever paid out of a drawer, as to a supplier?** There's no row for it, so it has to be taken off the cash sales.
+- **Are the starting purchases and roll sizes right?** The spec gives none, so they're guesses that the manager can change.
+- **Should the screen and slips be in Spanish?** They're in English, like the spec.
 
 ## Rules that must always hold
 1. Every coin and bill that I counted ends up in exactly one drawer or in the deposit.
@@ -12,3 +15,19 @@
 4. No coin goes to the bank, and no drawer gives up change that it needs tomorrow.
 5. The order is in whole rolls: enough for tomorrow's change, and not a roll more.
 6. What I've entered, and every day that I've closed, is still there when I come back.
+
+## Other rules
+- A shortage is the opening cash plus the cash sales, less the count. It isn't carried into the next day, and a surplus is never set against it.
+- A drawer's need is the fewest pieces that get it through each of 20 replayed days. Each day draws purchases at random until tomorrow's sales are reached, and is the same on every run.
+- In the replay, customers pay and get change in the fewest pieces, with twenties as bills. What they pay is available to later customers.
+- A bill that a drawer needs and can't get is made up of smaller bills, and in the end of $20 and $10 coins, which can be ordered.
+- Each pair of drawers swaps at most once, and earlier drawers choose first. A drawer pays in bills if it can. The search may miss a swap that would save a roll.
+- Each roll goes whole to one drawer.
+- There's no plan, and the day can't be closed, until every drawer's sales are entered, even as 0.
+- Only the last drawer can be removed, and only when its column is clear. A drawer that's added later has that number's history.
+- The last closing can be reopened only while the next table has no counts or sales. It's planned afresh when it's closed again.
+- Slips are printed only for a closing that has been saved. A closing is numbered, and dated by the computer's local time.
+- A count goes up to 9,999, a drawer's sales up to $999,999.99, a price or a payment up to $99,999.50 in steps of 50¢, and a roll or a purchase's customers up to 999.
+- Raising a price above its payment raises the payment to match.
+- A failed save is shown in red and retried. Quitting while it still fails loses those changes, says so and exits with 1.
+- Only one copy of the program can have a folder open.
