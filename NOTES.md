@@ -1,12 +1,7 @@
 # Notes
 
 ## Open questions
-- **Should spare coins ever be banked?** The spec calls them precious, so none is. If a shop took in more coins than it gave out, they would pile up.
-- **How are the rolls paid for?** Taken here to be charged to the bank account, so the deposit isn't reduced, and to be in the drawers by the next closing. If they don't come, the manager has to lower "Opened with", or the drawer shows short.
-- **What about 10¢ and 20¢ coins?** They're left out, since shops round cash to 50¢.
-- **Is cash ever paid out of a drawer, as to a supplier?** There's no row for it, so it has to be taken off the cash sales.
-- **Are the starting purchases and roll sizes right?** The spec gives none, so they're guesses that the manager can change.
-- **Should the screen and slips be in Spanish?** They're in English, like the spec.
+There are none.
 
 ## Rules that must always hold
 1. Every coin and bill that I counted ends up in exactly one drawer or in the deposit.
@@ -23,6 +18,11 @@
 - A bill that a drawer needs and can't get is made up of smaller bills, and in the end of $20 and $10 coins, which can be ordered.
 - Each pair of drawers swaps at most once, and earlier drawers choose first. A drawer pays in bills if it can. The search may miss a swap that would save a roll.
 - Each roll goes whole to one drawer.
+- Rolls are charged to the bank account, so they don't reduce the deposit, and are taken to be in the drawers by the next closing. If they don't come, the manager has to lower "Opened with", or the drawer shows short.
+- There are no 10¢ or 20¢ coins, since shops round cash to 50¢.
+- Cash that's paid out of a drawer, as to a supplier, has no row, and has to be taken off the cash sales.
+- The starting purchases and roll sizes are guesses, which the manager can change.
+- The screen and the slips are in English.
 - There's no plan, and the day can't be closed, until every drawer's sales are entered, even as 0.
 - Only the last drawer can be removed, and only when its column is clear. A drawer that's added later has that number's history.
 - The last closing can be reopened only while the next table has no counts or sales. It's planned afresh when it's closed again.
