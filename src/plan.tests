@@ -68,3 +68,65 @@ test "a swap is never empty, sends nothing both ways, and has a drawer that lack
     })
   }
 }
+
+// With these, sales of $120 need ten each of $20 bills, $10, $5, $2 and $1.
+const pastries: Purchases = [Purchase { price: 12, paid: 50, customers: 1 }]
+
+// The counts go from the $1,000 down to the 50c, as they do on the screen.
+fn column(opening: Pesos, sales: Pesos, counts: [Int; 12]) -> Drawer {
+  var counted = Cash {}
+  for at, kind in Denomination.all.reversed() { counted.set(kind, counts[at]) }
+  Drawer { opening, sales, sales_tomorrow: sales, counted }
+}
+
+// It has $20 bills and $10 coins to spare, and lacks one $1.
+fn seller() -> Drawer { column(1_000, 120, [0, 0, 0, 0, 0, 30, 0, 40, 10, 10, 9, 0]) }
+
+// It has no $20 bills or $10 coins.
+fn buyer(hundreds: Int = 5, ones: Int = 11) -> Drawer {
+  column(461, 120, [0, 0, 0, hundreds, 0, 0, 0, 0, 10, 10, ones, 0])
+}
+
+fn Plan.shortages(self) -> List<Pesos> { @settlement.tills.map(till => till.drawer.shortage()) }
+
+const roll_of_ones = Cash.of([(50, :coin_1)])
+
+test "change is bought from a drawer, whether or not the buyer has an odd coin that it lacks" {
+  (ones, shortage) = each((11, Pesos(0)), (10, Pesos(1)))
+  plan = propose([seller(), buyer(ones: ones)], pastries, RollSizes {})
+  expect plan.ordered == [roll_of_ones, Cash {}]
+  expect plan.shortages() == [41, shortage]
+
+  from_first = Cash.of([(10, :bill_20), (10, :coin_10)])
+  from_second = Cash.of([(3, :bill_100)])
+  expect plan.settlement.swaps == [Swap { first: 0, second: 1, from_first, from_second }]
+}
+
+test "change is bought from a later drawer too" {
+  plan = propose([buyer(), seller()], pastries, RollSizes {})
+  expect plan.ordered == [Cash {}, roll_of_ones]
+  expect plan.shortages() == [0, 41]
+}
+
+test "one drawer sells change to two others" {
+  plan = propose([seller(), buyer(), buyer()], pastries, RollSizes {})
+  expect plan.ordered == [roll_of_ones, Cash {}, Cash {}]
+  expect plan.settlement.swaps.map(swap => (swap.first, swap.second)) == [(0, 1), (0, 2)]
+  expect plan.shortages() == [41, 0, 0]
+}
+
+test "rolls are ordered for a drawer that can't pay for a swap" {
+  plan = propose([seller(), buyer(hundreds: 0)], pastries, RollSizes {})
+  expect plan.settlement.swaps.is_empty()
+  expect plan.ordered == [roll_of_ones, Cash.of([(20, :coin_20), (25, :coin_10)])]
+  expect plan.shortages() == [41, 500]
+}
+
+test "on an ordinary day, no $10 coins are ordered while a drawer has them to spare" {
+  drawers = [
+    column(0, 5_200, [0, 3, 6, 9, 11, 14, 2, 60, 9, 22, 30, 12]),
+    column(0, 6_100, [1, 4, 7, 12, 2, 3, 0, 8, 70, 140, 160, 80]),
+  ]
+  plan = propose(drawers, usual_purchases, RollSizes {})
+  expect plan.order().count(:coin_10) == 0
+}
