@@ -1,3 +1,4 @@
+import random
 import ./cash { Pesos }
 import ./replay { Purchase, days_replayed, for_each_customer, usual_purchases }
 
@@ -129,4 +130,97 @@ test "on an ordinary day, no $10 coins are ordered while a drawer has them to sp
   ]
   plan = propose(drawers, usual_purchases, RollSizes {})
   expect plan.order().count(:coin_10) == 0
+  expect plain_swap_left(plan) is none
+}
+
+// Tries every plain swap on a finished plan, and describes one that would save a roll.
+fn plain_swap_left(plan: Plan) -> Text? {
+  for buyer in 0..plan.needs.size {
+    for seller in 0..plan.needs.size {
+      if buyer == seller { continue }
+      ordered = count_rolls(plan.ordered[buyer].plus(plan.ordered[seller]), plan.rolls)
+      for (paid, bought) in all_plain_swaps(plan.still_spare(buyer), plan.still_spare(seller)) {
+        if plan.rolls_with(buyer, paid, bought) + plan.rolls_with(seller, bought, paid) < ordered {
+          return "{paid} from drawer {buyer + 1}, for {bought} from drawer {seller + 1}"
+        }
+      }
+    }
+  }
+
+  none
+}
+
+fn all_plain_swaps(purse: Cash, stock: Cash) -> List<(Cash, Cash)> {
+  var found = List<(Cash, Cash)>()
+  for bill in Denomination.all.filter(kind => not kind.is_coin) {
+    for piece in Denomination.all.filter(kind => kind.value < bill.value) {
+      for bills in 1..=purse.count(bill) {
+        pieces = bills * bill.value.units / piece.value.units
+        if pieces <= stock.count(piece) and piece.value * pieces == bill.value * bills {
+          found.push((Cash.of([(bills, bill)]), Cash.of([(pieces, piece)])))
+        }
+      }
+    }
+  }
+
+  found
+}
+
+// What a drawer holds once the swaps are made, and before anything is banked.
+fn Plan.held(self, at: Size) -> Cash {
+  @settlement.tills[at].kept.plus(@settlement.tills[at].banked)
+}
+
+// The pieces that were counted in a drawer, that no swap hands over, and that it can do without.
+fn Plan.still_spare(self, at: Size) -> Cash {
+  var own = @settlement.tills[at].drawer.counted
+  for swap in @settlement.swaps { own = own.minus(swap.given_by(at)) }
+  own.shared_with(spare(@needs[at], @held(at)))
+}
+
+// How many rolls would be ordered for a drawer after one more swap.
+fn Plan.rolls_with(self, at: Size, given: Cash, received: Cash) -> Int {
+  held = @held(at).minus(given).plus(received)
+  count_rolls(to_order(@needs[at], held.minus(to_bank(@needs[at], held)), @rolls), @rolls)
+}
+
+fn count_rolls(order: Cash, rolls: RollSizes) -> Int {
+  Denomination.all.sum(kind => if kind.is_coin { rolls.count_in(order, kind) } else { 0 })
+}
+
+// Two to five drawers, each of which has hardly any of some denominations and plenty of others.
+fn uneven_drawers(edit rng: random.Rng) -> List<Drawer> {
+  List.filled_by(rng.between(2, 5), _ => {
+    var counts = [0; 12]
+    for at in 0..12 {
+      counts[at] = rng.below(if rng.chance(0.5) { 4 } else { 10 + 15 * at })
+    }
+
+    column(0, Pesos(rng.below(3_000)), counts)
+  })
+}
+
+fn any_purchase(edit rng: random.Rng) -> Purchase {
+  price = Pesos.units(50 * rng.between(40, 400))
+  Purchase { price, paid: price + Pesos.units(50 * rng.below(2_000)), customers: 1 }
+}
+
+test "no roll is ordered that a plain swap would save" (seed: u32) {
+  var rng = random.new(seed)
+  for _ in 0..5 {
+    plan = propose(uneven_drawers(edit rng), usual_purchases, RollSizes {})
+    expect plain_swap_left(plan) is none
+  }
+}
+
+test "no plain swap is left, whatever the purchases and the roll sizes" (
+  seed: u32,
+  rolls: RollSizes,
+) {
+  var rng = random.new(seed)
+  for _ in 0..5 {
+    purchases = List.filled_by(rng.between(1, 3), _ => any_purchase(edit rng))
+    plan = propose(uneven_drawers(edit rng), purchases, rolls)
+    expect plain_swap_left(plan) is none
+  }
 }
