@@ -16,6 +16,8 @@ pub fn Swap.received_by(self, drawer: Size) -> Cash {
   if drawer == @first { @from_second } else if drawer == @second { @from_first } else { Cash {} }
 }
 
+fn Swap.pair(self) -> (Size, Size) { (@first, @second) }
+
 // A drawer as it was counted, and what has become of its money.
 pub data Till {
   drawer: Drawer,
@@ -90,6 +92,41 @@ pub fn Settlement.swap(edit self, swap: Swap) {
   @tills[swap.first] = @tills[swap.first].after_trade(swap.from_first, swap.from_second)
   @tills[swap.second] = @tills[swap.second].after_trade(swap.from_second, swap.from_first)
   @swaps.push(swap)
+}
+
+// Makes a swap, as part of the one that its two drawers already have, if there is one. Pieces that
+// would then go both ways stay where they were counted.
+pub fn Settlement.merge_swap(edit self, swap: Swap) {
+  proved require @allows(swap)
+  claim @tills.size == (old @tills).size
+  claim every at, till in @tills {
+    till.banked == (old @tills)[at].banked and every kind in Denomination.all {
+      till.kept.count(kind) + swap.given_by(at).count(kind)
+        == (old @tills)[at].kept.count(kind) + swap.received_by(at).count(kind)
+    }
+  }
+
+  at = @swaps.find_where(earlier => earlier.pair() == swap.pair()) else {
+    @swap(swap)
+    return @swaps.sort_by(listed => listed.pair())
+  }
+
+  from_first = @swaps[at].from_first.plus(swap.from_first)
+  from_second = @swaps[at].from_second.plus(swap.from_second)
+  both_ways = from_first.shared_with(from_second)
+  first = @tills[swap.first].after_trade(swap.from_first, swap.from_second)
+  second = @tills[swap.second].after_trade(swap.from_second, swap.from_first)
+  @tills[swap.first] = first.without_round_trip(both_ways)
+  @tills[swap.second] = second.without_round_trip(both_ways)
+  @swaps[at] = Swap {
+    ..swap,
+    from_first: from_first.minus(both_ways),
+    from_second: from_second.minus(both_ways),
+  }
+}
+
+fn Till.without_round_trip(self, pieces: Cash) -> Till {
+  Till { ..self, given: @given.minus(pieces), received: @received.minus(pieces) }
 }
 
 fn Till.after_trade(self, given: Cash, received: Cash) -> Till {

@@ -40,3 +40,28 @@ test "a swap can't use pieces that have gone, or that came from another drawer" 
   expect settlement.allows(Swap { first: 0, second: 2, from_first: twenty, from_second: fives })
   expect not settlement.allows(Swap { first: 1, second: 2, from_first: twenty, from_second: fives })
 }
+
+test "merged swaps are listed once for each pair of drawers, in the drawers' order" {
+  var settlement = three_drawers()
+  later = Swap { first: 0, second: 2, from_first: twenty, from_second: Cash.of([(4, :coin_5)]) }
+  earlier = Swap { first: 0, second: 1, from_first: twenty, from_second: two_tens }
+  settlement.merge_swap(later)
+  settlement.merge_swap(earlier)
+  expect settlement.swaps == [earlier, later]
+}
+
+test "pieces that a merged swap would send both ways stay in their own drawers" {
+  drawers = [Cash.of([(1, :bill_20), (5, :coin_10)]), Cash.of([(1, :bill_50), (2, :coin_10)])].map(
+    counted => Drawer { opening: 70, sales: 0, sales_tomorrow: 0, counted }
+  )
+  var merged = Settlement.new(drawers), direct = Settlement.new(drawers)
+  fifty = Cash.of([(1, :bill_50)])
+  five_tens = Cash.of([(5, :coin_10)])
+  merged.merge_swap(Swap { first: 0, second: 1, from_first: twenty, from_second: two_tens })
+  merged.merge_swap(Swap { first: 0, second: 1, from_first: five_tens, from_second: fifty })
+
+  from_first = Cash.of([(1, :bill_20), (3, :coin_10)])
+  direct.swap(Swap { first: 0, second: 1, from_first, from_second: fifty })
+  expect merged == direct
+  expect merged.tills[1].swappable() == two_tens
+}
