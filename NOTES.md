@@ -9,14 +9,16 @@ There are none.
 3. A shortage stays recorded against its own drawer, whatever is swapped.
 4. No coin goes to the bank, and no drawer gives up change that it needs tomorrow.
 5. The order is in whole rolls: enough for tomorrow's change, and not a roll more.
-6. What I've entered, and every day that I've closed, is still there when I come back.
+6. No roll is ordered that a plain swap would save. README.md says what a plain swap is.
+7. What I've entered, and every day that I've closed, is still there when I come back.
 
 ## Other rules
 - A shortage is the opening cash plus the cash sales, less the count. It isn't carried into the next day, and a surplus is never set against it.
 - A drawer's need is the fewest pieces that get it through each of 20 replayed days. Each day draws purchases at random until tomorrow's sales are reached, and is the same on every run.
 - In the replay, customers pay and get change in the fewest pieces, with twenties as bills. What they pay is available to later customers.
 - A bill that a drawer needs and can't get is made up of smaller bills, and in the end of $20 and $10 coins, which can be ordered.
-- Each pair of drawers swaps at most once, and earlier drawers choose first. A drawer pays in bills if it can. The search may miss a swap that would save a roll.
+- Each pair of drawers has at most one swap, in which no denomination goes both ways. Earlier drawers choose first.
+- First each pair trades what one lacks and the other can spare, paying in bills if it can. Then plain swaps are added to that, each the one that saves its two drawers the most rolls, with the fewest pieces.
 - Each roll goes whole to one drawer.
 - Rolls are charged to the bank account, so they don't reduce the deposit, and are taken to be in the drawers by the next closing. If they don't come, the manager has to lower "Opened with", or the drawer shows short.
 - There are no 10¢ or 20¢ coins, since shops round cash to 50¢.
@@ -26,6 +28,7 @@ There are none.
 - There's no plan, and the day can't be closed, until every drawer's sales are entered, even as 0.
 - Only the last drawer can be removed, and only when its column is clear. A drawer that's added later has that number's history.
 - The last closing can be reopened only while the next table has no counts or sales. It's planned afresh when it's closed again.
+- A day that's closed keeps its swaps and slips, even if the search would now find better ones.
 - Slips are printed only for a closing that has been saved. A closing is numbered, and dated by the computer's local time.
 - A count goes up to 9,999, a drawer's sales up to $999,999.99, a price or a payment up to $99,999.50 in steps of 50¢, and a roll or a purchase's customers up to 999.
 - Raising a price above its payment raises the payment to match.

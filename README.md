@@ -22,6 +22,18 @@ Tab and Shift-Tab turn the pages, the arrows and Page Up and Page Down move, and
 
 Press `c` and then `y` to close the day. The slips are saved in `data/slips/` and sent to the default printer with `lp`, and `p` prints them again. Tomorrow's table starts from what each drawer keeps, plus its rolls.
 
+## Which swaps it finds
+Once the proposed swaps are made, no plain swap is left that would lower the number of rolls in the order.
+- In a plain swap, one drawer hands over spare bills of one denomination. It gets exactly their value from another drawer, in spare pieces of one denomination of smaller value.
+- A piece is spare if it was counted in that drawer, hasn't been handed over, and the drawer can do without it tomorrow.
+
+The proposed swaps often mix denominations too, but the order isn't always the smallest possible. The search can miss a saving that takes:
+- mixed denominations, or coins for coins
+- two or more swaps, none of which saves a roll alone, as when two drawers each have half of what a third lacks
+- passing pieces on through a third drawer, or sharing out differently those that an earlier swap took.
+
+It counts rolls, and not what they cost.
+
 ## What's proved
 These hold for every plan that the program proposes:
 - Every counted coin and bill ends up in exactly one drawer or the deposit.
@@ -32,7 +44,7 @@ These hold for every plan that the program proposes:
 
 ## What's only tested
 - The estimate itself, and that a cashier who follows the plan never runs out of change on the replayed days.
-- That useful swaps are found, that spare bills are banked, and that the plan orders no roll too many.
+- That no plain swap that saves a roll is left, that spare bills are banked, and that the plan orders no roll too many.
 - That the screen and the slips show the plan's numbers, and that the keys put numbers where they belong.
 - Carrying the drawers over to tomorrow, saving, loading and printing. Printing is tested with a stand-in for `lp`, and not on paper.
 

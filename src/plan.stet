@@ -1,6 +1,7 @@
 // The proposal for a closing: the swaps, the deposit, and the order for rolls.
 import ./cash { Cash, Denomination }
 import ./drawer { Drawer }
+import ./plain_swaps { Market }
 import ./replay { Purchases, change_needed }
 import ./reserve { RollSizes, covers, is_whole_rolls, spare, to_bank, to_order }
 import ./settlement { Settlement, Swap, Till }
@@ -28,6 +29,7 @@ pub fn propose(drawers: [Drawer], purchases: Purchases, rolls: RollSizes) -> Pla
 
   needs = drawers.map(drawer => change_needed(purchases, drawer.sales_tomorrow))
   var settlement = after_swaps(drawers, needs), ordered = List<Cash>()
+  add_plain_swaps(edit settlement, needs, rolls)
   for at, need in needs {
     invariant settlement.drawers() == drawers and ordered.size == at
     invariant every other, till in settlement.tills { keeps_its_change(till, needs[other]) }
@@ -66,6 +68,35 @@ fn after_swaps(drawers: [Drawer], needs: [Cash]) -> Settlement {
   }
 
   settlement
+}
+
+// Makes plain swaps until none would save a roll. One can free pieces for another, so it goes round
+// the drawers again after any. That ends, since each lowers the order.
+fn add_plain_swaps(edit settlement: Settlement, needs: [Cash], rolls: RollSizes) {
+  require needs.size == settlement.tills.size
+  proved require every at, till in settlement.tills { keeps_its_change(till, needs[at]) }
+  claim settlement.drawers() == (old settlement).drawers()
+  claim every at, till in settlement.tills { keeps_its_change(till, needs[at]) }
+
+  loop {
+    var has_swapped = false
+    for buyer in 0..needs.size {
+      for seller in 0..needs.size {
+        if buyer == seller { continue }
+        market = Market {
+          buyer: as_trader(settlement.tills[buyer], needs[buyer]),
+          seller: as_trader(settlement.tills[seller], needs[seller]),
+          rolls,
+        }
+
+        plain = market.best_swap() else continue
+        settlement.merge_swap(Swap.between(buyer, plain.paid(), seller, plain.bought()))
+        has_swapped = true
+      }
+    }
+
+    if not has_swapped { return }
+  }
 }
 
 fn as_trader(till: Till, need: Cash) -> Trader {

@@ -188,6 +188,16 @@ fn count_rolls(order: Cash, rolls: RollSizes) -> Int {
   Denomination.all.sum(kind => if kind.is_coin { rolls.count_in(order, kind) } else { 0 })
 }
 
+// Each pair of drawers has at most one swap, which isn't empty, and sends nothing both ways.
+fn expect_tidy_swaps(plan: Plan) {
+  pairs = plan.settlement.swaps.map(swap => (swap.first, swap.second))
+  expect pairs.is_sorted() and Set.of(pairs).size == pairs.size
+  for swap in plan.settlement.swaps {
+    expect not swap.from_first.is_empty()
+    expect swap.from_first.shared_with(swap.from_second).is_empty()
+  }
+}
+
 // Two to five drawers, each of which has hardly any of some denominations and plenty of others.
 fn uneven_drawers(edit rng: random.Rng) -> List<Drawer> {
   List.filled_by(rng.between(2, 5), _ => {
@@ -210,6 +220,7 @@ test "no roll is ordered that a plain swap would save" (seed: u32) {
   for _ in 0..5 {
     plan = propose(uneven_drawers(edit rng), usual_purchases, RollSizes {})
     expect plain_swap_left(plan) is none
+    expect_tidy_swaps(plan)
   }
 }
 
@@ -222,5 +233,6 @@ test "no plain swap is left, whatever the purchases and the roll sizes" (
     purchases = List.filled_by(rng.between(1, 3), _ => any_purchase(edit rng))
     plan = propose(uneven_drawers(edit rng), purchases, rolls)
     expect plain_swap_left(plan) is none
+    expect_tidy_swaps(plan)
   }
 }

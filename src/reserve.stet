@@ -12,6 +12,10 @@ pub fn RollSizes.of(self, coin: Coin) -> RollSize { @sizes[Int(coin)] }
 // How many rolls the coins of one kind in an order come to.
 pub fn RollSizes.count_in(self, order: Cash, coin: Coin) -> Int { order.count(coin) / @of(coin) }
 
+pub fn RollSizes.total_in(self, order: Cash) -> Int {
+  Denomination.all.sum(kind => if kind.is_coin { @count_in(order, kind) } else { 0 })
+}
+
 pub fn RollSizes.set(edit self, coin: Coin, size: RollSize) { @sizes[Int(coin)] = size }
 
 // The value of the pieces that are no larger than `largest`.
@@ -108,6 +112,11 @@ pub fn to_order(need: Cash, kept: Cash, rolls: RollSizes) -> Cash {
   }
 
   order
+}
+
+// How many rolls a drawer would need ordered. Banking its spare bills makes no difference to that.
+pub fn rolls_lacking(need: Cash, held: Cash, rolls: RollSizes) -> Int {
+  rolls.total_in(to_order(need, held, rolls))
 }
 
 fn in_whole_rolls(lacking: Cash, rolls: RollSizes) -> Cash {

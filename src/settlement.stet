@@ -6,6 +6,15 @@ import ./drawer { Drawer }
 // A trade between two drawers, which are named by their positions.
 pub data Swap { first: Size, second: Size, from_first: Cash, from_second: Cash }
 
+// The drawers can be given in either order.
+pub fn Swap.between(one: Size, from_one: Cash, other: Size, from_other: Cash) -> Swap {
+  if one < other {
+    Swap { first: one, second: other, from_first: from_one, from_second: from_other }
+  } else {
+    Swap { first: other, second: one, from_first: from_other, from_second: from_one }
+  }
+}
+
 // What this swap takes out of a drawer.
 pub fn Swap.given_by(self, drawer: Size) -> Cash {
   if drawer == @first { @from_first } else if drawer == @second { @from_second } else { Cash {} }
