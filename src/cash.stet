@@ -39,6 +39,16 @@ pub fn Cash.of(pieces: [(Pieces, Denomination)]) -> Cash {
   cash
 }
 
+// A heap of one denomination.
+pub fn Cash.only(count: Pieces, kind: Denomination) -> Cash {
+  claim every other: Denomination { result.count(other) == if other == kind { count } else { 0 } }
+  claim result.value().units == count * kind.value.units
+
+  var cash = Cash {}
+  cash.set(kind, count)
+  cash
+}
+
 // The fewest pieces that make up an amount, with twenties as bills.
 pub fn Cash.fewest_for(amount: Payable) -> Cash {
   claim result.value() == amount

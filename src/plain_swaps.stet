@@ -12,9 +12,9 @@ fn is_smaller_than_bill(piece: Denomination, bill: Denomination) -> Bool {
   not bill.is_coin and piece.value < bill.value
 }
 
-pub fn PlainSwap.paid(self) -> Cash { Cash.of([(@bills, @bill)]) }
+pub fn PlainSwap.paid(self) -> Cash { Cash.only(@bills, @bill) }
 
-pub fn PlainSwap.bought(self) -> Cash { Cash.of([(@pieces, @piece)]) }
+pub fn PlainSwap.bought(self) -> Cash { Cash.only(@pieces, @piece) }
 
 // The smallest swap of two denominations, such as two $50s for five $20s. Every other is a
 // multiple.

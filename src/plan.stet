@@ -79,9 +79,18 @@ fn add_plain_swaps(edit settlement: Settlement, needs: [Cash], rolls: RollSizes)
   claim every at, till in settlement.tills { keeps_its_change(till, needs[at]) }
 
   loop {
+    invariant settlement.drawers() == (old settlement).drawers()
+    invariant every at, till in settlement.tills { keeps_its_change(till, needs[at]) }
+
     var has_swapped = false
     for buyer in 0..needs.size {
+      invariant settlement.drawers() == (old settlement).drawers()
+      invariant every at, till in settlement.tills { keeps_its_change(till, needs[at]) }
+
       for seller in 0..needs.size {
+        invariant settlement.drawers() == (old settlement).drawers()
+        invariant every at, till in settlement.tills { keeps_its_change(till, needs[at]) }
+
         if buyer == seller { continue }
         market = Market {
           buyer: as_trader(settlement.tills[buyer], needs[buyer]),

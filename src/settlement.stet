@@ -135,6 +135,12 @@ pub fn Settlement.merge_swap(edit self, swap: Swap) {
 }
 
 fn Till.without_round_trip(self, pieces: Cash) -> Till {
+  claim result.drawer == @drawer and result.kept == @kept and result.banked == @banked
+  claim every kind in Denomination.all {
+    result.given.count(kind) == @given.count(kind) - pieces.count(kind)
+      and result.received.count(kind) == @received.count(kind) - pieces.count(kind)
+  }
+
   Till { ..self, given: @given.minus(pieces), received: @received.minus(pieces) }
 }
 
