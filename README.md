@@ -40,11 +40,14 @@ These hold for every plan that the program proposes:
 - Both sides of a swap are worth the same. All of a drawer's swaps together use only pieces that were counted in it.
 - What a drawer keeps and banks is worth just what was counted in it, so no swap moves a shortage. Closing records each drawer's own count, opening cash and sales, and only reopening removes or changes a closing.
 - No coin is banked, and no drawer gives up a piece that the estimate says it needs.
+- Once the swaps are made, no plain swap is left that would lower the number of rolls that its two drawers lack.
 - The order is in whole rolls. With them, each drawer has every coin in its estimate, and every bill or its value in smaller pieces.
 
 ## What's only tested
 - The estimate itself, and that a cashier who follows the plan never runs out of change on the replayed days.
-- That no plain swap that saves a roll is left, that spare bills are banked, and that the plan orders no roll too many.
+- That spare bills are banked, and that the plan orders no more rolls than the drawers lack after the swaps.
+- That a drawer's spare pieces are all that it can do without, and that useful mixed swaps are found.
+- That each pair of drawers has at most one swap, with no denomination going both ways, and that the search ends.
 - That the screen and the slips show the plan's numbers, and that the keys put numbers where they belong.
 - Carrying the drawers over to tomorrow, saving, loading and printing. Printing is tested with a stand-in for `lp`, and not on paper.
 

@@ -41,7 +41,10 @@ pub fn Cash.of(pieces: [(Pieces, Denomination)]) -> Cash {
 
 // A heap of one denomination.
 pub fn Cash.only(count: Pieces, kind: Denomination) -> Cash {
-  claim every other: Denomination { result.count(other) == if other == kind { count } else { 0 } }
+  claim every other: Denomination {
+    result.count(other) == if other == kind { count } else { 0 }
+  }
+
   claim result.value().units == count * kind.value.units
 
   var cash = Cash {}

@@ -1,7 +1,9 @@
 // Finds the plain swaps that save rolls.
 import ./cash { Cash, Denomination, Pieces }
-import ./reserve { RollSizes, rolls_lacking }
+import ./reserve { RollSizes, reserve_for, rolls_between, rolls_lacking, rolls_of, spare }
 import ./swaps { Trader }
+
+part proofs/plain_swaps
 
 // A buyer hands over bills of one denomination, and gets exactly their value from a seller, in
 // pieces of one denomination of smaller value.
@@ -35,6 +37,20 @@ pub spec fn Market.allows(self, swap: PlainSwap) -> Bool {
   swap.bills <= @buyer.spare.count(swap.bill) and swap.pieces <= @seller.spare.count(swap.piece)
 }
 
+// Whether it offers only pieces that it can do without.
+pub spec fn can_spare(trader: Trader) -> Bool {
+  spare(trader.need, trader.held) returns _ and every kind in Denomination.all {
+    trader.spare.count(kind) <= spare(trader.need, trader.held).count(kind)
+  }
+}
+
+pub spec fn Market.saves_a_roll(self, swap: PlainSwap) -> Bool {
+  @allows(swap)
+    and @rolls_after(swap) returns _
+    and @rolls_now() returns _
+    and @rolls_after(swap) < @rolls_now()
+}
+
 // How many rolls the two drawers lack between them.
 fn Market.rolls_now(self) -> Int {
   rolls_lacking(@buyer.need, @buyer.held, @rolls)
@@ -42,35 +58,81 @@ fn Market.rolls_now(self) -> Int {
 }
 
 fn Market.rolls_after(self, swap: PlainSwap) -> Int {
-  rolls_lacking(@buyer.need, @buyer.held.minus(swap.paid()).plus(swap.bought()), @rolls)
-    + rolls_lacking(@seller.need, @seller.held.minus(swap.bought()).plus(swap.paid()), @rolls)
+  rolls_left(@buyer, swap.paid(), swap.bought(), @rolls)
+    + rolls_left(@seller, swap.bought(), swap.paid(), @rolls)
+}
+
+fn rolls_left(trader: Trader, given: Cash, received: Cash, rolls: RollSizes) -> Int {
+  rolls_lacking(trader.need, trader.held.minus(given).plus(received), rolls)
 }
 
 // Returns the plain swap that saves the most rolls, or none if none saves any. Of those that save
 // as many, it takes the fewest pieces, which leaves the small coins for a drawer that lacks them.
 pub fn Market.best_swap(self) -> PlainSwap? {
+  proved require can_spare(@buyer) and can_spare(@seller)
   claim if result is some(swap) { @allows(swap) }
+  claim if result is none {
+    every swap: PlainSwap { not @saves_a_roll(swap) }
+  }
 
   var found = List<PlainSwap>()
-  for bill in reverse Denomination.all {
-    for piece in reverse Denomination.all {
+  for bill_at, bill in reverse Denomination.all {
+    invariant if found.is_empty() {
+      every swap: PlainSwap { Int(swap.bill) < bill_at or not @saves_a_roll(swap) }
+    }
+
+    for piece_at, piece in reverse Denomination.all {
+      invariant if found.is_empty() {
+        every swap: PlainSwap {
+          Int(swap.bill) < bill_at
+            or (swap.bill == bill and Int(swap.piece) < piece_at)
+            or not @saves_a_roll(swap)
+        }
+      }
+
       if not is_smaller_than_bill(piece, bill) { continue }
-      if @best_multiple(smallest_swap(bill, piece)) is some(swap) { found.push(swap) }
+      if @best_swap_of(bill, piece) is some(swap) { found.push(swap) }
     }
   }
 
   found.min_by(swap => (@rolls_after(swap), swap.pieces))
 }
 
-// Returns the least multiple of `lot` that saves as many rolls as any, or none if none saves any.
-fn Market.best_multiple(self, lot: PlainSwap) -> PlainSwap? {
+// Returns the smallest swap of two denominations that saves as many rolls as any, or none if none
+// saves any.
+fn Market.best_swap_of(self, bill: Denomination, piece: Denomination) -> PlainSwap? {
+  proved require can_spare(@buyer) and can_spare(@seller) and is_smaller_than_bill(piece, bill)
   claim if result is some(swap) { @allows(swap) }
+  claim if result is none {
+    every swap: PlainSwap {
+      swap.bill != bill or swap.piece != piece or not @saves_a_roll(swap)
+    }
+  }
 
-  most = min(@buyer.spare.count(lot.bill) / lot.bills, @seller.spare.count(lot.piece) / lot.pieces)
-  if most == 0 { return none }
+  lot = smallest_swap(bill, piece)
+  most = min(@buyer.spare.count(bill) / lot.bills, @seller.spare.count(piece) / lot.pieces)
+  prove every swap: PlainSwap {
+    if swap.bill == bill and swap.piece == piece and @allows(swap) {
+      swap.bills <= most * lot.bills and swap.pieces <= most * lot.pieces
+    }
+  } by {
+    cases bill
+    cases piece
+  }
 
   // Only spare pieces are handed over, so a larger swap never leaves more rolls to order.
-  fewest_rolls = @rolls_after(lot.times(most))
+  if most == 0 { return none }
+  largest = lot.times(most)
+  fewest_rolls = @rolls_after(largest)
+  prove @allows(largest)
+  prove every swap: PlainSwap {
+    if swap.bill == bill and swap.piece == piece and @saves_a_roll(swap) {
+      fewest_rolls <= @rolls_after(swap)
+    }
+  } by {
+    larger_is_no_worse(self, swap, largest)
+  }
+
   if fewest_rolls >= @rolls_now() { return none }
 
   var too_few = 0, enough = most

@@ -1,11 +1,11 @@
 // The proposal for a closing: the swaps, the deposit, and the order for rolls.
 import ./cash { Cash, Denomination }
 import ./drawer { Drawer }
-import ./plain_swaps { Market }
+import ./plain_swaps { Market, PlainSwap }
 import ./replay { Purchases, change_needed }
 import ./reserve { RollSizes, covers, is_whole_rolls, spare, to_bank, to_order }
 import ./settlement { Settlement, Swap, Till }
-import ./swaps { Trader, find_swap }
+import ./swaps { Trader, find_swap, is_fair }
 
 // `needs` and `ordered` have an entry for each drawer. `ordered` counts coins, and not rolls.
 pub data Plan { settlement: Settlement, needs: List<Cash>, ordered: List<Cash>, rolls: RollSizes }
@@ -19,6 +19,54 @@ spec fn keeps_its_change(till: Till, need: Cash) -> Bool {
   }
 }
 
+// While swaps are being made, every drawer has its change, and nothing has been banked.
+spec fn can_swap(tills: [Till], needs: [Cash]) -> Bool {
+  tills.size == needs.size and every at, till in tills {
+    keeps_its_change(till, needs[at])
+      and every kind in Denomination.all { till.banked.count(kind) == 0 }
+  }
+}
+
+// Whether `trader` is this drawer after its swaps and before its deposit. A piece is spare if it
+// was counted there, hasn't been handed over, and the drawer can do without it.
+spec fn stands_for(trader: Trader, till: Till, need: Cash) -> Bool {
+  trader.need == need and spare(need, trader.held) returns _ and every kind in Denomination.all {
+    trader.held.count(kind) == till.kept.count(kind) + till.banked.count(kind)
+      and trader.spare.count(kind) == min(
+        till.drawer.counted.count(kind) - till.given.count(kind),
+        spare(need, trader.held).count(kind),
+      )
+  }
+}
+
+// No plain swap in which the one drawer buys from the other would save a roll.
+spec fn has_no_saving(
+  tills: [Till],
+  needs: [Cash],
+  rolls: RollSizes,
+  buyer: Int,
+  seller: Int,
+) -> Bool {
+  0 <= buyer < tills.size
+    and 0 <= seller < tills.size
+    and tills.size == needs.size
+    and every market: Market {
+      if buyer != seller
+          and market.rolls == rolls
+          and stands_for(market.buyer, tills[buyer], needs[buyer])
+          and stands_for(market.seller, tills[seller], needs[seller]) {
+        every swap: PlainSwap { not market.saves_a_roll(swap) }
+      }
+    }
+}
+
+// That holds for each of the first `buyers` drawers, whichever it buys from.
+spec fn leaves_no_saving(tills: [Till], needs: [Cash], rolls: RollSizes, buyers: Int) -> Bool {
+  every buyer in 0..buyers {
+    every seller in 0..tills.size { has_no_saving(tills, needs, rolls, buyer, seller) }
+  }
+}
+
 pub fn propose(drawers: [Drawer], purchases: Purchases, rolls: RollSizes) -> Plan {
   claim result.settlement.drawers() == drawers and result.rolls == rolls
   claim every at, till in result.settlement.tills {
@@ -27,10 +75,22 @@ pub fn propose(drawers: [Drawer], purchases: Purchases, rolls: RollSizes) -> Pla
       and is_whole_rolls(result.ordered[at], rolls)
   }
 
+  // No roll is ordered that a plain swap would save.
+  claim leaves_no_saving(result.settlement.tills, result.needs, rolls, drawers.size)
+
   needs = drawers.map(drawer => change_needed(purchases, drawer.sales_tomorrow))
   var settlement = after_swaps(drawers, needs), ordered = List<Cash>()
   add_plain_swaps(edit settlement, needs, rolls)
+  spec swapped = settlement.tills
   for at, need in needs {
+    invariant every other, till in settlement.tills {
+      till.drawer == swapped[other].drawer
+        and till.given == swapped[other].given
+        and every kind in Denomination.all {
+          till.kept.count(kind) + till.banked.count(kind) == swapped[other].kept.count(kind)
+        }
+    }
+
     invariant settlement.drawers() == drawers and ordered.size == at
     invariant every other, till in settlement.tills { keeps_its_change(till, needs[other]) }
     invariant every done in 0..at {
@@ -49,15 +109,15 @@ pub fn propose(drawers: [Drawer], purchases: Purchases, rolls: RollSizes) -> Pla
 fn after_swaps(drawers: [Drawer], needs: [Cash]) -> Settlement {
   require needs.size == drawers.size
   claim result.drawers() == drawers
-  claim every at, till in result.tills { keeps_its_change(till, needs[at]) }
+  claim can_swap(result.tills, needs)
 
   var settlement = Settlement.new(drawers)
   for first in 0..drawers.size {
-    invariant every at, till in settlement.tills { keeps_its_change(till, needs[at]) }
+    invariant can_swap(settlement.tills, needs)
 
     for second in first + 1..drawers.size {
       invariant settlement.drawers() == drawers
-      invariant every at, till in settlement.tills { keeps_its_change(till, needs[at]) }
+      invariant can_swap(settlement.tills, needs)
 
       (from_first, from_second) = find_swap(
         as_trader(settlement.tills[first], needs[first]),
@@ -73,34 +133,26 @@ fn after_swaps(drawers: [Drawer], needs: [Cash]) -> Settlement {
 // Makes plain swaps until none would save a roll. One can free pieces for another, so it goes round
 // the drawers again after any. That ends, since each lowers the order.
 fn add_plain_swaps(edit settlement: Settlement, needs: [Cash], rolls: RollSizes) {
-  require needs.size == settlement.tills.size
-  proved require every at, till in settlement.tills { keeps_its_change(till, needs[at]) }
-  claim settlement.drawers() == (old settlement).drawers()
-  claim every at, till in settlement.tills { keeps_its_change(till, needs[at]) }
+  proved require can_swap(settlement.tills, needs)
+  claim can_swap(settlement.tills, needs) and settlement.drawers() == (old settlement).drawers()
+  claim leaves_no_saving(settlement.tills, needs, rolls, needs.size)
 
   loop {
-    invariant settlement.drawers() == (old settlement).drawers()
-    invariant every at, till in settlement.tills { keeps_its_change(till, needs[at]) }
+    invariant can_swap(settlement.tills, needs)
 
     var has_swapped = false
     for buyer in 0..needs.size {
-      invariant settlement.drawers() == (old settlement).drawers()
-      invariant every at, till in settlement.tills { keeps_its_change(till, needs[at]) }
+      invariant can_swap(settlement.tills, needs)
+      invariant has_swapped or leaves_no_saving(settlement.tills, needs, rolls, buyer)
 
       for seller in 0..needs.size {
-        invariant settlement.drawers() == (old settlement).drawers()
-        invariant every at, till in settlement.tills { keeps_its_change(till, needs[at]) }
-
-        if buyer == seller { continue }
-        market = Market {
-          buyer: as_trader(settlement.tills[buyer], needs[buyer]),
-          seller: as_trader(settlement.tills[seller], needs[seller]),
-          rolls,
+        invariant can_swap(settlement.tills, needs)
+        invariant has_swapped or leaves_no_saving(settlement.tills, needs, rolls, buyer)
+        invariant has_swapped or every other in 0..seller {
+          has_no_saving(settlement.tills, needs, rolls, buyer, other)
         }
 
-        plain = market.best_swap() else continue
-        settlement.merge_swap(Swap.between(buyer, plain.paid(), seller, plain.bought()))
-        has_swapped = true
+        if buy_change(edit settlement, needs, rolls, buyer, seller) { has_swapped = true }
       }
     }
 
@@ -108,7 +160,65 @@ fn add_plain_swaps(edit settlement: Settlement, needs: [Cash], rolls: RollSizes)
   }
 }
 
+// Makes the best plain swap in which the one drawer buys from the other. Returns false if none
+// saves a roll.
+fn buy_change(
+  edit settlement: Settlement,
+  needs: [Cash],
+  rolls: RollSizes,
+  buyer: Size,
+  seller: Size,
+) -> Bool {
+  proved require can_swap(settlement.tills, needs) and buyer < needs.size and seller < needs.size
+  claim can_swap(settlement.tills, needs) and settlement.drawers() == (old settlement).drawers()
+  claim result
+    or (settlement == old settlement
+      and has_no_saving(settlement.tills, needs, rolls, buyer, seller))
+
+  if buyer == seller { return false }
+  market = Market {
+    buyer: as_trader(settlement.tills[buyer], needs[buyer]),
+    seller: as_trader(settlement.tills[seller], needs[seller]),
+    rolls,
+  }
+
+  prove every trader: Trader {
+    if stands_for(trader, settlement.tills[buyer], needs[buyer]) { trader == market.buyer }
+  }
+
+  prove every trader: Trader {
+    if stands_for(trader, settlement.tills[seller], needs[seller]) { trader == market.seller }
+  }
+
+  plain = market.best_swap() else return false
+  (paid, bought) = (plain.paid(), plain.bought())
+  prove is_fair(paid, market.buyer.spare, bought, market.seller.spare)
+  prove settlement.tills[buyer].swappable().contains(paid)
+  prove settlement.tills[seller].swappable().contains(bought)
+  prove every kind in Denomination.all {
+    paid.count(kind) <= max(settlement.tills[buyer].kept.count(kind) - needs[buyer].count(kind), 0)
+  }
+
+  prove every kind in Denomination.all {
+    bought.count(kind)
+      <= max(settlement.tills[seller].kept.count(kind) - needs[seller].count(kind), 0)
+  }
+
+  settlement.merge_swap(Swap.between(buyer, paid, seller, bought))
+  true
+}
+
 fn as_trader(till: Till, need: Cash) -> Trader {
+  claim till.swappable().contains(result.spare)
+  claim every kind in Denomination.all {
+    result.spare.count(kind) <= max(till.kept.count(kind) - need.count(kind), 0)
+  }
+
+  claim if till.drawer.counted.contains(till.given)
+      and every kind in Denomination.all { till.banked.count(kind) == 0 } {
+    stands_for(result, till, need)
+  }
+
   Trader { need, held: till.kept, spare: spare(need, till.kept).shared_with(till.swappable()) }
 }
 

@@ -40,6 +40,15 @@ pub spec fn is_whole_rolls(order: Cash, rolls: RollSizes) -> Bool {
   }
 }
 
+// The fewest rolls of a coin that bring `held` up to `reserve`.
+pub spec fn rolls_of(coin: Coin, held: Cash, reserve: Cash, rolls: RollSizes) -> Int {
+  max(reserve.count(coin) - held.count(coin), 0).ceil_div(rolls.of(coin))
+}
+
+pub spec fn rolls_between(held: Cash, reserve: Cash, rolls: RollSizes) -> Int {
+  Denomination.all.sum(kind => if kind.is_coin { rolls_of(kind, held, reserve, rolls) } else { 0 })
+}
+
 // What a drawer should open with, if it can get only the bills in `available`. Bills can't be
 // ordered, so each that's missing is made up of the next smaller pieces, down to coins.
 pub fn reserve_for(need: Cash, available: Cash) -> Cash {
@@ -97,6 +106,12 @@ pub fn to_order(need: Cash, kept: Cash, rolls: RollSizes) -> Cash {
   claim covers(kept, result, need)
 
   claim is_whole_rolls(result, rolls)
+  claim reserve_for(need, kept) returns _
+  claim every kind in Denomination.all {
+    if kind.is_coin {
+      rolls.count_in(result, kind) == rolls_of(kind, kept, reserve_for(need, kept), rolls)
+    }
+  }
 
   // With one roll fewer, the drawer wouldn't have its reserve.
   claim every kind: Denomination {
@@ -116,6 +131,9 @@ pub fn to_order(need: Cash, kept: Cash, rolls: RollSizes) -> Cash {
 
 // How many rolls a drawer would need ordered. Banking its spare bills makes no difference to that.
 pub fn rolls_lacking(need: Cash, held: Cash, rolls: RollSizes) -> Int {
+  claim reserve_for(need, held) returns _
+  claim result == rolls_between(held, reserve_for(need, held), rolls)
+
   rolls.total_in(to_order(need, held, rolls))
 }
 
