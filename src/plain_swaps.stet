@@ -115,9 +115,6 @@ fn Market.best_swap_of(self, bill: Denomination, piece: Denomination) -> PlainSw
     if swap.bill == bill and swap.piece == piece and @allows(swap) {
       swap.bills <= most * lot.bills and swap.pieces <= most * lot.pieces
     }
-  } by {
-    cases bill
-    cases piece
   }
 
   // Only spare pieces are handed over, so a larger swap never leaves more rolls to order.

@@ -5,7 +5,7 @@ import ./plain_swaps { Market, PlainSwap }
 import ./replay { Purchases, change_needed }
 import ./reserve { RollSizes, covers, is_whole_rolls, spare, to_bank, to_order }
 import ./settlement { Settlement, Swap, Till }
-import ./swaps { Trader, find_swap, is_fair }
+import ./swaps { Trader, find_swap }
 
 // `needs` and `ordered` have an entry for each drawer. `ordered` counts coins, and not rolls.
 pub data Plan { settlement: Settlement, needs: List<Cash>, ordered: List<Cash>, rolls: RollSizes }
@@ -138,15 +138,11 @@ fn add_plain_swaps(edit settlement: Settlement, needs: [Cash], rolls: RollSizes)
   claim leaves_no_saving(settlement.tills, needs, rolls, needs.size)
 
   loop {
-    invariant can_swap(settlement.tills, needs)
-
     var has_swapped = false
     for buyer in 0..needs.size {
-      invariant can_swap(settlement.tills, needs)
       invariant has_swapped or leaves_no_saving(settlement.tills, needs, rolls, buyer)
 
       for seller in 0..needs.size {
-        invariant can_swap(settlement.tills, needs)
         invariant has_swapped or leaves_no_saving(settlement.tills, needs, rolls, buyer)
         invariant has_swapped or every other in 0..seller {
           has_no_saving(settlement.tills, needs, rolls, buyer, other)
@@ -192,9 +188,6 @@ fn buy_change(
 
   plain = market.best_swap() else return false
   (paid, bought) = (plain.paid(), plain.bought())
-  prove is_fair(paid, market.buyer.spare, bought, market.seller.spare)
-  prove settlement.tills[buyer].swappable().contains(paid)
-  prove settlement.tills[seller].swappable().contains(bought)
   prove every kind in Denomination.all {
     paid.count(kind) <= max(settlement.tills[buyer].kept.count(kind) - needs[buyer].count(kind), 0)
   }

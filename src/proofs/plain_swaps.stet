@@ -35,16 +35,7 @@ proof fn trading_more_is_no_worse(
 
   spec less = trader.held.minus(given).plus(received)
   spec more = trader.held.minus(more_given).plus(more_received)
-  prove every kind in Denomination.all {
-    less.count(kind) == trader.held.count(kind) - given.count(kind) + received.count(kind)
-  }
 
-  prove every kind in Denomination.all {
-    more.count(kind) == trader.held.count(kind) - more_given.count(kind) + more_received.count(kind)
-  }
-
-  prove rolls_lacking(trader.need, less, rolls) returns _
-    and rolls_lacking(trader.need, more, rolls) returns _
   lacks_no_more_coins(trader.need, trader.held, less, more)
   lacks_no_more_rolls(
     less,
@@ -101,10 +92,4 @@ proof fn lacks_no_more_rolls(
 ) {
   require is_no_shorter(less, less_reserve, more, more_reserve)
   claim rolls_between(more, more_reserve, rolls) <= rolls_between(less, less_reserve, rolls)
-
-  prove every kind in Denomination.all {
-    if kind.is_coin {
-      rolls_of(kind, more, more_reserve, rolls) <= rolls_of(kind, less, less_reserve, rolls)
-    }
-  }
 }
