@@ -1,6 +1,7 @@
 import system { FakeDisk }
 import ./book { Entry }
 import ./cash { Cash, Denomination }
+import ./replay { Purchase }
 import ./samples { closing_time, evening_book }
 
 with Fs, Disk, FileInfo, FileControl = FakeDisk.new()
@@ -36,6 +37,35 @@ test "a closing whose money doesn't add up is refused" {
   io.make_folders("till")
   io.save("till/book.json", saved.replace(honest, forged))
   expect load("till") fails json.Error { .. }
+}
+
+// An earlier version closed this day with no swap, though one would have saved two of its rolls.
+const unswapped_closing = """
+  \{"closings":[\{"time":"2027-01-08T21:40:00","plan":\{
+    "settlement":\{
+      "drawers":[
+        \{"opening":1000.00,"sales":120.00,"sales_tomorrow":120.00,
+          "counted":\{"counts":[0,9,10,10,40,0,30,0,0,0,0,0]}},
+        \{"opening":461.00,"sales":120.00,"sales_tomorrow":120.00,
+          "counted":\{"counts":[0,11,10,10,0,0,0,0,5,0,0,0]}}],
+      "swaps":[],
+      "banked":[\{"counts":[0,0,0,0,0,0,20,0,0,0,0,0]},\{"counts":[0,0,0,0,0,0,0,0,5,0,0,0]}]},
+    "needs":[\{"counts":[0,10,10,10,10,0,10,0,0,0,0,0]},\{"counts":[0,10,10,10,10,0,10,0,0,0,0,0]}],
+    "ordered":[\{"counts":[0,50,0,0,0,0,0,0,0,0,0,0]},\{"counts":[0,0,0,0,25,20,0,0,0,0,0,0]}],
+    "rolls":\{"sizes":[50,50,50,40,25,20]}}}]}
+  """
+
+test "a closed day keeps its swaps and its order, until it's reopened" {
+  io.make_folders("till")
+  io.save("till/book.json", unswapped_closing)
+  var book = load("till")
+  expect book.closings[0].plan.settlement.swaps.is_empty()
+  expect book.closings[0].plan.order().value() == 700
+
+  book.purchases = [Purchase { price: 12, paid: 50, customers: 1 }]
+  book.reopen()
+  book.close(closing_time())
+  expect book.closings[0].plan.order().value() == 50
 }
 
 type Count = Int where 0 <= it <= 200

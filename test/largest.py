@@ -4,6 +4,7 @@ import fcntl
 import json
 import os
 import pty
+import random
 import signal
 import struct
 import subprocess
@@ -62,6 +63,16 @@ book = type_keys("full", "\t" * 8 + "cy")
 assert len(book["closings"][0]["plan"]["settlement"]["swaps"]) >= 10
 with open("paper.txt") as file:
     assert len(file.read().split("\f")) == 21
+
+# Twenty uneven drawers with the most sales. With one coin to a roll, every plain swap is worthwhile.
+rng = random.Random(1)
+uneven = [
+    {"sales": 999999.99, "counted": {"counts": [rng.choice([0, 3, 9999]) for _ in range(12)]}}
+    for _ in range(20)
+]
+write_book("uneven", {"entries": uneven, "rolls": {"sizes": [1] * 6}})
+swaps = type_keys("uneven", "cy")["closings"][0]["plan"]["settlement"]["swaps"]
+assert len({(swap["first"], swap["second"]) for swap in swaps}) == len(swaps) >= 10
 
 # The greatest need for change: two million customers each pay for 50c with $1,000.
 purchases = [{"price": 0.5, "paid": 1000, "customers": 999}]
