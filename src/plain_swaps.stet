@@ -117,8 +117,9 @@ fn Market.best_swap_of(self, bill: Denomination, piece: Denomination) -> PlainSw
     }
   }
 
-  // Only spare pieces are handed over, so a larger swap never leaves more rolls to order.
   if most == 0 { return none }
+
+  // Only spare pieces are handed over, so a larger swap never leaves more rolls to order.
   largest = lot.times(most)
   fewest_rolls = @rolls_after(largest)
   prove @allows(largest)

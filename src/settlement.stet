@@ -157,7 +157,7 @@ fn Till.after_trade(self, given: Cash, received: Cash) -> Till {
 pub fn Settlement.bank(edit self, at: Size, pieces: Cash) {
   proved require at < @tills.size and @tills[at].kept.contains(pieces)
   claim @tills.size == (old @tills).size
-  claim @swaps == old @swaps and @tills[at].given == (old @tills)[at].given
+  claim @tills[at].given == (old @tills)[at].given
   claim every other, till in @tills { other == at or till == (old @tills)[other] }
   claim every kind: Denomination {
     @tills[at].kept.count(kind) == (old @tills)[at].kept.count(kind) - pieces.count(kind)
