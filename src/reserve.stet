@@ -49,6 +49,28 @@ pub spec fn rolls_between(held: Cash, reserve: Cash, rolls: RollSizes) -> Int {
   Denomination.all.sum(kind => if kind.is_coin { rolls_of(kind, held, reserve, rolls) } else { 0 })
 }
 
+// How many pieces of one kind a drawer has a use for: those that it needs, and those that stand in
+// for the larger bills that it's missing.
+pub spec fn wanted(kind: Denomination, need: Cash, held: Cash) -> Int {
+  missing_1000 = max(need.count(:bill_1000) - held.count(:bill_1000), 0)
+  missing_500 = max(need.count(:bill_500) + 2 * missing_1000 - held.count(:bill_500), 0)
+  missing_200 = max(need.count(:bill_200) + 2 * missing_500 - held.count(:bill_200), 0)
+  extra_100 = missing_500 + 2 * missing_200
+  missing_100 = max(need.count(:bill_100) + extra_100 - held.count(:bill_100), 0)
+  missing_50 = max(need.count(:bill_50) + 2 * missing_100 - held.count(:bill_50), 0)
+  missing_20 = max(need.count(:bill_20) + 2 * missing_50 - held.count(:bill_20), 0)
+  need.count(kind) + match kind {
+    :bill_500 => 2 * missing_1000
+    :bill_200 => 2 * missing_500
+    :bill_100 => extra_100
+    :bill_50 => 2 * missing_100
+    :bill_20 => 2 * missing_50
+    :coin_20 => missing_20
+    :coin_10 => missing_50
+    else => 0
+  }
+}
+
 // What a drawer should open with, if it can get only the bills in `available`. Bills can't be
 // ordered, so each that's missing is made up of the next smaller pieces, down to coins.
 pub fn reserve_for(need: Cash, available: Cash) -> Cash {
@@ -56,6 +78,15 @@ pub fn reserve_for(need: Cash, available: Cash) -> Cash {
   claim every kind: Denomination {
     result.count(kind) >= min(need.count(kind), available.count(kind))
       and (kind.is_coin or result.count(kind) <= available.count(kind))
+  }
+
+  claim every kind in Denomination.all {
+    result.count(kind)
+      == if kind.is_coin {
+        wanted(kind, need, available)
+      } else {
+        min(wanted(kind, need, available), available.count(kind))
+      }
   }
 
   var reserve = need
@@ -89,6 +120,13 @@ pub fn spare(need: Cash, held: Cash) -> Cash {
     result.count(kind) <= max(held.count(kind) - need.count(kind), 0)
   }
 
+  claim every kind in Denomination.all {
+    result.count(kind) == max(held.count(kind) - wanted(kind, need, held), 0)
+  }
+
+  // What it holds back is never worth more than the change that it needs.
+  claim held.value() - result.value() <= need.value()
+
   held.beyond(reserve_for(need, held))
 }
 
@@ -97,6 +135,13 @@ pub fn to_bank(need: Cash, held: Cash) -> Cash {
   claim every kind: Denomination {
     result.count(kind) <= if kind.is_coin { 0 } else { max(held.count(kind) - need.count(kind), 0) }
   }
+
+  claim every kind in Denomination.all {
+    kind.is_coin or result.count(kind) == max(held.count(kind) - wanted(kind, need, held), 0)
+  }
+
+  // The bills that stay overnight are never worth more than the change that's needed.
+  claim held.bills().value() - result.value() <= need.value()
 
   spare(need, held).bills()
 }

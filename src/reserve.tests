@@ -11,6 +11,13 @@ test "smaller bills are kept in place of a missing one" {
   expect to_order(need, held, RollSizes {}).is_empty()
 }
 
+test "a missing $1,000 is made up of the largest pieces that the drawer has" {
+  need = Cash.of([(1, :bill_1000)])
+  held = Cash.of([(1, :bill_500), (9, :bill_100), (9, :bill_50), (9, :coin_10)])
+  expect spare(need, held) == Cash.of([(4, :bill_100), (9, :bill_50), (9, :coin_10)])
+  expect reserve_for(need, Cash {}) == Cash.of([(40, :coin_20), (20, :coin_10)])
+}
+
 test "coins are ordered in whole rolls" {
   need = Cash.of([(60, :coin_1), (61, :coin_2), (10, :coin_5)])
   kept = Cash.of([(10, :coin_1), (10, :coin_2), (10, :coin_5)])
