@@ -3,9 +3,13 @@ import ./cash { Cash, Denomination }
 import ./drawer { Drawer }
 import ./plain_swaps { Market, PlainSwap }
 import ./replay { Purchases, change_needed }
-import ./reserve { RollSizes, covers, is_whole_rolls, spare, to_bank, to_order }
+import ./reserve {
+  RollSizes, covers, is_just_enough, is_whole_rolls, rolls_short, spare, to_bank, to_order, wanted,
+}
 import ./settlement { Settlement, Swap, Till }
 import ./swaps { Trader, find_swap }
+
+part proofs/plan
 
 // `needs` and `ordered` have an entry for each drawer. `ordered` counts coins, and not rolls.
 pub data Plan { settlement: Settlement, needs: List<Cash>, ordered: List<Cash>, rolls: RollSizes }
@@ -16,6 +20,28 @@ spec fn keeps_its_change(till: Till, need: Cash) -> Bool {
   every kind in Denomination.all {
     till.kept.count(kind) >= min(till.drawer.counted.count(kind), need.count(kind))
       and (not kind.is_coin or till.banked.count(kind) == 0)
+  }
+}
+
+// The drawer has banked every bill that it has no use for, and no other.
+spec fn banks_its_spare_bills(till: Till, need: Cash) -> Bool {
+  every kind in Denomination.all {
+    kind.is_coin
+      or till.kept.count(kind)
+        == min(till.kept.count(kind) + till.banked.count(kind), wanted(kind, need, till.kept))
+  }
+}
+
+// The order has as many rolls as the drawer lacked after its swaps, and before its deposit.
+spec fn orders_what_it_lacks(till: Till, need: Cash, order: Cash, rolls: RollSizes) -> Bool {
+  every held: Cash {
+    if held_before_deposit(till, held) { rolls.total_in(order) == rolls_short(need, held, rolls) }
+  }
+}
+
+spec fn held_before_deposit(till: Till, held: Cash) -> Bool {
+  every kind in Denomination.all {
+    held.count(kind) == till.kept.count(kind) + till.banked.count(kind)
   }
 }
 
@@ -75,34 +101,69 @@ pub fn propose(drawers: [Drawer], purchases: Purchases, rolls: RollSizes) -> Pla
       and is_whole_rolls(result.ordered[at], rolls)
   }
 
-  // No roll is ordered that a plain swap would save.
+  claim every at, till in result.settlement.tills {
+    banks_its_spare_bills(till, result.needs[at])
+      and is_just_enough(result.ordered[at], till.kept, result.needs[at], rolls)
+  }
+
+  // No roll is ordered that a plain swap would save: the order is just the rolls that the drawers
+  // lack, and no plain swap would lower those.
+  claim every at, till in result.settlement.tills {
+    orders_what_it_lacks(till, result.needs[at], result.ordered[at], rolls)
+  }
+
   claim leaves_no_saving(result.settlement.tills, result.needs, rolls, drawers.size)
 
   needs = drawers.map(drawer => change_needed(purchases, drawer.sales_tomorrow))
-  var settlement = after_swaps(drawers, needs), ordered = List<Cash>()
+  var settlement = after_swaps(drawers, needs)
   add_plain_swaps(edit settlement, needs, rolls)
   spec swapped = settlement.tills
-  for at, need in needs {
-    invariant every other, till in settlement.tills {
-      till.drawer == swapped[other].drawer
-        and till.given == swapped[other].given
-        and every kind in Denomination.all {
-          till.kept.count(kind) + till.banked.count(kind) == swapped[other].kept.count(kind)
-        }
-    }
-
-    invariant settlement.drawers() == drawers and ordered.size == at
-    invariant every other, till in settlement.tills { keeps_its_change(till, needs[other]) }
-    invariant every done in 0..at {
-      covers(settlement.tills[done].kept, ordered[done], needs[done])
-        and is_whole_rolls(ordered[done], rolls)
-    }
-
-    settlement.bank(at, to_bank(need, settlement.tills[at].kept))
-    ordered.push(to_order(need, settlement.tills[at].kept, rolls))
+  bank_spare_bills(edit settlement, needs)
+  proof banking_leaves_no_saving(swapped, settlement.tills, needs, rolls)
+  ordered = List.filled_by(needs.size, at => to_order(needs[at], settlement.tills[at].kept, rolls))
+  prove every at, till in settlement.tills {
+    orders_what_it_lacks(till, needs[at], ordered[at], rolls)
+  } by {
+    banking_leaves_the_order(till, needs[at], ordered[at], rolls)
   }
 
   Plan { settlement, needs, ordered, rolls }
+}
+
+fn bank_spare_bills(edit settlement: Settlement, needs: [Cash]) {
+  proved require can_swap(settlement.tills, needs)
+  claim settlement.drawers() == (old settlement).drawers()
+  claim every at, till in settlement.tills {
+    keeps_its_change(till, needs[at]) and banks_its_spare_bills(till, needs[at])
+  }
+
+  claim only_banks((old settlement).tills, settlement.tills)
+
+  for at, need in needs {
+    invariant only_banks((old settlement).tills, settlement.tills)
+    invariant settlement.drawers() == (old settlement).drawers()
+    invariant every other, till in settlement.tills { keeps_its_change(till, needs[other]) }
+    invariant every other, till in settlement.tills {
+      if other < at {
+        banks_its_spare_bills(till, needs[other])
+      } else {
+        till == (old settlement).tills[other]
+      }
+    }
+
+    settlement.bank(at, to_bank(need, settlement.tills[at].kept))
+  }
+}
+
+// Nothing has happened to the drawers, except that some of their pieces have been banked.
+spec fn only_banks(before: [Till], after: [Till]) -> Bool {
+  after.size == before.size and every at, till in after {
+    till.drawer == before[at].drawer
+      and till.given == before[at].given
+      and every kind in Denomination.all {
+        till.kept.count(kind) + till.banked.count(kind) == before[at].kept.count(kind)
+      }
+  }
 }
 
 // Each pair of drawers swaps at most once.

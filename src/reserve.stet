@@ -71,6 +71,26 @@ pub spec fn wanted(kind: Denomination, need: Cash, held: Cash) -> Int {
   }
 }
 
+// With the order, the drawer has every coin that it has a use for. With one roll fewer, it
+// wouldn't.
+pub spec fn is_just_enough(order: Cash, kept: Cash, need: Cash, rolls: RollSizes) -> Bool {
+  every kind in Denomination.all {
+    if kind.is_coin {
+      surplus = kept.count(kind) + order.count(kind) - wanted(kind, need, kept)
+      surplus >= 0 and (order.count(kind) == 0 or surplus < rolls.of(kind))
+    }
+  }
+}
+
+// The fewest rolls that give a drawer every coin that it has a use for.
+pub spec fn rolls_short(need: Cash, held: Cash, rolls: RollSizes) -> Int {
+  Denomination.all.sum(kind => if kind.is_coin {
+    max(wanted(kind, need, held) - held.count(kind), 0).ceil_div(rolls.of(kind))
+  } else {
+    0
+  })
+}
+
 // What a drawer should open with, if it can get only the bills in `available`. Bills can't be
 // ordered, so each that's missing is made up of the next smaller pieces, down to coins.
 pub fn reserve_for(need: Cash, available: Cash) -> Cash {
@@ -150,7 +170,7 @@ pub fn to_bank(need: Cash, held: Cash) -> Cash {
 pub fn to_order(need: Cash, kept: Cash, rolls: RollSizes) -> Cash {
   claim covers(kept, result, need)
 
-  claim is_whole_rolls(result, rolls)
+  claim is_whole_rolls(result, rolls) and is_just_enough(result, kept, need, rolls)
   claim reserve_for(need, kept) returns _
   claim every kind in Denomination.all {
     if kind.is_coin {
@@ -178,6 +198,7 @@ pub fn to_order(need: Cash, kept: Cash, rolls: RollSizes) -> Cash {
 pub fn rolls_lacking(need: Cash, held: Cash, rolls: RollSizes) -> Int {
   claim reserve_for(need, held) returns _
   claim result == rolls_between(held, reserve_for(need, held), rolls)
+  claim result == rolls_short(need, held, rolls)
 
   rolls.total_in(to_order(need, held, rolls))
 }

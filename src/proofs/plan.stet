@@ -1,0 +1,35 @@
+// Why banking the spare bills changes neither the order, nor what a swap could save.
+part of plan
+
+proof fn banking_leaves_the_order(till: Till, need: Cash, order: Cash, rolls: RollSizes) {
+  require keeps_its_change(till, need), banks_its_spare_bills(till, need)
+  require is_whole_rolls(order, rolls), is_just_enough(order, till.kept, need, rolls)
+  claim orders_what_it_lacks(till, need, order, rolls)
+
+  prove every held: Cash {
+    if held_before_deposit(till, held) { rolls.total_in(order) == rolls_short(need, held, rolls) }
+  } by {
+    prove every kind in Denomination.all {
+      wanted(kind, need, held) == wanted(kind, need, till.kept)
+    }
+
+    prove every kind in Denomination.all {
+      if kind.is_coin {
+        order.count(kind) / rolls.of(kind)
+          == max(wanted(kind, need, held) - held.count(kind), 0).ceil_div(rolls.of(kind))
+      }
+    }
+  }
+}
+
+proof fn banking_leaves_no_saving(before: [Till], after: [Till], needs: [Cash], rolls: RollSizes) {
+  require can_swap(before, needs), only_banks(before, after)
+  require leaves_no_saving(before, needs, rolls, needs.size)
+  claim leaves_no_saving(after, needs, rolls, needs.size)
+
+  prove every at in 0..after.size {
+    every trader: Trader {
+      if stands_for(trader, after[at], needs[at]) { stands_for(trader, before[at], needs[at]) }
+    }
+  }
+}
