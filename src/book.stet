@@ -4,7 +4,7 @@ import zone { LocalTime }
 import ./cash { Cash, Pesos }
 import ./drawer { Counted, Drawer, Opening, Sales }
 import ./plan { Plan, propose }
-import ./replay { Purchase, Purchases, usual_purchases }
+import ./replay { Purchase, Purchases, change_needed, usual_purchases }
 import ./reserve { RollSizes }
 
 // A drawer's column of the table, which may not be complete yet.
@@ -57,19 +57,30 @@ pub fn Book.new() -> Book { Book {} }
 // Returns none until every drawer's sales have been entered.
 pub fn Book.proposal(self) -> Plan? {
   claim (result is none) == @entries.any(entry => entry.sales is none)
-  claim if result is some(plan) { records(plan, @entries) }
+  claim if result is some(plan) {
+    records(plan, @entries) and plan == propose(plan.settlement.drawers(), @purchases, @rolls)
+  }
+
+  // Each drawer's need is the estimate for its own sales tomorrow, from the book's purchases.
+  claim if result is some(plan) {
+    plan.rolls == @rolls and every at, till in plan.settlement.tills {
+      plan.needs[at] == change_needed(@purchases, till.drawer.sales_tomorrow)
+    }
+  }
 
   var drawers = List<Drawer>()
   for entry in @entries { drawers.push(try entry.completed()) }
   propose(drawers, @purchases, @rolls)
 }
 
-// Whether the plan has each drawer's own count, opening cash and sales, which give its shortage.
+// Whether the plan has each drawer's own count, opening cash and sales, which give its shortage,
+// and its own sales tomorrow.
 spec fn records(plan: Plan, entries: [Entry]) -> Bool {
   plan.settlement.tills.size == entries.size and every at, till in plan.settlement.tills {
     till.drawer.counted == entries[at].counted
       and till.drawer.opening == entries[at].opening
       and till.drawer.sales == entries[at].sales
+      and till.drawer.sales_tomorrow == (entries[at].sales_tomorrow else till.drawer.sales)
   }
 }
 

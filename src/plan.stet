@@ -95,6 +95,10 @@ spec fn leaves_no_saving(tills: [Till], needs: [Cash], rolls: RollSizes, buyers:
 
 pub fn propose(drawers: [Drawer], purchases: Purchases, rolls: RollSizes) -> Plan {
   claim result.settlement.drawers() == drawers and result.rolls == rolls
+  claim every at, drawer in drawers {
+    result.needs[at] == change_needed(purchases, drawer.sales_tomorrow)
+  }
+
   claim every at, till in result.settlement.tills {
     keeps_its_change(till, result.needs[at])
       and covers(till.kept, result.ordered[at], result.needs[at])
