@@ -1,7 +1,7 @@
 // All that the program remembers: the table that's being filled in, and every earlier closing.
 import json { Json }
 import zone { LocalTime }
-import ./cash { Cash, Pesos }
+import ./cash { Cash, Denomination, Pesos }
 import ./drawer { Counted, Drawer, Opening, Sales }
 import ./plan { Plan, propose }
 import ./replay { Purchase, Purchases, change_needed, usual_purchases }
@@ -84,12 +84,50 @@ spec fn records(plan: Plan, entries: [Entry]) -> Bool {
   }
 }
 
+// Whether the table has no count and no sales for this drawer.
+spec fn is_unstarted(entry: Entry) -> Bool {
+  entry.sales is none
+    and entry.sales_tomorrow is none
+    and every kind in Denomination.all { entry.counted.count(kind) == 0 }
+}
+
+// Whether this is a fresh table, on which each drawer opens with what it kept and its rolls.
+spec fn follows(entries: [Entry], plan: Plan) -> Bool {
+  entries.size == plan.settlement.tills.size and every at, entry in entries {
+    is_unstarted(entry)
+      and entry.opening.units
+        == plan.settlement.tills[at].kept.value().units + plan.ordered[at].value().units
+  }
+}
+
 // Records the proposal, and starts tomorrow's table from what each drawer will hold.
 pub fn Book.close(edit self, time: LocalTime) {
   claim fails == (old @entries).any(entry => entry.sales is none)
+  claim if fails { self == old self }
+  claim @purchases == old @purchases and @rolls == old @rolls
   claim if succeeds {
     @closings.size == (old @closings).size + 1
       and records(@closings[@closings.size - 1].plan, old @entries)
+  }
+
+  // What's recorded is the plan that the manager was shown.
+  claim if succeeds {
+    closing = @closings[@closings.size - 1]
+    closing.time == time and (old self).proposal() == closing.plan
+  }
+
+  claim if succeeds { follows(@entries, @closings[@closings.size - 1].plan) }
+
+  // Tomorrow starts from what was counted, and not from what should have been there, so a shortage
+  // is never held against a drawer twice.
+  claim if succeeds {
+    plan = @closings[@closings.size - 1].plan
+    every at, entry in @entries {
+      entry.opening.units
+        == (old @entries)[at].counted.value().units
+          - plan.settlement.tills[at].banked.value().units
+          + plan.ordered[at].value().units
+    }
   }
 
   plan = @proposal() else fail Refusal.sales_missing
@@ -101,6 +139,13 @@ pub fn Book.close(edit self, time: LocalTime) {
 pub fn Book.reopen(edit self) {
   claim @closings
     == if succeeds { (old @closings)[..(old @closings).size - 1] } else { old @closings }
+
+  // It never wipes out a count or a day's sales, and has no other reason to refuse.
+  claim succeeds
+    == ((old @closings).size > 0 and every entry in old @entries { is_unstarted(entry) })
+  claim if fails { self == old self }
+  claim @purchases == old @purchases and @rolls == old @rolls
+  claim if succeeds { records((old @closings)[@closings.size].plan, @entries) }
 
   closing = @closings.last() else fail Refusal.nothing_closed
   if not @entries.all(entry => entry.is_blank()) { fail Refusal.next_day_started }

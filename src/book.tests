@@ -44,6 +44,35 @@ test "reopening brings back the table, unless that would wipe out the next one" 
   expect book == evening_book()
 }
 
+test "any count or sales on the next table stop a reopening" {
+  var book = evening_book()
+  book.close(closing_time())
+  started = each(
+    Entry { sales: 0 },
+    Entry { sales_tomorrow: 0 },
+    Entry { counted: Cash.of([(1, :coin_50c)]) },
+  )
+  book.entries[each(0, 1)] = started
+  expect book.reopen() fails :next_day_started
+}
+
+test "reopening replaces the next table's opening cash, and its list of drawers" {
+  var book = evening_book()
+  book.close(closing_time())
+  book.entries[0].opening = 70
+  book.add_drawer()
+  book.reopen()
+  expect book == evening_book()
+}
+
+test "after a reopening, tomorrow's sales follow today's if they were the same" {
+  var book = evening_book()
+  book.entries[0].sales_tomorrow = book.entries[0].sales
+  book.close(closing_time())
+  book.reopen()
+  expect book.entries.map(entry => entry.sales_tomorrow) == [none, 120]
+}
+
 test "only an empty last drawer can be removed, and one always stays" {
   var book = Book.new()
   book.entries[1].opening = 1
