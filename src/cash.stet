@@ -126,6 +126,11 @@ pub fn Cash.bills(self) -> Cash {
   bills
 }
 
+// No denomination is in both heaps.
+pub spec fn share_nothing(one: Cash, other: Cash) -> Bool {
+  every kind in Denomination.all { one.count(kind) == 0 or other.count(kind) == 0 }
+}
+
 // The pieces that both heaps have.
 pub fn Cash.shared_with(self, other: Cash) -> Cash { @minus(@beyond(other)) }
 

@@ -6,7 +6,7 @@ import ./replay { Purchases, change_needed }
 import ./reserve {
   RollSizes, covers, is_just_enough, is_whole_rolls, rolls_short, spare, to_bank, to_order, wanted,
 }
-import ./settlement { Settlement, Swap, Till }
+import ./settlement { Settlement, Swap, Till, is_tidy }
 import ./swaps { Trader, find_swap }
 
 part proofs/plan
@@ -95,6 +95,7 @@ spec fn leaves_no_saving(tills: [Till], needs: [Cash], rolls: RollSizes, buyers:
 
 pub fn propose(drawers: [Drawer], purchases: Purchases, rolls: RollSizes) -> Plan {
   claim result.settlement.drawers() == drawers and result.rolls == rolls
+  claim is_tidy(result.settlement.swaps)
   claim every at, drawer in drawers {
     result.needs[at] == change_needed(purchases, drawer.sales_tomorrow)
   }
@@ -137,6 +138,7 @@ pub fn propose(drawers: [Drawer], purchases: Purchases, rolls: RollSizes) -> Pla
 fn bank_spare_bills(edit settlement: Settlement, needs: [Cash]) {
   proved require can_swap(settlement.tills, needs)
   claim settlement.drawers() == (old settlement).drawers()
+    and settlement.swaps == (old settlement).swaps
   claim every at, till in settlement.tills {
     keeps_its_change(till, needs[at]) and banks_its_spare_bills(till, needs[at])
   }
@@ -174,15 +176,19 @@ spec fn only_banks(before: [Till], after: [Till]) -> Bool {
 fn after_swaps(drawers: [Drawer], needs: [Cash]) -> Settlement {
   require needs.size == drawers.size
   claim result.drawers() == drawers
-  claim can_swap(result.tills, needs)
+  claim can_swap(result.tills, needs) and is_tidy(result.swaps)
 
   var settlement = Settlement.new(drawers)
   for first in 0..drawers.size {
     invariant can_swap(settlement.tills, needs)
+    invariant is_tidy(settlement.swaps) and every swap in settlement.swaps { swap.first < first }
 
     for second in first + 1..drawers.size {
       invariant settlement.drawers() == drawers
       invariant can_swap(settlement.tills, needs)
+      invariant is_tidy(settlement.swaps) and every swap in settlement.swaps {
+        swap.first < first or (swap.first == first and swap.second < second)
+      }
 
       (from_first, from_second) = find_swap(
         as_trader(settlement.tills[first], needs[first]),
@@ -200,6 +206,7 @@ fn after_swaps(drawers: [Drawer], needs: [Cash]) -> Settlement {
 fn add_plain_swaps(edit settlement: Settlement, needs: [Cash], rolls: RollSizes) {
   proved require can_swap(settlement.tills, needs)
   claim can_swap(settlement.tills, needs) and settlement.drawers() == (old settlement).drawers()
+  claim if is_tidy((old settlement).swaps) { is_tidy(settlement.swaps) }
   claim leaves_no_saving(settlement.tills, needs, rolls, needs.size)
 
   loop {
@@ -232,6 +239,7 @@ fn buy_change(
 ) -> Bool {
   proved require can_swap(settlement.tills, needs) and buyer < needs.size and seller < needs.size
   claim can_swap(settlement.tills, needs) and settlement.drawers() == (old settlement).drawers()
+  claim if is_tidy((old settlement).swaps) { is_tidy(settlement.swaps) }
   claim result
     or (settlement == old settlement
       and has_no_saving(settlement.tills, needs, rolls, buyer, seller))

@@ -1,6 +1,6 @@
 // Where the counted money goes. Money can only be moved by this module's methods, so the claims
 // here hold for whatever a planner proposes.
-import ./cash { Cash, Denomination }
+import ./cash { Cash, Denomination, share_nothing }
 import ./drawer { Drawer }
 
 // A trade between two drawers, which are named by their positions.
@@ -26,6 +26,15 @@ pub fn Swap.received_by(self, drawer: Size) -> Cash {
 }
 
 fn Swap.pair(self) -> (Size, Size) { (@first, @second) }
+
+// Each pair of drawers has at most one swap, in which no denomination goes both ways.
+pub spec fn is_tidy(swaps: [Swap]) -> Bool {
+  every at, swap in swaps {
+    share_nothing(swap.from_first, swap.from_second) and every earlier in 0..at {
+      swaps[earlier].first != swap.first or swaps[earlier].second != swap.second
+    }
+  }
+}
 
 // A drawer as it was counted, and what has become of its money.
 pub data Till {
@@ -74,7 +83,7 @@ pub type Settlement { pub readonly tills: List<Till>, pub readonly swaps: List<S
   claim every method { @drawers() == (old self).drawers() }
 
 pub fn Settlement.new(drawers: [Drawer]) -> Settlement {
-  claim result.drawers() == drawers
+  claim result.drawers() == drawers and result.swaps.is_empty()
 
   Settlement { tills: drawers.map(drawer => Till { drawer, kept: drawer.counted }) }
 }
@@ -107,6 +116,10 @@ pub fn Settlement.swap(edit self, swap: Swap) {
 // would then go both ways stay where they were counted.
 pub fn Settlement.merge_swap(edit self, swap: Swap) {
   proved require @allows(swap)
+  claim if is_tidy(old @swaps) and share_nothing(swap.from_first, swap.from_second) {
+    is_tidy(@swaps)
+  }
+
   claim @tills.size == (old @tills).size
   claim every at, till in @tills {
     till.banked == (old @tills)[at].banked and every kind in Denomination.all {
@@ -156,7 +169,7 @@ fn Till.after_trade(self, given: Cash, received: Cash) -> Till {
 // Moves pieces from a drawer to the deposit.
 pub fn Settlement.bank(edit self, at: Size, pieces: Cash) {
   proved require at < @tills.size and @tills[at].kept.contains(pieces)
-  claim @tills.size == (old @tills).size
+  claim @tills.size == (old @tills).size and @swaps == old @swaps
   claim @tills[at].given == (old @tills)[at].given
   claim every other, till in @tills { other == at or till == (old @tills)[other] }
   claim every kind: Denomination {

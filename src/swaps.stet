@@ -1,5 +1,5 @@
 // Finds the swap that two drawers should make.
-import ./cash { Cash, Denomination, Pesos }
+import ./cash { Cash, Denomination, Pesos, share_nothing }
 import ./reserve { reserve_for }
 
 // A drawer as the search sees it. It may only hand over pieces from `spare`.
@@ -11,6 +11,7 @@ pub data Trader { need: Cash, held: Cash, spare: Cash }
 pub fn find_swap(first: Trader, second: Trader) -> (Cash, Cash)? {
   claim if result is some((from_first, from_second)) {
     is_fair(from_first, first.spare, from_second, second.spare)
+      and share_nothing(from_first, from_second)
   }
 
   to_first = first.wants_from(second)
@@ -40,6 +41,7 @@ fn trade(offered: Cash, buyer_spare: Cash, goods: Cash, seller_spare: Cash) -> (
   require buyer_spare.contains(offered) and seller_spare.contains(goods)
   claim if result is some((from_buyer, from_seller)) {
     is_fair(from_buyer, buyer_spare, from_seller, seller_spare)
+      and share_nothing(from_buyer, from_seller)
   }
 
   purse = buyer_spare.minus(offered)
