@@ -1,6 +1,6 @@
 // Finds the plain swaps that save rolls.
 import ./cash { Cash, Denomination, Pieces }
-import ./reserve { RollSizes, reserve_for, rolls_between, rolls_lacking, rolls_of, spare }
+import ./reserve { RollSizes, lacking, rolls_lacking, rolls_short, spare, wanted }
 import ./swaps { Trader }
 
 part proofs/plain_swaps

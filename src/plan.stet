@@ -4,7 +4,8 @@ import ./drawer { Drawer }
 import ./plain_swaps { Market, PlainSwap }
 import ./replay { Purchases, change_needed }
 import ./reserve {
-  RollSizes, covers, is_just_enough, is_whole_rolls, rolls_short, spare, to_bank, to_order, wanted,
+  RollSizes, covers, is_just_enough, is_whole_rolls, lacking, rolls_short, spare, to_bank, to_order,
+  wanted,
 }
 import ./settlement { Settlement, Swap, Till, is_tidy }
 import ./swaps { Trader, find_swap }

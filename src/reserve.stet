@@ -40,15 +40,6 @@ pub spec fn is_whole_rolls(order: Cash, rolls: RollSizes) -> Bool {
   }
 }
 
-// The fewest rolls of a coin that bring `held` up to `reserve`.
-pub spec fn rolls_of(coin: Coin, held: Cash, reserve: Cash, rolls: RollSizes) -> Int {
-  max(reserve.count(coin) - held.count(coin), 0).ceil_div(rolls.of(coin))
-}
-
-pub spec fn rolls_between(held: Cash, reserve: Cash, rolls: RollSizes) -> Int {
-  Denomination.all.sum(kind => if kind.is_coin { rolls_of(kind, held, reserve, rolls) } else { 0 })
-}
-
 // How many pieces of one kind a drawer has a use for: those that it needs, and those that stand in
 // for the larger bills that it's missing.
 pub spec fn wanted(kind: Denomination, need: Cash, held: Cash) -> Int {
@@ -71,6 +62,20 @@ pub spec fn wanted(kind: Denomination, need: Cash, held: Cash) -> Int {
   }
 }
 
+// How many of those it doesn't have.
+pub spec fn lacking(kind: Denomination, need: Cash, held: Cash) -> Int {
+  max(wanted(kind, need, held) - held.count(kind), 0)
+}
+
+// The fewest rolls that give a drawer every coin that it has a use for.
+pub spec fn rolls_short(need: Cash, held: Cash, rolls: RollSizes) -> Int {
+  Denomination.all.sum(kind => if kind.is_coin {
+    lacking(kind, need, held).ceil_div(rolls.of(kind))
+  } else {
+    0
+  })
+}
+
 // With the order, the drawer has every coin that it has a use for. With one roll fewer, it
 // wouldn't.
 pub spec fn is_just_enough(order: Cash, kept: Cash, need: Cash, rolls: RollSizes) -> Bool {
@@ -80,15 +85,6 @@ pub spec fn is_just_enough(order: Cash, kept: Cash, need: Cash, rolls: RollSizes
       surplus >= 0 and (order.count(kind) == 0 or surplus < rolls.of(kind))
     }
   }
-}
-
-// The fewest rolls that give a drawer every coin that it has a use for.
-pub spec fn rolls_short(need: Cash, held: Cash, rolls: RollSizes) -> Int {
-  Denomination.all.sum(kind => if kind.is_coin {
-    max(wanted(kind, need, held) - held.count(kind), 0).ceil_div(rolls.of(kind))
-  } else {
-    0
-  })
 }
 
 // What a drawer should open with, if it can get only the bills in `available`. Bills can't be
@@ -171,17 +167,9 @@ pub fn to_order(need: Cash, kept: Cash, rolls: RollSizes) -> Cash {
   claim covers(kept, result, need)
 
   claim is_whole_rolls(result, rolls) and is_just_enough(result, kept, need, rolls)
-  claim reserve_for(need, kept) returns _
   claim every kind in Denomination.all {
     if kind.is_coin {
-      rolls.count_in(result, kind) == rolls_of(kind, kept, reserve_for(need, kept), rolls)
-    }
-  }
-
-  // With one roll fewer, the drawer wouldn't have its reserve.
-  claim every kind: Denomination {
-    if kind.is_coin and result.count(kind) > 0 {
-      kept.count(kind) + result.count(kind) - rolls.of(kind) < reserve_for(need, kept).count(kind)
+      rolls.count_in(result, kind) == lacking(kind, need, kept).ceil_div(rolls.of(kind))
     }
   }
 
@@ -196,24 +184,19 @@ pub fn to_order(need: Cash, kept: Cash, rolls: RollSizes) -> Cash {
 
 // How many rolls a drawer would need ordered. Banking its spare bills makes no difference to that.
 pub fn rolls_lacking(need: Cash, held: Cash, rolls: RollSizes) -> Int {
-  claim reserve_for(need, held) returns _
-  claim result == rolls_between(held, reserve_for(need, held), rolls)
   claim result == rolls_short(need, held, rolls)
 
   rolls.total_in(to_order(need, held, rolls))
 }
 
-fn in_whole_rolls(lacking: Cash, rolls: RollSizes) -> Cash {
+fn in_whole_rolls(coins: Cash, rolls: RollSizes) -> Cash {
   claim every kind: Denomination {
-    result.count(kind)
-      == if kind.is_coin { lacking.count(kind).round_up(rolls.of(kind)) } else { 0 }
+    result.count(kind) == if kind.is_coin { coins.count(kind).round_up(rolls.of(kind)) } else { 0 }
   }
 
   var order = Cash {}
   for kind in Denomination.all {
-    if kind.is_coin {
-      order.set(kind, lacking.count(kind).round_up(rolls.of(kind)))
-    }
+    if kind.is_coin { order.set(kind, coins.count(kind).round_up(rolls.of(kind))) }
   }
 
   order

@@ -37,59 +37,21 @@ proof fn trading_more_is_no_worse(
   spec more = trader.held.minus(more_given).plus(more_received)
 
   lacks_no_more_coins(trader.need, trader.held, less, more)
-  lacks_no_more_rolls(
-    less,
-    reserve_for(trader.need, less),
-    more,
-    reserve_for(trader.need, more),
-    rolls,
-  )
+  lacks_no_more_rolls(trader.need, less, more, rolls)
 }
 
 // A drawer gets from `held` to both `less` and `more` by giving up only spare pieces, and `more`
 // has at least as many of each denomination that wasn't spare.
 proof fn lacks_no_more_coins(need: Cash, held: Cash, less: Cash, more: Cash) {
-  require spare(need, held) returns _
-  require reserve_for(need, less) returns _, reserve_for(need, more) returns _
   require every kind in Denomination.all {
-    min(more.count(kind), less.count(kind)) >= held.count(kind) - spare(need, held).count(kind)
-      and (spare(need, held).count(kind) > 0 or more.count(kind) >= less.count(kind))
+    min(more.count(kind), less.count(kind)) >= min(held.count(kind), wanted(kind, need, held))
+      and (held.count(kind) > wanted(kind, need, held) or more.count(kind) >= less.count(kind))
   }
 
-  claim is_no_shorter(less, reserve_for(need, less), more, reserve_for(need, more))
-
-  spec reserve = reserve_for(need, held)
-  prove every kind in Denomination.all {
-    min(more.count(kind), less.count(kind)) >= min(held.count(kind), reserve.count(kind))
-  }
-
-  prove every kind in Denomination.all {
-    if held.count(kind) <= reserve.count(kind) { more.count(kind) >= less.count(kind) }
-  }
-
-  // These are the coins that stand in for missing bills.
-  prove reserve_for(need, more).count(:coin_20) <= reserve_for(need, less).count(:coin_20)
-  prove reserve_for(need, more).count(:coin_10) <= reserve_for(need, less).count(:coin_10)
-  prove reserve_for(need, less).count(:coin_20) <= reserve.count(:coin_20)
-  prove reserve_for(need, less).count(:coin_10) <= reserve.count(:coin_10)
+  claim every kind in Denomination.all { lacking(kind, need, more) <= lacking(kind, need, less) }
 }
 
-spec fn is_no_shorter(less: Cash, less_reserve: Cash, more: Cash, more_reserve: Cash) -> Bool {
-  every kind in Denomination.all {
-    if kind.is_coin {
-      more_reserve.count(kind) - more.count(kind)
-        <= max(less_reserve.count(kind) - less.count(kind), 0)
-    }
-  }
-}
-
-proof fn lacks_no_more_rolls(
-  less: Cash,
-  less_reserve: Cash,
-  more: Cash,
-  more_reserve: Cash,
-  rolls: RollSizes,
-) {
-  require is_no_shorter(less, less_reserve, more, more_reserve)
-  claim rolls_between(more, more_reserve, rolls) <= rolls_between(less, less_reserve, rolls)
+proof fn lacks_no_more_rolls(need: Cash, less: Cash, more: Cash, rolls: RollSizes) {
+  require every kind in Denomination.all { lacking(kind, need, more) <= lacking(kind, need, less) }
+  claim rolls_short(need, more, rolls) <= rolls_short(need, less, rolls)
 }

@@ -15,8 +15,7 @@ proof fn banking_leaves_the_order(till: Till, need: Cash, order: Cash, rolls: Ro
 
     prove every kind in Denomination.all {
       if kind.is_coin {
-        order.count(kind) / rolls.of(kind)
-          == max(wanted(kind, need, held) - held.count(kind), 0).ceil_div(rolls.of(kind))
+        order.count(kind) / rolls.of(kind) == lacking(kind, need, held).ceil_div(rolls.of(kind))
       }
     }
   }
