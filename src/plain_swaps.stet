@@ -1,6 +1,6 @@
 // Finds the plain swaps that save rolls.
 import ./cash { Cash, Denomination, Pieces }
-import ./reserve { RollSizes, lacking, rolls_lacking, rolls_short, spare, wanted }
+import ./reserve { RollSizes, lacks_no_more_pieces, lacks_no_more_rolls, rolls_lacking, spare }
 import ./swaps { Trader }
 
 part proofs/plain_swaps

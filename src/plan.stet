@@ -4,8 +4,8 @@ import ./drawer { Drawer }
 import ./plain_swaps { Market, PlainSwap }
 import ./replay { Purchases, change_needed }
 import ./reserve {
-  RollSizes, covers, is_just_enough, is_whole_rolls, lacking, rolls_short, spare, to_bank, to_order,
-  wanted,
+  RollSizes, covers, gave_only_spare, is_just_enough, is_whole_rolls, lacking, lacks_no_more,
+  lacks_no_more_pieces, lacks_no_more_rolls, rolls_short, spare, to_bank, to_order, wanted,
 }
 import ./settlement { Settlement, Swap, Till, is_tidy }
 import ./swaps { Trader, find_swap }
@@ -22,6 +22,13 @@ spec fn keeps_its_change(till: Till, need: Cash) -> Bool {
     till.kept.count(kind) >= min(till.drawer.counted.count(kind), need.count(kind))
       and (not kind.is_coin or till.banked.count(kind) == 0)
   }
+}
+
+// No drawer lacks more of anything than when it was counted. So each has also kept the smaller
+// pieces that stand in for its missing bills.
+spec fn none_worse_off(tills: [Till], needs: [Cash]) -> Bool {
+  tills.size == needs.size
+    and every at, till in tills { lacks_no_more(needs[at], till.kept, till.drawer.counted) }
 }
 
 // The drawer has banked every bill that it has no use for, and no other.
@@ -112,6 +119,12 @@ pub fn propose(drawers: [Drawer], purchases: Purchases, rolls: RollSizes) -> Pla
       and is_just_enough(result.ordered[at], till.kept, result.needs[at], rolls)
   }
 
+  // Helping another drawer never costs a drawer a roll.
+  claim none_worse_off(result.settlement.tills, result.needs)
+  claim every at, till in result.settlement.tills {
+    rolls.total_in(result.ordered[at]) <= rolls_short(result.needs[at], till.drawer.counted, rolls)
+  }
+
   // No roll is ordered that a plain swap would save: the order is just the rolls that the drawers
   // lack, and no plain swap would lower those.
   claim every at, till in result.settlement.tills {
@@ -125,11 +138,14 @@ pub fn propose(drawers: [Drawer], purchases: Purchases, rolls: RollSizes) -> Pla
   add_plain_swaps(edit settlement, needs, rolls)
   spec swapped = settlement.tills
   bank_spare_bills(edit settlement, needs)
+  proof spare_pieces_are_not_missed(swapped, settlement.tills, needs)
   proof banking_leaves_no_saving(swapped, settlement.tills, needs, rolls)
   ordered = List.filled_by(needs.size, at => to_order(needs[at], settlement.tills[at].kept, rolls))
   prove every at, till in settlement.tills {
     orders_what_it_lacks(till, needs[at], ordered[at], rolls)
+      and rolls.total_in(ordered[at]) <= rolls_short(needs[at], till.drawer.counted, rolls)
   } by {
+    lacks_no_more_rolls(needs[at], till.drawer.counted, till.kept, rolls)
     banking_leaves_the_order(till, needs[at], ordered[at], rolls)
   }
 
@@ -145,9 +161,11 @@ fn bank_spare_bills(edit settlement: Settlement, needs: [Cash]) {
   }
 
   claim only_banks((old settlement).tills, settlement.tills)
+  claim all_gave_only_spare((old settlement).tills, settlement.tills, needs)
 
   for at, need in needs {
     invariant only_banks((old settlement).tills, settlement.tills)
+    invariant all_gave_only_spare((old settlement).tills, settlement.tills, needs)
     invariant settlement.drawers() == (old settlement).drawers()
     invariant every other, till in settlement.tills { keeps_its_change(till, needs[other]) }
     invariant every other, till in settlement.tills {
@@ -173,20 +191,27 @@ spec fn only_banks(before: [Till], after: [Till]) -> Bool {
   }
 }
 
+spec fn all_gave_only_spare(before: [Till], after: [Till], needs: [Cash]) -> Bool {
+  before.size == after.size == needs.size and every at, till in after {
+    till.drawer == before[at].drawer and gave_only_spare(needs[at], till.kept, before[at].kept)
+  }
+}
+
 // Each pair of drawers swaps at most once.
 fn after_swaps(drawers: [Drawer], needs: [Cash]) -> Settlement {
   require needs.size == drawers.size
   claim result.drawers() == drawers
   claim can_swap(result.tills, needs) and is_tidy(result.swaps)
+  claim none_worse_off(result.tills, needs)
 
   var settlement = Settlement.new(drawers)
   for first in 0..drawers.size {
-    invariant can_swap(settlement.tills, needs)
+    invariant can_swap(settlement.tills, needs) and none_worse_off(settlement.tills, needs)
     invariant is_tidy(settlement.swaps) and every swap in settlement.swaps { swap.first < first }
 
     for second in first + 1..drawers.size {
       invariant settlement.drawers() == drawers
-      invariant can_swap(settlement.tills, needs)
+      invariant can_swap(settlement.tills, needs) and none_worse_off(settlement.tills, needs)
       invariant is_tidy(settlement.swaps) and every swap in settlement.swaps {
         swap.first < first or (swap.first == first and swap.second < second)
       }
@@ -195,7 +220,9 @@ fn after_swaps(drawers: [Drawer], needs: [Cash]) -> Settlement {
         as_trader(settlement.tills[first], needs[first]),
         as_trader(settlement.tills[second], needs[second]),
       ) else continue
+      spec before = settlement.tills
       settlement.swap(Swap { first, second, from_first, from_second })
+      proof spare_pieces_are_not_missed(before, settlement.tills, needs)
     }
   }
 
@@ -208,6 +235,7 @@ fn add_plain_swaps(edit settlement: Settlement, needs: [Cash], rolls: RollSizes)
   proved require can_swap(settlement.tills, needs)
   claim can_swap(settlement.tills, needs) and settlement.drawers() == (old settlement).drawers()
   claim if is_tidy((old settlement).swaps) { is_tidy(settlement.swaps) }
+  claim if none_worse_off((old settlement).tills, needs) { none_worse_off(settlement.tills, needs) }
   claim leaves_no_saving(settlement.tills, needs, rolls, needs.size)
 
   loop {
@@ -241,6 +269,7 @@ fn buy_change(
   proved require can_swap(settlement.tills, needs) and buyer < needs.size and seller < needs.size
   claim can_swap(settlement.tills, needs) and settlement.drawers() == (old settlement).drawers()
   claim if is_tidy((old settlement).swaps) { is_tidy(settlement.swaps) }
+  claim if none_worse_off((old settlement).tills, needs) { none_worse_off(settlement.tills, needs) }
   claim result
     or (settlement == old settlement
       and has_no_saving(settlement.tills, needs, rolls, buyer, seller))
@@ -272,6 +301,7 @@ fn buy_change(
   }
 
   settlement.merge_swap(Swap.between(buyer, paid, seller, bought))
+  proof spare_pieces_are_not_missed((old settlement).tills, settlement.tills, needs)
   true
 }
 
@@ -279,6 +309,7 @@ fn as_trader(till: Till, need: Cash) -> Trader {
   claim till.swappable().contains(result.spare)
   claim every kind in Denomination.all {
     result.spare.count(kind) <= max(till.kept.count(kind) - need.count(kind), 0)
+      and result.spare.count(kind) <= max(till.kept.count(kind) - wanted(kind, need, till.kept), 0)
   }
 
   claim if till.drawer.counted.contains(till.given)

@@ -1,6 +1,8 @@
 // Turns a drawer's need for change into what it keeps, what it banks and what is ordered for it.
 import ./cash { Cash, Denomination, Pieces }
 
+part proofs/reserve
+
 pub type Coin = Denomination where it.is_coin
 pub type RollSize = Int where 1 <= it <= 999
 
@@ -65,6 +67,16 @@ pub spec fn wanted(kind: Denomination, need: Cash, held: Cash) -> Int {
 // How many of those it doesn't have.
 pub spec fn lacking(kind: Denomination, need: Cash, held: Cash) -> Int {
   max(wanted(kind, need, held) - held.count(kind), 0)
+}
+
+pub spec fn gave_only_spare(need: Cash, now: Cash, before: Cash) -> Bool {
+  every kind in Denomination.all {
+    now.count(kind) >= min(before.count(kind), wanted(kind, need, before))
+  }
+}
+
+pub spec fn lacks_no_more(need: Cash, now: Cash, before: Cash) -> Bool {
+  every kind in Denomination.all { lacking(kind, need, now) <= lacking(kind, need, before) }
 }
 
 // The fewest rolls that give a drawer every coin that it has a use for.

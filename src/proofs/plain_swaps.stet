@@ -36,22 +36,6 @@ proof fn trading_more_is_no_worse(
   spec less = trader.held.minus(given).plus(received)
   spec more = trader.held.minus(more_given).plus(more_received)
 
-  lacks_no_more_coins(trader.need, trader.held, less, more)
+  lacks_no_more_pieces(trader.need, trader.held, less, more)
   lacks_no_more_rolls(trader.need, less, more, rolls)
-}
-
-// A drawer gets from `held` to both `less` and `more` by giving up only spare pieces, and `more`
-// has at least as many of each denomination that wasn't spare.
-proof fn lacks_no_more_coins(need: Cash, held: Cash, less: Cash, more: Cash) {
-  require every kind in Denomination.all {
-    min(more.count(kind), less.count(kind)) >= min(held.count(kind), wanted(kind, need, held))
-      and (held.count(kind) > wanted(kind, need, held) or more.count(kind) >= less.count(kind))
-  }
-
-  claim every kind in Denomination.all { lacking(kind, need, more) <= lacking(kind, need, less) }
-}
-
-proof fn lacks_no_more_rolls(need: Cash, less: Cash, more: Cash, rolls: RollSizes) {
-  require every kind in Denomination.all { lacking(kind, need, more) <= lacking(kind, need, less) }
-  claim rolls_short(need, more, rolls) <= rolls_short(need, less, rolls)
 }

@@ -1,10 +1,26 @@
-// Why banking the spare bills changes neither the order, nor what a swap could save.
+// Why the plan's rules still hold after each swap, and after the deposit.
 part of plan
+
+proof fn spare_pieces_are_not_missed(before: [Till], after: [Till], needs: [Cash]) {
+  require all_gave_only_spare(before, after, needs)
+  claim if none_worse_off(before, needs) { none_worse_off(after, needs) }
+
+  prove every at, till in after { lacks_no_more(needs[at], till.kept, before[at].kept) } by {
+    lacks_no_more_pieces(needs[at], before[at].kept, before[at].kept, till.kept)
+  }
+}
 
 proof fn banking_leaves_the_order(till: Till, need: Cash, order: Cash, rolls: RollSizes) {
   require keeps_its_change(till, need), banks_its_spare_bills(till, need)
   require is_whole_rolls(order, rolls), is_just_enough(order, till.kept, need, rolls)
   claim orders_what_it_lacks(till, need, order, rolls)
+  claim rolls.total_in(order) == rolls_short(need, till.kept, rolls)
+
+  prove every kind in Denomination.all {
+    if kind.is_coin {
+      order.count(kind) / rolls.of(kind) == lacking(kind, need, till.kept).ceil_div(rolls.of(kind))
+    }
+  }
 
   prove every held: Cash {
     if held_before_deposit(till, held) { rolls.total_in(order) == rolls_short(need, held, rolls) }
