@@ -1,6 +1,8 @@
 // Finds the plain swaps that save rolls.
 import ./cash { Cash, Denomination, Pieces }
-import ./reserve { RollSizes, lacks_no_more_pieces, lacks_no_more_rolls, rolls_lacking, spare }
+import ./reserve {
+  RollSizes, lacks_no_more_pieces, lacks_no_more_rolls, rolls_lacking, rolls_short, spare,
+}
 import ./swaps { Trader }
 
 part proofs/plain_swaps
@@ -70,7 +72,7 @@ fn rolls_left(trader: Trader, given: Cash, received: Cash, rolls: RollSizes) -> 
 // as many, it takes the fewest pieces, which leaves the small coins for a drawer that lacks them.
 pub fn Market.best_swap(self) -> PlainSwap? {
   proved require can_spare(@buyer) and can_spare(@seller)
-  claim if result is some(swap) { @allows(swap) }
+  claim if result is some(swap) { @allows(swap) and @saves_a_roll(swap) }
   claim if result is none {
     every swap: PlainSwap { not @saves_a_roll(swap) }
   }
@@ -102,7 +104,7 @@ pub fn Market.best_swap(self) -> PlainSwap? {
 // saves any.
 fn Market.best_swap_of(self, bill: Denomination, piece: Denomination) -> PlainSwap? {
   proved require can_spare(@buyer) and can_spare(@seller) and is_smaller_than_bill(piece, bill)
-  claim if result is some(swap) { @allows(swap) }
+  claim if result is some(swap) { @allows(swap) and @saves_a_roll(swap) }
   claim if result is none {
     every swap: PlainSwap {
       swap.bill != bill or swap.piece != piece or not @saves_a_roll(swap)
@@ -135,6 +137,9 @@ fn Market.best_swap_of(self, bill: Denomination, piece: Denomination) -> PlainSw
 
   var too_few = 0, enough = most
   while enough - too_few > 1 {
+    invariant 0 <= too_few < enough <= most
+    invariant @saves_a_roll(lot.times(enough))
+
     lots = (too_few + enough) / 2
     if @rolls_after(lot.times(lots)) == fewest_rolls { enough = lots } else { too_few = lots }
   }

@@ -1,7 +1,7 @@
 // The proposal for a closing: the swaps, the deposit, and the order for rolls.
 import ./cash { Cash, Denomination }
 import ./drawer { Drawer }
-import ./plain_swaps { Market, PlainSwap }
+import ./plain_swaps { Market, PlainSwap, saving_is_real }
 import ./replay { Purchases, change_needed }
 import ./reserve {
   RollSizes, covers, gave_only_spare, is_just_enough, is_whole_rolls, lacking, lacks_no_more,
@@ -203,6 +203,7 @@ fn after_swaps(drawers: [Drawer], needs: [Cash]) -> Settlement {
   claim result.drawers() == drawers
   claim can_swap(result.tills, needs) and is_tidy(result.swaps)
   claim none_worse_off(result.tills, needs)
+  claim terminates
 
   var settlement = Settlement.new(drawers)
   for first in 0..drawers.size {
@@ -229,6 +230,14 @@ fn after_swaps(drawers: [Drawer], needs: [Cash]) -> Settlement {
   settlement
 }
 
+// How many rolls all the drawers lack.
+spec fn total_short(tills: [Till], needs: [Cash], rolls: RollSizes) -> Int {
+  claim result >= 0
+
+  range_list(0, min(tills.size, needs.size))
+    .sum(at => rolls_short(needs[at], tills[at].kept, rolls))
+}
+
 // Makes plain swaps until none would save a roll. One can free pieces for another, so it goes round
 // the drawers again after any. That ends, since each lowers the order.
 fn add_plain_swaps(edit settlement: Settlement, needs: [Cash], rolls: RollSizes) {
@@ -237,13 +246,21 @@ fn add_plain_swaps(edit settlement: Settlement, needs: [Cash], rolls: RollSizes)
   claim if is_tidy((old settlement).swaps) { is_tidy(settlement.swaps) }
   claim if none_worse_off((old settlement).tills, needs) { none_worse_off(settlement.tills, needs) }
   claim leaves_no_saving(settlement.tills, needs, rolls, needs.size)
+  claim terminates
 
   loop {
+    decreases total_short(settlement.tills, needs, rolls)
+
+    spec at_first = total_short(settlement.tills, needs, rolls)
     var has_swapped = false
     for buyer in 0..needs.size {
+      invariant total_short(settlement.tills, needs, rolls) + (if has_swapped { 1 } else { 0 })
+        <= at_first
       invariant has_swapped or leaves_no_saving(settlement.tills, needs, rolls, buyer)
 
       for seller in 0..needs.size {
+        invariant total_short(settlement.tills, needs, rolls) + (if has_swapped { 1 } else { 0 })
+          <= at_first
         invariant has_swapped or leaves_no_saving(settlement.tills, needs, rolls, buyer)
         invariant has_swapped or every other in 0..seller {
           has_no_saving(settlement.tills, needs, rolls, buyer, other)
@@ -270,6 +287,10 @@ fn buy_change(
   claim can_swap(settlement.tills, needs) and settlement.drawers() == (old settlement).drawers()
   claim if is_tidy((old settlement).swaps) { is_tidy(settlement.swaps) }
   claim if none_worse_off((old settlement).tills, needs) { none_worse_off(settlement.tills, needs) }
+  claim if result {
+    total_short(settlement.tills, needs, rolls) < total_short((old settlement).tills, needs, rolls)
+  }
+
   claim result
     or (settlement == old settlement
       and has_no_saving(settlement.tills, needs, rolls, buyer, seller))
@@ -289,6 +310,8 @@ fn buy_change(
     if stands_for(trader, settlement.tills[seller], needs[seller]) { trader == market.seller }
   }
 
+  prove market.buyer.held == settlement.tills[buyer].kept and market.buyer.need == needs[buyer]
+  prove market.seller.held == settlement.tills[seller].kept and market.seller.need == needs[seller]
   plain = market.best_swap() else return false
   (paid, bought) = (plain.paid(), plain.bought())
   prove every kind in Denomination.all {
@@ -300,8 +323,21 @@ fn buy_change(
       <= max(settlement.tills[seller].kept.count(kind) - needs[seller].count(kind), 0)
   }
 
+  spec before = settlement.tills
   settlement.merge_swap(Swap.between(buyer, paid, seller, bought))
-  proof spare_pieces_are_not_missed((old settlement).tills, settlement.tills, needs)
+  proof spare_pieces_are_not_missed(before, settlement.tills, needs)
+  prove every kind in Denomination.all {
+    settlement.tills[buyer].kept.count(kind) + paid.count(kind)
+      == before[buyer].kept.count(kind) + bought.count(kind)
+  }
+
+  prove every kind in Denomination.all {
+    settlement.tills[seller].kept.count(kind) + bought.count(kind)
+      == before[seller].kept.count(kind) + paid.count(kind)
+  }
+
+  proof saving_is_real(market, plain, settlement.tills[buyer].kept, settlement.tills[seller].kept)
+  proof two_drawers_lower_the_total(before, settlement.tills, needs, rolls, buyer, seller)
   true
 }
 

@@ -1,4 +1,4 @@
-// Why it's enough to try the largest swap of each two denominations.
+// Why it's enough to try the largest swap of each two denominations, and what a swap saves.
 part of plain_swaps
 
 proof fn larger_is_no_worse(market: Market, small: PlainSwap, large: PlainSwap) {
@@ -38,4 +38,22 @@ proof fn trading_more_is_no_worse(
 
   lacks_no_more_pieces(trader.need, trader.held, less, more)
   lacks_no_more_rolls(trader.need, less, more, rolls)
+}
+
+// `buyer` and `seller` are what the two drawers hold after the swap.
+pub proof fn saving_is_real(market: Market, swap: PlainSwap, buyer: Cash, seller: Cash) {
+  require market.saves_a_roll(swap)
+  require every kind in Denomination.all {
+    to_buyer = swap.bought().count(kind) - swap.paid().count(kind)
+    buyer.count(kind) == market.buyer.held.count(kind) + to_buyer
+      and seller.count(kind) == market.seller.held.count(kind) - to_buyer
+  }
+
+  claim rolls_short(market.buyer.need, buyer, market.rolls)
+      + rolls_short(market.seller.need, seller, market.rolls)
+    < rolls_short(market.buyer.need, market.buyer.held, market.rolls)
+      + rolls_short(market.seller.need, market.seller.held, market.rolls)
+
+  prove buyer == market.buyer.held.minus(swap.paid()).plus(swap.bought())
+  prove seller == market.seller.held.minus(swap.bought()).plus(swap.paid())
 }

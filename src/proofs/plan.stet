@@ -48,3 +48,45 @@ proof fn banking_leaves_no_saving(before: [Till], after: [Till], needs: [Cash], 
     }
   }
 }
+
+proof fn two_drawers_lower_the_total(
+  before: [Till],
+  after: [Till],
+  needs: [Cash],
+  rolls: RollSizes,
+  one: Int,
+  other: Int,
+) {
+  require before.size == after.size == needs.size
+  require 0 <= one < needs.size, 0 <= other < needs.size, one != other
+  require every at, till in after { at == one or at == other or till.kept == before[at].kept }
+  require rolls_short(needs[one], after[one].kept, rolls)
+      + rolls_short(needs[other], after[other].kept, rolls)
+    < rolls_short(needs[one], before[one].kept, rolls)
+      + rolls_short(needs[other], before[other].kept, rolls)
+  claim total_short(after, needs, rolls) < total_short(before, needs, rolls)
+
+  spec halfway = before.with_item_at(one, after[one])
+  one_drawer_changes_the_total(before, halfway, needs, rolls, one)
+  one_drawer_changes_the_total(halfway, after, needs, rolls, other)
+}
+
+proof fn one_drawer_changes_the_total(
+  before: [Till],
+  after: [Till],
+  needs: [Cash],
+  rolls: RollSizes,
+  changed: Int,
+) {
+  require before.size == after.size == needs.size, 0 <= changed < needs.size
+  require every at, till in after { at == changed or till.kept == before[at].kept }
+  claim total_short(after, needs, rolls) - rolls_short(needs[changed], after[changed].kept, rolls)
+    == total_short(before, needs, rolls) - rolls_short(needs[changed], before[changed].kept, rolls)
+
+  sum_differs_at(
+    range_list(0, needs.size),
+    changed,
+    at => rolls_short(needs[at], after[at].kept, rolls),
+    at => rolls_short(needs[at], before[at].kept, rolls),
+  )
+}
