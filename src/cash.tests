@@ -43,3 +43,15 @@ test "an amount is picked whenever some of the pieces add up to it" (counts: [Fe
     expect (cash.pick(Pesos.units(at * 50)) is not none) == reachable[at]
   }
 }
+
+test "change is given in the fewest pieces, with twenties as bills" {
+  // The fewest pieces for each multiple of 50 centavos, found by trying every last piece.
+  var fewest: List<Int> = [0]
+  for halves in 1..=4_000 {
+    steps = Denomination.all.map(kind => kind.value.units / 50).filter(step => step <= halves)
+    fewest.push(1 + (steps.map(step => fewest[halves - step]).min() else panic("50c fits")))
+
+    cash = Cash.fewest_for(Pesos.units(50 * halves))
+    expect cash.counts.sum() == fewest[halves] and cash.count(:coin_20) == 0
+  }
+}

@@ -1,6 +1,6 @@
 import random
 import ./cash { Pesos }
-import ./replay { Purchase, days_replayed, for_each_customer, usual_purchases }
+import ./replay { Purchase, customers_on, days_replayed, usual_purchases }
 
 type Count = Int where 0 <= it <= 150
 type DaySales = Int where 0 <= it <= 3_000
@@ -17,13 +17,13 @@ fn can_serve_everyone(opening: Cash, drawer: Drawer) -> Bool {
   var can_serve = true
   for day in 0..days_replayed {
     var held = opening
-    for_each_customer(usual_purchases, drawer.sales_tomorrow, day, at => {
+    for at in customers_on(usual_purchases, drawer.sales_tomorrow, day) {
       purchase = usual_purchases[at]
       match held.pick(purchase.paid - purchase.price) {
         some(change) => held = held.minus(change).plus(purchase.payment())
         none => can_serve = false
       }
-    })
+    }
   }
 
   can_serve

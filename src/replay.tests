@@ -1,5 +1,3 @@
-import ./cash { Denomination }
-
 type SmallSales = Int where 0 <= it <= 3_000
 
 // Whether a drawer that opens with this cash can give the usual change on every replayed day.
@@ -7,13 +5,13 @@ fn lasts(opening: Cash, sales: Sales) -> Bool {
   var has_run_out = false
   for day in 0..days_replayed {
     var counts = opening.counts.map(count => Int(count))
-    for_each_customer(usual_purchases, sales, day, at => {
+    for at in customers_on(usual_purchases, sales, day) {
       for kind in Denomination.all {
         counts[Int(kind)] -= usual_purchases[at].change().count(kind)
         if counts[Int(kind)] < 0 { has_run_out = true }
         counts[Int(kind)] += usual_purchases[at].payment().count(kind)
       }
-    })
+    }
   }
 
   not has_run_out
@@ -44,7 +42,7 @@ test "purchases come up as often as their customers say" {
     Purchase { price: 1, paid: 2, customers: 1 },
   ]
   var seen = [0, 0]
-  for_each_customer(purchases, 10_000, 0, at => seen[at] += 1)
+  for at in customers_on(purchases, 10_000, 0) { seen[at] += 1 }
   expect seen.sum() == 10_000 and 900 < seen[1] < 1_100
 }
 
@@ -55,4 +53,10 @@ test "the need lasts every day, and with one piece fewer it doesn't" (pesos: Sma
   for kind in Denomination.all {
     if needed.count(kind) > 0 { expect not lasts(needed.minus(Cash.of([(1, kind)])), sales) }
   }
+}
+
+// This would change if the days did: their number, their seeds, or how customers are drawn.
+test "the same sales always get the same estimate" {
+  expect days_replayed == 20
+  expect change_needed(usual_purchases, 5_200).counts == [32, 84, 116, 73, 25, 0, 4, 8, 7, 3, 0, 0]
 }
