@@ -37,12 +37,24 @@ pub type App {
   pub notice: Notice? = none,
   // The closings whose slips are waiting to be printed.
   pub to_print: List<Size> = [],
-  pub is_unsaved: Bool = false,
+  pub readonly is_unsaved: Bool = false,
   // This is shown until a save succeeds.
   pub save_error: Text? = none,
 }
+  // The plan on the screen is never out of date.
+  claim every method {
+    if old @plan == (old @book).proposal() { @plan == @book.proposal() }
+  }
+  // No change to the book is left out of the next save.
+  claim every method except [note_saved] {
+    @is_unsaved or (not old @is_unsaved and identical(@book, old @book))
+  }
 
-pub fn App.new(take book: Book) -> App { App { plan: book.proposal(), book } }
+pub fn App.new(take book: Book) -> App {
+  claim result.plan == result.book.proposal()
+
+  App { plan: book.proposal(), book }
+}
 
 // The sheet is empty if it's about the plan, and there isn't one yet.
 pub fn App.sheet(self) -> Sheet {
@@ -172,6 +184,12 @@ fn App.note_change(edit self) {
   @is_unsaved = true
   @plan = @book.proposal()
   @cursor = @sheet().moved(@cursor, 0, 0)
+}
+
+pub fn App.note_saved(edit self) {
+  claim identical(@book, old @book)
+
+  (@is_unsaved, @save_error) = (false, none)
 }
 
 pub fn App.warn(edit self, text: Str) { @notice = Notice { text, is_problem: true } }

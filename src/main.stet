@@ -23,15 +23,26 @@ Options is cli.Cli { folder as "FOLDER" }
 const time_to_stop = 5s
 const save_interval = 200ms
 
+// The book counts as saved only once it has been, and slips aren't printed until then.
+claim never uses App.note_saved except [save_changes]
+claim never uses printer.print except [print_waiting]
+
 type Failure { message: LogLine }
 
 fn save_changes(folder: Path, edit app: App) {
+  claim if succeeds { not app.is_unsaved }
+  claim before App.note_saved(noted) {
+    last storage.save(_, saved) returned _ and identical(saved, noted.book)
+  }
+
   if not app.is_unsaved { return }
   storage.save(folder, app.book)
-  (app.is_unsaved, app.save_error) = (false, none)
+  app.note_saved()
 }
 
 fn print_waiting(folder: Path, edit app: App) {
+  proved require not app.is_unsaved
+
   for at in replace(edit app.to_print, []) { printer.print(folder, app.book, at) }
 }
 
