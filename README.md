@@ -51,4 +51,4 @@ These hold for every plan that the program proposes:
 - That the screen and the slips show the plan's numbers, and that the keys put numbers where they belong.
 - Carrying the drawers over to tomorrow, saving, loading and printing. Printing is tested with a stand-in for `lp`, and not on paper.
 
-A saved closing's swaps and deposit are checked as the file is read. A damaged file is reported and left alone.
+A saved closing's swaps and deposit are checked as the file is read, and so is that it has a drawer and orders whole rolls. A damaged file is reported and left alone.

@@ -3,7 +3,7 @@ import exec { Script }
 import tasks
 import extra/tui
 import ./book { Book }
-import ./samples { evening_book }
+import ./samples { closing_time, evening_book }
 import server/scenarios {
   HostProcess, becomes_true, main_host, read_file, start_command, write_file,
 }
@@ -72,6 +72,18 @@ test "a damaged book is reported and left alone" {
     till = start_command("shop", has_terminal: true)
     expect till.wait_for_exit(1s) == 1 and screen(till).contains("book.json is damaged")
     expect read_file("shop/book.json") == "flour, eggs"
+  })
+}
+
+test "a damaged closing is reported by its number, and left alone" {
+  scenarios.run(main, autostart: false, () => {
+    var book = evening_book()
+    book.close(closing_time())
+    damaged = json.encode(book).replace("[0,50,50,", "[0,49,50,")
+    write_file("shop/book.json", damaged)
+    till = start_command("shop", has_terminal: true)
+    expect till.wait_for_exit(1s) == 1 and screen(till).contains("damaged, in closing #1")
+    expect read_file("shop/book.json") == damaged
   })
 }
 

@@ -18,6 +18,13 @@ pub fn RollSizes.total_in(self, order: Cash) -> Int {
   Denomination.all.sum(kind => if kind.is_coin { @count_in(order, kind) } else { 0 })
 }
 
+pub fn RollSizes.can_supply(self, order: Cash) -> Bool {
+  claim result == is_whole_rolls(order, self)
+
+  order.bills().is_empty()
+    and Denomination.all.all(kind => not kind.is_coin or order.count(kind) % @of(kind) == 0)
+}
+
 pub fn RollSizes.set(edit self, coin: Coin, size: RollSize) { @sizes[Int(coin)] = size }
 
 // The value of the pieces that are no larger than `largest`.

@@ -23,7 +23,6 @@ test "a book comes back as it was saved, even after a power cut" {
 }
 
 test "a closing whose money doesn't add up is refused" {
-  saved = json.encode(closed_book())
   (honest, forged) = each(
     (
       `"banked":[{"counts":[0,0,0,0,0,0,0,0,0,0,1,0]}`,
@@ -32,11 +31,49 @@ test "a closing whose money doesn't add up is refused" {
     (`"from_second":{"counts":[0,2,9,10,`, `"from_second":{"counts":[0,3,9,10,`),
     (`"second":1`, `"second":7`),
   )
+  save_forged(honest, forged)
+  expect load("till") fails json.Error { .. }
+}
+
+const first_order = `"ordered":[{"counts":[0,50,50,0,0,0,0,0,0,0,0,0]},`
+
+fn save_forged(honest: Str, forged: Str) {
+  saved = json.encode(closed_book())
   expect saved.contains(honest)
 
   io.make_folders("till")
   io.save("till/book.json", saved.replace(honest, forged))
+}
+
+test "a closing that leaves a drawer out of its order or its deposit is refused" {
+  (honest, forged) = each(
+    (first_order, `"ordered":[`),
+    (`"banked":[{"counts":[0,0,0,0,0,0,0,0,0,0,1,0]},`, `"banked":[`),
+  )
+  save_forged(honest, forged)
   expect load("till") fails json.Error { .. }
+}
+
+test "a closing that orders a bill, or part of a roll, is refused" {
+  save_forged(
+    first_order,
+    each(
+      `"ordered":[{"counts":[0,50,50,0,0,0,0,1,0,0,0,0]},`,
+      `"ordered":[{"counts":[0,49,50,0,0,0,0,0,0,0,0,0]},`,
+    ),
+  )
+  expect load("till") fails BadClosing { number: 1 }
+}
+
+const empty_closing = """
+  \{"closings":[\{"time":"2027-01-08T21:40:00","plan":\{
+    "settlement":\{"drawers":[],"swaps":[],"banked":[]},"needs":[],"ordered":[],"rolls":\{}}}]}
+  """
+
+test "a closing with no drawers is refused" {
+  io.make_folders("till")
+  io.save("till/book.json", empty_closing)
+  expect load("till") fails BadClosing { number: 1 }
 }
 
 // An earlier version closed this day with no swap, though one would have saved two of its rolls.
