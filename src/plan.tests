@@ -1,6 +1,7 @@
 import random
 import ./cash { Pesos }
 import ./replay { Purchase, customers_on, days_replayed, usual_purchases }
+import ./samples { column, uneven_drawers }
 
 type Count = Int where 0 <= it <= 150
 type DaySales = Int where 0 <= it <= 3_000
@@ -72,13 +73,6 @@ test "a swap is never empty, sends nothing both ways, and has a drawer that lack
 
 // With these, sales of $120 need ten each of $20 bills, $10, $5, $2 and $1.
 const pastries: Purchases = [Purchase { price: 12, paid: 50, customers: 1 }]
-
-// The counts go from the $1,000 down to the 50c, as they do on the screen.
-fn column(opening: Pesos, sales: Pesos, counts: [Int; 12]) -> Drawer {
-  var counted = Cash {}
-  for at, kind in Denomination.all.reversed() { counted.set(kind, counts[at]) }
-  Drawer { opening, sales, sales_tomorrow: sales, counted }
-}
 
 // It has $20 bills and $10 coins to spare, and lacks one $1.
 fn seller() -> Drawer { column(1_000, 120, [0, 0, 0, 0, 0, 30, 0, 40, 10, 10, 9, 0]) }
@@ -196,18 +190,6 @@ fn expect_tidy_swaps(plan: Plan) {
     expect not swap.from_first.is_empty()
     expect swap.from_first.shared_with(swap.from_second).is_empty()
   }
-}
-
-// Two to five drawers, each of which has hardly any of some denominations and plenty of others.
-fn uneven_drawers(edit rng: random.Rng) -> List<Drawer> {
-  List.filled_by(rng.between(2, 5), _ => {
-    var counts = [0; 12]
-    for at in 0..12 {
-      counts[at] = rng.below(if rng.chance(0.5) { 4 } else { 10 + 15 * at })
-    }
-
-    column(0, Pesos(rng.below(3_000)), counts)
-  })
 }
 
 fn any_purchase(edit rng: random.Rng) -> Purchase {

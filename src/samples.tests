@@ -1,7 +1,9 @@
-// Books for the tests of several modules.
+// Books and drawers for the tests of several modules.
+import random
 import zone { LocalTime }
 import ./book { Book, Entry }
-import ./cash { Cash }
+import ./cash { Cash, Denomination, Pesos }
+import ./drawer { Drawer }
 import ./replay { Purchase }
 
 pub fn closing_time() -> LocalTime {
@@ -27,4 +29,23 @@ pub fn evening_book() -> Book {
     },
   ]
   book
+}
+
+// The counts go from the $1,000 down to the 50c, as they do on the screen.
+pub fn column(opening: Pesos, sales: Pesos, counts: [Int; 12]) -> Drawer {
+  var counted = Cash {}
+  for at, kind in Denomination.all.reversed() { counted.set(kind, counts[at]) }
+  Drawer { opening, sales, sales_tomorrow: sales, counted }
+}
+
+// Two to five drawers, each of which has hardly any of some denominations and plenty of others.
+pub fn uneven_drawers(edit rng: random.Rng) -> List<Drawer> {
+  List.filled_by(rng.between(2, 5), _ => {
+    var counts = [0; 12]
+    for at in 0..12 {
+      counts[at] = rng.below(if rng.chance(0.5) { 4 } else { 10 + 15 * at })
+    }
+
+    column(0, Pesos(rng.below(3_000)), counts)
+  })
 }

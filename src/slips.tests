@@ -1,4 +1,8 @@
-import ./samples { evening_book }
+import random
+import ./plan { propose }
+import ./replay { usual_purchases }
+import ./reserve { RollSizes }
+import ./samples { evening_book, uneven_drawers }
 
 fn evening_slips() -> List<Slip> {
   slips(evening_book().proposal() else panic("its sales are entered"), "Closing 1")
@@ -67,3 +71,58 @@ test "the bank's slip adds up the drawers" {
 
 expect printable([["a", "b"], ["c"]]) == "a\nb\n\x0cc\n"
 expect line("9999 x $1,000 and more", "$9,999,000.00") == "9999 x $1,000 and more $9,999,000.00"
+
+// The pieces that are listed under a title, as a cashier would read them.
+fn listed(slip: Slip, title: Str, rolls: RollSizes) -> Cash {
+  var pieces = Cash {}
+  start = slip.find_where(text => text.starts_with("{title} ")) else return pieces
+  for text in slip[start + 1..] {
+    if text.is_empty() { break }
+
+    // As in "3 x $20 bill $60.00" or "2 rolls of $5 $400.00".
+    words = text.words().list()
+    count = words[0].to_int() else panic("a line begins with a count")
+    is_rolls = words[1] != "x"
+    label = words[(if is_rolls { 3 } else { 2 })..words.size - 1].join(" ")
+    kind = Denomination.all.first_where(known => known.label == label) else panic("it has a label")
+    pieces.add(if is_rolls { count * rolls.of(kind) } else { count }, kind)
+    expect words.last() == money(kind.value * pieces.count(kind))
+  }
+
+  expect slip[start].ends_with(
+    if pieces.is_empty() { " nothing" } else { " " + money(pieces.value()) }
+  )
+  pieces
+}
+
+test "cashiers who follow only the slips account for every piece" (seed: u32, rolls: RollSizes) {
+  var rng = random.new(seed)
+  drawers = uneven_drawers(edit rng)
+  plan = propose(drawers, usual_purchases, rolls)
+  paper = slips(plan, "Closing 1")
+  var deposit = Cash {}, order = Cash {}
+  for at, drawer in drawers {
+    slip = paper[at]
+    var own = drawer.counted, received = Cash {}
+    for other in 0..drawers.size {
+      given = listed(slip, "Give to Drawer {other + 1}", rolls)
+      got = listed(slip, "Get from Drawer {other + 1}", rolls)
+      expect given == listed(paper[other], "Get from Drawer {at + 1}", rolls)
+      expect given.value() == got.value() and own.contains(given)
+      expect given.is_empty() != slip.any(text => text.starts_with("Give to Drawer {other + 1} "))
+      (own, received) = (own.minus(given), received.plus(got))
+    }
+
+    banked = listed(slip, "Put in the deposit", rolls)
+    left = listed(slip, "Leave in the drawer", rolls)
+    added = listed(slip, "Add from the bank", rolls)
+    expect own.plus(received) == banked.plus(left) and left.plus(added) == plan.opening(at)
+    expect slip.has(line("Result", describe_shortage(drawer.sales - drawer.counted.value())))
+    expect slip.has(line("Opens tomorrow", money(left.value() + added.value())))
+    (deposit, order) = (deposit.plus(banked), order.plus(added))
+  }
+
+  expect paper.size == drawers.size + 1
+  expect listed(paper[drawers.size], "Deposit", rolls) == deposit
+  expect listed(paper[drawers.size], "Order", rolls) == order
+}
