@@ -5,7 +5,7 @@ import extra/tui
 import ./book { Book }
 import ./samples { closing_time, evening_book }
 import server/scenarios {
-  HostProcess, becomes_true, main_host, read_file, start_command, write_file,
+  HostProcess, becomes_true, main_host, power_loss, read_file, start_command, write_file,
 }
 
 with scenarios
@@ -154,5 +154,52 @@ test "slips aren't printed until the closing has been saved" {
     main_host().edit_disk(disk => disk.free_bytes = 1 << 20)
     press(till, "", "gone to the printer")
     expect closings_saved() == 1 and Exec.calls.size == 1
+  })
+}
+
+test "whatever fails during a closing, the book is whole, and has any day that was printed" {
+  scenarios.run(main, autostart: false, () => {
+    till = start_in_the_evening()
+    simulate(() => {
+      till.type_text("cy")
+      _ = tasks.sleep(1s)
+    })
+
+    power_loss()
+    saved = json.decode<Book>(read_file("shop/book.json") else panic("there's a book"))
+    var expected = evening_book()
+    if saved.closings.first() is some(closing) {
+      expected.close(closing.time)
+    } else {
+      expect Exec.calls.is_empty() and read_file("shop/slips/1.txt") is none
+    }
+
+    expect saved == expected
+    _ = start()
+  })
+}
+
+test "if there's no lp, the day is still closed and the slips are in a file" {
+  scenarios.run(main, autostart: false, () => {
+    Exec.only_scripts = true
+    write_file("shop/book.json", json.encode(evening_book()))
+    press(start(), "cy", "Not printed. The slips are in shop/slips/1.txt")
+    expect closings_saved() == 1
+  })
+}
+
+test "slips that can't be written aren't sent to the printer" {
+  scenarios.run(main, autostart: false, () => {
+    write_file("shop/slips", "a file, where the folder should be")
+    press(start_in_the_evening(), "cy", "Not printed:")
+    expect closings_saved() == 1 and Exec.calls.is_empty()
+  })
+}
+
+test "a book that can't be read isn't taken for a new one" {
+  scenarios.run(main, autostart: false, () => {
+    write_file("shop/book.json/inside", "")
+    till = start_command("shop", has_terminal: true)
+    expect till.wait_for_exit(1s) == 1 and screen(till).contains("can't read the book")
   })
 }
