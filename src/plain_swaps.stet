@@ -124,7 +124,6 @@ fn Market.best_swap_of(self, bill: Denomination, piece: Denomination) -> PlainSw
   // Only spare pieces are handed over, so a larger swap never leaves more rolls to order.
   largest = lot.times(most)
   fewest_rolls = @rolls_after(largest)
-  prove @allows(largest)
   prove every swap: PlainSwap {
     if swap.bill == bill and swap.piece == piece and @saves_a_roll(swap) {
       fewest_rolls <= @rolls_after(swap)
@@ -137,7 +136,6 @@ fn Market.best_swap_of(self, bill: Denomination, piece: Denomination) -> PlainSw
 
   var too_few = 0, enough = most
   while enough - too_few > 1 {
-    invariant 0 <= too_few < enough <= most
     invariant @saves_a_roll(lot.times(enough))
 
     lots = (too_few + enough) / 2

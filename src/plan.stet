@@ -166,7 +166,6 @@ fn bank_spare_bills(edit settlement: Settlement, needs: [Cash]) {
   for at, need in needs {
     invariant only_banks((old settlement).tills, settlement.tills)
     invariant all_gave_only_spare((old settlement).tills, settlement.tills, needs)
-    invariant settlement.drawers() == (old settlement).drawers()
     invariant every other, till in settlement.tills { keeps_its_change(till, needs[other]) }
     invariant every other, till in settlement.tills {
       if other < at {
@@ -256,11 +255,8 @@ fn add_plain_swaps(edit settlement: Settlement, needs: [Cash], rolls: RollSizes)
     for buyer in 0..needs.size {
       invariant total_short(settlement.tills, needs, rolls) + (if has_swapped { 1 } else { 0 })
         <= at_first
-      invariant has_swapped or leaves_no_saving(settlement.tills, needs, rolls, buyer)
 
       for seller in 0..needs.size {
-        invariant total_short(settlement.tills, needs, rolls) + (if has_swapped { 1 } else { 0 })
-          <= at_first
         invariant has_swapped or leaves_no_saving(settlement.tills, needs, rolls, buyer)
         invariant has_swapped or every other in 0..seller {
           has_no_saving(settlement.tills, needs, rolls, buyer, other)

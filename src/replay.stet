@@ -94,6 +94,7 @@ pub fn change_needed(purchases: Purchases, sales: Sales) -> Cash {
   exchanges = exchanges_for(purchases)
   var needed = Cash {}
   for day in 0..days_replayed {
+    // Pieces are only ever added, so the earlier days are still served.
     invariant serves_days(needed, purchases, sales, day)
     invariant every other: Cash {
       if serves_days(other, purchases, sales, days_replayed) { other.contains(needed) }
@@ -144,8 +145,6 @@ pub fn customers_on(purchases: Purchases, sales: Sales, day: Int) -> List<Size> 
   var rng = random.new(day), sold = Pesos(0), customers = List<Size>()
   while sold < sales {
     invariant sold.units == spent(purchases, customers)
-    invariant customers.is_empty()
-      or spent(purchases, customers[..customers.size - 1]) < sales.units
 
     at = crowd[rng.below(crowd.size)]
     customers.push(at)

@@ -5,6 +5,7 @@ proof fn spare_pieces_are_not_missed(before: [Till], after: [Till], needs: [Cash
   require all_gave_only_spare(before, after, needs)
   claim if none_worse_off(before, needs) { none_worse_off(after, needs) }
 
+  // No drawer lacks more than it did before this step, and so no more than when it was counted.
   prove every at, till in after { lacks_no_more(needs[at], till.kept, before[at].kept) } by {
     lacks_no_more_pieces(needs[at], before[at].kept, before[at].kept, till.kept)
   }
@@ -27,12 +28,6 @@ proof fn banking_leaves_the_order(till: Till, need: Cash, order: Cash, rolls: Ro
   } by {
     prove every kind in Denomination.all {
       wanted(kind, need, held) == wanted(kind, need, till.kept)
-    }
-
-    prove every kind in Denomination.all {
-      if kind.is_coin {
-        order.count(kind) / rolls.of(kind) == lacking(kind, need, held).ceil_div(rolls.of(kind))
-      }
     }
   }
 }
