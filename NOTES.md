@@ -1,7 +1,7 @@
 # Notes
 
 ## Open questions
-There are none.
+1. Should reopening be refused once the next table's "Opened with" has been changed? Today it's allowed, and the change is lost. So if rolls didn't come, and the manager lowers "Opened with" and then reopens and closes yesterday, the drawer shows short until it's lowered again.
 
 ## Rules that must always hold
 1. Every coin and bill that I counted ends up in exactly one drawer or in the deposit.

@@ -38,17 +38,33 @@ It counts rolls, and not what they cost.
 These hold for every plan that the program proposes:
 - Every counted coin and bill ends up in exactly one drawer or the deposit.
 - Both sides of a swap are worth the same. All of a drawer's swaps together use only pieces that were counted in it.
-- What a drawer keeps and banks is worth just what was counted in it, so no swap moves a shortage. Closing records each drawer's own count, opening cash and sales, and only reopening removes or changes a closing.
-- No coin is banked, and no drawer gives up a piece that the estimate says it needs.
-- Once the swaps are made, no plain swap is left that would lower the number of rolls that its two drawers lack.
-- The order is in whole rolls. With them, each drawer has every coin in its estimate, and every bill or its value in smaller pieces.
+- Each pair of drawers has at most one swap, in which no denomination goes both ways.
+- What a drawer keeps and banks is worth just what was counted in it, so no swap moves a shortage.
+- The plan uses the book's purchases and roll sizes. Each drawer's estimate is for its own sales tomorrow, or today's if those are left out.
+- The estimate is the fewest pieces of each denomination that give every customer the usual change on every replayed day. A replayed day ends with the customer who brings it up to those sales.
+- A drawer has a use for the pieces in its estimate, and for the smaller ones that stand in for bills that it's missing. All the rest are spare. Every spare bill is banked, and no other bill or coin is.
+- No drawer gives up a piece that the estimate says it needs. None ends up lacking more of anything, or ordering more rolls, than if it had made no swaps.
+- The order is in whole rolls. With them, each drawer has every coin in its estimate, and every bill or its value in smaller pieces. With any one roll fewer, it would lack a coin that it has a use for.
+- Once the swaps are made, no plain swap is left that would lower the number of rolls ordered for its two drawers. The searches for swaps always end.
+
+And these hold of the book:
+- Closing records the proposed plan, with each drawer's own count, opening cash and sales. It's refused only if a drawer's sales are missing, and only reopening removes or changes a closing.
+- After a closing, each drawer has a blank column that opens with what it kept plus its rolls. That's its count, less its deposit, plus its rolls, so a shortage isn't carried over.
+- Reopening brings back each drawer's count, opening cash, sales and sales tomorrow. It's refused exactly when nothing has been closed, or the table that it would replace has a count or any sales.
+- Closing and reopening leave the purchases and the roll sizes alone, and change nothing if they're refused.
+- The plan that's kept for the screen is always the one for the book as it stands.
+- Any change marks the book as unsaved until a save of that book has succeeded, and no slips are printed while it's marked.
+
+The proofs are about calls that return. They don't rule out a panic, and they stop at the plan and the book, short of the screen, the paper and the disk.
 
 ## What's only tested
-- The estimate itself, and that a cashier who follows the plan never runs out of change on the replayed days.
-- That spare bills are banked, and that the plan orders no more rolls than the drawers lack after the swaps.
-- That a drawer's spare pieces are all that it can do without, and that useful mixed swaps are found.
-- That each pair of drawers has at most one swap, with no denomination going both ways, and that the search ends.
-- That the screen and the slips show the plan's numbers, and that the keys put numbers where they belong.
-- Carrying the drawers over to tomorrow, saving, loading and printing. Printing is tested with a stand-in for `lp`, and not on paper.
+- That the replay draws purchases as often as their customers say, and the same ones on every run. That the usual change is the fewest pieces, though its value is proved.
+- That a cashier who follows the plan never runs out of change on the replayed days, even with smaller pieces in place of bills.
+- That useful mixed swaps are found, that no swap is empty, and which plain swap is chosen first.
+- That the screen and the slips show the plan's numbers, and that the keys put numbers where they belong. The slips of random tables are read back and acted out.
+- Saving, loading and printing, including a kill, a power cut or a failing disk during a closing. Printing is tested with a stand-in for `lp`, and not on paper.
+- That the largest numbers and a ten-year history cause no panic.
 
-A saved closing's swaps and deposit are checked as the file is read, and so is that it has a drawer and orders whole rolls. A damaged file is reported and left alone.
+## What's checked as it runs
+- A number is checked against its limits when it's entered, and when it's read from the file.
+- A saved closing's swaps and deposit are checked as the file is read, and so is that it has a drawer and orders whole rolls. A file that fails is reported and left alone. An edit that keeps those rules isn't noticed.
