@@ -156,3 +156,7 @@ test "only a day that is closed gets printed" {
   expect after_typing("cyp", evening_book()).app.to_print == [0]
   expect after_typing("cy\try", evening_book()).app.to_print.is_empty()
 }
+
+test "a sum, a sign or a decimal comma isn't taken for another number" {
+  expect after_typing(each("120,50", "20+15", "-50") + "\r").app.book == Book.new()
+}
