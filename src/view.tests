@@ -1,6 +1,7 @@
 // A Session runs the view with no terminal.
 import ./book { Book, Entry }
-import ./cash { Cash }
+import ./cash { Cash, money }
+import ./drawer { Opening }
 import ./replay { Purchase }
 import ./samples { closing_time, evening_book }
 import ./sheet { Cursor }
@@ -159,4 +160,36 @@ test "only a day that is closed gets printed" {
 
 test "a sum, a sign or a decimal comma isn't taken for another number" {
   expect after_typing(each("120,50", "20+15", "-50") + "\r").app.book == Book.new()
+}
+
+// The keys that lead to each kind of cell that can be typed in.
+fn way_to_each_field() -> Text {
+  each(
+    "",
+    down,
+    down.repeat(14),
+    down.repeat(16),
+    "\t",
+    "\t{right}",
+    "\t{right}{right}",
+    "\t".repeat(5),
+  )
+}
+
+test "a number with any stray key in it is refused, in every kind of cell" {
+  way = way_to_each_field()
+  strays = List.filled_by(95, at => Char(u8(32 + at))) + ['ñ', '¢', '´']
+  for stray in strays {
+    if stray is '0'..='9' | '.' | 'a' | 'c' | 'q' | 'x' { continue }
+    app = after_typing("{way}2{stray}1\r", evening_book()).app
+    expect app.typed == "2{stray}1" and app.notice is not none and app.book == evening_book()
+  }
+}
+
+test "an amount can be typed as the screen writes it" (amount: Opening) {
+  expect after_typing(money(amount) + "\r").app.book.entries[0].opening == amount
+}
+
+test "Backspace takes back a digit, whichever code the terminal sends for it" {
+  expect after_typing("12" + each("\x7f", "\x08") + "3\r").app.book.entries[0].opening == 13
 }
