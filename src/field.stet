@@ -17,6 +17,7 @@ pub type Field =
   | roll_size(Coin)
 
 pub table Rejection | message: Str {
+  not_a_number      | "Type just one number, such as 1250.50. Esc takes it back."
   bad_count         | "A count is a whole number, up to 9,999."
   bad_opening       | "The opening cash is in pesos and centavos, up to $9,999,999,999.99."
   bad_sales         | "Sales are in pesos and centavos, up to $999,999.99."
@@ -27,9 +28,10 @@ pub table Rejection | message: Str {
 }
 
 // An empty text clears a drawer's field, and is rejected by the others.
-pub fn enter(edit book: Book, field: Field, typed: Str) {
+pub fn enter(edit book: Book, field: Field, text: Str) {
   claim if fails { identical(book, old book) }
 
+  typed = bare_number(text) else fail Rejection.not_a_number
   match field {
     :pieces(at, kind) => {
       count = if typed.is_empty() { 0 } else { read_count(typed) else fail Rejection.bad_count }
@@ -66,6 +68,19 @@ pub fn enter(edit book: Book, field: Field, typed: Str) {
       book.rolls.set(coin, RollSize.of(number) else fail Rejection.bad_roll_size)
     }
   }
+}
+
+// Leaves only digits and points. A $ and commas may stand only where the screen would put them.
+fn bare_number(text: Str) -> Text? {
+  if text.is_empty() { return "" }
+
+  number = text.trim().trim_prefix("$")
+  whole = number.cut('.').0
+  digits = whole.replace(",", "")
+  if whole != digits and whole != (try digits.to_int()).with_commas() { return none }
+
+  bare = digits + number.trim_prefix(whole)
+  if bare.is_empty() or bare.bytes.any(byte => byte is not '0'..='9' | '.') { none } else { bare }
 }
 
 fn read_count(typed: Str) -> Size? {

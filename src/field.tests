@@ -41,3 +41,12 @@ test "a purchase's price is one that coins can pay, and its payment always cover
   ) fails :bad_price
   expect enter(edit book, :customers(0), each("0", "1000", "")) fails :bad_customers
 }
+
+test "a number may have a $ and commas between its thousands, and nothing else" {
+  var book = Book.new()
+  enter(edit book, :sales(0), each("1,250.5", "$1250.50", " $1,250.50 "))
+  expect book.entries[0].sales == 1250.50
+
+  odd = each("12,50", "0,500", ",5", "5,", "1.2,5", "1e3", "+5", "-0", "$", " ", "$$5")
+  expect enter(edit book, :sales(0), odd) fails :not_a_number
+}

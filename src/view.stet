@@ -31,12 +31,12 @@ pub fn show(edit app: App, now: LocalTime) {
 
   status_line(app)
 
-  cell_keys(edit app)
   if ui.is_pressed(:tab, help: "next page") { app.turn_tab(1) }
   if ui.is_pressed(:tab, mods: :shift) { app.turn_tab(-1) }
   tab_keys(edit app)
   if ui.is_pressed(:char('c'), help: "close the day") { app.ask_to_close() }
   if ui.is_pressed(:char('q'), help: "quit") and app.finish_typing() { ui.quit() }
+  cell_keys(edit app)
   ui.key_help()
 
   if app.question is :close and app.plan is some(plan) { close_dialog(edit app, plan, now) }
@@ -124,16 +124,20 @@ fn status_line(app: App) {
   }
 }
 
+// This comes after the commands, since it takes every character that they leave.
 fn cell_keys(edit app: App) {
-  for char in "0123456789.".chars {
-    if ui.is_pressed(:char(char)) { app.type_char(char) }
-  }
-
-  if ui.is_pressed(:backspace) { app.delete_char() }
+  if ui.is_pressed(:backspace) or ui.is_pressed(:char('h'), mods: :ctrl) { app.delete_char() }
   if ui.is_pressed(:escape) { app.cancel_typing() }
   if ui.is_pressed(:delete) { app.clear_cell() }
   if ui.is_pressed(:up) { app.move(-1, 0) }
   if ui.is_pressed(:down) { app.move(1, 0) }
   if ui.is_pressed(:left) { app.move(0, -1) }
   if ui.is_pressed(:right) { app.move(0, 1) }
+
+  // Even a character that no number has goes in the cell, or 20+15 would be taken for 2015.
+  ui.on_event(event => {
+    :key(:char(char), :plain) = event else return false
+    app.type_char(char)
+    true
+  })
 }
