@@ -203,3 +203,18 @@ test "a book that can't be read isn't taken for a new one" {
     expect till.wait_for_exit(1s) == 1 and screen(till).contains("can't read the book")
   })
 }
+
+const jammed = Script { code: 1, steps: [:sleep(2s)] }
+
+test "a key that's pressed while lp is busy doesn't hide its failure" {
+  scenarios.run(main, autostart: false, () => {
+    Exec.register("lp", jammed)
+    write_file("shop/book.json", json.encode(evening_book()))
+    till = start()
+    till.type_text("cy")
+    _ = tasks.sleep(1s)
+    till.type_text("\x1b[B")
+    _ = tasks.sleep(3s)
+    expect screen(till).contains("Not printed")
+  })
+}
