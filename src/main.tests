@@ -218,3 +218,41 @@ test "a key that's pressed while lp is busy doesn't hide its failure" {
     expect screen(till).contains("Not printed")
   })
 }
+
+test "every closing that's sent to print is printed, or else named at the exit" {
+  scenarios.run(main, autostart: false, () => {
+    var book = evening_book()
+    book.close(closing_time())
+    book.entries = evening_book().entries
+    write_file("shop/book.json", json.encode(book))
+    jobs = [(2, each(false, true)), (1, each(false, true))]
+    for (_, is_jammed) in jobs {
+      Exec.register_once("lp", if is_jammed { jammed } else { Script {} })
+    }
+
+    // This closes the second day, and asks for the first day's slips again.
+    till = start()
+    till.type_text("cy\t" + "\x1b[B".repeat(3) + "\rp")
+    _ = tasks.sleep(each(0s, 1s, 6s))
+    till.type_text("q")
+    exit_code = till.wait_for_exit(10s)
+    for (number, is_jammed) in jobs {
+      expect read_file("shop/slips/{number}.txt") is not none
+      expect screen(till).replace("\n", "").contains("{number}.txt") == is_jammed
+    }
+
+    expect Exec.calls.size == 2 and exit_code == if jobs.any(job => job.1) { 1 } else { 0 }
+  })
+}
+
+test "slips that print on a second try are no longer reported" {
+  scenarios.run(main, autostart: false, () => {
+    Exec.register_once("lp", Script { code: 1 })
+    till = start_in_the_evening()
+    press(till, "cy", "Not printed")
+    press(till, "p", "gone to the printer")
+    press(till, "\t", "Each drawer's result")
+    till.type_text("q")
+    expect till.wait_for_exit(1s) == 0
+  })
+}
