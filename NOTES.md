@@ -35,4 +35,5 @@
 - A number may have a `$`, and commas between its thousands. One with any other mark in it, such as `120,50` or `20+15`, is refused. A letter that's a command still acts as one.
 - Raising a price above its payment raises the payment to match.
 - A failed save is shown in red and retried. Quitting while it still fails loses those changes, says so and exits with 1.
+- Slips that couldn't be printed are reported in red until `p` prints them, or their day is reopened. Quitting before then says so again and exits with 1, and the next run doesn't remember it.
 - Only one copy of the program can have a folder open.

@@ -37,6 +37,8 @@ pub type App {
   pub notice: Notice? = none,
   // The closings whose slips are waiting to be printed.
   pub to_print: List<Size> = [],
+  // Why a closing's slips weren't printed. This is shown until they are.
+  pub print_errors: Map<Size, Text> = Map(),
   pub readonly is_unsaved: Bool = false,
   // This is shown until a save succeeds.
   pub save_error: Text? = none,
@@ -165,6 +167,7 @@ pub fn App.reopen(edit self) {
   @question = none
   @book.reopen() catch refusal { return @warn(refusal.message) }
   @to_print.retain(at => at < @book.closings.size)
+  @print_errors.retain((at, _) => at < @book.closings.size)
   @open(:count)
   @note_change()
 }

@@ -43,7 +43,10 @@ fn save_changes(folder: Path, edit app: App) {
 fn print_waiting(folder: Path, edit app: App) {
   proved require not app.is_unsaved
 
-  for at in replace(edit app.to_print, []) { printer.print(folder, app.book, at) }
+  for at in replace(edit app.to_print, []) {
+    app.print_errors.retain((closing, _) => closing != at)
+    printer.print(folder, app.book, at) catch e { app.print_errors[at] = e.message }
+  }
 }
 
 // The count goes on after a save has failed, and the save is tried again. Slips wait for it, so
@@ -55,8 +58,11 @@ fn save_and_print(folder: Path, edit app: App) {
   }
 
   if app.to_print.is_empty() { return }
-  print_waiting(folder, edit app) catch e { return app.warn(e.message) }
-  app.notice = Notice { text: "The slips have gone to the printer.", is_problem: false }
+  sent = app.to_print
+  print_waiting(folder, edit app)
+  if not sent.any(at => app.print_errors.has(at)) {
+    app.notice = Notice { text: "The slips have gone to the printer.", is_problem: false }
+  }
 }
 
 // Takes over the terminal, runs the view until it ends, and then puts the terminal back.
@@ -111,7 +117,10 @@ fn run(folder: Path) -> ui.Ending {
     fail Failure { message: "the latest changes weren't saved: {e}" }
   }
 
-  print_waiting(folder, edit app) catch e { fail Failure { message: "{e.message}" } }
+  print_waiting(folder, edit app)
+  if not app.print_errors.is_empty() {
+    fail Failure { message: "{app.print_errors.values().join("; ")}" }
+  }
 
   ending
 }

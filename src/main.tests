@@ -245,13 +245,18 @@ test "every closing that's sent to print is printed, or else named at the exit" 
   })
 }
 
-test "slips that print on a second try are no longer reported" {
+test "slips are no longer reported once they're printed, or their day is reopened" {
   scenarios.run(main, autostart: false, () => {
     Exec.register_once("lp", Script { code: 1 })
     till = start_in_the_evening()
     press(till, "cy", "Not printed")
-    press(till, "p", "gone to the printer")
-    press(till, "\t", "Each drawer's result")
+    if each(true, false) {
+      press(till, "p", "gone to the printer")
+      press(till, "\t", "Each drawer's result")
+    } else {
+      press(till, "\try", "Type a number")
+    }
+
     till.type_text("q")
     expect till.wait_for_exit(1s) == 0
   })

@@ -119,6 +119,8 @@ fn status_line(app: App) {
     ui.label(notice.text, style: if notice.is_problem { alarm } else { Style { color: :green } })
   } else if app.save_error is some(error) {
     ui.label("Not saved: {error}", style: alarm)
+  } else if app.print_errors.values().last() is some(error) {
+    ui.label(error, style: alarm)
   } else {
     ui.label(app.tab.hint, style: Style { dim: true })
   }
