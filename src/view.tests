@@ -193,3 +193,8 @@ test "an amount can be typed as the screen writes it" (amount: Opening) {
 test "Backspace takes back a digit, whichever code the terminal sends for it" {
   expect after_typing("12" + each("\x7f", "\x08") + "3\r").app.book.entries[0].opening == 13
 }
+
+test "reopening doesn't undo a correction for rolls that never came" {
+  screen = after_typing("cy\t\t70\r{back_tab}ry", evening_book())
+  expect screen.app.book.entries[0].opening == 70 and screen.app.book.closings.size == 1
+}
