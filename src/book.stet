@@ -140,9 +140,11 @@ pub fn Book.reopen(edit self) {
   claim @closings
     == if succeeds { (old @closings)[..(old @closings).size - 1] } else { old @closings }
 
-  // It never wipes out a count or a day's sales, and has no other reason to refuse.
+  // It never wipes out anything that was entered since the closing, and has no other reason to
+  // refuse.
   claim succeeds
-    == ((old @closings).size > 0 and every entry in old @entries { is_unstarted(entry) })
+    == ((old @closings).size > 0
+      and follows(old @entries, (old @closings)[(old @closings).size - 1].plan))
   claim if fails { self == old self }
   claim @purchases == old @purchases and @rolls == old @rolls
   claim if succeeds { records((old @closings)[@closings.size].plan, @entries) }
