@@ -1,7 +1,7 @@
 # Notes
 
 ## Open questions
-1. Should reopening be refused once the next table's "Opened with" has been changed? Today it's allowed, and the change is lost. So if rolls didn't come, and the manager lowers "Opened with" and then reopens and closes yesterday, the drawer shows short until it's lowered again.
+1. Is it right to refuse a reopening once the next table's "Opened with" has been changed? The manager has to undo the change, and make it again after closing. The alternative is to carry the difference over, though the new plan may order other rolls.
 
 ## Rules that must always hold
 1. Every coin and bill that I counted ends up in exactly one drawer or in the deposit.
@@ -27,8 +27,8 @@
 - The screen and the slips are in English.
 - There's no plan, and the day can't be closed, until every drawer's sales are entered, even as 0.
 - Only the last drawer can be removed, and only when its column is clear. A drawer that's added later has that number's history.
-- The last closing can be reopened only while the next table has no counts or sales. It's planned afresh when it's closed again.
-- Reopening replaces the whole next table, so a change to its "Opened with", or to its number of drawers, has to be made again. Sales tomorrow that equaled the day's come back as "same as today".
+- The last closing can be reopened only while the next table is as that closing left it. So a change to its "Opened with", or to its number of drawers, has to be undone first, and made again afterward. It's planned afresh when it's closed again.
+- After a reopening, sales tomorrow that equaled the day's come back as "same as today".
 - A day that's closed keeps its swaps and slips, even if the search would now find better ones.
 - Slips are printed only for a closing that has been saved. A closing is numbered, and dated by the computer's local time.
 - A count goes up to 9,999, a drawer's sales up to $999,999.99, a price or a payment up to $99,999.50 in steps of 50¢, and a roll or a purchase's customers up to 999.

@@ -50,7 +50,7 @@ These hold for every plan that the program proposes:
 And these hold of the book:
 - Closing records the proposed plan, with each drawer's own count, opening cash and sales. It's refused only if a drawer's sales are missing, and only reopening removes or changes a closing.
 - After a closing, each drawer has a blank column that opens with what it kept plus its rolls. That's its count, less its deposit, plus its rolls, so a shortage isn't carried over.
-- Reopening brings back each drawer's count, opening cash, sales and sales tomorrow. It's refused exactly when nothing has been closed, or the table that it would replace has a count or any sales.
+- Reopening brings back each drawer's count, opening cash, sales and sales tomorrow. It's refused exactly when nothing has been closed, or the table that it would replace isn't as the closing left it: it has a count, any sales, other opening cash or another number of drawers.
 - Closing and reopening leave the purchases and the roll sizes alone, and change nothing if they're refused.
 - The plan that's kept for the screen is always the one for the book as it stands.
 - Any change marks the book as unsaved until a save of that book has succeeded, and no slips are printed while it's marked.

@@ -33,6 +33,7 @@ pub table Refusal  | message: Str {
   only_purchase    | "There has to be at least one purchase."
   nothing_closed   | "No day has been closed yet."
   next_day_started | "Clear today's counts and sales before you reopen the last day."
+  opening_changed  | "First put the drawers and \"Opened with\" back as the last day's slips have them."
 }
 
 pub type Entries = List<Entry> where it.size > 0
@@ -135,6 +136,18 @@ pub fn Book.close(edit self, time: LocalTime) {
   @closings.push(Frozen.of(Closing { time, plan }))
 }
 
+// Whether the table still has the drawers and the opening cash that the plan left it.
+fn opens_as_planned(entries: [Entry], plan: Plan) -> Bool {
+  claim if every entry in entries { is_unstarted(entry) } { result == follows(entries, plan) }
+
+  if entries.size != plan.settlement.tills.size { return false }
+  for at, entry in entries {
+    if entry.opening != plan.opening(at).value() { return false }
+  }
+
+  true
+}
+
 // Takes back the last closing, so that a mistake in it can be corrected.
 pub fn Book.reopen(edit self) {
   claim @closings
@@ -151,6 +164,7 @@ pub fn Book.reopen(edit self) {
 
   closing = @closings.last() else fail Refusal.nothing_closed
   if not @entries.all(entry => entry.is_blank()) { fail Refusal.next_day_started }
+  if not opens_as_planned(@entries, closing.plan) { fail Refusal.opening_changed }
 
   @entries = closing.plan.settlement.drawers().map(drawer => Entry {
     opening: drawer.opening,

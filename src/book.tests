@@ -56,11 +56,14 @@ test "any count or sales on the next table stop a reopening" {
   expect book.reopen() fails :next_day_started
 }
 
-test "reopening replaces the next table's opening cash, and its list of drawers" {
+test "a change to the next table's opening cash or drawers stops a reopening, until it's undone" {
   var book = evening_book()
   book.close(closing_time())
-  book.entries[0].opening = 70
-  book.add_drawer()
+  fresh = book.entries
+  book.entries = each([Entry { opening: 70 }, fresh[1]], fresh + [Entry {}], [fresh[0]])
+  expect book.reopen() fails :opening_changed
+
+  book.entries = fresh
   book.reopen()
   expect book == evening_book()
 }

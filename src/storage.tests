@@ -78,7 +78,8 @@ test "a closing with no drawers is refused" {
 
 // An earlier version closed this day with no swap, though one would have saved two of its rolls.
 const unswapped_closing = """
-  \{"closings":[\{"time":"2027-01-08T21:40:00","plan":\{
+  \{"entries":[\{"opening":729.00},\{"opening":731.00}],
+  "closings":[\{"time":"2027-01-08T21:40:00","plan":\{
     "settlement":\{
       "drawers":[
         \{"opening":1000.00,"sales":120.00,"sales_tomorrow":120.00,
