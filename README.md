@@ -49,6 +49,7 @@ These hold for every plan that the program proposes:
 
 And these hold of the book:
 - Closing records the proposed plan, with each drawer's own count, opening cash and sales. It's refused only if a drawer's sales are missing, and only reopening removes or changes a closing.
+- A closing's result for a drawer is that drawer's own opening cash and sales, less what it kept and banked.
 - After a closing, each drawer has a blank column that opens with what it kept plus its rolls. That's its count, less its deposit, plus its rolls, so a shortage isn't carried over.
 - Reopening brings back each drawer's count, opening cash, sales and sales tomorrow. It's refused exactly when nothing has been closed, or the table that it would replace isn't as the closing left it: it has a count, any sales, other opening cash or another number of drawers.
 - Closing and reopening leave the purchases and the roll sizes alone, and change nothing if they're refused.

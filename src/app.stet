@@ -47,6 +47,11 @@ pub type App {
   claim every method {
     if old @plan == (old @book).proposal() { @plan == @book.proposal() }
   }
+  // Nothing else that the manager does touches a day that's on record.
+  claim every method except [reopen] {
+    @book.closings.size >= (old @book.closings).size
+      and @book.closings[..(old @book.closings).size] == old @book.closings
+  }
   // No change to the book is left out of the next save.
   claim every method except [note_saved] {
     @is_unsaved or (not old @is_unsaved and identical(@book, old @book))
@@ -190,7 +195,7 @@ fn App.note_change(edit self) {
 }
 
 pub fn App.note_saved(edit self) {
-  claim identical(@book, old @book)
+  claim identical(@book, old @book) and not @is_unsaved and @save_error is none
 
   (@is_unsaved, @save_error) = (false, none)
 }

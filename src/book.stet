@@ -200,6 +200,15 @@ pub fn Book.remove_purchase(edit self, at: Size) {
 
 // Returns none if the drawer didn't exist on that day.
 pub fn Closing.shortage(self, at: Size) -> Pesos? {
+  claim (result is none) == (at >= @plan.settlement.tills.size)
+
+  // It's just what is missing from this drawer's own money, after its swaps.
+  claim if result is some(missing) {
+    own = @plan.settlement.tills[at]
+    own.kept.value().units + own.banked.value().units + missing.units
+      == own.drawer.opening.units + own.drawer.sales.units
+  }
+
   till = try @plan.settlement.tills.get(at)
   till.drawer.shortage()
 }
