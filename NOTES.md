@@ -2,6 +2,10 @@
 
 ## Open questions
 1. Is it right to refuse a reopening once the next table's "Opened with" has been changed? The manager has to undo the change, and make it again after closing. The alternative is to carry the difference over, though the new plan may order other rolls.
+2. Should a reopened day keep its swaps, deposit and date? Today it's planned afresh from the count before any swaps, so swaps that were already made have to be undone by hand. It's dated when it's closed again, and its old file of slips stays until the new ones are printed.
+3. Should the estimate have a margin? It just covers the 20 replayed days. With the starting purchases and $5,200 of sales, a drawer that held only the estimate would lack the usual change for some customer on about one new day in three. More days would lower that, and keep more cash overnight.
+4. Should spare coins stand in for other coins? Today they don't, so a drawer with 900 spare $10 coins that lacks ten twenties still orders a roll of $20 coins.
+5. Is a roll worth saving with swaps that only help together? Today a drawer with a $100 bill that lacks twenty $5 coins orders a roll, though two others have ten each to spare. Saving it takes a swap among three drawers.
 
 ## Rules that must always hold
 1. Every coin and bill that I counted ends up in exactly one drawer or in the deposit.

@@ -20,7 +20,7 @@ Tab and Shift-Tab turn the pages, the arrows and Page Up and Page Down move, and
 | Slips | The slips as they'll be printed. |
 | History | Each drawer's result at every closing. Enter shows a closing's slips, and `r` reopens the last closing to correct it. |
 
-Press `c` and then `y` to close the day. The slips are saved in `data/slips/` and sent to the default printer with `lp`, and `p` prints them again. Tomorrow's table starts from what each drawer keeps, plus its rolls.
+Press `c` and then `y` to close the day. The slips are saved in `data/slips/` and sent to the default printer with `lp`, and `p` prints them again. If they don't print, a red line says so until they do. Tomorrow's table starts from what each drawer keeps, plus its rolls.
 
 ## Which swaps it finds
 Once the proposed swaps are made, no plain swap is left that would lower the number of rolls in the order.
@@ -62,7 +62,7 @@ The proofs are about calls that return. They don't rule out a panic, and they st
 - That the replay draws purchases as often as their customers say, and the same ones on every run. That the usual change is the fewest pieces, though its value is proved.
 - That a cashier who follows the plan never runs out of change on the replayed days, even with smaller pieces in place of bills.
 - That useful mixed swaps are found, that no swap is empty, and which plain swap is chosen first.
-- That the screen and the slips show the plan's numbers, and that the keys put numbers where they belong. The slips of random tables are read back and acted out.
+- That the screen and the slips show the plan's numbers, and that the keys put numbers where they belong, and a number with a stray character is refused. The slips of random tables are read back and acted out.
 - Saving, loading and printing, including a kill, a power cut or a failing disk during a closing. Printing is tested with a stand-in for `lp`, and not on paper.
 - That the largest numbers and a ten-year history cause no panic.
 
