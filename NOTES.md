@@ -36,7 +36,7 @@
 - A day that's closed keeps its swaps and slips, even if the search would now find better ones.
 - Slips are printed only for a closing that has been saved. A closing is numbered, and dated by the computer's local time.
 - A count goes up to 9,999, a drawer's sales up to $999,999.99, a price or a payment up to $99,999.50 in steps of 50¢, and a roll or a purchase's customers up to 999.
-- A number may have a `$`, and commas between its thousands. One with any other mark in it, such as `120,50` or `20+15`, is refused. A letter that's a command still acts as one.
+- A number may have a `$`, and commas between its thousands. One with any other mark in it, such as `120,50` or `20+15`, is refused. A letter that's a command still acts as one, and pasted text is ignored.
 - Raising a price above its payment raises the payment to match.
 - A failed save is shown in red and retried. Quitting while it still fails loses those changes, says so and exits with 1.
 - Slips that couldn't be printed are reported in red until `p` prints them, or their day is reopened. Quitting before then says so again and exits with 1, and the next run doesn't remember it.
