@@ -6,8 +6,11 @@ import ./cash { Cash, Denomination, Pesos }
 import ./drawer { Drawer }
 import ./replay { Purchase }
 
-pub fn closing_time() -> LocalTime {
-  LocalTime.read("2027-01-08T21:40:00") else panic("it's a time")
+pub fn closing_time() -> LocalTime { evening_of(8, "21:40") }
+
+// `day` is in January 2027.
+pub fn evening_of(day: Int, time: Str = "21:30") -> LocalTime {
+  LocalTime.read("2027-01-{day.zero_pad(2)}T{time}:00") else panic("it's a time")
 }
 
 // Both drawers need ten each of $1, $2 and $5. The first has only bills, and is $50 short. The
@@ -28,6 +31,17 @@ pub fn evening_book() -> Book {
       counted: Cash.of([(13, :coin_1), (30, :coin_2), (30, :coin_5)]),
     },
   ]
+  book
+}
+
+// The only drawer sold $210, but was closed on 2 January with sales of $120. So it's $90 over. It
+// banks twenty $20 bills, orders nothing, and opens tomorrow with $760.
+pub fn mistaken_book() -> Book {
+  var book = Book.new()
+  book.purchases = [Purchase { price: 12, paid: 50, customers: 1 }]
+  counted = Cash.of([(30, :bill_20), (40, :coin_10), (20, :coin_5), (20, :coin_2), (20, :coin_1)])
+  book.entries = [Entry { opening: 950, sales: 120, counted }]
+  book.close(evening_of(2))
   book
 }
 

@@ -3,7 +3,7 @@ import ./book { Book, Entry }
 import ./cash { Cash, money }
 import ./drawer { Opening }
 import ./replay { Purchase }
-import ./samples { closing_time, evening_book }
+import ./samples { closing_time, evening_book, mistaken_book }
 import ./sheet { Cursor }
 
 const down = "\x1b[B"
@@ -197,4 +197,23 @@ test "Backspace takes back a digit, whichever code the terminal sends for it" {
 test "reopening doesn't undo a correction for rolls that never came" {
   screen = after_typing("cy\t\t70\r{back_tab}ry", evening_book())
   expect screen.app.book.entries[0].opening == 70 and screen.app.book.closings.size == 1
+}
+
+const reopen = "{back_tab}ry"
+
+test "correcting a closed day's sales changes its result, and not its deposit" {
+  screen = after_typing(reopen + down.repeat(14) + "210\rcy", mistaken_book())
+  closing = screen.app.book.closings[0]
+  expect closing.plan.settlement.deposit() == Cash.of([(20, :bill_20)])
+  expect closing.shortage(0) == 0 and screen.app.book.entries == [Entry { opening: 760 }]
+
+  table_rows =
+    after_typing(reopen, mistaken_book()).text.lines().map(row => row.words().list().join(" "))
+  expect table_rows.has("Sales tomorrow $120.00")
+}
+
+test "a reopened day is planned afresh if its sales tomorrow are cleared" {
+  book = after_typing(reopen + down.repeat(14) + "210\r{delete}cy", mistaken_book()).app.book
+  expect book.closings[0].plan.settlement.deposit() == Cash.of([(12, :bill_20)])
+  expect book.closings[0].shortage(0) == 0 and book.entries == [Entry { opening: 920 }]
 }
