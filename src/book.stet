@@ -162,6 +162,11 @@ pub fn Book.reopen(edit self) {
   claim @purchases == old @purchases and @rolls == old @rolls
   claim if succeeds { records((old @closings)[@closings.size].plan, @entries) }
 
+  // Sales tomorrow come back as amounts, so that they can't follow a correction of the day's sales.
+  claim if succeeds {
+    every entry in @entries { entry.sales_tomorrow is not none }
+  }
+
   closing = @closings.last() else fail Refusal.nothing_closed
   if not @entries.all(entry => entry.is_blank()) { fail Refusal.next_day_started }
   if not opens_as_planned(@entries, closing.plan) { fail Refusal.opening_changed }

@@ -1,4 +1,5 @@
-import ./samples { closing_time, evening_book }
+import random
+import ./samples { closing_time, evening_book, uneven_drawers }
 
 test "closing records each shortage, and carries the drawers over to tomorrow" {
   var book = evening_book()
@@ -84,4 +85,34 @@ test "only an empty last drawer can be removed, and one always stays" {
   book.entries[1].opening = 0
   book.remove_last_drawer()
   expect book.remove_last_drawer() fails :only_drawer
+}
+
+test "correcting sales and opening cash changes the results, and moves nothing" (seed: u32) {
+  var rng = random.new(seed), book = Book.new()
+  book.entries = uneven_drawers(edit rng).map(drawer => Entry {
+    sales: drawer.sales,
+    sales_tomorrow: if rng.chance(0.5) { none } else { Sales(Pesos(rng.below(3_000))) },
+    counted: drawer.counted,
+  })
+
+  book.close(closing_time())
+  (first, tomorrow) = (book.closings[0].plan, book.entries)
+  for _ in 0..2 {
+    book.reopen()
+    for edit entry in book.entries {
+      if rng.chance(0.5) { entry.sales = Sales(Pesos(rng.below(3_000))) }
+      if rng.chance(0.5) { entry.opening = Pesos(rng.below(9_000)) }
+    }
+
+    corrected = book.entries
+    book.close(closing_time())
+    again = book.closings[0]
+    expect again.plan.settlement.swaps == first.settlement.swaps
+    expect again.plan.ordered == first.ordered and book.entries == tomorrow
+    for at, entry in corrected {
+      expect again.plan.settlement.tills[at].banked == first.settlement.tills[at].banked
+      expect again.shortage(at)
+        == entry.sales.map(sales => entry.opening + sales - entry.counted.value())
+    }
+  }
 }
