@@ -15,6 +15,7 @@
 5. The order is in whole rolls: enough for tomorrow's change, and not a roll more.
 6. No roll is ordered that a plain swap would save. README.md says what a plain swap is.
 7. What I've entered, and every day that I've closed, is still there when I come back.
+8. Correcting only a closed day's cash sales or opening cash moves no coin or bill, and changes no order.
 
 ## Other rules
 - A shortage is the opening cash plus the cash sales, less the count. It isn't carried into the next day, and a surplus is never set against it.
@@ -31,8 +32,8 @@
 - The screen and the slips are in English.
 - There's no plan, and the day can't be closed, until every drawer's sales are entered, even as 0.
 - Only the last drawer can be removed, and only when its column is clear. A drawer that's added later has that number's history.
-- The last closing can be reopened only while the next table is as that closing left it. So a change to its "Opened with", or to its number of drawers, has to be undone first, and made again afterward. It's planned afresh when it's closed again.
-- After a reopening, sales tomorrow that equaled the day's come back as "same as today".
+- The last closing can be reopened only while the next table is as that closing left it. So a change to its "Opened with", or to its number of drawers, has to be undone first, and made again afterward.
+- After a reopening, sales tomorrow come back as the amounts that the day was planned for, and never as "same as today".
 - A day that's closed keeps its swaps and slips, even if the search would now find better ones.
 - Slips are printed only for a closing that has been saved. A closing is numbered, and dated by the computer's local time.
 - A count goes up to 9,999, a drawer's sales up to $999,999.99, a price or a payment up to $99,999.50 in steps of 50¢, and a roll or a purchase's customers up to 999.

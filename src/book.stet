@@ -174,11 +174,7 @@ pub fn Book.reopen(edit self) {
   @entries = closing.plan.settlement.drawers().map(drawer => Entry {
     opening: drawer.opening,
     sales: drawer.sales,
-    sales_tomorrow: if drawer.sales_tomorrow == drawer.sales {
-      none
-    } else {
-      drawer.sales_tomorrow
-    },
+    sales_tomorrow: drawer.sales_tomorrow,
     counted: drawer.counted,
   })
 

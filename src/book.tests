@@ -1,5 +1,5 @@
 import random
-import ./samples { closing_time, evening_book, uneven_drawers }
+import ./samples { closing_time, evening_book, is_evening_reopened, uneven_drawers }
 
 test "closing records each shortage, and carries the drawers over to tomorrow" {
   var book = evening_book()
@@ -42,7 +42,7 @@ test "reopening brings back the table, unless that would wipe out the next one" 
 
   book.entries[1].sales = none
   book.reopen()
-  expect book == evening_book()
+  expect is_evening_reopened(book)
 }
 
 test "any count or sales on the next table stop a reopening" {
@@ -66,15 +66,15 @@ test "a change to the next table's opening cash or drawers stops a reopening, un
 
   book.entries = fresh
   book.reopen()
-  expect book == evening_book()
+  expect is_evening_reopened(book)
 }
 
-test "after a reopening, tomorrow's sales follow today's if they were the same" {
+test "after a reopening, tomorrow's sales are the amounts that the day was planned for" {
   var book = evening_book()
-  book.entries[0].sales_tomorrow = book.entries[0].sales
+  book.entries[0].sales_tomorrow = each(book.entries[0].sales, none)
   book.close(closing_time())
   book.reopen()
-  expect book.entries.map(entry => entry.sales_tomorrow) == [none, 120]
+  expect book.entries.map(entry => entry.sales_tomorrow) == [120, 120]
 }
 
 test "only an empty last drawer can be removed, and one always stays" {

@@ -34,6 +34,14 @@ pub fn evening_book() -> Book {
   book
 }
 
+// Whether the book is as it should be once that evening has been closed and reopened.
+pub fn is_evening_reopened(book: Book) -> Bool {
+  var evening = evening_book()
+  evening.entries[0].sales_tomorrow = 120
+  (book.entries, book.purchases, book.rolls) == (evening.entries, evening.purchases, evening.rolls)
+    and book.closings.is_empty()
+}
+
 // The only drawer sold $210, but was closed on 2 January with sales of $120. So it's $90 over. It
 // banks twenty $20 bills, orders nothing, and opens tomorrow with $760.
 pub fn mistaken_book() -> Book {

@@ -3,7 +3,7 @@ import ./book { Book, Entry }
 import ./cash { Cash, money }
 import ./drawer { Opening }
 import ./replay { Purchase }
-import ./samples { closing_time, evening_book, mistaken_book }
+import ./samples { closing_time, evening_book, is_evening_reopened, mistaken_book }
 import ./sheet { Cursor }
 
 const down = "\x1b[B"
@@ -115,7 +115,7 @@ test "the history leads to a closing's slips, and can reopen the last one" {
   expect after_typing("cy\t\r", evening_book()).app.tab == :history
 
   reopened = after_typing("cy\try", evening_book())
-  expect reopened.app.book == evening_book() and reopened.app.tab == :count
+  expect is_evening_reopened(reopened.app.book) and reopened.app.tab == :count
   expect after_typing("{back_tab}ry").text.contains("No day has been closed")
 }
 
