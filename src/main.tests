@@ -1,11 +1,13 @@
 // These tests run the real main on a simulated machine, where waiting takes no time.
 import exec { Script }
 import tasks
+import time
 import extra/tui
 import ./book { Book }
-import ./samples { closing_time, evening_book }
+import ./samples { closing_time, evening_book, mistaken_book }
 import server/scenarios {
-  HostProcess, becomes_true, main_host, power_loss, read_file, start_command, write_file,
+  HostProcess, becomes_true, main_host, move_clock, power_loss, read_file, start_command,
+  write_file,
 }
 
 with scenarios
@@ -259,5 +261,52 @@ test "slips are no longer reported once they're printed, or their day is reopene
 
     till.type_text("q")
     expect till.wait_for_exit(1s) == 0
+  })
+}
+
+const down = "\x1b[B"
+const delete = "\x1b[3~"
+
+// From the count to the history, and then through the question.
+const reopen = "\x1b[Zry"
+
+fn set_clock(moment: Str) {
+  move_clock((time.parse(moment) else panic("it's a time")) - Clock.now())
+}
+
+// Closes the day from the count, checks its name on the slips and in the history, and goes on to
+// the next count. Returns the slips that were printed.
+fn close_as(till: HostProcess, number: Int, date: Str) -> Text {
+  press(till, "cy", "gone to the printer")
+  paper = read_file("shop/slips/{number}.txt") else panic("it was printed")
+  expect paper.count("Closing #{number} {date}\n") == 2
+
+  press(till, "\t", "#{number} {date}")
+  press(till, "\t", "same as today")
+  paper
+}
+
+test "a corrected day keeps its date after a restart, and so do the days after it" {
+  scenarios.run(main, autostart: false, () => {
+    Exec.register("lp", Script {})
+    write_file("shop/book.json", json.encode(mistaken_book()))
+    set_clock("2027-01-09T20:15:00Z")
+    first_run = start()
+    first_run.type_text(reopen + down.repeat(6) + "31\rq")
+    expect first_run.wait_for_exit(1s) == 0
+
+    till = start()
+    paper = close_as(till, 1, "2027-01-02 21:30")
+    expect ["over $110.00", " 21 x $20 bill", "$760.00"].all(text => paper.contains(text))
+
+    till.type_text(down.repeat(14) + "0\r")
+    _ = close_as(till, 2, "2027-01-09 20:15")
+
+    till.type_text(reopen + down.repeat(14) + delete + down.repeat(2) + delete + reopen)
+    expect close_as(till, 1, "2027-01-02 21:30") == paper
+
+    set_clock("2027-01-10T22:00:00Z")
+    till.type_text(down.repeat(14) + "0\r")
+    _ = close_as(till, 2, "2027-01-09 20:15")
   })
 }

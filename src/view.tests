@@ -3,7 +3,7 @@ import ./book { Book, Entry }
 import ./cash { Cash, money }
 import ./drawer { Opening }
 import ./replay { Purchase }
-import ./samples { closing_time, evening_book, is_evening_reopened, mistaken_book }
+import ./samples { closing_time, evening_book, evening_of, is_evening_reopened, mistaken_book }
 import ./sheet { Cursor }
 
 const down = "\x1b[B"
@@ -206,6 +206,7 @@ test "correcting a closed day's sales changes its result, and not its deposit" {
   closing = screen.app.book.closings[0]
   expect closing.plan.settlement.deposit() == Cash.of([(20, :bill_20)])
   expect closing.shortage(0) == 0 and screen.app.book.entries == [Entry { opening: 760 }]
+  expect screen.text.count("Closing #1 2027-01-02 21:30") == 2
 
   table_rows =
     after_typing(reopen, mistaken_book()).text.lines().map(row => row.words().list().join(" "))
@@ -216,4 +217,5 @@ test "a reopened day is planned afresh if its sales tomorrow are cleared" {
   book = after_typing(reopen + down.repeat(14) + "210\r{delete}cy", mistaken_book()).app.book
   expect book.closings[0].plan.settlement.deposit() == Cash.of([(12, :bill_20)])
   expect book.closings[0].shortage(0) == 0 and book.entries == [Entry { opening: 920 }]
+  expect book.closings[0].time == evening_of(2)
 }
