@@ -1,8 +1,9 @@
 import system { FakeDisk }
+import zone { LocalTime }
 import ./book { Entry }
 import ./cash { Cash, Denomination }
 import ./replay { Purchase }
-import ./samples { closing_time, evening_book }
+import ./samples { closing_time, evening_book, evening_of }
 
 with Fs, Disk, FileInfo, FileControl = FakeDisk.new()
 
@@ -120,4 +121,33 @@ test "any closing reads back" (counts: [[Count; 12]; 3]) {
   io.make_folders("till")
   save("till", book)
   expect load("till") == book
+}
+
+type Step = close(Count) | reopen | restart
+type Steps = List<Step> where it.size <= 30
+
+test "every day has the time of its first closing, whatever is done after it" (steps: Steps) {
+  io.make_folders("till")
+  var book = evening_book(), first_closed = List<LocalTime>()
+  for turn, step in steps {
+    now = evening_of(turn + 1, "21:{turn.zero_pad(2)}")
+    match step {
+      :close(coins) => {
+        book.entries = evening_book().entries
+        book.entries[0].counted = Cash.of([(coins, :coin_1)])
+        book.close(now)
+        if book.closings.size > first_closed.size { first_closed.push(now) }
+      }
+      :reopen => if book.closings.last() is some(closing) {
+        book.entries = List.filled_by(2, at => Entry { opening: closing.plan.opening(at).value() })
+        book.reopen()
+      }
+      :restart => {
+        save("till", book)
+        book = load("till")
+      }
+    }
+
+    expect book.closings.map(closing => closing.time) == first_closed[..book.closings.size]
+  }
 }
