@@ -16,6 +16,7 @@
 6. No roll is ordered that a plain swap would save. README.md says what a plain swap is.
 7. What I've entered, and every day that I've closed, is still there when I come back.
 8. Correcting only a closed day's cash sales or opening cash moves no coin or bill, and changes no order.
+9. A day keeps its date, however often I correct it.
 
 ## Other rules
 - A shortage is the opening cash plus the cash sales, less the count. It isn't carried into the next day, and a surplus is never set against it.
@@ -35,7 +36,9 @@
 - The last closing can be reopened only while the next table is as that closing left it. So a change to its "Opened with", or to its number of drawers, has to be undone first, and made again afterward.
 - After a reopening, sales tomorrow come back as the amounts that the day was planned for, and never as "same as today".
 - A day that's closed keeps its swaps and slips, even if the search would now find better ones.
-- Slips are printed only for a closing that has been saved. A closing is numbered, and dated by the computer's local time.
+- Slips are printed only for a closing that has been saved. A new day is numbered, and dated by the computer's local time when it's closed.
+- A day that's closed again keeps the number, date and time of its first closing, even after a restart or going back through several days. Its old file of slips stays until the new ones are printed.
+- A day that an earlier version left reopened is dated when it's closed, and its sales tomorrow stay as that version left them.
 - A count goes up to 9,999, a drawer's sales up to $999,999.99, a price or a payment up to $99,999.50 in steps of 50¢, and a roll or a purchase's customers up to 999.
 - A number may have a `$`, and commas between its thousands. One with any other mark in it, such as `120,50` or `20+15`, is refused. A letter that's a command still acts as one, and pasted text is ignored.
 - Raising a price above its payment raises the payment to match.

@@ -1,6 +1,6 @@
 // The state of the interface, and what the manager can do to it. There are no ports here.
 import zone { LocalTime }
-import ./book { Book, Refusal }
+import ./book { Book, Refusal, keeps_dates }
 import ./field { enter }
 import ./plan { Plan }
 import ./sheet { Cursor, Sheet }
@@ -51,6 +51,10 @@ pub type App {
   claim every method except [reopen] {
     @book.closings.size >= (old @book.closings).size
       and @book.closings[..(old @book.closings).size] == old @book.closings
+  }
+  // Not even reopening changes its number, date or time.
+  claim every method {
+    keeps_dates(old @book.closings + old @book.reopened, @book.closings + @book.reopened)
   }
   // No change to the book is left out of the next save.
   claim every method except [note_saved] {

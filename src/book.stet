@@ -45,13 +45,24 @@ pub type Book {
   pub rolls: RollSizes = RollSizes {},
   // The screen copies the book for every key, so the closings are shared.
   pub readonly closings: List<Frozen<Closing>> = [],
+  // The days after those, which were closed and have been reopened. The first is on the table.
+  pub readonly reopened: List<Frozen<Closing>> = [],
 }
+  // Nothing changes a day's number, date or time.
+  claim every method {
+    keeps_dates(old @closings + old @reopened, @closings + @reopened)
+  }
   // A closing stays on record, unless the manager reopens it.
   claim every method except [reopen] {
     @closings.size >= (old @closings).size and @closings[..(old @closings).size] == old @closings
   }
 
 pub Book is Json { is_saved = true }
+
+// Every day is still at its position, with its time.
+pub spec fn keeps_dates(before: [Frozen<Closing>], after: [Frozen<Closing>]) -> Bool {
+  before.size <= after.size and every at, day in before { after[at].time == day.time }
+}
 
 pub fn Book.new() -> Book { Book {} }
 
@@ -102,7 +113,7 @@ spec fn follows(entries: [Entry], plan: Plan) -> Bool {
 }
 
 // Records the proposal, and starts tomorrow's table from what each drawer will hold.
-pub fn Book.close(edit self, time: LocalTime) {
+pub fn Book.close(edit self, now: LocalTime) {
   claim fails == (old @entries).any(entry => entry.sales is none)
   claim if fails { self == old self }
   claim @purchases == old @purchases and @rolls == old @rolls
@@ -112,10 +123,11 @@ pub fn Book.close(edit self, time: LocalTime) {
   }
 
   // What's recorded is the plan that the manager was shown.
-  claim if succeeds {
-    closing = @closings[@closings.size - 1]
-    closing.time == time and (old self).proposal() == closing.plan
-  }
+  claim if succeeds { (old self).proposal() == @closings[@closings.size - 1].plan }
+
+  // A new day is dated when it's closed, and no day becomes a reopened one.
+  claim if succeeds and (old @reopened).is_empty() { @closings[@closings.size - 1].time == now }
+  claim if succeeds { @reopened.size == max((old @reopened).size - 1, 0) }
 
   claim if succeeds { follows(@entries, @closings[@closings.size - 1].plan) }
 
@@ -133,6 +145,7 @@ pub fn Book.close(edit self, time: LocalTime) {
 
   plan = @proposal() else fail Refusal.sales_missing
   @entries = List.filled_by(@entries.size, at => Entry { opening: plan.opening(at).value() })
+  time = if @reopened.is_empty() { now } else { @reopened.remove(0).time }
   @closings.push(Frozen.of(Closing { time, plan }))
 }
 
@@ -161,6 +174,7 @@ pub fn Book.reopen(edit self) {
   claim if fails { self == old self }
   claim @purchases == old @purchases and @rolls == old @rolls
   claim if succeeds { records((old @closings)[@closings.size].plan, @entries) }
+  claim @closings + @reopened == old @closings + old @reopened
 
   // Sales tomorrow come back as amounts, so that they can't follow a correction of the day's sales.
   claim if succeeds {
@@ -178,7 +192,7 @@ pub fn Book.reopen(edit self) {
     counted: drawer.counted,
   })
 
-  _ = @closings.pop()
+  @reopened.insert(0, @closings.remove(@closings.size - 1))
 }
 
 pub fn Book.add_drawer(edit self) { @entries.push(Entry {}) }

@@ -30,7 +30,7 @@ pub table Rejection | message: Str {
 // An empty text clears a drawer's field, and is rejected by the others.
 pub fn enter(edit book: Book, field: Field, text: Str) {
   claim if fails { identical(book, old book) }
-  claim book.closings == old book.closings
+  claim book.closings == old book.closings and book.reopened == old book.reopened
 
   typed = bare_number(text) else fail Rejection.not_a_number
   match field {

@@ -151,3 +151,18 @@ test "every day has the time of its first closing, whatever is done after it" (s
     expect book.closings.map(closing => closing.time) == first_closed[..book.closings.size]
   }
 }
+
+// This is what the version before `reopened` saved, once it had reopened its only day.
+const left_reopened = """
+  \{"entries":[\{"opening":950.00,"sales":120.00,"counted":\{"counts":[0,20,20,20,40,0,30,0,0,0,0,0]}}],
+  "purchases":[\{"price":12.00,"paid":50.00,"customers":1}],
+  "rolls":\{"sizes":[50,50,50,40,25,20]},"closings":[]}
+  """
+
+test "a day that an earlier version left reopened is dated when it's closed" {
+  io.make_folders("till")
+  io.save("till/book.json", left_reopened)
+  var book = load("till")
+  book.close(evening_of(9))
+  expect book.closings.map(closing => closing.time) == [evening_of(9)]
+}
