@@ -2,6 +2,7 @@ import system { FakeDisk }
 import zone { LocalTime }
 import ./book { Entry }
 import ./cash { Cash, Denomination }
+import ./plan { propose }
 import ./replay { Purchase }
 import ./samples { closing_time, evening_book, evening_of }
 
@@ -94,17 +95,55 @@ const unswapped_closing = """
     "rolls":\{"sizes":[50,50,50,40,25,20]}}}]}
   """
 
-test "a closed day keeps its swaps and its order, until it's reopened" {
+// That book, with the purchases that its day was planned for.
+fn unswapped_book() -> Book {
   io.make_folders("till")
   io.save("till/book.json", unswapped_closing)
   var book = load("till")
+  book.purchases = [Purchase { price: 12, paid: 50, customers: 1 }]
+  book
+}
+
+test "a closed day keeps its swaps and its order, until what they were planned from changes" {
+  var book = unswapped_book()
   expect book.closings[0].plan.settlement.swaps.is_empty()
   expect book.closings[0].plan.order().value() == 700
 
-  book.purchases = [Purchase { price: 12, paid: 50, customers: 1 }]
   book.reopen()
+  match each("count", "sales tomorrow", "drawers", "purchases", "rolls") {
+    "count" => book.entries[1].counted = book.entries[1].counted.plus(Cash.only(1, :coin_50c))
+    "sales tomorrow" => book.entries[1].sales_tomorrow = 119
+    "drawers" => book.entries.push(Entry { sales: 0 })
+    "purchases" => book.purchases[0].price = 12.50
+    else => book.rolls.set(:coin_50c, 10)
+  }
+
+  book.close(closing_time())
+  plan = book.closings[0].plan
+  expect plan == propose(plan.settlement.drawers(), book.purchases, book.rolls)
+  expect plan.settlement.swaps.size == 1
+}
+
+test "a day that's planned afresh gets the swap that an earlier version missed" {
+  var book = unswapped_book()
+  book.reopen()
+  book.entries[1].sales_tomorrow = 119
   book.close(closing_time())
   expect book.closings[0].plan.order().value() == 50
+}
+
+test "correcting the sales of a day that an earlier version planned moves nothing" {
+  var book = unswapped_book()
+  book.reopen()
+  book.entries[0].sales = 210
+  save("till", book)
+  book = load("till")
+  book.close(closing_time())
+
+  closing = book.closings[0]
+  expect closing.plan.settlement.swaps.is_empty() and closing.plan.order().value() == 700
+  expect book.entries == [Entry { opening: 729 }, Entry { opening: 731 }]
+  expect closing.shortage(0) == 131
 }
 
 type Count = Int where 0 <= it <= 200
