@@ -3,7 +3,7 @@ import json { Json }
 import zone { LocalTime }
 import ./cash { Cash, Denomination, Pesos }
 import ./drawer { Counted, Drawer, Opening, Sales }
-import ./plan { Plan, propose }
+import ./plan { Plan, has_same_basis, moves_alike, propose }
 import ./replay { Purchase, Purchases, change_needed, usual_purchases }
 import ./reserve { RollSizes }
 
@@ -78,6 +78,11 @@ pub fn Book.proposal(self) -> Plan? {
     plan.rolls == @rolls and every at, till in plan.settlement.tills {
       plan.needs[at] == change_needed(@purchases, till.drawer.sales_tomorrow)
     }
+  }
+
+  // A reopened day keeps its moves, whoever planned them, while they're for the same things.
+  claim if result is some(plan) and @reopened.size > 0 and has_same_basis(plan, @reopened[0].plan) {
+    moves_alike(plan, @reopened[0].plan)
   }
 
   var drawers = List<Drawer>()

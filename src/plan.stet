@@ -352,6 +352,26 @@ fn as_trader(till: Till, need: Cash) -> Trader {
   Trader { need, held: till.kept, spare: spare(need, till.kept).shared_with(till.swappable()) }
 }
 
+// The plans are for the same counts, sales tomorrow, needs and roll sizes. Their cash sales and
+// opening cash may differ.
+pub spec fn has_same_basis(one: Plan, other: Plan) -> Bool {
+  others = other.settlement.tills
+  one.needs == other.needs and one.rolls == other.rolls and every at, till in one.settlement.tills {
+    till.drawer.counted == others[at].drawer.counted
+      and till.drawer.sales_tomorrow == others[at].drawer.sales_tomorrow
+  }
+}
+
+// The plans have the same swaps and order, and each drawer banks and keeps the same pieces.
+pub spec fn moves_alike(one: Plan, other: Plan) -> Bool {
+  others = other.settlement.tills
+  one.settlement.swaps == other.settlement.swaps
+    and one.ordered == other.ordered
+    and every at, till in one.settlement.tills {
+      till.banked == others[at].banked and till.kept == others[at].kept
+    }
+}
+
 // What a drawer holds once its rolls have come.
 pub fn Plan.opening(self, at: Size) -> Cash { @settlement.tills[at].kept.plus(@ordered[at]) }
 
