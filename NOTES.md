@@ -35,7 +35,7 @@
 - Only the last drawer can be removed, and only when its column is clear. A drawer that's added later has that number's history.
 - The last closing can be reopened only while the next table is as that closing left it. So a change to its "Opened with", or to its number of drawers, has to be undone first, and made again afterward.
 - After a reopening, sales tomorrow come back as the amounts that the day was planned for, and never as "same as today".
-- A day that's closed keeps its swaps and slips, even if the search would now find better ones.
+- A day that's closed keeps its swaps and slips, even if the search would now find better ones. It keeps its swaps, deposit and order through a reopening too, unless its counts, sales tomorrow, drawers, roll sizes or estimate differ from its last closing's. Rule 6 is about a new plan, and such a day orders nothing new.
 - Slips are printed only for a closing that has been saved. A new day is numbered, and dated by the computer's local time when it's closed.
 - A day that's closed again keeps the number, date and time of its first closing, even after a restart or going back through several days. Its old file of slips stays until the new ones are printed.
 - A day that an earlier version left reopened is dated when it's closed, and its sales tomorrow stay as that version left them.

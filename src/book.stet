@@ -69,9 +69,7 @@ pub fn Book.new() -> Book { Book {} }
 // Returns none until every drawer's sales have been entered.
 pub fn Book.proposal(self) -> Plan? {
   claim (result is none) == @entries.any(entry => entry.sales is none)
-  claim if result is some(plan) {
-    records(plan, @entries) and plan == propose(plan.settlement.drawers(), @purchases, @rolls)
-  }
+  claim if result is some(plan) { records(plan, @entries) }
 
   // Each drawer's need is the estimate for its own sales tomorrow, from the book's purchases.
   claim if result is some(plan) {
@@ -81,13 +79,20 @@ pub fn Book.proposal(self) -> Plan? {
   }
 
   // A reopened day keeps its moves, whoever planned them, while they're for the same things.
-  claim if result is some(plan) and @reopened.size > 0 and has_same_basis(plan, @reopened[0].plan) {
-    moves_alike(plan, @reopened[0].plan)
+  // Any other table is planned afresh.
+  claim if result is some(plan) {
+    if @reopened.size > 0 and has_same_basis(plan, @reopened[0].plan) {
+      moves_alike(plan, @reopened[0].plan)
+    } else {
+      plan == propose(plan.settlement.drawers(), @purchases, @rolls)
+    }
   }
 
   var drawers = List<Drawer>()
   for entry in @entries { drawers.push(try entry.completed()) }
-  propose(drawers, @purchases, @rolls)
+  fresh = propose(drawers, @purchases, @rolls)
+  closing = @reopened.first() else return fresh
+  closing.plan.corrected(fresh) else fresh
 }
 
 // Whether the plan has each drawer's own count, opening cash and sales, which give its shortage,

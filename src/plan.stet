@@ -372,6 +372,27 @@ pub spec fn moves_alike(one: Plan, other: Plan) -> Bool {
     }
 }
 
+// This plan's moves, with the cash sales and opening cash of `fresh`. Returns none if `fresh` is
+// for anything else that differs. Planning again wouldn't do, since the moves may have been made,
+// and an earlier version's search may have found other ones.
+pub fn Plan.corrected(self, fresh: Plan) -> Plan? {
+  claim (result is not none) == has_same_basis(fresh, self)
+  claim if result is some(plan) {
+    moves_alike(plan, self)
+      and has_same_basis(plan, self)
+      and plan.settlement.drawers() == fresh.settlement.drawers()
+  }
+
+  if @needs != fresh.needs or @rolls != fresh.rolls { return none }
+  drawers = fresh.settlement.drawers()
+  for at, drawer in drawers {
+    planned = @settlement.tills[at].drawer
+    if drawer != Drawer { ..planned, opening: drawer.opening, sales: drawer.sales } { return none }
+  }
+
+  Plan { ..self, settlement: @settlement.with_drawers(drawers) }
+}
+
 // What a drawer holds once its rolls have come.
 pub fn Plan.opening(self, at: Size) -> Cash { @settlement.tills[at].kept.plus(@ordered[at]) }
 

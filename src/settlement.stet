@@ -90,6 +90,19 @@ pub fn Settlement.new(drawers: [Drawer]) -> Settlement {
 
 pub fn Settlement.drawers(self) -> List<Drawer> { @tills.map(till => till.drawer) }
 
+// The same moves, for drawers that have the same counts.
+pub fn Settlement.with_drawers(self, drawers: [Drawer]) -> Settlement {
+  proved require drawers.size == @tills.size
+  proved require every at, till in @tills { drawers[at].counted == till.drawer.counted }
+  claim result.drawers() == drawers and result.swaps == @swaps
+  claim every at, till in result.tills {
+    till.banked == @tills[at].banked and till.kept == @tills[at].kept
+  }
+
+  tills = List.filled_by(drawers.size, at => Till { ..@tills[at], drawer: drawers[at] })
+  Settlement { tills, swaps: @swaps }
+}
+
 pub fn Settlement.allows(self, swap: Swap) -> Bool {
   swap.first < swap.second < @tills.size
     and swap.from_first.value() == swap.from_second.value()

@@ -14,7 +14,8 @@ pub fn load(folder: Path) -> Book {
   }
 
   book = json.decode_saved<Book>(saved)
-  if book.closings.find_where(closing => not is_usable(closing.plan)) is some(at) {
+  days = book.closings + book.reopened
+  if days.find_where(closing => not is_usable(closing.plan)) is some(at) {
     fail BadClosing { number: at + 1 }
   }
 

@@ -205,3 +205,12 @@ test "a day that an earlier version left reopened is dated when it's closed" {
   book.close(evening_of(9))
   expect book.closings.map(closing => closing.time) == [evening_of(9)]
 }
+
+test "a reopened closing is checked like any other, since its order may be used again" {
+  var book = evening_book()
+  book.close(closing_time())
+  book.reopen()
+  io.make_folders("till")
+  io.save("till/book.json", json.encode(book).replace("[0,50,50,", "[0,49,50,"))
+  expect load("till") fails BadClosing { number: 1 }
+}
