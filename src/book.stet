@@ -7,6 +7,8 @@ import ./plan { Plan, has_same_basis, moves_alike, propose }
 import ./replay { Purchase, Purchases, change_needed, usual_purchases }
 import ./reserve { RollSizes }
 
+part proofs/book
+
 // A drawer's column of the table, which may not be complete yet.
 pub data Entry {
   opening: Opening = 0,

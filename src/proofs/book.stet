@@ -1,0 +1,31 @@
+// What holds across a closing, a reopening and a second closing.
+part of book
+
+// Closes a day, reopens it, changes any of its cash sales and opening cash, and closes it again. It
+// has the same moves and time, and leaves the same table for tomorrow.
+pub fn correcting_moves_nothing(
+  take book: Book,
+  corrections: [(Opening, Sales)],
+  first_time: LocalTime,
+  second_time: LocalTime,
+) -> ProofOnly<Bool> {
+  proved require corrections.size == book.entries.size
+  proved require every entry in book.entries { entry.sales is not none }
+  claim succeeds and result
+
+  day = book.closings.size
+  book.close(first_time)
+  spec first = book.closings[day]
+  spec tomorrow = book.entries
+
+  book.reopen()
+  book.entries = List.filled_by(corrections.size, at => {
+    Entry { ..book.entries[at], opening: corrections[at].0, sales: corrections[at].1 }
+  })
+
+  book.close(second_time)
+  second = book.closings[day]
+  proof_only(
+    moves_alike(second.plan, first.plan) and second.time == first.time and book.entries == tomorrow,
+  )
+}
