@@ -65,9 +65,17 @@ fn close_dialog(edit app: App, plan: Plan, now: LocalTime) {
   })
 }
 
+const new_plan_warning = "Any other change makes a new plan, as does one to the purchases or roll "
+  + "sizes since it was closed. A new plan starts from the count before any swaps or deposit, "
+  + "even if you've made them."
+
 fn reopen_dialog(edit app: App) {
   ui.dialog("reopen", "Reopen the last day?", () => {
     ui.text("Its count comes back to the table, and it leaves the history until it's closed again.")
+    ui.label("")
+    ui.text("Changing only cash sales or \"Opened with\" keeps its swaps, deposit and order.")
+    ui.label("")
+    ui.text(new_plan_warning, style: Style { color: :yellow })
     if is_confirmed(edit app) { app.reopen() }
   })
 }

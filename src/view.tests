@@ -219,3 +219,10 @@ test "a reopened day is planned afresh if its sales tomorrow are cleared" {
   expect book.closings[0].shortage(0) == 0 and book.entries == [Entry { opening: 920 }]
   expect book.closings[0].time == evening_of(2)
 }
+
+test "the question before reopening warns where a new plan starts" {
+  screen = after_typing("{back_tab}r", mistaken_book())
+  words = screen.text.replace("│", " ").words().list().join(" ")
+  expect words.contains("A new plan starts from the count before any swaps or deposit")
+  expect words.contains("y yes") and screen.app.book == mistaken_book()
+}
