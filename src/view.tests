@@ -226,3 +226,37 @@ test "the question before reopening warns where a new plan starts" {
   expect words.contains("A new plan starts from the count before any swaps or deposit")
   expect words.contains("y yes") and screen.app.book == mistaken_book()
 }
+
+fn bottom_line(screen: Screen) -> Text { screen.text.lines().last() else panic("it has lines") }
+
+test "a letter in a count is refused, and doesn't remove or add a drawer" {
+  number = each("3x50", "1a5")
+  keys = down.repeat(5) + "{number}\r"
+  refused = after_typing(keys)
+  expect refused.text.contains("Type just one number") and refused.text.contains("{number}_")
+  expect refused.app.book == Book.new()
+  expect after_typing(keys + escape).app.book == Book.new()
+  expect after_typing(keys + escape + "x").app.book.entries == [Entry {}]
+}
+
+test "a letter in a price is refused, and doesn't remove the purchase" {
+  for keys in ["\t2x12\r", "\t2x12\r{escape}50c\r"] {
+    screen = after_typing(keys)
+    expect screen.text.contains("Type just one number") and screen.app.book == Book.new()
+  }
+}
+
+test "q in a number goes in the cell, and the letter commands aren't offered" {
+  keys = down.repeat(5) + "1q"
+  typing = after_typing(keys)
+  expect not typing.has_quit and typing.text.contains("1q_")
+  expect bottom_line(typing) == "tab next page"
+
+  accepted = after_typing(keys + "\x7f\rq")
+  expect accepted.has_quit and accepted.app.book.entries[0].counted == Cash.of([(1, :bill_50)])
+}
+
+test "a letter in a number that's typed on a total removes nothing" {
+  screen = after_typing(each(down.repeat(13) + "3x50", "\t" + right.repeat(3) + "2x12"))
+  expect screen.app.book == Book.new() and screen.text.contains("can't be typed in")
+}
