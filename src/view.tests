@@ -180,7 +180,7 @@ test "a number with any stray key in it is refused, in every kind of cell" {
   way = way_to_each_field()
   strays = List.filled_by(95, at => Char(u8(32 + at))) + ['ñ', '¢', '´']
   for stray in strays {
-    if stray is '0'..='9' | '.' | 'a' | 'c' | 'q' | 'x' { continue }
+    if stray is '0'..='9' | '.' { continue }
     app = after_typing("{way}2{stray}1\r", evening_book()).app
     expect app.typed == "2{stray}1" and app.notice is not none and app.book == evening_book()
   }
@@ -259,4 +259,16 @@ test "q in a number goes in the cell, and the letter commands aren't offered" {
 test "a letter in a number that's typed on a total removes nothing" {
   screen = after_typing(each(down.repeat(13) + "3x50", "\t" + right.repeat(3) + "2x12"))
   expect screen.app.book == Book.new() and screen.text.contains("can't be typed in")
+}
+
+test "no letter after a digit does anything, in any cell of any page" (tab: Tab, cell: (u8, u8)) {
+  way = "\t".repeat(Int(tab)) + down.repeat(cell.0 % 17) + right.repeat(cell.1 % 4)
+  before = after_typing(way, evening_book())
+  for letter in "abcdefghijklmnopqrstuvwxyz".chars {
+    screen = after_typing("{way}2{letter}", evening_book())
+    expect screen.app.book == before.app.book
+      and screen.app.question is none
+      and not screen.has_quit
+    expect bottom_line(screen).words().all(word => word.size > 1)
+  }
 }
