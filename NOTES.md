@@ -17,6 +17,7 @@
 7. What I've entered, and every day that I've closed, is still there when I come back.
 8. Correcting only a closed day's cash sales or opening cash moves no coin or bill, and changes no order.
 9. A day keeps its date, however often I correct it.
+10. No letter that I type in the middle of a number stores, adds or removes anything.
 
 ## Other rules
 - A shortage is the opening cash plus the cash sales, less the count. It isn't carried into the next day, and a surplus is never set against it.
@@ -40,7 +41,9 @@
 - A day that's closed again keeps the number, date and time of its first closing, even after a restart or going back through several days. Its old file of slips stays until the new ones are printed.
 - A day that an earlier version left reopened is dated when it's closed, and its sales tomorrow stay as that version left them.
 - A count goes up to 9,999, a drawer's sales up to $999,999.99, a price or a payment up to $99,999.50 in steps of 50¢, and a roll or a purchase's customers up to 999.
-- A number may have a `$`, and commas between its thousands. One with any other mark in it, such as `120,50` or `20+15`, is refused. A letter that's a command still acts as one, and pasted text is ignored.
+- A number may have a `$`, and commas between its thousands. One with any other mark in it, such as `120,50` or `20+15`, is refused. Pasted text is ignored.
+- Once anything has been typed in a cell, every letter goes in that cell, `q` included, and the bottom line offers no letter commands. They come back when the number is accepted or taken back.
+- A digit on a cell that can't be typed in, such as a total, turns the letter commands off too, until Esc or any other key that isn't a character.
 - Raising a price above its payment raises the payment to match.
 - A failed save is shown in red and retried. Quitting while it still fails loses those changes, says so and exits with 1.
 - Slips that couldn't be printed are reported in red until `p` prints them, or their day is reopened. Quitting before then says so again and exits with 1, and the next run doesn't remember it.

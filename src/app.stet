@@ -30,6 +30,8 @@ pub type App {
   pub readonly cursor: Cursor = Cursor {},
   // What has been typed in the cursor's cell, and isn't in the book yet.
   pub readonly typed: Text = "",
+  // A number has been begun in a cell that can't take one, and only characters have followed.
+  pub is_typing_astray: Bool = false,
   // The closing whose slips are shown, in place of the proposal's.
   pub readonly shown_closing: Size? = none,
   pub question: Question? = none,
@@ -94,9 +96,15 @@ fn App.open(edit self, tab: Tab, closing: Size? = none) {
   (@tab, @shown_closing, @cursor) = (tab, closing, Cursor {})
 }
 
+// In the middle of a number, no letter is a command.
+pub fn App.is_typing(self) -> Bool { not @typed.is_empty() or @is_typing_astray }
+
 pub fn App.type_char(edit self, char: Char) {
-  if @sheet().field_at(@cursor) is none { return @warn("That cell can't be typed in.") }
-  @typed.push_char(char)
+  claim identical(@book, old @book)
+
+  if @sheet().field_at(@cursor) is not none { return @typed.push_char(char) }
+  if char.is_digit() { @is_typing_astray = true }
+  @warn("That cell can't be typed in." + if @is_typing_astray { " Press Esc." } else { "" })
 }
 
 pub fn App.delete_char(edit self) { _ = @typed.pop() }
@@ -133,33 +141,38 @@ pub fn App.next_field(edit self) {
 }
 
 pub fn App.add_drawer(edit self) {
-  if not @finish_typing() { return }
+  proved require not @is_typing()
+
   @book.add_drawer()
   @note_change()
   @cursor = Cursor { column: @book.entries.size - 1 }
 }
 
 pub fn App.remove_drawer(edit self) {
-  if not @finish_typing() { return }
+  proved require not @is_typing()
+
   @book.remove_last_drawer() catch refusal { return @warn(refusal.message) }
   @note_change()
 }
 
 pub fn App.add_purchase(edit self) {
-  if not @finish_typing() { return }
+  proved require not @is_typing()
+
   @book.add_purchase()
   @note_change()
   @cursor = Cursor { row: @book.purchases.size - 1 }
 }
 
 pub fn App.remove_purchase(edit self) {
-  @cancel_typing()
+  proved require not @is_typing()
+
   @book.remove_purchase(@cursor.row) catch refusal { return @warn(refusal.message) }
   @note_change()
 }
 
 pub fn App.ask_to_close(edit self) {
-  if not @finish_typing() { return }
+  proved require not @is_typing()
+
   if @plan is none { return @warn(Refusal.sales_missing.message) }
   @question = :close
 }

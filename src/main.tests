@@ -104,7 +104,7 @@ test "quitting with changes that can't be saved is a failure" {
   scenarios.run(main, autostart: false, () => {
     till = start()
     main_host().edit_disk(disk => disk.free_bytes = 0)
-    till.type_text("750q")
+    till.type_text("750\rq")
     expect till.wait_for_exit(1s) == 1 and screen(till).contains("weren't saved")
   })
 }
@@ -308,5 +308,17 @@ test "a corrected day keeps its date after a restart, and so do the days after i
     set_clock("2027-01-10T22:00:00Z")
     till.type_text(down.repeat(14) + "0\r")
     _ = close_as(till, 2, "2027-01-09 20:15")
+  })
+}
+
+test "q quits only once the number is accepted, and then it's there on the next run" {
+  scenarios.run(main, autostart: false, () => {
+    till = start()
+    press(till, down.repeat(5) + "1q", "1q_")
+    expect till.wait_for_exit(1s) is none
+
+    till.type_text("\x7f\rq")
+    expect till.wait_for_exit(1s) == 0
+    expect screen(start()).contains("$50.00")
   })
 }

@@ -12,8 +12,9 @@ import ./slips { describe_shortage, drawer_name }
 
 // This runs again after every key or timer, so it changes the state only inside a handler.
 pub fn show(edit app: App, now: LocalTime) {
-  ui.intercept_keys(_ => {
+  ui.intercept_keys(event => {
     app.notice = none
+    if event is :key(_, _) and event is not :key(:char(_), :plain) { app.is_typing_astray = false }
     false
   })
 
@@ -33,9 +34,13 @@ pub fn show(edit app: App, now: LocalTime) {
 
   if ui.is_pressed(:tab, help: "next page") { app.turn_tab(1) }
   if ui.is_pressed(:tab, mods: :shift) { app.turn_tab(-1) }
-  tab_keys(edit app)
-  if ui.is_pressed(:char('c'), help: "close the day") { app.ask_to_close() }
-  if ui.is_pressed(:char('q'), help: "quit") and app.finish_typing() { ui.quit() }
+  if app.tab == :history {
+    if ui.is_pressed(:enter, help: "see slips") { app.show_selected_closing() }
+  } else if ui.is_pressed(:enter) {
+    app.next_field()
+  }
+
+  if not app.is_typing() { letter_keys(edit app) }
   cell_keys(edit app)
   ui.key_help()
 
@@ -100,7 +105,9 @@ fn tab_bar(current: Tab) {
   )
 }
 
-fn tab_keys(edit app: App) {
+fn letter_keys(edit app: App) {
+  proved require not app.is_typing()
+
   match app.tab {
     :count => {
       if ui.is_pressed(:char('a'), help: "add drawer") { app.add_drawer() }
@@ -112,13 +119,11 @@ fn tab_keys(edit app: App) {
     }
     :change | :swaps | :deposit | :rolls => {}
     :slips => if ui.is_pressed(:char('p'), help: "print") { app.print_shown_closing() }
-    :history => {
-      if ui.is_pressed(:enter, help: "see slips") { app.show_selected_closing() }
-      if ui.is_pressed(:char('r'), help: "reopen last") { app.question = :reopen }
-    }
+    :history => if ui.is_pressed(:char('r'), help: "reopen last") { app.question = :reopen }
   }
 
-  if app.tab != :history and ui.is_pressed(:enter) { app.next_field() }
+  if ui.is_pressed(:char('c'), help: "close the day") { app.ask_to_close() }
+  if ui.is_pressed(:char('q'), help: "quit") { ui.quit() }
 }
 
 fn status_line(app: App) {

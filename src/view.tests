@@ -34,8 +34,8 @@ test "Enter goes down a drawer's column, and then on to the next drawer" {
   expect screen.text.contains("short $50.00")
 }
 
-test "a number is kept when the cursor leaves it, or the program quits" {
-  expect after_typing("12" + each(down, right, "q")).app.book.entries[0].opening == 12
+test "a number is kept when the cursor leaves it" {
+  expect after_typing("12" + each(down, right)).app.book.entries[0].opening == 12
 }
 
 test "Backspace takes back a digit, Esc takes back the number, and Delete clears the cell" {
@@ -45,7 +45,7 @@ test "Backspace takes back a digit, Esc takes back the number, and Delete clears
 }
 
 test "a rejected number stays in its cell, and the message goes at the next key" {
-  screen = after_typing("\r1.5" + each("\r", down, "a", "q"))
+  screen = after_typing("\r1.5" + each("\r", down, "\t"))
   expect screen.text.contains("A count is a whole number") and screen.text.contains("1.5_")
   expect screen.app.cursor == Cursor { row: 1 } and screen.app.book == Book.new()
   expect not screen.has_quit
@@ -61,7 +61,7 @@ test "drawers are added and removed, and the table scrolls to the new one" {
   screen = after_typing("aaaaaa")
   expect screen.text.contains("Drawer 8") and screen.text.contains("◂")
   expect after_typing("aaxx").app.book == Book.new()
-  expect after_typing("a5x").text.contains("Clear the last drawer's column")
+  expect after_typing("a5\rx").text.contains("Clear the last drawer's column")
 }
 
 test "Tab and Shift-Tab turn the pages, and keep a number that was being typed" {
@@ -271,4 +271,16 @@ test "no letter after a digit does anything, in any cell of any page" (tab: Tab,
       and not screen.has_quit
     expect bottom_line(screen).words().all(word => word.size > 1)
   }
+}
+
+test "the letter commands come back once a number is accepted or taken back" {
+  ending = each("\r", down, "\t{back_tab}", escape, delete, "\x7f", "\x08")
+  keys = each("", down.repeat(13)) + "2" + ending
+  expect bottom_line(after_typing(keys)) == bottom_line(after_typing(""))
+  expect after_typing(keys + "x").app.book.entries.size == 1
+}
+
+test "pasted text is ignored" {
+  screen = after_typing("1\x1b[200~3x50\x1b[201~")
+  expect screen.app.typed == "1" and screen.app.book == Book.new()
 }
