@@ -1,11 +1,8 @@
 # Notes
 
 ## Open questions
-1. Is it right to refuse a reopening once the next table's "Opened with" has been changed? The manager has to undo the change, and make it again after closing. The alternative is to carry the difference over, though the new plan may order other rolls.
-2. Should a reopened day keep its swaps, deposit and date? Today it's planned afresh from the count before any swaps, so swaps that were already made have to be undone by hand. It's dated when it's closed again, and its old file of slips stays until the new ones are printed.
-3. Should the estimate have a margin? It just covers the 20 replayed days. With the starting purchases and $5,200 of sales, a drawer that held only the estimate would lack the usual change for some customer on about one new day in three. More days would lower that, and keep more cash overnight.
-4. Should spare coins stand in for other coins? Today they don't, so a drawer with 900 spare $10 coins that lacks ten twenties still orders a roll of $20 coins.
-5. Is a roll worth saving with swaps that only help together? Today a drawer with a $100 bill that lacks twenty $5 coins orders a roll, though two others have ten each to spare. Saving it takes a swap among three drawers.
+1. Should a change to the purchases or roll sizes count if it was made before the day was reopened? Today it does, and the question before reopening says so. So if you adjust the purchases on the 5th, and correct the 2nd's sales on the 9th, the 2nd is planned afresh unless you put them back. The alternative is to count only changes that are made while the day is reopened.
+2. Should a later day's count come back after going back through several days? Today it has to be cleared to reopen the day before, and typed in again. That day keeps its moves only if its counts and sales tomorrow are typed as they were.
 
 ## Rules that must always hold
 1. Every coin and bill that I counted ends up in exactly one drawer or in the deposit.
@@ -24,6 +21,7 @@
 - A drawer's need is the fewest pieces that get it through each of 20 replayed days. Each day draws purchases at random until tomorrow's sales are reached, and is the same on every run.
 - In the replay, customers pay and get change in the fewest pieces, with twenties as bills. What they pay is available to later customers.
 - A bill that a drawer needs and can't get is made up of smaller bills, and in the end of $20 and $10 coins, which can be ordered.
+- Spare coins don't stand in for other coins.
 - Each pair of drawers has at most one swap, in which no denomination goes both ways. Earlier drawers choose first.
 - First each pair trades what one lacks and the other can spare, paying in bills if it can. Then plain swaps are added to that, each the one that saves its two drawers the most rolls, with the fewest pieces.
 - Each roll goes whole to one drawer.
