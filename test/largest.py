@@ -64,6 +64,11 @@ assert len(book["closings"][0]["plan"]["settlement"]["swaps"]) >= 10
 with open("paper.txt") as file:
     assert len(file.read().split("\f")) == 21
 
+# Correcting its sales changes nothing else.
+corrected = type_keys("full", "\x1b[Zry" + "\x1b[B" * 14 + "5\rcy")
+book["closings"][0]["plan"]["settlement"]["drawers"][0]["sales"] = 5
+assert corrected == book
+
 # Twenty uneven drawers with the most sales. With one coin to a roll, every plain swap is worthwhile.
 rng = random.Random(1)
 uneven = [
@@ -89,3 +94,10 @@ for entry in book["entries"]:
 write_book("years", book)
 book = type_keys("years", "cy\t" + "\x1b[6~" * 20)
 assert len(book["closings"]) == 3651
+
+# One day is corrected, with ten years of reopened ones after it.
+book["reopened"], book["closings"] = book["closings"][:-1], book["closings"][-1:]
+write_book("years", book)
+corrected = type_keys("years", "\x1b[Zry5\rcy")
+book["closings"][0]["plan"]["settlement"]["drawers"][0]["opening"] = 5
+assert corrected == book
