@@ -68,7 +68,7 @@ And these hold of the book:
 - If you close a day, reopen it, change only cash sales or opening cash and close it again, it has the same swaps, deposit and order, and leaves the same table for tomorrow.
 - A reopened day keeps its saved moves if its counts, sales tomorrow, estimates and roll sizes are the same as they were. Any other table gets a new plan.
 - Nothing changes the number, date or time of a day that has been closed, even while it's reopened. A new day gets the time at which it's closed.
-- In the middle of a number, no drawer or purchase is added or removed, and the question about closing isn't asked. Typing a character leaves the book alone.
+- The commands that add or remove a drawer or a purchase, or ask to close the day, never run in the middle of a number. Typing a character leaves the book alone.
 - Closing and reopening leave the purchases and the roll sizes alone, and change nothing if they're refused.
 - The plan that's kept for the screen is always the one for the book as it stands.
 - Any change marks the book as unsaved until a save of that book has succeeded, and no slips are printed while it's marked.
