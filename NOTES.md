@@ -1,8 +1,7 @@
 # Notes
 
 ## Open questions
-1. Should a change to the purchases or roll sizes count if it was made before the day was reopened? Today it does, and the question before reopening says so. So if you adjust the purchases on the 5th, and correct the 2nd's sales on the 9th, the 2nd is planned afresh unless you put them back. The alternative is to count only changes that are made while the day is reopened.
-2. Should a later day's count come back after going back through several days? Today it has to be cleared to reopen the day before, and typed in again. That day keeps its moves only if its counts and sales tomorrow are typed as they were.
+1. Should a drawer that was added today stop me reopening yesterday? It does, as before, and now it can't be removed while a voucher names it. So that voucher has to be removed or given another drawer first, and put right afterward. The alternative is for the drawer to wait along with its vouchers.
 
 ## Rules that must always hold
 1. Every coin and bill that I counted ends up in exactly one drawer or in the deposit.
@@ -12,12 +11,15 @@
 5. The order is in whole rolls: enough for tomorrow's change, and not a roll more.
 6. No roll is ordered that a plain swap would save. README.md says what a plain swap is.
 7. What I've entered, and every day that I've closed, is still there when I come back.
-8. Correcting only a closed day's cash sales or opening cash moves no coin or bill, and changes no order.
+8. Correcting only a closed day's cash sales, opening cash or vouchers moves no counted coin or bill, and changes no order.
 9. A day keeps its date, however often I correct it.
-10. No letter that I type in the middle of a number stores, adds or removes anything.
+10. No letter that I type in the middle of a number stores, adds or removes anything. No letter of a note is a command, not even its first.
+11. Every voucher counts exactly once, on its own day, and only for the drawers that it names.
+12. Passing cash between drawers never changes what the shop as a whole is short or over.
+13. The deposit is exactly what the drawers bank, plus the bills that went to the safe that day.
 
 ## Other rules
-- A shortage is the opening cash plus the cash sales, less the count. It isn't carried into the next day, and a surplus is never set against it.
+- A shortage is the opening cash plus the cash sales, plus what vouchers brought in, less what they took out, less the count. It isn't carried into the next day, and a surplus is never set against it.
 - A drawer's need is the fewest pieces that get it through each of 20 replayed days. Each day draws purchases at random until tomorrow's sales are reached, and is the same on every run.
 - In the replay, customers pay and get change in the fewest pieces, with twenties as bills. What they pay is available to later customers.
 - A bill that a drawer needs and can't get is made up of smaller bills, and in the end of $20 and $10 coins, which can be ordered.
@@ -27,14 +29,23 @@
 - Each roll goes whole to one drawer.
 - Rolls are charged to the bank account, so they don't reduce the deposit, and are taken to be in the drawers by the next closing. If they don't come, the manager has to lower "Opened with", or the drawer shows short.
 - There are no 10¢ or 20¢ coins, since shops round cash to 50¢.
-- Cash that's paid out of a drawer, as to a supplier, has no row, and has to be taken off the cash sales.
+- Vouchers don't change the estimate, the swaps, what each drawer keeps and banks, the order or tomorrow's opening cash. The safe's bills are never swapped or kept as change.
+- A new voucher starts as "Paid out" of Drawer 1, with no amount. Changing its kind keeps its drawer and note, and its amount unless either kind is "To safe".
+- An unfinished voucher is saved, but counts for nothing and is on no slip. The day can't be closed until it's finished or removed. One that's waiting doesn't stop an earlier day from closing.
+- A voucher isn't checked against what its drawer held, so it can leave the drawer over.
+- A voucher's amount is $0.50 to $999,999.50 in steps of 50¢, or 1 to 9,999 bills of one denomination for the safe.
+- A note has up to 30 characters as a reader counts them, so a letter and its accent are one. One with a control character is refused. While the cursor is on a note, there are no letter commands.
+- The Deposit page has the safe's column only if bills went there. The bank's slip says how much is from the safe on any day that has a voucher, even if that's nothing.
 - The starting purchases and roll sizes are guesses, which the manager can change.
 - The screen and the slips are in English.
 - There's no plan, and the day can't be closed, until every drawer's sales are entered, even as 0.
-- Only the last drawer can be removed, and only when its column is clear. A drawer that's added later has that number's history.
+- Only the last drawer can be removed, and only when its column is clear and no voucher names it, on the page or waiting. A drawer that's added later has that number's history.
 - The last closing can be reopened only while the next table is as that closing left it. So a change to its "Opened with", or to its number of drawers, has to be undone first, and made again afterward.
+- When a day is reopened, the vouchers on the page wait as they stand, and come back when that day is closed again. After going back several days, a later day's vouchers come back, but its count is typed in again.
 - After a reopening, sales tomorrow come back as the amounts that the day was planned for, and never as "same as today".
-- A day that's closed keeps its swaps and slips, even if the search would now find better ones. It keeps its swaps, deposit and order through a reopening too, unless its counts, sales tomorrow, drawers, roll sizes or estimate differ from its last closing's. Rule 6 is about a new plan, and such a day orders nothing new.
+- A day that's closed keeps its swaps and slips, even if the search would now find better ones. It keeps its swaps, deposit and order through a reopening too, unless its counts, sales tomorrow or drawers differ from its last closing's. Rule 6 is about a new plan, and such a day orders nothing new.
+- The purchases and roll sizes plan a reopened day afresh only if they differ from what they were when that day was reopened. Even then it keeps its moves if they give the estimate and roll sizes that it was closed with. For a day that an earlier version reopened, that's the only test.
+- A day that keeps its moves keeps its estimate and the size of its rolls too. If today's roll sizes differ, the Rolls page shows both.
 - Slips are printed only for a closing that has been saved. A new day is numbered, and dated by the computer's local time when it's closed.
 - A day that's closed again keeps the number, date and time of its first closing, even after a restart or going back through several days. Its old file of slips stays until the new ones are printed.
 - A day that an earlier version left reopened is dated when it's closed, and its sales tomorrow stay as that version left them.
