@@ -83,7 +83,7 @@ pub fn App.sheet(self) -> Sheet {
     (:change, some(plan)) => sheets.change_sheet(plan)
     (:swaps, some(plan)) => sheets.swaps_sheet(plan)
     (:deposit, some(plan)) => sheets.deposit_sheet(plan)
-    (:rolls, some(plan)) => sheets.rolls_sheet(plan)
+    (:rolls, some(plan)) => sheets.rolls_sheet(plan, @book.rolls)
     (:slips, some(plan)) => sheets.slips_sheet(slips(plan, "Proposal, not closed yet"))
   }
 }

@@ -3,7 +3,7 @@ import json { Json }
 import zone { LocalTime }
 import ./cash { Cash, Denomination, Pesos }
 import ./drawer { Counted, Drawer, Opening, Sales }
-import ./plan { Plan, has_same_basis, moves_alike, propose }
+import ./plan { Plan, is_planned_for, moves_alike, propose }
 import ./replay { Purchase, Purchases, change_needed, usual_purchases }
 import ./reserve { RollSizes }
 
@@ -28,6 +28,9 @@ fn Entry.is_blank(self) -> Bool { self == Entry { opening: @opening } }
 
 pub data Closing { time: LocalTime, plan: Plan }
 
+// How things stood when a day was reopened.
+pub data Reopening { purchases: Purchases, rolls: RollSizes }
+
 pub table Refusal  | message: Str {
   sales_missing    | "Enter every drawer's cash sales first, even if they were 0."
   only_drawer      | "There has to be at least one drawer."
@@ -49,6 +52,9 @@ pub type Book {
   pub readonly closings: List<Frozen<Closing>> = [],
   // The days after those, which were closed and have been reopened. The first is on the table.
   pub readonly reopened: List<Frozen<Closing>> = [],
+  // One for each of those, in the same order. The last days have none if an earlier version
+  // reopened them.
+  pub readonly reopenings: List<Frozen<Reopening>> = [],
 }
   // Nothing changes a day's number, date or time.
   claim every method {
@@ -73,20 +79,15 @@ pub fn Book.proposal(self) -> Plan? {
   claim (result is none) == @entries.any(entry => entry.sales is none)
   claim if result is some(plan) { records(plan, @entries) }
 
-  // Each drawer's need is the estimate for its own sales tomorrow, from the book's purchases.
-  claim if result is some(plan) {
-    plan.rolls == @rolls and every at, till in plan.settlement.tills {
-      plan.needs[at] == change_needed(@purchases, till.drawer.sales_tomorrow)
-    }
-  }
-
   // A reopened day keeps its moves, whoever planned them, while they're for the same things.
-  // Any other table is planned afresh.
+  // Any other table is planned afresh, and each drawer's need is the estimate for its own sales
+  // tomorrow, from the book's purchases.
   claim if result is some(plan) {
-    if @reopened.size > 0 and has_same_basis(plan, @reopened[0].plan) {
+    if @keeps_moves(plan.settlement.drawers()) {
       moves_alike(plan, @reopened[0].plan)
     } else {
       plan == propose(plan.settlement.drawers(), @purchases, @rolls)
+        and is_up_to_date(plan, @purchases, @rolls)
     }
   }
 
@@ -94,7 +95,29 @@ pub fn Book.proposal(self) -> Plan? {
   for entry in @entries { drawers.push(try entry.completed()) }
   fresh = propose(drawers, @purchases, @rolls)
   closing = @reopened.first() else return fresh
-  closing.plan.corrected(fresh) else fresh
+  is_as_reopened =
+    @reopenings.first() is some(then) and then.purchases == @purchases and then.rolls == @rolls
+  is_as_closed = closing.plan.needs == fresh.needs and closing.plan.rolls == @rolls
+  if is_as_reopened or is_as_closed { closing.plan.corrected(drawers) else fresh } else { fresh }
+}
+
+// Whether the day is a reopened one, with the counts and sales tomorrow that it was closed with.
+// The purchases and roll sizes have to be as they were when it was reopened, or else agree with
+// its plan.
+spec fn Book.keeps_moves(self, drawers: [Drawer]) -> Bool {
+  @reopened.size > 0
+    and is_planned_for(@reopened[0].plan, drawers)
+    and (is_up_to_date(@reopened[0].plan, @purchases, @rolls)
+      or (@reopenings.size > 0
+        and @reopenings[0].purchases == @purchases
+        and @reopenings[0].rolls == @rolls))
+}
+
+// Whether the plan has these roll sizes, and the estimates that these purchases give.
+spec fn is_up_to_date(plan: Plan, purchases: Purchases, rolls: RollSizes) -> Bool {
+  plan.rolls == rolls and every at, till in plan.settlement.tills {
+    if change_needed(purchases, till.drawer.sales_tomorrow) returns need { plan.needs[at] == need }
+  }
 }
 
 // Whether the plan has each drawer's own count, opening cash and sales, which give its shortage,
@@ -157,6 +180,7 @@ pub fn Book.close(edit self, now: LocalTime) {
 
   plan = @proposal() else fail Refusal.sales_missing
   @entries = List.filled_by(@entries.size, at => Entry { opening: plan.opening(at).value() })
+  if not @reopenings.is_empty() { _ = @reopenings.remove(0) }
   time = if @reopened.is_empty() { now } else { @reopened.remove(0).time }
   @closings.push(Frozen.of(Closing { time, plan }))
 }
@@ -188,6 +212,11 @@ pub fn Book.reopen(edit self) {
   claim if succeeds { records((old @closings)[@closings.size].plan, @entries) }
   claim @closings + @reopened == old @closings + old @reopened
 
+  // From now on, the purchases and roll sizes are compared with these.
+  claim if succeeds {
+    @reopenings[0].purchases == @purchases and @reopenings[0].rolls == @rolls
+  }
+
   // Sales tomorrow come back as amounts, so that they can't follow a correction of the day's sales.
   claim if succeeds {
     every entry in @entries { entry.sales_tomorrow is not none }
@@ -205,6 +234,7 @@ pub fn Book.reopen(edit self) {
   })
 
   @reopened.insert(0, @closings.remove(@closings.size - 1))
+  @reopenings.insert(0, Frozen.of(Reopening { purchases: @purchases, rolls: @rolls }))
 }
 
 pub fn Book.add_drawer(edit self) { @entries.push(Entry {}) }

@@ -116,3 +116,57 @@ test "correcting sales and opening cash changes the results, and moves nothing" 
     }
   }
 }
+
+// Makes a change to the purchases or to the roll sizes, which alters the evening's order.
+fn Book.adjust(edit self, is_purchase: Bool) {
+  if is_purchase { @purchases[0].price = 15 } else { @rolls.set(:coin_1, 20) }
+}
+
+test "a change to the purchases or roll sizes before a day is reopened leaves its plan alone" {
+  var book = evening_book()
+  book.close(closing_time())
+  (first, tomorrow) = (book.closings[0], book.entries)
+  book.adjust(each(true, false))
+  for _ in 0..2 {
+    book.reopen()
+    book.close(closing_time())
+    expect book.closings[0] == first and book.entries == tomorrow
+  }
+}
+
+test "a change to them after it's reopened plans it afresh, until it's undone" {
+  var book = evening_book()
+  book.close(closing_time())
+  first = book.closings[0].plan
+  is_purchase = each(true, false)
+  if each(true, false) { book.adjust(not is_purchase) }
+  book.reopen()
+  as_reopened = (book.purchases, book.rolls)
+
+  book.adjust(is_purchase)
+  expect book.proposal() == propose(first.settlement.drawers(), book.purchases, book.rolls)
+  expect book.proposal() != first
+
+  (book.purchases, book.rolls) = as_reopened
+  expect book.proposal() == first
+}
+
+test "after going back several days, each is compared with its own reopening" {
+  var book = evening_book()
+  book.close(closing_time())
+  fresh = book.entries
+  book.entries = evening_book().entries
+  book.close(closing_time())
+  plans = book.closings.map(closing => closing.plan)
+
+  book.reopen()
+  book.entries = fresh
+  book.adjust(each(true, false))
+  book.reopen()
+  book.close(closing_time())
+  expect book.closings[0].plan == plans[0]
+
+  book.entries = evening_book().entries
+  expect book.proposal() == propose(plans[1].settlement.drawers(), book.purchases, book.rolls)
+  expect book.proposal() != plans[1]
+}

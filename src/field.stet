@@ -31,6 +31,7 @@ pub table Rejection | message: Str {
 pub fn enter(edit book: Book, field: Field, text: Str) {
   claim if fails { identical(book, old book) }
   claim book.closings == old book.closings and book.reopened == old book.reopened
+  claim book.reopenings == old book.reopenings
 
   typed = bare_number(text) else fail Rejection.not_a_number
   match field {

@@ -352,39 +352,37 @@ fn as_trader(till: Till, need: Cash) -> Trader {
   Trader { need, held: till.kept, spare: spare(need, till.kept).shared_with(till.swappable()) }
 }
 
-// The plans are for the same counts, sales tomorrow, needs and roll sizes. Their cash sales and
-// opening cash may differ.
-pub spec fn has_same_basis(one: Plan, other: Plan) -> Bool {
-  others = other.settlement.tills
-  one.needs == other.needs and one.rolls == other.rolls and every at, till in one.settlement.tills {
-    till.drawer.counted == others[at].drawer.counted
-      and till.drawer.sales_tomorrow == others[at].drawer.sales_tomorrow
+// The plan is for these counts and sales tomorrow. The cash sales and opening cash may differ.
+pub spec fn is_planned_for(plan: Plan, drawers: [Drawer]) -> Bool {
+  plan.settlement.tills.size == drawers.size and every at, till in plan.settlement.tills {
+    till.drawer.counted == drawers[at].counted
+      and till.drawer.sales_tomorrow == drawers[at].sales_tomorrow
   }
 }
 
-// The plans have the same swaps and order, and each drawer banks and keeps the same pieces.
+// The plans have the same estimates, swaps and order, and each drawer banks and keeps the same
+// pieces.
 pub spec fn moves_alike(one: Plan, other: Plan) -> Bool {
   others = other.settlement.tills
   one.settlement.swaps == other.settlement.swaps
+    and one.needs == other.needs
     and one.ordered == other.ordered
+    and one.rolls == other.rolls
     and every at, till in one.settlement.tills {
       till.banked == others[at].banked and till.kept == others[at].kept
     }
 }
 
-// This plan's moves, with the cash sales and opening cash of `fresh`. Returns none if `fresh` is
-// for anything else that differs. Planning again wouldn't do, since the moves may have been made,
-// and an earlier version's search may have found other ones.
-pub fn Plan.corrected(self, fresh: Plan) -> Plan? {
-  claim (result is not none) == has_same_basis(fresh, self)
+// This plan's moves, with the cash sales and opening cash of `drawers`. Returns none if they differ
+// in anything else. Planning again wouldn't do, since the moves may have been made, and other
+// purchases or an earlier version's search may have led to them.
+pub fn Plan.corrected(self, drawers: [Drawer]) -> Plan? {
+  claim (result is not none) == is_planned_for(self, drawers)
   claim if result is some(plan) {
-    moves_alike(plan, self)
-      and has_same_basis(plan, self)
-      and plan.settlement.drawers() == fresh.settlement.drawers()
+    moves_alike(plan, self) and plan.settlement.drawers() == drawers
   }
 
-  if @needs != fresh.needs or @rolls != fresh.rolls { return none }
-  drawers = fresh.settlement.drawers()
+  if drawers.size != @settlement.tills.size { return none }
   for at, drawer in drawers {
     planned = @settlement.tills[at].drawer
     if drawer != Drawer { ..planned, opening: drawer.opening, sales: drawer.sales } { return none }

@@ -155,12 +155,18 @@ pub fn deposit_sheet(plan: Plan) -> Sheet {
   from_columns(kind_labels() + ["Total", "Result"], columns)
 }
 
-pub fn rolls_sheet(plan: Plan) -> Sheet {
+// `rolls` has today's sizes. A reopened day's order may be in rolls of other ones.
+pub fn rolls_sheet(plan: Plan, rolls: RollSizes) -> Sheet {
   coins = kinds.filter(kind => kind.is_coin)
-  sizes = Column {
-    title: "Per roll",
-    cells: coins.map(coin => count_cell(plan.rolls.of(coin), :roll_size(coin)))
-      + [Cell { text: "" }],
+  var sizes: List<Column> = [
+    Column {
+      title: "Per roll",
+      cells: coins.map(coin => count_cell(rolls.of(coin), :roll_size(coin))) + [Cell { text: "" }],
+    },
+  ]
+  if plan.rolls != rolls {
+    cells = coins.map(coin => count_cell(plan.rolls.of(coin))) + [Cell { text: "" }]
+    sizes.push(Column { title: "At closing", cells })
   }
 
   drawers = List.filled_by(plan.ordered.size, at => {
@@ -168,7 +174,7 @@ pub fn rolls_sheet(plan: Plan) -> Sheet {
   })
 
   order = rolls_column("Order", coins, plan.order(), plan.rolls)
-  from_columns(coins.map(coin => Text(coin.label)) + ["Cost"], [sizes] + drawers + [order])
+  from_columns(coins.map(coin => Text(coin.label)) + ["Cost"], sizes + drawers + [order])
 }
 
 fn rolls_column(title: Str, coins: [Denomination], order: Cash, rolls: RollSizes) -> Column {

@@ -96,7 +96,7 @@ test "the drawers and the deposit add up to what was counted, and the shortage h
 }
 
 test "the order is shown in rolls" {
-  expect drawn(rolls_sheet(evening_plan())) == """
+  expect drawn(rolls_sheet(evening_plan(), RollSizes {})) == """
               Per roll  Drawer 1  Drawer 2     Order
     $20 coin        20         ·         ·         ·
     $10             25         ·         ·         ·
@@ -105,6 +105,21 @@ test "the order is shown in rolls" {
     $1              50         1         ·         1
     50c             50         ·         ·         ·
     Cost                 $150.00     $0.00   $150.00
+    """
+}
+
+test "an order that's kept from before the roll sizes changed is shown with both sizes" {
+  var rolls = RollSizes {}
+  rolls.set(:coin_1, 20)
+  expect drawn(rolls_sheet(evening_plan(), rolls)) == """
+                Per roll  At closing    Drawer 1    Drawer 2       Order
+    $20 coin          20          20           ·           ·           ·
+    $10               25          25           ·           ·           ·
+    $5                40          40           ·           ·           ·
+    $2                50          50           1           ·           1
+    $1                20          50           1           ·           1
+    50c               50          50           ·           ·           ·
+    Cost                                 $150.00       $0.00     $150.00
     """
 }
 

@@ -214,3 +214,25 @@ test "a reopened closing is checked like any other, since its order may be used 
   io.save("till/book.json", json.encode(book).replace("[0,50,50,", "[0,49,50,"))
   expect load("till") fails BadClosing { number: 1 }
 }
+
+test "the purchases that a day was reopened with are remembered after a restart" {
+  var book = unswapped_book()
+  book.purchases[0].paid = 20
+  book.reopen()
+  save("till", book)
+  expect load("till").proposal() == book.reopened[0].plan
+}
+
+test "a day that an earlier version reopened keeps its moves while its estimate is the same" {
+  purchases = unswapped_book().purchases
+  io.save("till/book.json", unswapped_closing.replace(`"closings"`, `"reopened"`))
+  var book = load("till")
+  plan = book.reopened[0].plan
+  book.entries =
+    plan.settlement.drawers().map(drawer => Entry { sales: 120, counted: drawer.counted })
+  expect book.proposal()?.ordered != plan.ordered
+
+  book.purchases = purchases
+  book.close(evening_of(9))
+  expect book.closings[0].plan.ordered == plan.ordered and book.reopened.is_empty()
+}

@@ -71,7 +71,7 @@ fn close_dialog(edit app: App, plan: Plan, now: LocalTime) {
 }
 
 const new_plan_warning = "Any other change makes a new plan, as does one to the purchases or roll "
-  + "sizes since it was closed. A new plan starts from the count before any swaps or deposit, "
+  + "sizes after you reopen it. A new plan starts from the count before any swaps or deposit, "
   + "even if you've made them."
 
 fn reopen_dialog(edit app: App) {

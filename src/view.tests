@@ -224,6 +224,7 @@ test "the question before reopening warns where a new plan starts" {
   screen = after_typing("{back_tab}r", mistaken_book())
   words = screen.text.replace("│", " ").words().list().join(" ")
   expect words.contains("A new plan starts from the count before any swaps or deposit")
+  expect words.contains("the purchases or roll sizes after you reopen it")
   expect words.contains("y yes") and screen.app.book == mistaken_book()
 }
 

@@ -1,10 +1,13 @@
 // What holds across a closing, a reopening and a second closing.
 part of book
 
-// Closes a day, reopens it, changes any of its cash sales and opening cash, and closes it again. It
-// has the same moves and time, and leaves the same table for tomorrow.
+// Closes a day, changes the purchases and roll sizes, reopens it, changes any of its cash sales and
+// opening cash, and closes it again. It has the same moves and time, and leaves the same table for
+// tomorrow.
 pub fn correcting_moves_nothing(
   take book: Book,
+  purchases: Purchases,
+  rolls: RollSizes,
   corrections: [(Opening, Sales)],
   first_time: LocalTime,
   second_time: LocalTime,
@@ -18,6 +21,7 @@ pub fn correcting_moves_nothing(
   spec first = book.closings[day]
   spec tomorrow = book.entries
 
+  (book.purchases, book.rolls) = (purchases, rolls)
   book.reopen()
   book.entries = List.filled_by(corrections.size, at => {
     Entry { ..book.entries[at], opening: corrections[at].0, sales: corrections[at].1 }
