@@ -5,6 +5,7 @@ import ./book { Book, Entry }
 import ./cash { Cash, Denomination, Pesos }
 import ./drawer { Drawer }
 import ./replay { Purchase }
+import ./voucher { Voucher }
 
 pub fn closing_time() -> LocalTime { evening_of(8, "21:40") }
 
@@ -51,6 +52,16 @@ pub fn mistaken_book() -> Book {
   book.entries = [Entry { opening: 950, sales: 120, counted }]
   book.close(evening_of(2))
   book
+}
+
+// These take $485.50 out of the first drawer, and bring $160 into the second.
+pub fn bakery_vouchers() -> List<Voucher> {
+  [
+    Voucher { kind: :paid_out, drawer: 0, amount: 185.50, note: "azúcar" },
+    Voucher { kind: :to_safe, drawer: 0, bills: 4, bill: :bill_50 },
+    Voucher { kind: :passed, drawer: 0, to: 1, amount: 100 },
+    Voucher { kind: :put_in, drawer: 1, amount: 60, note: "cambio" },
+  ]
 }
 
 // The counts go from the $1,000 down to the 50c, as they do on the screen.
