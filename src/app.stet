@@ -1,6 +1,6 @@
 // The state of the interface, and what the manager can do to it. There are no ports here.
 import zone { LocalTime }
-import ./book { Book, Refusal, keeps_dates }
+import ./book { Book, Refusal, Unfinished, keeps_dates }
 import ./field { enter }
 import ./plan { Plan }
 import ./sheet { Cursor, Sheet }
@@ -57,6 +57,10 @@ pub type App {
   // Not even reopening changes its number, date or time.
   claim every method {
     keeps_dates(old @book.closings + old @book.reopened, @book.closings + @book.reopened)
+  }
+  // No voucher is left naming a drawer that its day doesn't have.
+  claim every method {
+    if (old @book).vouchers_fit() { @book.vouchers_fit() }
   }
   // No change to the book is left out of the next save.
   claim every method except [note_saved] {
@@ -174,12 +178,19 @@ pub fn App.ask_to_close(edit self) {
   proved require not @is_typing()
 
   if @plan is none { return @warn(Refusal.sales_missing.message) }
+  if @book.unfinished() is some(voucher) { return @warn(voucher.message()) }
   @question = :close
 }
 
 pub fn App.close(edit self, now: LocalTime) {
   @question = none
-  @book.close(now) catch refusal { return @warn(refusal.message) }
+  @book.close(now) catch e {
+    return match e {
+      Refusal(refusal) => @warn(refusal.message)
+      Unfinished(voucher) => @warn(voucher.message())
+    }
+  }
+
   @open(:slips, closing: @book.closings.size - 1)
   @print_shown_closing()
   @note_change()

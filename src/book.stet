@@ -6,6 +6,7 @@ import ./drawer { Counted, Drawer, Opening, Sales }
 import ./plan { Plan, is_planned_for, moves_alike, propose }
 import ./replay { Purchase, Purchases, change_needed, usual_purchases }
 import ./reserve { RollSizes }
+import ./voucher { Part, Voucher }
 
 part proofs/book
 
@@ -26,19 +27,28 @@ pub fn Entry.completed(self) -> Drawer? {
 // Whether nothing has been entered about the day.
 fn Entry.is_blank(self) -> Bool { self == Entry { opening: @opening } }
 
-pub data Closing { time: LocalTime, plan: Plan }
+pub data Closing { time: LocalTime, plan: Plan, vouchers: List<Voucher> = [] }
 
-// How things stood when a day was reopened.
-pub data Reopening { purchases: Purchases, rolls: RollSizes }
+// How things stood when a day was reopened. `waiting` has the next day's vouchers.
+pub data Reopening { purchases: Purchases, rolls: RollSizes, waiting: List<Voucher> }
 
 pub table Refusal  | message: Str {
   sales_missing    | "Enter every drawer's cash sales first, even if they were 0."
   only_drawer      | "There has to be at least one drawer."
   drawer_in_use    | "Clear the last drawer's column before you remove it."
+  drawer_named     | "A voucher names the last drawer. Change or remove that voucher first."
+  drawer_awaited   | "A later day's voucher names the last drawer, so it can't be removed."
   only_purchase    | "There has to be at least one purchase."
   nothing_closed   | "No day has been closed yet."
   next_day_started | "Clear today's counts and sales before you reopen the last day."
   opening_changed  | "First put the drawers and \"Opened with\" back as the last day's slips have them."
+}
+
+// The voucher at this position lacks this part.
+pub data Unfinished { at: Size, lacked: Part }
+
+pub fn Unfinished.message(self) -> Text {
+  "Voucher {@at + 1} is unfinished. It needs {@lacked.label}."
 }
 
 pub type Entries = List<Entry> where it.size > 0
@@ -46,6 +56,8 @@ pub type Entries = List<Entry> where it.size > 0
 // A drawer is known by its position, here and in every closing.
 pub type Book {
   pub entries: Entries = [Entry {}, Entry {}],
+  // Those of the day that's on the table, in the order entered.
+  pub readonly vouchers: List<Voucher> = [],
   pub purchases: Purchases = usual_purchases,
   pub rolls: RollSizes = RollSizes {},
   // The screen copies the book for every key, so the closings are shared.
@@ -70,6 +82,25 @@ pub Book is Json { is_saved = true }
 // Every day is still at its position, with its time.
 pub spec fn keeps_dates(before: [Frozen<Closing>], after: [Frozen<Closing>]) -> Bool {
   before.size <= after.size and every at, day in before { after[at].time == day.time }
+}
+
+// The vouchers of the day at this position, whether it's closed, on the table or still to come.
+pub spec fn Book.vouchers_on(self, day: Int) -> [Voucher] {
+  if 0 <= day < @closings.size { return @closings[day].vouchers }
+  if day == @closings.size { return @vouchers }
+  later = day - @closings.size - 1
+  if 0 <= later < @reopenings.size { @reopenings[later].waiting } else { [] }
+}
+
+// Whether every voucher names only drawers that its day has.
+pub fn Book.vouchers_fit(self) -> Bool {
+  all_fit(@vouchers, @entries.size)
+    and @reopenings.all(reopening => all_fit(reopening.waiting, @entries.size))
+    and @closings.all(closing => all_fit(closing.vouchers, closing.plan.settlement.tills.size))
+}
+
+fn all_fit(vouchers: [Voucher], drawers: Size) -> Bool {
+  vouchers.all(voucher => voucher.fits(drawers))
 }
 
 pub fn Book.new() -> Book { Book {} }
@@ -147,9 +178,25 @@ spec fn follows(entries: [Entry], plan: Plan) -> Bool {
   }
 }
 
-// Records the proposal, and starts tomorrow's table from what each drawer will hold.
+// The first voucher on the page that's unfinished.
+pub fn Book.unfinished(self) -> Unfinished? {
+  claim (result is none) == @vouchers.all(voucher => voucher.is_finished())
+  claim if result is some(found) { @vouchers[found.at].missing() == found.lacked }
+
+  for at, voucher in @vouchers {
+    if voucher.missing() is some(lacked) { return Unfinished { at, lacked } }
+  }
+
+  none
+}
+
+// Records the proposal and the vouchers, and starts tomorrow's table from what each drawer will
+// hold.
 pub fn Book.close(edit self, now: LocalTime) {
-  claim fails == (old @entries).any(entry => entry.sales is none)
+  claim fails
+    == ((old @entries).any(entry => entry.sales is none)
+      or (old @vouchers).any(voucher => not voucher.is_finished()))
+  claim every day: Int { @vouchers_on(day) == (old self).vouchers_on(day) }
   claim if fails { self == old self }
   claim @purchases == old @purchases and @rolls == old @rolls
   claim if succeeds {
@@ -179,10 +226,12 @@ pub fn Book.close(edit self, now: LocalTime) {
   }
 
   plan = @proposal() else fail Refusal.sales_missing
+  if @unfinished() is some(voucher) { fail voucher }
+
   @entries = List.filled_by(@entries.size, at => Entry { opening: plan.opening(at).value() })
-  if not @reopenings.is_empty() { _ = @reopenings.remove(0) }
   time = if @reopened.is_empty() { now } else { @reopened.remove(0).time }
-  @closings.push(Frozen.of(Closing { time, plan }))
+  @closings.push(Frozen.of(Closing { time, plan, vouchers: @vouchers }))
+  @vouchers = if @reopenings.is_empty() { [] } else { @reopenings.remove(0).waiting }
 }
 
 // Whether the table still has the drawers and the opening cash that the plan left it.
@@ -197,7 +246,8 @@ fn opens_as_planned(entries: [Entry], plan: Plan) -> Bool {
   true
 }
 
-// Takes back the last closing, so that a mistake in it can be corrected.
+// Takes back the last closing, so that a mistake in it can be corrected. The vouchers on the page
+// wait until it's closed again.
 pub fn Book.reopen(edit self) {
   claim @closings
     == if succeeds { (old @closings)[..(old @closings).size - 1] } else { old @closings }
@@ -211,6 +261,7 @@ pub fn Book.reopen(edit self) {
   claim @purchases == old @purchases and @rolls == old @rolls
   claim if succeeds { records((old @closings)[@closings.size].plan, @entries) }
   claim @closings + @reopened == old @closings + old @reopened
+  claim every day: Int { @vouchers_on(day) == (old self).vouchers_on(day) }
 
   // From now on, the purchases and roll sizes are compared with these.
   claim if succeeds {
@@ -233,8 +284,9 @@ pub fn Book.reopen(edit self) {
     counted: drawer.counted,
   })
 
+  waiting = replace(edit @vouchers, closing.vouchers)
   @reopened.insert(0, @closings.remove(@closings.size - 1))
-  @reopenings.insert(0, Frozen.of(Reopening { purchases: @purchases, rolls: @rolls }))
+  @reopenings.insert(0, Frozen.of(Reopening { purchases: @purchases, rolls: @rolls, waiting }))
 }
 
 pub fn Book.add_drawer(edit self) { @entries.push(Entry {}) }
@@ -242,8 +294,36 @@ pub fn Book.add_drawer(edit self) { @entries.push(Entry {}) }
 // Only the last drawer can go, since otherwise the next would inherit its shortages.
 pub fn Book.remove_last_drawer(edit self) {
   if @entries.size == 1 { fail Refusal.only_drawer }
-  if @entries.last() != Entry {} { fail Refusal.drawer_in_use }
+  last = @entries.size - 1
+  if @vouchers.any(voucher => voucher.names(last)) { fail Refusal.drawer_named }
+  if @reopenings.any(reopening => reopening.waiting.any(voucher => voucher.names(last))) {
+    fail Refusal.drawer_awaited
+  }
+
+  if @entries[last] != Entry {} { fail Refusal.drawer_in_use }
   _ = @entries.pop()
+}
+
+pub fn Book.add_voucher(edit self) {
+  claim identical(self, Book { ..old self, vouchers: @vouchers })
+  claim @vouchers == old @vouchers + [Voucher {}]
+
+  @vouchers.push(Voucher {})
+}
+
+pub fn Book.replace_voucher(edit self, at: Size, take voucher: Voucher) {
+  require voucher.fits(@entries.size)
+  claim identical(self, Book { ..old self, vouchers: @vouchers })
+  claim @vouchers == (old @vouchers).with_item_at(at, old voucher)
+
+  @vouchers[at] = voucher
+}
+
+pub fn Book.remove_voucher(edit self, at: Size) {
+  claim identical(self, Book { ..old self, vouchers: @vouchers })
+  claim @vouchers == (old @vouchers)[..at] + (old @vouchers)[at + 1..]
+
+  _ = @vouchers.remove(at)
 }
 
 pub fn Book.add_purchase(edit self) {

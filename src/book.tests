@@ -1,5 +1,8 @@
 import random
-import ./samples { closing_time, evening_book, is_evening_reopened, uneven_drawers }
+import ./samples {
+  add_vouchers, bakery_book, bakery_vouchers, closing_time, evening_book, is_evening_reopened,
+  uneven_drawers,
+}
 
 test "closing records each shortage, and carries the drawers over to tomorrow" {
   var book = evening_book()
@@ -169,4 +172,62 @@ test "after going back several days, each is compared with its own reopening" {
   book.entries = evening_book().entries
   expect book.proposal() == propose(plans[1].settlement.drawers(), book.purchases, book.rolls)
   expect book.proposal() != plans[1]
+}
+
+test "vouchers are recorded with the closing, and come back when it's reopened" {
+  var book = bakery_book(bakery_vouchers())
+  book.close(closing_time())
+  expect book.closings[0].vouchers == bakery_vouchers() and book.vouchers.is_empty()
+  expect book.closings[0].plan == bakery_book().proposal()
+
+  book.reopen()
+  expect book.vouchers == bakery_vouchers()
+}
+
+test "a day can't be closed while a voucher is unfinished" {
+  var book = bakery_book(bakery_vouchers() + [Voucher { kind: :passed, amount: 5 }, Voucher {}])
+  before = book
+  expect book.close(closing_time()) fails Unfinished { at: 4, lacked: :to }
+  expect book == before
+}
+
+test "each day's vouchers wait, as they stand, while earlier days are reopened" {
+  var book = bakery_book(bakery_vouchers())
+  book.close(closing_time())
+  fresh = book.entries
+  book.entries = bakery_book().entries
+  add_vouchers(edit book, [Voucher { amount: 2 }])
+  book.close(closing_time())
+  add_vouchers(edit book, [Voucher { note: "unfinished" }])
+
+  book.reopen()
+  book.replace_voucher(0, Voucher { amount: 22 })
+  book.entries = fresh
+  book.reopen()
+  expect book.vouchers == bakery_vouchers()
+
+  book.close(closing_time())
+  expect book.vouchers == [Voucher { amount: 22 }] and book.entries == fresh
+
+  book.entries = bakery_book().entries
+  book.close(closing_time())
+  expect book.vouchers == [Voucher { note: "unfinished" }]
+  expect book.closings.map(day => day.vouchers) == [bakery_vouchers(), [Voucher { amount: 22 }]]
+}
+
+test "a drawer stays while a voucher names it, on the page or waiting" {
+  var book = Book.new()
+  for edit entry in book.entries { entry.sales = 0 }
+  book.close(closing_time())
+  add_vouchers(edit book, [each(Voucher { drawer: 1 }, Voucher { kind: :passed, to: 1 })])
+  expect book.remove_last_drawer() fails :drawer_named
+
+  book.reopen()
+  book.entries[1] = Entry {}
+  expect book.remove_last_drawer() fails :drawer_awaited
+
+  book.entries[1].sales = 0
+  book.close(closing_time())
+  book.replace_voucher(0, Voucher { drawer: 0 })
+  book.remove_last_drawer()
 }

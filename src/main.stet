@@ -105,6 +105,9 @@ fn run(folder: Path) -> ui.Ending {
       storage.BadClosing(bad) => Failure {
         message: "book.json is damaged, in closing #{bad.number}",
       }
+      storage.BadVoucher(_) => Failure {
+        message: "book.json is damaged: a voucher names a drawer that isn't there",
+      }
     }
   }
 

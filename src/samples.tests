@@ -54,6 +54,26 @@ pub fn mistaken_book() -> Book {
   book
 }
 
+// The first drawer is $500 short and the second is $160 over, but for any vouchers. Each banks ten
+// $20 bills, and the second four $50s too. They open tomorrow with $1,900 and $380.
+pub fn bakery_book(vouchers: [Voucher] = []) -> Book {
+  var book = Book.new()
+  book.purchases = [Purchase { price: 12, paid: 50, customers: 1 }]
+  book.entries = [
+    column(2_000, 600, [0, 0, 0, 0, 0, 60, 0, 50, 50, 50, 50, 0]),
+    column(500, 120, [0, 0, 0, 0, 4, 20, 0, 10, 10, 10, 10, 0]),
+  ].map(drawer => Entry { opening: drawer.opening, sales: drawer.sales, counted: drawer.counted })
+  add_vouchers(edit book, vouchers)
+  book
+}
+
+pub fn add_vouchers(edit book: Book, vouchers: [Voucher]) {
+  for voucher in vouchers {
+    book.add_voucher()
+    book.replace_voucher(book.vouchers.size - 1, voucher)
+  }
+}
+
 // These take $485.50 out of the first drawer, and bring $160 into the second.
 pub fn bakery_vouchers() -> List<Voucher> {
   [

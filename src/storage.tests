@@ -4,7 +4,10 @@ import ./book { Entry }
 import ./cash { Cash, Denomination }
 import ./plan { propose }
 import ./replay { Purchase }
-import ./samples { closing_time, evening_book, evening_of }
+import ./samples {
+  add_vouchers, bakery_book, bakery_vouchers, closing_time, evening_book, evening_of,
+}
+import ./voucher { Voucher }
 
 with Fs, Disk, FileInfo, FileControl = FakeDisk.new()
 
@@ -235,4 +238,64 @@ test "a day that an earlier version reopened keeps its moves while its estimate 
   book.purchases = purchases
   book.close(evening_of(9))
   expect book.closings[0].plan.ordered == plan.ordered and book.reopened.is_empty()
+}
+
+// It has a closed day's vouchers, a reopened day's, and one that's waiting.
+fn book_with_vouchers() -> Book {
+  var book = bakery_book(bakery_vouchers())
+  book.close(closing_time())
+  book.entries = bakery_book().entries
+  book.close(closing_time())
+  add_vouchers(edit book, [Voucher { drawer: 1, note: "waiting" }])
+  book.reopen()
+  add_vouchers(edit book, [Voucher { kind: :to_safe, drawer: 1, bills: 7 }])
+  book
+}
+
+test "vouchers come back as they were saved, finished or not" {
+  io.make_folders("till")
+  save("till", book_with_vouchers())
+  expect load("till") == book_with_vouchers()
+}
+
+test "an earlier version's records have no vouchers" {
+  book = unswapped_book()
+  expect book.vouchers.is_empty() and book.closings[0].vouchers.is_empty()
+}
+
+fn forge_voucher(honest: Str, forged: Str) {
+  saved = json.encode(book_with_vouchers())
+  expect saved.count(honest) == 1
+
+  io.make_folders("till")
+  io.save("till/book.json", saved.replace(honest, forged))
+}
+
+test "a saved voucher that couldn't have been entered is refused" {
+  (honest, forged) = each(
+    ("185.50", "185.30"),
+    ("185.50", "0"),
+    (`"bills":4`, `"bills":10000`),
+    ("bill_50", "coin_20"),
+    (`"to":1`, `"to":0`),
+    (`"passed"`, `"paid_out"`),
+    ("cambio", `a\fb`),
+  )
+  forge_voucher(honest, forged)
+  expect load("till") fails json.Error { .. }
+}
+
+test "a saved voucher for a drawer that isn't there is refused" {
+  (honest, forged) = each(
+    (`"to":1`, `"to":2`),
+    (`"drawer":1,"bills":7`, `"drawer":2,"bills":7`),
+    (`"drawer":1,"note":"waiting"`, `"drawer":2,"note":"waiting"`),
+  )
+  forge_voucher(honest, forged)
+  expect load("till") fails BadVoucher {}
+}
+
+test "a closing with an unfinished voucher is refused" {
+  forge_voucher(`"amount":185.50,`, "")
+  expect load("till") fails BadClosing { number: 1 }
 }

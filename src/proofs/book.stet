@@ -14,6 +14,7 @@ pub fn correcting_moves_nothing(
 ) -> ProofOnly<Bool> {
   proved require corrections.size == book.entries.size
   proved require every entry in book.entries { entry.sales is not none }
+  proved require every voucher in book.vouchers { voucher.is_finished() }
   claim succeeds and result
 
   day = book.closings.size
