@@ -86,9 +86,10 @@ pub fn App.sheet(self) -> Sheet {
     (_, none) => Sheet { titles: [], rows: [] }
     (:change, some(plan)) => sheets.change_sheet(plan)
     (:swaps, some(plan)) => sheets.swaps_sheet(plan)
-    (:deposit, some(plan)) => sheets.deposit_sheet(plan)
+    (:deposit, some(plan)) => sheets.deposit_sheet(plan, @book.vouchers)
     (:rolls, some(plan)) => sheets.rolls_sheet(plan, @book.rolls)
-    (:slips, some(plan)) => sheets.slips_sheet(slips(plan, "Proposal, not closed yet"))
+    (:slips, some(plan)) =>
+      sheets.slips_sheet(slips(plan, @book.vouchers, "Proposal, not closed yet"))
   }
 }
 

@@ -6,7 +6,7 @@ import ./drawer { Counted, Drawer, Opening, Sales }
 import ./plan { Plan, is_planned_for, moves_alike, propose }
 import ./replay { Purchase, Purchases, change_needed, usual_purchases }
 import ./reserve { RollSizes }
-import ./voucher { Part, Voucher }
+import ./voucher { Part, Voucher, net_centavos }
 
 part proofs/book
 
@@ -339,13 +339,12 @@ pub fn Book.remove_purchase(edit self, at: Size) {
 pub fn Closing.shortage(self, at: Size) -> Pesos? {
   claim (result is none) == (at >= @plan.settlement.tills.size)
 
-  // It's just what is missing from this drawer's own money, after its swaps.
+  // It's just what is missing from this drawer's own money, after its vouchers and swaps.
   claim if result is some(missing) {
     own = @plan.settlement.tills[at]
     own.kept.value().units + own.banked.value().units + missing.units
-      == own.drawer.opening.units + own.drawer.sales.units
+      == own.drawer.opening.units + own.drawer.sales.units + net_centavos(@vouchers, at)
   }
 
-  till = try @plan.settlement.tills.get(at)
-  till.drawer.shortage()
+  if at < @plan.settlement.tills.size { @plan.shortage(at, @vouchers) } else { none }
 }

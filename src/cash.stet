@@ -172,3 +172,8 @@ pub fn money(amount: Pesos) -> Text {
   sign = if amount < 0 { "-" } else { "" }
   "{sign}${amount.abs().text().with_commas()}"
 }
+
+// As in "+$60.00", "-$20.00" or "$0.00".
+pub fn signed_money(amount: Pesos) -> Text {
+  (if amount > 0 { "+" } else { "" }) + money(amount)
+}

@@ -20,15 +20,15 @@ pub data Drawer {
   counted: Counted,
 }
 
-// How much is missing. It's negative if the drawer is over.
-pub fn Drawer.shortage(self) -> Pesos {
-  claim @counted.value() + result == @opening + @sales
+// How much is missing, given the net amount of its vouchers. It's negative if the drawer is over.
+pub fn Drawer.shortage(self, from_vouchers: Pesos) -> Pesos {
+  claim @counted.value().units + result.units == @opening.units + @sales.units + from_vouchers.units
 
-  @opening + @sales - @counted.value()
+  @opening + @sales + from_vouchers - @counted.value()
 }
 
 test "a drawer is short by what its opening cash and sales don't account for" {
   counted = Cash.of([(5, :bill_100), (3, :coin_50c)])
-  expect Drawer { opening: 200, sales: 320, sales_tomorrow: 0, counted }.shortage() == 18.50
-  expect Drawer { opening: 200, sales: 300, sales_tomorrow: 0, counted }.shortage() == -1.50
+  expect Drawer { opening: 200, sales: 320, sales_tomorrow: 0, counted }.shortage(0) == 18.50
+  expect Drawer { opening: 200, sales: 300, sales_tomorrow: 0, counted }.shortage(0) == -1.50
 }

@@ -302,7 +302,7 @@ test "a corrected day keeps its date after a restart, and so do the days after i
     till.type_text(down.repeat(14) + "0\r")
     _ = close_as(till, 2, "2027-01-09 20:15")
 
-    till.type_text(reopen + down.repeat(14) + delete + down.repeat(2) + delete + reopen)
+    till.type_text(reopen + down.repeat(14) + delete + down.repeat(3) + delete + reopen)
     expect close_as(till, 1, "2027-01-02 21:30") == paper
 
     set_clock("2027-01-10T22:00:00Z")

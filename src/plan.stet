@@ -1,5 +1,5 @@
 // The proposal for a closing: the swaps, the deposit, and the order for rolls.
-import ./cash { Cash, Denomination }
+import ./cash { Cash, Denomination, Pesos }
 import ./drawer { Drawer }
 import ./plain_swaps { Market, PlainSwap, saving_is_real }
 import ./replay { Purchases, change_needed }
@@ -9,6 +9,7 @@ import ./reserve {
 }
 import ./settlement { Settlement, Swap, Till, is_tidy }
 import ./swaps { Trader, find_swap }
+import ./voucher { Voucher, net }
 
 part proofs/plan
 
@@ -389,6 +390,10 @@ pub fn Plan.corrected(self, drawers: [Drawer]) -> Plan? {
   }
 
   Plan { ..self, settlement: @settlement.with_drawers(drawers) }
+}
+
+pub fn Plan.shortage(self, at: Size, vouchers: [Voucher]) -> Pesos {
+  @settlement.tills[at].drawer.shortage(net(vouchers, at))
 }
 
 // What a drawer holds once its rolls have come.

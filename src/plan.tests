@@ -55,7 +55,7 @@ test "coins come from another drawer before any are ordered" {
 
   // The bill is banked from the other drawer, but the shortage doesn't go with it.
   expect plan.settlement.tills[1].banked == Cash.of([(1, :bill_100)])
-  expect plan.settlement.tills.map(till => till.drawer.shortage()) == [50, 0]
+  expect plan.settlement.tills.map(till => till.drawer.shortage(0)) == [50, 0]
 }
 
 test "a swap is never empty, sends nothing both ways, and has a drawer that lacks change" (
@@ -82,7 +82,7 @@ fn buyer(hundreds: Int = 5, ones: Int = 11) -> Drawer {
   column(461, 120, [0, 0, 0, hundreds, 0, 0, 0, 0, 10, 10, ones, 0])
 }
 
-fn Plan.shortages(self) -> List<Pesos> { @settlement.tills.map(till => till.drawer.shortage()) }
+fn Plan.shortages(self) -> List<Pesos> { @settlement.tills.map(till => till.drawer.shortage(0)) }
 
 const roll_of_ones = Cash.of([(50, :coin_1)])
 

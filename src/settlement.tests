@@ -18,7 +18,7 @@ test "a swap and a deposit move pieces, and leave the shortage where it was" {
   expect settlement.tills[0].kept == two_tens
   expect settlement.tills[1].kept == Cash.of([(1, :coin_10)])
   expect settlement.deposit() == Cash.of([(2, :bill_20)])
-  expect settlement.tills.map(till => till.drawer.shortage()) == [30, 0, 0]
+  expect settlement.tills.map(till => till.drawer.shortage(0)) == [30, 0, 0]
 }
 
 test "a swap has to be equal in value, and between two drawers" {

@@ -1,12 +1,13 @@
 // What each of the program's tables holds.
 import ./book { Book, Entry }
-import ./cash { Cash, Denomination, Pesos, money }
+import ./cash { Cash, Denomination, Pesos, money, signed_money }
 import ./field { Field }
 import ./plan { Plan }
 import ./replay { Purchase }
 import ./reserve { RollSizes }
 import ./sheet { Cell, Row, Sheet }
 import ./slips { Slip, closing_name, describe_shortage, drawer_name, slip_width }
+import ./voucher { Voucher, net }
 
 // A column of a sheet, which has a cell for each label.
 data Column { title: Text, cells: List<Cell> }
@@ -32,6 +33,10 @@ fn count_cell(count: Int, field: Field? = none) -> Cell {
 
 fn total_cell(amount: Pesos) -> Cell { Cell { text: money(amount), tone: :strong } }
 
+fn net_cell(amount: Pesos) -> Cell {
+  Cell { text: signed_money(amount), tone: if amount == 0 { :faint } else { :plain } }
+}
+
 fn shortage_cell(shortage: Pesos?) -> Cell {
   amount = shortage else return Cell { text: "" }
   Cell {
@@ -41,12 +46,15 @@ fn shortage_cell(shortage: Pesos?) -> Cell {
 }
 
 pub fn count_sheet(book: Book) -> Sheet {
-  labels = ["Opened with"] + kind_labels() + ["Counted", "Cash sales", "Result", "Sales tomorrow"]
-  columns = List.filled_by(book.entries.size, at => entry_column(at, book.entries[at]))
-  from_columns(labels, columns + [all_entries_column(book.entries)])
+  labels = ["Opened with"]
+    + kind_labels()
+    + ["Counted", "Cash sales", "Vouchers", "Result", "Sales tomorrow"]
+  nets = List.filled_by(book.entries.size, at => net(book.vouchers, at))
+  columns = List.filled_by(book.entries.size, at => entry_column(at, book.entries[at], nets[at]))
+  from_columns(labels, columns + [all_entries_column(book.entries, nets.sum())])
 }
 
-fn entry_column(at: Size, entry: Entry) -> Column {
+fn entry_column(at: Size, entry: Entry, from_vouchers: Pesos) -> Column {
   sales = match entry.sales {
     some(amount) => Cell { text: money(amount), field: :sales(at) }
     none => Cell { text: "not entered", tone: :notable, field: :sales(at) }
@@ -57,17 +65,23 @@ fn entry_column(at: Size, entry: Entry) -> Column {
     none => Cell { text: "same as today", tone: :faint, field: :sales_tomorrow(at) }
   }
 
-  shortage = entry.completed().map(drawer => drawer.shortage())
+  shortage = entry.completed().map(drawer => drawer.shortage(from_vouchers))
   Column {
     title: drawer_name(at),
     cells: [Cell { text: money(entry.opening), field: :opening(at) }]
       + kinds.map(kind => count_cell(entry.counted.count(kind), :pieces(at, kind)))
-      + [total_cell(entry.counted.value()), sales, shortage_cell(shortage), sales_tomorrow],
+      + [
+        total_cell(entry.counted.value()),
+        sales,
+        net_cell(from_vouchers),
+        shortage_cell(shortage),
+        sales_tomorrow,
+      ],
   }
 }
 
 // There's no overall result, since one drawer's surplus would hide another's shortage.
-fn all_entries_column(entries: [Entry]) -> Column {
+fn all_entries_column(entries: [Entry], from_vouchers: Pesos) -> Column {
   Column {
     title: "All",
     cells: [total_cell(entries.sum(entry => entry.opening))]
@@ -75,6 +89,7 @@ fn all_entries_column(entries: [Entry]) -> Column {
       + [
         total_cell(entries.sum(entry => entry.counted.value())),
         total_cell(entries.filter_map(entry => entry.sales).sum()),
+        Cell { ..net_cell(from_vouchers), tone: :strong },
         Cell { text: "" },
         Cell { text: "" },
       ],
@@ -140,11 +155,11 @@ pub fn swaps_sheet(plan: Plan) -> Sheet {
   from_columns(kind_labels() + ["Total"], columns)
 }
 
-pub fn deposit_sheet(plan: Plan) -> Sheet {
+pub fn deposit_sheet(plan: Plan, vouchers: [Voucher]) -> Sheet {
   var columns = List<Column>(), counted = Cash {}
   for at, till in plan.settlement.tills {
     columns.push(cash_column(drawer_name(at), till.kept))
-    columns[at].cells.push(shortage_cell(till.drawer.shortage()))
+    columns[at].cells.push(shortage_cell(plan.shortage(at, vouchers)))
     counted = counted.plus(till.drawer.counted)
   }
 

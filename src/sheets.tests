@@ -1,6 +1,6 @@
 import extra/tui { Frame }
 import ./grid
-import ./samples { closing_time, evening_book }
+import ./samples { bakery_book, bakery_vouchers, closing_time, evening_book }
 import ./sheet { Cursor }
 
 fn drawn(sheet: Sheet) -> Text {
@@ -27,8 +27,20 @@ test "the count shows each drawer's own result" {
     50c                         ·              ·              ·
     Counted               $570.00        $223.00        $793.00
     Cash sales            $120.00         $90.00        $210.00
+    Vouchers                $0.00          $0.00          $0.00
     Result           short $50.00     over $3.00
     Sales tomorrow  same as today        $120.00
+    """
+}
+
+test "the count has each drawer's net vouchers, and its result allows for them" {
+  expect drawn(count_sheet(bakery_book())).lines()[16..18].join("\n") == """
+    Vouchers                $0.00          $0.00          $0.00
+    Result          short $500.00   over $160.00
+    """
+  expect drawn(count_sheet(bakery_book(bakery_vouchers()))).lines()[16..18].join("\n") == """
+    Vouchers             -$485.50       +$160.00       -$325.50
+    Result           short $14.50          exact
     """
 }
 
@@ -76,7 +88,7 @@ test "a swap is shown from both sides" {
 }
 
 test "the drawers and the deposit add up to what was counted, and the shortage hasn't moved" {
-  expect drawn(deposit_sheet(evening_plan())) == """
+  expect drawn(deposit_sheet(evening_plan(), [])) == """
                   Drawer 1      Drawer 2       Deposit       Counted
     $1,000               ·             ·             ·             ·
     $500                 ·             ·             1             1

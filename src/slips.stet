@@ -2,6 +2,7 @@
 import ./book { Closing }
 import ./cash { Cash, Denomination, Pesos, money }
 import ./plan { Plan }
+import ./voucher { Voucher }
 
 // This fits a 58 mm receipt printer.
 pub const slip_width = 32
@@ -17,8 +18,9 @@ pub fn describe_shortage(shortage: Pesos) -> Text {
 }
 
 // `caption` goes under each slip's title, to say which closing it's from.
-pub fn slips(plan: Plan, caption: Str) -> List<Slip> {
-  var all = List.filled_by(plan.settlement.tills.size, at => drawer_slip(plan, at, caption))
+pub fn slips(plan: Plan, vouchers: [Voucher], caption: Str) -> List<Slip> {
+  var all =
+    List.filled_by(plan.settlement.tills.size, at => drawer_slip(plan, vouchers, at, caption))
   all.push(bank_slip(plan, caption))
   all
 }
@@ -30,20 +32,20 @@ pub fn closing_name(at: Size, closing: Closing) -> Text {
 }
 
 pub fn closing_slips(at: Size, closing: Closing) -> List<Slip> {
-  slips(closing.plan, "Closing {closing_name(at, closing)}")
+  slips(closing.plan, closing.vouchers, "Closing {closing_name(at, closing)}")
 }
 
 // A form feed puts each slip on its own piece of paper.
 pub fn printable(all: [Slip]) -> Text { all.map(slip => slip.join("\n") + "\n").join("\x0c") }
 
-fn drawer_slip(plan: Plan, at: Size, caption: Str) -> Slip {
+fn drawer_slip(plan: Plan, vouchers: [Voucher], at: Size, caption: Str) -> Slip {
   till = plan.settlement.tills[at]
   drawer = till.drawer
   var slip = heading(drawer_name(at), caption) + [
     line("Opened with", money(drawer.opening)),
     line("Cash sales", money(drawer.sales)),
     line("Counted", money(drawer.counted.value())),
-    line("Result", describe_shortage(drawer.shortage())),
+    line("Result", describe_shortage(plan.shortage(at, vouchers))),
   ]
   for swap in plan.settlement.swaps {
     if at != swap.first and at != swap.second { continue }

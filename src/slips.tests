@@ -5,7 +5,7 @@ import ./reserve { RollSizes }
 import ./samples { evening_book, uneven_drawers }
 
 fn evening_slips() -> List<Slip> {
-  slips(evening_book().proposal() else panic("its sales are entered"), "Closing 1")
+  slips(evening_book().proposal() else panic("its sales are entered"), [], "Closing 1")
 }
 
 test "a drawer's slip has its shortage, and then each step in turn" {
@@ -99,7 +99,7 @@ test "cashiers who follow only the slips account for every piece" (seed: u32, ro
   var rng = random.new(seed)
   drawers = uneven_drawers(edit rng)
   plan = propose(drawers, usual_purchases, rolls)
-  paper = slips(plan, "Closing 1")
+  paper = slips(plan, [], "Closing 1")
   var deposit = Cash {}, order = Cash {}
   for at, drawer in drawers {
     slip = paper[at]

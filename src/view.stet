@@ -60,8 +60,8 @@ fn scrolling_grid(edit app: App, sheet: Sheet) {
 
 fn close_dialog(edit app: App, plan: Plan, now: LocalTime) {
   ui.dialog("close", "Close the day?", () => {
-    for at, till in plan.settlement.tills {
-      ui.label("{drawer_name(at)}: {describe_shortage(till.drawer.shortage())}")
+    for at in 0..plan.settlement.tills.size {
+      ui.label("{drawer_name(at)}: {describe_shortage(plan.shortage(at, app.book.vouchers))}")
     }
 
     ui.label("Deposit: {money(plan.settlement.deposit().value())}")

@@ -3,7 +3,10 @@ import ./book { Book, Entry }
 import ./cash { Cash, money }
 import ./drawer { Opening }
 import ./replay { Purchase }
-import ./samples { closing_time, evening_book, evening_of, is_evening_reopened, mistaken_book }
+import ./samples {
+  bakery_book, bakery_vouchers, closing_time, evening_book, evening_of, is_evening_reopened,
+  mistaken_book,
+}
 import ./sheet { Cursor }
 
 const down = "\x1b[B"
@@ -168,7 +171,7 @@ fn way_to_each_field() -> Text {
     "",
     down,
     down.repeat(14),
-    down.repeat(16),
+    down.repeat(17),
     "\t",
     "\t{right}",
     "\t{right}{right}",
@@ -263,7 +266,7 @@ test "a letter in a number that's typed on a total removes nothing" {
 }
 
 test "no letter after a digit does anything, in any cell of any page" (tab: Tab, cell: (u8, u8)) {
-  way = "\t".repeat(Int(tab)) + down.repeat(cell.0 % 17) + right.repeat(cell.1 % 4)
+  way = "\t".repeat(Int(tab)) + down.repeat(cell.0 % 18) + right.repeat(cell.1 % 4)
   before = after_typing(way, evening_book())
   for letter in "abcdefghijklmnopqrstuvwxyz".chars {
     screen = after_typing("{way}2{letter}", evening_book())
@@ -284,4 +287,14 @@ test "the letter commands come back once a number is accepted or taken back" {
 test "pasted text is ignored" {
   screen = after_typing("1\x1b[200~3x50\x1b[201~")
   expect screen.app.typed == "1" and screen.app.book == Book.new()
+}
+
+// The keys that lead from the count to a page.
+fn way_to(tab: Tab) -> Text { "\t".repeat(Int(tab)) }
+
+test "a result allows for the vouchers wherever it's shown" {
+  keys = each("", way_to(:deposit), way_to(:slips), "c", "cy", "cy\t")
+  screen = after_typing(keys, bakery_book(bakery_vouchers()))
+  expect screen.text.contains("short $14.50") and screen.text.contains("exact")
+  expect not screen.text.contains("short $500") and not screen.text.contains("over $")
 }
