@@ -9,7 +9,7 @@ import ./reserve {
 }
 import ./settlement { Settlement, Swap, Till, is_tidy }
 import ./swaps { Trader, find_swap }
-import ./voucher { Voucher, net }
+import ./voucher { Voucher, bills_in_safe, in_safe, net }
 
 part proofs/plan
 
@@ -394,6 +394,16 @@ pub fn Plan.corrected(self, drawers: [Drawer]) -> Plan? {
 
 pub fn Plan.shortage(self, at: Size, vouchers: [Voucher]) -> Pesos {
   @settlement.tills[at].drawer.shortage(net(vouchers, at))
+}
+
+// The safe's bills are sealed, so the plan knows nothing of them until here.
+pub fn Plan.deposit(self, vouchers: [Voucher]) -> Cash {
+  claim every kind: Denomination {
+    result.count(kind)
+      == @settlement.tills.sum(till => till.banked.count(kind)) + bills_in_safe(vouchers, kind)
+  }
+
+  @settlement.banked().plus(in_safe(vouchers))
 }
 
 // What a drawer holds once its rolls have come.

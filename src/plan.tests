@@ -34,7 +34,7 @@ test "a lone drawer keeps its change, banks its bills and orders what it lacks" 
   counted = Cash.of([(3, :coin_1), (40, :coin_2), (10, :coin_5), (4, :bill_100)])
   drawer = Drawer { opening: 433, sales: 120, sales_tomorrow: 120, counted }
   plan = propose([drawer], [Purchase { price: 12, paid: 20, customers: 1 }], RollSizes {})
-  expect plan.settlement.deposit() == Cash.of([(4, :bill_100)])
+  expect plan.settlement.banked() == Cash.of([(4, :bill_100)])
   expect plan.order() == Cash.of([(50, :coin_1)])
   expect plan.opening(0) == Cash.of([(53, :coin_1), (40, :coin_2), (10, :coin_5)])
 }

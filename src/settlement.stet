@@ -194,14 +194,15 @@ pub fn Settlement.bank(edit self, at: Size, pieces: Cash) {
   @tills[at] = Till { ..till, banked: till.banked.plus(pieces), kept: till.kept.minus(pieces) }
 }
 
-pub fn Settlement.deposit(self) -> Cash {
+// The drawers' part of the deposit.
+pub fn Settlement.banked(self) -> Cash {
   claim every kind: Denomination {
     result.count(kind) == @tills.sum(till => till.banked.count(kind))
   }
 
-  var deposit = Cash {}
-  for till in @tills { deposit = deposit.plus(till.banked) }
-  deposit
+  var banked = Cash {}
+  for till in @tills { banked = banked.plus(till.banked) }
+  banked
 }
 
 // What a file holds. The moves are made again as it's read, so an edited file can't break a rule.

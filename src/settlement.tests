@@ -17,7 +17,7 @@ test "a swap and a deposit move pieces, and leave the shortage where it was" {
   settlement.bank(1, twenty)
   expect settlement.tills[0].kept == two_tens
   expect settlement.tills[1].kept == Cash.of([(1, :coin_10)])
-  expect settlement.deposit() == Cash.of([(2, :bill_20)])
+  expect settlement.banked() == Cash.of([(2, :bill_20)])
   expect settlement.tills.map(till => till.drawer.shortage(0)) == [30, 0, 0]
 }
 

@@ -7,7 +7,7 @@ import ./replay { Purchase }
 import ./reserve { RollSizes }
 import ./sheet { Cell, Row, Sheet }
 import ./slips { Slip, closing_name, describe_shortage, drawer_name, slip_width }
-import ./voucher { Voucher, net }
+import ./voucher { Voucher, in_safe, net }
 
 // A column of a sheet, which has a cell for each label.
 data Column { title: Text, cells: List<Cell> }
@@ -163,7 +163,10 @@ pub fn deposit_sheet(plan: Plan, vouchers: [Voucher]) -> Sheet {
     counted = counted.plus(till.drawer.counted)
   }
 
-  for (title, cash) in [("Deposit", plan.settlement.deposit()), ("Counted", counted)] {
+  var totals: List<(Text, Cash)> = [("Deposit", plan.deposit(vouchers)), ("Counted", counted)]
+  safe = in_safe(vouchers)
+  if not safe.is_empty() { totals.insert(0, ("Safe", safe)) }
+  for (title, cash) in totals {
     columns.push(Column { title, cells: cash_column(title, cash).cells + [Cell { text: "" }] })
   }
 

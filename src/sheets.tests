@@ -107,6 +107,18 @@ test "the drawers and the deposit add up to what was counted, and the shortage h
     """
 }
 
+test "the safe's bills have their own column, and are in the deposit" {
+  plan = bakery_book().proposal() else panic("its sales are entered")
+  rows = drawn(deposit_sheet(plan, bakery_vouchers())).lines()
+  expect [0, 5, 6, 13, 14].map(at => rows[at]).join("\n") == """
+                  Drawer 1      Drawer 2          Safe       Deposit       Counted
+    $50                  ·             ·             4             8             4
+    $20 bill            50            10             ·            20            80
+    Total        $1,900.00       $380.00       $200.00       $800.00     $2,880.00
+    Result    short $14.50         exact
+    """
+}
+
 test "the order is shown in rolls" {
   expect drawn(rolls_sheet(evening_plan(), RollSizes {})) == """
               Per roll  Drawer 1  Drawer 2     Order

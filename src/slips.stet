@@ -1,8 +1,8 @@
 // The printed slips: one for each drawer, and one for the bank.
 import ./book { Closing }
-import ./cash { Cash, Denomination, Pesos, money }
+import ./cash { Cash, Denomination, Pesos, money, signed_money }
 import ./plan { Plan }
-import ./voucher { Voucher }
+import ./voucher { Voucher, in_safe }
 
 // This fits a 58 mm receipt printer.
 pub const slip_width = 32
@@ -21,7 +21,7 @@ pub fn describe_shortage(shortage: Pesos) -> Text {
 pub fn slips(plan: Plan, vouchers: [Voucher], caption: Str) -> List<Slip> {
   var all =
     List.filled_by(plan.settlement.tills.size, at => drawer_slip(plan, vouchers, at, caption))
-  all.push(bank_slip(plan, caption))
+  all.push(bank_slip(plan, vouchers, caption))
   all
 }
 
@@ -41,9 +41,13 @@ pub fn printable(all: [Slip]) -> Text { all.map(slip => slip.join("\n") + "\n").
 fn drawer_slip(plan: Plan, vouchers: [Voucher], at: Size, caption: Str) -> Slip {
   till = plan.settlement.tills[at]
   drawer = till.drawer
-  var slip = heading(drawer_name(at), caption) + [
-    line("Opened with", money(drawer.opening)),
-    line("Cash sales", money(drawer.sales)),
+  var slip = heading(drawer_name(at), caption)
+    + [line("Opened with", money(drawer.opening)), line("Cash sales", money(drawer.sales))]
+  for voucher in vouchers {
+    if voucher.is_finished() and voucher.names(at) { slip += voucher_lines(voucher, at) }
+  }
+
+  slip += [
     line("Counted", money(drawer.counted.value())),
     line("Result", describe_shortage(plan.shortage(at, vouchers))),
   ]
@@ -65,10 +69,34 @@ fn drawer_slip(plan: Plan, vouchers: [Voucher], at: Size, caption: Str) -> Slip 
   ]
 }
 
-fn bank_slip(plan: Plan, caption: Str) -> Slip {
-  heading("Bank", caption)
-    + section("Deposit", plan.settlement.deposit())[1..]
-    + rolls_section("Order", plan, plan.order())
+// A voucher as it is on this drawer's slip. The details have their own lines, so that all of them
+// fit.
+fn voucher_lines(voucher: Voucher, at: Size) -> Slip {
+  var lines: Slip = [line(voucher.kind.label, signed_money(voucher.brought_to(at)))]
+  if voucher.to is some(to) {
+    other = if at == to { "from {drawer_name(voucher.drawer)}" } else { "to {drawer_name(to)}" }
+    lines.push("  {other}")
+  }
+
+  if (voucher.bills, voucher.bill) is (some(count), some(bill)) {
+    lines.push("  {count} x {bill.label}")
+  }
+
+  if not voucher.note.is_blank() { lines.push("  {voucher.note}") }
+  lines
+}
+
+fn bank_slip(plan: Plan, vouchers: [Voucher], caption: Str) -> Slip {
+  var slip = heading("Bank", caption) + section("Deposit", plan.deposit(vouchers))[1..]
+  if vouchers.any(voucher => voucher.is_finished()) {
+    slip += [
+      "",
+      total_line("From the drawers", plan.settlement.banked()),
+      total_line("From the safe", in_safe(vouchers)),
+    ]
+  }
+
+  slip + rolls_section("Order", plan, plan.order())
 }
 
 fn heading(title: Str, caption: Str) -> Slip {
@@ -88,10 +116,7 @@ fn rolls_section(title: Str, plan: Plan, coins: Cash) -> Slip {
 
 // A title with the total, and then a line for each denomination, from the largest down.
 fn listing(title: Str, pieces: Cash, describe: fn(Denomination) -> Text) -> Slip {
-  var lines: Slip = [
-    "",
-    line(title, if pieces.is_empty() { "nothing" } else { money(pieces.value()) }),
-  ]
+  var lines: Slip = ["", total_line(title, pieces)]
   for kind in reverse Denomination.all {
     if pieces.count(kind) > 0 {
       lines.push(line(" " + describe(kind), money(kind.value * pieces.count(kind))))
@@ -99,6 +124,10 @@ fn listing(title: Str, pieces: Cash, describe: fn(Denomination) -> Text) -> Slip
   }
 
   lines
+}
+
+fn total_line(title: Str, pieces: Cash) -> Text {
+  line(title, if pieces.is_empty() { "nothing" } else { money(pieces.value()) })
 }
 
 // A line grows past the usual width rather than lose a digit.

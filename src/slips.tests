@@ -2,7 +2,7 @@ import random
 import ./plan { propose }
 import ./replay { usual_purchases }
 import ./reserve { RollSizes }
-import ./samples { evening_book, uneven_drawers }
+import ./samples { bakery_book, bakery_vouchers, evening_book, uneven_drawers }
 
 fn evening_slips() -> List<Slip> {
   slips(evening_book().proposal() else panic("its sales are entered"), [], "Closing 1")
@@ -67,6 +67,69 @@ test "the bank's slip adds up the drawers" {
      1 roll of $2            $100.00
      1 roll of $1             $50.00
     """
+}
+
+fn bakery_slips(vouchers: [Voucher]) -> List<Slip> {
+  slips(bakery_book().proposal() else panic("its sales are entered"), vouchers, "Closing 1")
+}
+
+test "a drawer's vouchers are between its sales and its count" {
+  paper = bakery_slips(bakery_vouchers())
+  expect paper[0][4..16].join("\n") == """
+    Cash sales               $600.00
+    Paid out                -$185.50
+      azúcar
+    To safe                 -$200.00
+      4 x $50
+    Passed                  -$100.00
+      to Drawer 2
+    Counted                $2,100.00
+    Result              short $14.50
+
+    Put in the deposit       $200.00
+       10 x $20 bill         $200.00
+    """
+  expect paper[1][4..15].join("\n") == """
+    Cash sales               $120.00
+    Passed                  +$100.00
+      from Drawer 1
+    Put in                   +$60.00
+      cambio
+    Counted                  $780.00
+    Result                     exact
+
+    Put in the deposit       $400.00
+        4 x $50              $200.00
+       10 x $20 bill         $200.00
+    """
+}
+
+test "the bank's slip has the whole deposit, and says how much is from the safe" {
+  expect bakery_slips(bakery_vouchers())[2][3..].join("\n") == """
+    Deposit                  $800.00
+        8 x $50              $400.00
+       20 x $20 bill         $400.00
+
+    From the drawers         $600.00
+    From the safe            $200.00
+
+    Order                    nothing
+    """
+  expect bakery_slips([Voucher { amount: 30 }])[2].has("From the safe            nothing")
+}
+
+test "an unfinished voucher is on no slip" {
+  expect bakery_slips([Voucher { kind: :passed, amount: 5, note: "?" }]) == bakery_slips([])
+}
+
+test "the largest vouchers and the longest notes fit on the paper" {
+  note = "ñ".repeat(30)
+  paper = bakery_slips([
+    Voucher { kind: :passed, to: 1, amount: 999_999.50, note },
+    Voucher { kind: :to_safe, bills: 9_999, bill: :bill_1000, note },
+  ])
+  expect paper.all(slip => slip.all(text => text.char_count() <= 32))
+  expect paper.map(slip => slip.count(text => text == "  {note}")) == [2, 1, 0]
 }
 
 expect printable([["a", "b"], ["c"]]) == "a\nb\n\x0cc\n"

@@ -64,7 +64,7 @@ fn close_dialog(edit app: App, plan: Plan, now: LocalTime) {
       ui.label("{drawer_name(at)}: {describe_shortage(plan.shortage(at, app.book.vouchers))}")
     }
 
-    ui.label("Deposit: {money(plan.settlement.deposit().value())}")
+    ui.label("Deposit: {money(plan.deposit(app.book.vouchers).value())}")
     ui.label("Rolls to order: {money(plan.order().value())}")
     if is_confirmed(edit app) { app.close(now) }
   })

@@ -207,7 +207,7 @@ const reopen = "{back_tab}ry"
 test "correcting a closed day's sales changes its result, and not its deposit" {
   screen = after_typing(reopen + down.repeat(14) + "210\rcy", mistaken_book())
   closing = screen.app.book.closings[0]
-  expect closing.plan.settlement.deposit() == Cash.of([(20, :bill_20)])
+  expect closing.plan.deposit(closing.vouchers) == Cash.of([(20, :bill_20)])
   expect closing.shortage(0) == 0 and screen.app.book.entries == [Entry { opening: 760 }]
   expect screen.text.count("Closing #1 2027-01-02 21:30") == 2
 
@@ -218,7 +218,7 @@ test "correcting a closed day's sales changes its result, and not its deposit" {
 
 test "a reopened day is planned afresh if its sales tomorrow are cleared" {
   book = after_typing(reopen + down.repeat(14) + "210\r{delete}cy", mistaken_book()).app.book
-  expect book.closings[0].plan.settlement.deposit() == Cash.of([(12, :bill_20)])
+  expect book.closings[0].plan.deposit(book.closings[0].vouchers) == Cash.of([(12, :bill_20)])
   expect book.closings[0].shortage(0) == 0 and book.entries == [Entry { opening: 920 }]
   expect book.closings[0].time == evening_of(2)
 }
@@ -297,4 +297,10 @@ test "a result allows for the vouchers wherever it's shown" {
   screen = after_typing(keys, bakery_book(bakery_vouchers()))
   expect screen.text.contains("short $14.50") and screen.text.contains("exact")
   expect not screen.text.contains("short $500") and not screen.text.contains("over $")
+}
+
+test "the deposit includes the safe's bills wherever it's shown" {
+  bank_slip = right.repeat(2)
+  keys = each(way_to(:deposit), way_to(:slips) + bank_slip, "c", "cy" + bank_slip)
+  expect after_typing(keys, bakery_book(bakery_vouchers())).text.contains("$800.00")
 }
