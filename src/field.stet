@@ -1,11 +1,12 @@
-// The numbers that the manager can type, and where each goes in the book.
+// The numbers and notes that the manager can type, and where each goes in the book.
 import ./book { Book }
 import ./cash { Denomination, Pesos }
 import ./drawer { Opening, Sales, max_count }
 import ./replay { Customers, Price, Purchase }
 import ./reserve { Coin, RollSize }
+import ./voucher { Amount, Bill, BillCount, Kind, Note, Part, Voucher }
 
-// Each Size is the position of a drawer, or of a purchase.
+// Each Size is the position of a drawer, a purchase or a voucher.
 pub type Field =
   | pieces(Size, Denomination)
   | opening(Size)
@@ -15,6 +16,7 @@ pub type Field =
   | paid(Size)
   | customers(Size)
   | roll_size(Coin)
+  | voucher(Size, Part)
 
 pub table Rejection | message: Str {
   not_a_number      | "Type just one number, such as 1250.50. Esc takes it back."
@@ -25,15 +27,30 @@ pub table Rejection | message: Str {
   underpaid         | "The payment can't be less than the price."
   bad_customers     | "The number of customers is from 1 to 999."
   bad_roll_size     | "A roll holds from 1 to 999 coins."
+  bad_kind          | "Type 1 for Paid out, 2 for Put in, 3 for Passed or 4 for To safe."
+  no_such_drawer    | "There's no such drawer. Type just the number of one that's on Count."
+  same_drawer       | "Cash has to be passed to a different drawer. To reverse it, first delete \"To\"."
+  bad_amount        | "An amount goes in steps of 50c, from $0.50 to $999,999.50."
+  bad_bill_count    | "The number of bills is a whole number, from 1 to 9,999."
+  bad_bill          | "Only bills go to the safe, and no coins. Type 20, 50, 100, 200, 500 or 1000."
+  bad_note          | "A note has up to 30 characters, and none of them can be a control character."
 }
 
-// An empty text clears a drawer's field, and is rejected by the others.
+// An empty text clears a drawer's field, or any part of a voucher but its kind and drawer. It's
+// rejected by the others.
 pub fn enter(edit book: Book, field: Field, text: Str) {
   claim if fails { identical(book, old book) }
   claim book.closings == old book.closings and book.reopened == old book.reopened
   claim book.reopenings == old book.reopenings
+  claim field is :voucher(_, _) or book.vouchers == old book.vouchers
 
-  typed = bare_number(text) else fail Rejection.not_a_number
+  // Not every part of a voucher is a number.
+  typed: Text = if field is :voucher(_, _) {
+    text
+  } else {
+    bare_number(text) else fail Rejection.not_a_number
+  }
+
   match field {
     :pieces(at, kind) => {
       count = if typed.is_empty() { 0 } else { read_count(typed) else fail Rejection.bad_count }
@@ -69,6 +86,37 @@ pub fn enter(edit book: Book, field: Field, text: Str) {
       number = typed.to_int() else fail Rejection.bad_roll_size
       book.rolls.set(coin, RollSize.of(number) else fail Rejection.bad_roll_size)
     }
+    :voucher(at, part) => {
+      book.replace_voucher(at, with_part(book.vouchers[at], part, typed, book.entries.size))
+    }
+  }
+}
+
+// `drawers` is how many the shop has.
+fn with_part(voucher: Voucher, part: Part, text: Str, drawers: Size) -> Voucher {
+  require voucher.kind.has(part)
+  claim if succeeds and voucher.fits(drawers) { result.fits(drawers) }
+
+  match part {
+    :kind => {
+      at = read_position(text, Kind.all.size) else fail Rejection.bad_kind
+      voucher.with_kind(Kind.all[at])
+    }
+    :drawer => {
+      drawer = read_position(text, drawers) else fail Rejection.no_such_drawer
+      if voucher.to == drawer { fail Rejection.same_drawer }
+      Voucher { ..voucher, drawer }
+    }
+    :to => {
+      if text.is_empty() { return Voucher { ..voucher, to: none } }
+      to = read_position(text, drawers) else fail Rejection.no_such_drawer
+      if to == voucher.drawer { fail Rejection.same_drawer }
+      Voucher { ..voucher, to }
+    }
+    :bills => Voucher { ..voucher, bills: read_bill_count(text) }
+    :bill => Voucher { ..voucher, bill: read_bill(text) }
+    :amount => Voucher { ..voucher, amount: read_amount(text) }
+    :note => Voucher { ..voucher, note: Note.of(text) else fail Rejection.bad_note }
   }
 }
 
@@ -104,4 +152,36 @@ fn read_sales(typed: Str) -> Sales? {
 fn read_price(typed: Str) -> Price {
   amount = Pesos.read(typed) else fail Rejection.bad_price
   Price.of(amount) else fail Rejection.bad_price
+}
+
+fn read_whole(text: Str) -> Int? { (try bare_number(text)).to_int() }
+
+// Reads a number from 1 to `count`, and returns one less.
+fn read_position(text: Str, count: Size) -> Size? {
+  number = try read_whole(text)
+  if 1 <= number <= count { number - 1 } else { none }
+}
+
+fn read_amount(text: Str) -> Amount? {
+  if text.is_empty() { return none }
+  typed = bare_number(text) else fail Rejection.not_a_number
+  amount = Pesos.read(typed) else fail Rejection.bad_amount
+  some(Amount.of(amount) else fail Rejection.bad_amount)
+}
+
+fn read_bill_count(text: Str) -> BillCount? {
+  if text.is_empty() { return none }
+  count = read_whole(text) else fail Rejection.bad_bill_count
+  some(BillCount.of(count) else fail Rejection.bad_bill_count)
+}
+
+// A bare 20 is the bill, since the coin can't go to the safe.
+fn read_bill(text: Str) -> Bill? {
+  if text.is_empty() { return none }
+  typed = bare_number(text.trim().trim_suffix(" bill")) else fail Rejection.bad_bill
+  for kind in Denomination.all {
+    if not kind.is_coin and Pesos.read(typed) == kind.value { return kind }
+  }
+
+  fail Rejection.bad_bill
 }

@@ -50,11 +50,24 @@ pub fn Voucher.with_kind(self, kind: Kind) -> Voucher {
   }
 }
 
-pub table Part | label: Str {
-  to           | "the drawer that it's passed to"
-  bills        | "the number of bills"
-  bill         | "the denomination of its bills"
-  amount       | "an amount"
+// In the order that they're entered.
+pub table Part | title: Str | label: Str {
+  kind         | "Kind"     | "a kind"
+  drawer       | "Drawer"   | "a drawer"
+  to           | "To"       | "the drawer that it's passed to"
+  bills        | "Bills"    | "the number of bills"
+  bill         | "Of"       | "the denomination of its bills"
+  amount       | "Amount"   | "an amount"
+  note         | "Note"     | "a note"
+}
+
+pub fn Kind.has(self, part: Part) -> Bool {
+  match part {
+    :kind | :drawer | :note => true
+    :to => self == :passed
+    :bills | :bill => self == :to_safe
+    :amount => self != :to_safe
+  }
 }
 
 // The first part that has yet to be entered.
