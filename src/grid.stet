@@ -1,4 +1,5 @@
 // Draws a sheet. One that doesn't fit is shown a page at a time.
+import unicode
 import extra/tui { Frame, Style }
 import ./sheet { Cursor, Sheet, Tone }
 
@@ -17,18 +18,23 @@ table style_of(tone: Tone) -> Style {
 // `typed` is shown in the cursor's cell, unless it's empty.
 pub fn draw(edit frame: Frame, sheet: Sheet, cursor: Cursor, typed: Str) {
   label_width = sheet.rows.map(row => row.label.char_count()).max() else 0
-  width = max(widest_cell(sheet), typed.size + 1)
   (first_row, end_row) = page(cursor.row, frame.rows - 1, sheet.rows.size)
   room = frame.columns - label_width - gap
-  (first_column, end_column) = page(cursor.column, room / (gap + width), sheet.titles.size)
+  widths = column_widths(sheet, cursor, typed, room)
+  (first_column, end_column) = if sheet.is_compact {
+    scrolled(cursor.column, room, widths)
+  } else {
+    page(cursor.column, room / (gap + (widths.max() else min_cell_width)), widths.size)
+  }
 
   for row in first_row..end_row {
     frame.put(0, 1 + row - first_row, sheet.rows[row].label, Style { bold: row == cursor.row })
   }
 
   for column in first_column..end_column {
-    left = label_width + gap + (column - first_column) * (gap + width)
-    frame.put(left, 0, align_right(sheet.titles[column], width), Style {
+    left = label_width + gap + span(widths[first_column..column])
+    (width, is_text) = (widths[column], sheet.text_column == column)
+    frame.put(left, 0, align(sheet.titles[column], width, is_text), Style {
       bold: true,
       underline: true,
     })
@@ -38,7 +44,7 @@ pub fn draw(edit frame: Frame, sheet: Sheet, cursor: Cursor, typed: Str) {
       is_selected = cursor == Cursor { row, column }
       text = if is_selected and not typed.is_empty() { "{typed}_" } else { cell.text }
       style = Style { ..style_of(cell.tone), reverse: is_selected }
-      frame.put(left, 1 + row - first_row, align_right(text, width), style)
+      frame.put(left, 1 + row - first_row, align(text, width, is_text), style)
     }
   }
 
@@ -49,14 +55,42 @@ pub fn draw(edit frame: Frame, sheet: Sheet, cursor: Cursor, typed: Str) {
   if end_row < sheet.rows.size { frame.put(frame.columns - 1, frame.rows - 1, "▾", mark) }
 }
 
-fn widest_cell(sheet: Sheet) -> Int {
-  var widest = min_cell_width
-  for title in sheet.titles { widest = max(widest, title.char_count()) }
+fn column_widths(sheet: Sheet, cursor: Cursor, typed: Str, room: Int) -> List<Int> {
+  var widths = List.filled_by(sheet.titles.size, column => widest_cell(sheet, column))
+  if not typed.is_empty() {
+    widths[cursor.column] = max(widths[cursor.column], unicode.display_width(typed) + 1)
+  }
+
+  if not sheet.is_compact {
+    return List.filled(widths.size, max(widths.max() else 0, min_cell_width))
+  }
+
+  // Words are cut short to fit, until the cursor goes to them.
+  if sheet.text_column is some(column) and column != cursor.column {
+    widths[column] = max(widths[column] - max(span(widths) - room, 0), min_cell_width)
+  }
+
+  widths
+}
+
+fn widest_cell(sheet: Sheet, column: Size) -> Int {
+  var widest = unicode.display_width(sheet.titles[column])
   for row in sheet.rows {
-    for cell in row.cells { widest = max(widest, cell.text.char_count()) }
+    widest = max(widest, unicode.display_width(row.cells[column].text))
   }
 
   widest
+}
+
+// The room that columns of these widths take.
+fn span(widths: [Int]) -> Int { widths.sum(width => gap + width) }
+
+// The earliest range of columns that fits, and includes the one at `selected`.
+fn scrolled(selected: Size, room: Int, widths: [Int]) -> (Int, Int) {
+  var first = 0, end = selected + 1
+  while first < selected and span(widths[first..end]) > room { first += 1 }
+  while end < widths.size and span(widths[first..end + 1]) <= room { end += 1 }
+  (first, end)
 }
 
 // The range of items to show, so that it includes the one at `selected`.
@@ -66,7 +100,11 @@ fn page(selected: Size, room: Int, count: Size) -> (Int, Int) {
   (first, min(first + size, count))
 }
 
-fn align_right(text: Str, width: Int) -> Text { " ".repeat(width - text.char_count()) + text }
+fn align(text: Str, width: Int, is_text: Bool) -> Text {
+  if is_text { unicode.fit(text, width) } else { unicode.pad_start(text, width) }
+}
 
 expect page(2, 5, 3) == (0, 3) and page(7, 5, 20) == (5, 10) and page(11, 5, 12) == (7, 12)
 expect page(3, 0, 9) == (3, 4) and page(0, 5, 0) == (0, 0)
+expect scrolled(0, 20, [8, 2, 4, 30]) == (0, 3) and scrolled(3, 40, [8, 2, 4, 30]) == (2, 4)
+expect scrolled(1, 0, [8, 2, 4]) == (1, 2)

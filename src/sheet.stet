@@ -9,7 +9,15 @@ pub data Cell { text: Text, tone: Tone = :plain, field: Field? = none }
 pub data Row { label: Text, cells: List<Cell> }
 
 // Every row has a cell for each title.
-pub data Sheet { titles: List<Text>, rows: List<Row>, is_filled_by_rows: Bool = false }
+pub data Sheet {
+  titles: List<Text>,
+  rows: List<Row>,
+  is_filled_by_rows: Bool = false,
+  // Each column is only as wide as its own cells need, so that more of them fit.
+  is_compact: Bool = false,
+  // In a compact sheet, this column holds words and not numbers.
+  text_column: Size? = none,
+}
 
 pub data Cursor { row: Size = 0, column: Size = 0 }
 

@@ -1,4 +1,5 @@
 // What each of the program's tables holds.
+import unicode
 import ./book { Book, Entry }
 import ./cash { Cash, Denomination, Pesos, money, signed_money }
 import ./field { Field }
@@ -7,7 +8,7 @@ import ./replay { Purchase }
 import ./reserve { RollSizes }
 import ./sheet { Cell, Row, Sheet }
 import ./slips { Slip, closing_name, describe_shortage, drawer_name, slip_width }
-import ./voucher { Voucher, in_safe, net }
+import ./voucher { Part, Voucher, in_safe, net }
 
 // A column of a sheet, which has a cell for each label.
 data Column { title: Text, cells: List<Cell> }
@@ -96,6 +97,43 @@ fn all_entries_column(entries: [Entry], from_vouchers: Pesos) -> Column {
   }
 }
 
+pub fn vouchers_sheet(vouchers: [Voucher]) -> Sheet {
+  Sheet {
+    titles: Part.all.map(part => Text(part.title)),
+    rows: List.filled_by(vouchers.size, at => Row {
+      label: "{at + 1}",
+      cells: Part.all.map(part => voucher_cell(at, vouchers[at], part)),
+    }),
+    is_filled_by_rows: true,
+    is_compact: true,
+    text_column: Int(Part.note),
+  }
+}
+
+fn voucher_cell(at: Size, voucher: Voucher, part: Part) -> Cell {
+  if not voucher.kind.has(part) {
+    is_worked_out = part == :amount and voucher.is_finished()
+    return Cell {
+      text: if is_worked_out { money(voucher.sealed().value()) } else { "" },
+      tone: :faint,
+    }
+  }
+
+  entered: Text? = match part {
+    :kind => Text(voucher.kind.label)
+    :drawer => "{voucher.drawer + 1}"
+    :to => voucher.to.map(to => "{to + 1}")
+    :bills => voucher.bills.map(count => count.with_commas())
+    :bill => voucher.bill.map(bill => Text(bill.label))
+    :amount => voucher.amount.map(amount => money(amount))
+    :note => voucher.note
+  }
+
+  field = Field.voucher(at, part)
+  text = entered else return Cell { text: "?", tone: :bad, field }
+  Cell { text, field }
+}
+
 pub fn purchases_sheet(purchases: [Purchase]) -> Sheet {
   Sheet {
     titles: ["Price", "Paid with", "Customers", "Change"],
@@ -170,7 +208,9 @@ pub fn deposit_sheet(plan: Plan, vouchers: [Voucher]) -> Sheet {
     columns.push(Column { title, cells: cash_column(title, cash).cells + [Cell { text: "" }] })
   }
 
-  from_columns(kind_labels() + ["Total", "Result"], columns)
+  // The safe's column shouldn't push another off the screen.
+  sheet = from_columns(kind_labels() + ["Total", "Result"], columns)
+  Sheet { ..sheet, is_compact: not safe.is_empty() }
 }
 
 // `rolls` has today's sizes. A reopened day's order may be in rolls of other ones.
@@ -210,7 +250,7 @@ pub fn slips_sheet(slips: [Slip]) -> Sheet {
     slips.map(slip => Column {
       title: slip[0].pad_end(slip_width),
       cells: List.filled_by(height, at => Cell {
-        text: (slip.get(at + 1) else "").pad_end(slip_width),
+        text: unicode.pad_end(slip.get(at + 1) else "", slip_width),
       }),
     }),
   )

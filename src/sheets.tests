@@ -2,10 +2,11 @@ import extra/tui { Frame }
 import ./grid
 import ./samples { bakery_book, bakery_vouchers, closing_time, evening_book }
 import ./sheet { Cursor }
+import ./slips
 
-fn drawn(sheet: Sheet) -> Text {
+fn drawn(sheet: Sheet, cursor: Cursor = Cursor {}, typed: Str = "") -> Text {
   var frame = Frame.new((80, 20))
-  grid.draw(edit frame, sheet, Cursor {}, "")
+  grid.draw(edit frame, sheet, cursor, typed)
   frame.text().lines().map(line => line.trim_end()).join("\n").trim_end()
 }
 
@@ -42,6 +43,42 @@ test "the count has each drawer's net vouchers, and its result allows for them" 
     Vouchers             -$485.50       +$160.00       -$325.50
     Result           short $14.50          exact
     """
+}
+
+test "the vouchers are listed in order, with a mark for each part that's missing" {
+  unfinished: List<Voucher> = [Voucher { kind: :passed }, Voucher { kind: :to_safe, bills: 2 }]
+  expect drawn(vouchers_sheet(bakery_vouchers() + unfinished)) == """
+           Kind  Drawer  To  Bills   Of   Amount  Note
+    1  Paid out       1                  $185.50  azúcar
+    2   To safe       1          4  $50  $200.00
+    3    Passed       1   2              $100.00
+    4    Put in       2                   $60.00  cambio
+    5    Passed       1   ?                    ?
+    6   To safe       1          2    ?
+    """
+}
+
+test "a note that doesn't fit is cut short, until the cursor is on it" {
+  note = "para el depósito de mañana, sí"
+  sheet = vouchers_sheet([Voucher { kind: :to_safe, bills: 9_999, bill: :bill_1000, note }])
+  expect drawn(sheet) == """
+          Kind  Drawer  To  Bills      Of         Amount  Note
+    1  To safe       1      9,999  $1,000  $9,999,000.00  para el depósito de mañ…
+    """
+  expect drawn(sheet, Cursor { column: 6 }, "ñ".repeat(30)) == """
+     ◂ Drawer  To  Bills      Of         Amount  Note
+    1       1      9,999  $1,000  $9,999,000.00  {"ñ".repeat(30)}_
+    """
+  expect drawn(sheet, Cursor { column: 6 }).ends_with(note)
+}
+
+test "a note's accents and wide characters don't push the next slip aside" {
+  note = each("azúcar", "azu\u{301}car", "🥐 y 🥖")
+  book = bakery_book([Voucher { amount: 5, note }])
+  plan = book.proposal() else panic("its sales are entered")
+  sheet = slips_sheet(slips.slips(plan, book.vouchers, ""))
+  expect sheet.rows.all(row => unicode.display_width(row.cells[0].text) == slip_width)
+  expect drawn(sheet).contains(note)
 }
 
 fn evening_plan() -> Plan {
@@ -111,11 +148,11 @@ test "the safe's bills have their own column, and are in the deposit" {
   plan = bakery_book().proposal() else panic("its sales are entered")
   rows = drawn(deposit_sheet(plan, bakery_vouchers())).lines()
   expect [0, 5, 6, 13, 14].map(at => rows[at]).join("\n") == """
-                  Drawer 1      Drawer 2          Safe       Deposit       Counted
-    $50                  ·             ·             4             8             4
-    $20 bill            50            10             ·            20            80
-    Total        $1,900.00       $380.00       $200.00       $800.00     $2,880.00
-    Result    short $14.50         exact
+                  Drawer 1  Drawer 2     Safe  Deposit    Counted
+    $50                  ·         ·        4        8          4
+    $20 bill            50        10        ·       20         80
+    Total        $1,900.00   $380.00  $200.00  $800.00  $2,880.00
+    Result    short $14.50     exact
     """
 }
 
