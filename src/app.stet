@@ -6,9 +6,11 @@ import ./plan { Plan }
 import ./sheet { Cursor, Sheet }
 import ./sheets
 import ./slips { closing_slips, slips }
+import ./voucher { Part }
 
 pub table Tab | title: Str  | hint: Str {
   count       | "Count"     | "Type a number and press Enter. Arrows move, and Delete clears a cell."
+  vouchers    | "Vouchers"  | "Cash that left or entered a drawer during the day, other than by a sale."
   purchases   | "Purchases" | "What customers typically buy and pay with, and how many of them do."
   change      | "Change"    | "Pieces counted / pieces needed to get through 20 replayed days."
   swaps       | "Swaps"     | "What each drawer hands to another. The swaps can be made in any order."
@@ -18,7 +20,17 @@ pub table Tab | title: Str  | hint: Str {
   history     | "History"   | "Each drawer's result at every closing."
 }
 
-pub type Question = close | reopen
+table voucher_hint(part: Part) -> Str {
+  :kind   => "Type 1 for Paid out, 2 for Put in, 3 for Passed or 4 for To safe, and Enter."
+  :drawer => "Type the number of the drawer, and press Enter."
+  :to     => "Type the number of the drawer that the cash was passed to, and press Enter."
+  :bills  => "Type how many bills went to the safe, and press Enter."
+  :bill   => "Type which bills they were: 20, 50, 100, 200, 500 or 1000, and press Enter."
+  :amount => "Type the amount, and press Enter. Arrows move, and Delete clears a cell."
+  :note   => "Type a note of up to 30 characters, if you like. Enter leaves this cell."
+}
+
+pub type Question = close | reopen | remove_voucher(Size)
 
 pub data Notice { text: Text, is_problem: Bool }
 
@@ -58,6 +70,12 @@ pub type App {
   claim every method {
     keeps_dates(old @book.closings + old @book.reopened, @book.closings + @book.reopened)
   }
+  // Nothing touches the vouchers of a day that isn't on the table.
+  claim every method {
+    every day: Int {
+      day == (old @book.closings).size or @book.vouchers_on(day) == (old @book).vouchers_on(day)
+    }
+  }
   // No voucher is left naming a drawer that its day doesn't have.
   claim every method {
     if (old @book).vouchers_fit() { @book.vouchers_fit() }
@@ -81,6 +99,7 @@ pub fn App.sheet(self) -> Sheet {
 
   match (@tab, @plan) {
     (:count, _) => sheets.count_sheet(@book)
+    (:vouchers, _) => sheets.vouchers_sheet(@book.vouchers)
     (:purchases, _) => sheets.purchases_sheet(@book.purchases)
     (:history, _) => sheets.history_sheet(@book)
     (_, none) => Sheet { titles: [], rows: [] }
@@ -93,6 +112,14 @@ pub fn App.sheet(self) -> Sheet {
   }
 }
 
+pub fn App.hint(self) -> Str {
+  if @tab == :vouchers and @sheet().field_at(@cursor) is some(:voucher(_, part)) {
+    return voucher_hint(part)
+  }
+
+  @tab.hint
+}
+
 pub fn App.turn_tab(edit self, steps: Int) {
   if @finish_typing() { @open(Tab.all[(Int(@tab) + steps).floor_mod(Tab.all.size)]) }
 }
@@ -101,8 +128,12 @@ fn App.open(edit self, tab: Tab, closing: Size? = none) {
   (@tab, @shown_closing, @cursor) = (tab, closing, Cursor {})
 }
 
-// In the middle of a number, no letter is a command.
-pub fn App.is_typing(self) -> Bool { not @typed.is_empty() or @is_typing_astray }
+// In the middle of a number, no letter is a command. Nor is the first letter of a note.
+pub fn App.is_typing(self) -> Bool { not @typed.is_empty() or @is_typing_astray or @is_on_note() }
+
+fn App.is_on_note(self) -> Bool {
+  @tab == :vouchers and @cursor.column == Int(Part.note) and not @book.vouchers.is_empty()
+}
 
 pub fn App.type_char(edit self, char: Char) {
   claim identical(@book, old @book)
@@ -142,7 +173,14 @@ pub fn App.move(edit self, down: Int, right: Int) {
 }
 
 pub fn App.next_field(edit self) {
-  if @finish_typing() { @cursor = @sheet().next_field(@cursor) }
+  if not @finish_typing() { return }
+
+  // Enter leaves even the last note, or the command that follows it would be typed over it.
+  @cursor = if @is_on_note() {
+    @sheet().moved(Cursor { row: @cursor.row }, 1, 0)
+  } else {
+    @sheet().next_field(@cursor)
+  }
 }
 
 pub fn App.add_drawer(edit self) {
@@ -157,6 +195,27 @@ pub fn App.remove_drawer(edit self) {
   proved require not @is_typing()
 
   @book.remove_last_drawer() catch refusal { return @warn(refusal.message) }
+  @note_change()
+}
+
+pub fn App.add_voucher(edit self) {
+  proved require not @is_typing()
+
+  @book.add_voucher()
+  @note_change()
+  @cursor = Cursor { row: @book.vouchers.size - 1 }
+}
+
+pub fn App.ask_to_remove_voucher(edit self) {
+  proved require not @is_typing()
+
+  if @book.vouchers.is_empty() { return @warn("There's no voucher to remove.") }
+  @question = :remove_voucher(@cursor.row)
+}
+
+pub fn App.remove_voucher(edit self, at: Size) {
+  @question = none
+  @book.remove_voucher(at)
   @note_change()
 }
 

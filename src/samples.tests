@@ -84,6 +84,10 @@ pub fn bakery_vouchers() -> List<Voucher> {
   ]
 }
 
+// What's typed on the Vouchers page to enter those.
+pub const bakery_voucher_keys =
+  "a\r\r185.50\razúcar\r" + "a4\r\r4\r50\r\r" + "a3\r\r2\r100\r\r" + "a2\r2\r60\rcambio\r"
+
 // The counts go from the $1,000 down to the 50c, as they do on the screen.
 pub fn column(opening: Pesos, sales: Pesos, counts: [Int; 12]) -> Drawer {
   var counted = Cash {}

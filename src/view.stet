@@ -4,7 +4,7 @@ import extra/term_ui as ui
 import extra/tui { Run, Style }
 import ./app { App, Tab }
 import ./book { Refusal }
-import ./cash { money }
+import ./cash { money, signed_money }
 import ./grid
 import ./plan { Plan }
 import ./sheet { Sheet }
@@ -21,7 +21,9 @@ pub fn show(edit app: App, now: LocalTime) {
   tab_bar(app.tab)
   sheet = app.sheet()
   ui.column(height: :fill, padding: (1, 1), () => {
-    if sheet.rows.is_empty() {
+    if sheet.rows.is_empty() and app.tab == :vouchers {
+      ui.text("The day has no vouchers. Press a to add one.")
+    } else if sheet.rows.is_empty() {
       ui.text(Refusal.sales_missing.message)
     } else if sheet.titles.is_empty() {
       ui.text("The drawers have nothing to swap.")
@@ -46,6 +48,7 @@ pub fn show(edit app: App, now: LocalTime) {
 
   if app.question is :close and app.plan is some(plan) { close_dialog(edit app, plan, now) }
   if app.question is :reopen { reopen_dialog(edit app) }
+  if app.question is some(:remove_voucher(at)) { remove_voucher_dialog(edit app, at) }
 }
 
 fn scrolling_grid(edit app: App, sheet: Sheet) {
@@ -70,6 +73,9 @@ fn close_dialog(edit app: App, plan: Plan, now: LocalTime) {
   })
 }
 
+const correction_promise = "Changing only cash sales, \"Opened with\" or vouchers keeps its swaps, "
+  + "its order and what the drawers bank."
+
 const new_plan_warning = "Any other change makes a new plan, as does one to the purchases or roll "
   + "sizes after you reopen it. A new plan starts from the count before any swaps or deposit, "
   + "even if you've made them."
@@ -77,11 +83,27 @@ const new_plan_warning = "Any other change makes a new plan, as does one to the 
 fn reopen_dialog(edit app: App) {
   ui.dialog("reopen", "Reopen the last day?", () => {
     ui.text("Its count comes back to the table, and it leaves the history until it's closed again.")
+    ui.text("Today's vouchers wait until then.")
     ui.label("")
-    ui.text("Changing only cash sales or \"Opened with\" keeps its swaps, deposit and order.")
+    ui.text(correction_promise)
     ui.label("")
     ui.text(new_plan_warning, style: Style { color: :yellow })
     if is_confirmed(edit app) { app.reopen() }
+  })
+}
+
+fn remove_voucher_dialog(edit app: App, at: Size) {
+  voucher = app.book.vouchers[at]
+  amount = if voucher.is_finished() {
+    signed_money(voucher.brought_to(voucher.drawer))
+  } else {
+    "unfinished"
+  }
+
+  ui.dialog("remove", "Remove voucher {at + 1}?", () => {
+    ui.label("{drawer_name(voucher.drawer)}: {voucher.kind.label}, {amount}")
+    if not voucher.note.is_blank() { ui.label(voucher.note) }
+    if is_confirmed(edit app) { app.remove_voucher(at) }
   })
 }
 
@@ -113,6 +135,10 @@ fn letter_keys(edit app: App) {
       if ui.is_pressed(:char('a'), help: "add drawer") { app.add_drawer() }
       if ui.is_pressed(:char('x'), help: "remove last") { app.remove_drawer() }
     }
+    :vouchers => {
+      if ui.is_pressed(:char('a'), help: "add") { app.add_voucher() }
+      if ui.is_pressed(:char('x'), help: "remove") { app.ask_to_remove_voucher() }
+    }
     :purchases => {
       if ui.is_pressed(:char('a'), help: "add") { app.add_purchase() }
       if ui.is_pressed(:char('x'), help: "remove") { app.remove_purchase() }
@@ -135,7 +161,7 @@ fn status_line(app: App) {
   } else if app.print_errors.values().last() is some(error) {
     ui.label(error, style: alarm)
   } else {
-    ui.label(app.tab.hint, style: Style { dim: true })
+    ui.label(app.hint(), style: Style { dim: true })
   }
 }
 

@@ -4,10 +4,11 @@ import ./cash { Cash, money }
 import ./drawer { Opening }
 import ./replay { Purchase }
 import ./samples {
-  bakery_book, bakery_vouchers, closing_time, evening_book, evening_of, is_evening_reopened,
-  mistaken_book,
+  add_vouchers, bakery_book, bakery_voucher_keys, bakery_vouchers, closing_time, evening_book,
+  evening_of, is_evening_reopened, mistaken_book,
 }
 import ./sheet { Cursor }
+import ./voucher { Voucher }
 
 const down = "\x1b[B"
 const up = "\x1b[A"
@@ -28,6 +29,9 @@ fn after_typing(keys: Str, take book: Book = Book.new(), size: (Int, Int) = (80,
 
   Screen { app, text: frame.text(), has_quit: session.has_quit() }
 }
+
+// The keys that lead from the count to a page.
+fn way_to(tab: Tab) -> Text { "\t".repeat(Int(tab)) }
 
 test "Enter goes down a drawer's column, and then on to the next drawer" {
   screen = after_typing("500\r\r1\r\r\r1\r1\r\r\r\r\r\r\r120\r\r130\r")
@@ -68,25 +72,26 @@ test "drawers are added and removed, and the table scrolls to the new one" {
 }
 
 test "Tab and Shift-Tab turn the pages, and keep a number that was being typed" {
-  screen = after_typing("12\t")
+  screen = after_typing("12\t\t")
   expect screen.text.contains("Paid with") and screen.app.book.entries[0].opening == 12
   expect after_typing("\t{back_tab}").app.tab == :count
   expect after_typing(back_tab).app.tab == Tab.all.last()
 }
 
 test "there's no plan until the sales are entered" {
-  expect after_typing("\t\t").text.contains("Enter every drawer's cash sales first")
+  expect after_typing(way_to(:change)).text.contains("Enter every drawer's cash sales first")
 }
 
 test "a purchase is filled in along its row, and the need for change follows it" {
-  screen = after_typing("\ta6\r50\r3\r{up}x\t", evening_book())
+  screen = after_typing(way_to(:purchases) + "a6\r50\r3\r{up}x\t", evening_book())
   expect screen.app.book.purchases == [Purchase { price: 6, paid: 50, customers: 3 }]
   expect screen.text.contains("30 /   40")
-  expect after_typing("\tx", evening_book()).text.contains("at least one purchase")
+  expect after_typing(way_to(:purchases) + "x", evening_book()).text
+    .contains("at least one purchase")
 }
 
 test "the order follows the size of the bank's rolls" {
-  to_two_pesos = "\t".repeat(5) + down.repeat(3)
+  to_two_pesos = way_to(:rolls) + down.repeat(3)
   expect after_typing(to_two_pesos + "10\r", evening_book()).text.contains("$70.00")
   expect after_typing(to_two_pesos + "0\r", evening_book()).text.contains("A roll holds from 1")
 }
@@ -94,7 +99,7 @@ test "the order follows the size of the bank's rolls" {
 test "it says so if there's nothing to swap" {
   var book = evening_book()
   book.entries.truncate(1)
-  expect after_typing("\t\t\t", book).text.contains("nothing to swap")
+  expect after_typing(way_to(:swaps), book).text.contains("nothing to swap")
 }
 
 test "closing asks first, and then shows the slips" {
@@ -172,10 +177,10 @@ fn way_to_each_field() -> Text {
     down,
     down.repeat(14),
     down.repeat(17),
-    "\t",
-    "\t{right}",
-    "\t{right}{right}",
-    "\t".repeat(5),
+    way_to(:purchases),
+    way_to(:purchases) + right,
+    way_to(:purchases) + right.repeat(2),
+    way_to(:rolls),
   )
 }
 
@@ -228,6 +233,7 @@ test "the question before reopening warns where a new plan starts" {
   words = screen.text.replace("│", " ").words().list().join(" ")
   expect words.contains("A new plan starts from the count before any swaps or deposit")
   expect words.contains("the purchases or roll sizes after you reopen it")
+  expect words.contains("or vouchers keeps its swaps") and words.contains("Today's vouchers wait")
   expect words.contains("y yes") and screen.app.book == mistaken_book()
 }
 
@@ -244,8 +250,8 @@ test "a letter in a count is refused, and doesn't remove or add a drawer" {
 }
 
 test "a letter in a price is refused, and doesn't remove the purchase" {
-  for keys in ["\t2x12\r", "\t2x12\r{escape}50c\r"] {
-    screen = after_typing(keys)
+  for keys in ["2x12\r", "2x12\r{escape}50c\r"] {
+    screen = after_typing(way_to(:purchases) + keys)
     expect screen.text.contains("Type just one number") and screen.app.book == Book.new()
   }
 }
@@ -261,15 +267,18 @@ test "q in a number goes in the cell, and the letter commands aren't offered" {
 }
 
 test "a letter in a number that's typed on a total removes nothing" {
-  screen = after_typing(each(down.repeat(13) + "3x50", "\t" + right.repeat(3) + "2x12"))
+  screen =
+    after_typing(each(down.repeat(13) + "3x50", way_to(:purchases) + right.repeat(3) + "2x12"))
   expect screen.app.book == Book.new() and screen.text.contains("can't be typed in")
 }
 
 test "no letter after a digit does anything, in any cell of any page" (tab: Tab, cell: (u8, u8)) {
-  way = "\t".repeat(Int(tab)) + down.repeat(cell.0 % 18) + right.repeat(cell.1 % 4)
-  before = after_typing(way, evening_book())
+  var book = evening_book()
+  if cell.0 % 5 > 0 { add_vouchers(edit book, bakery_vouchers()) }
+  way = way_to(tab) + down.repeat(cell.0 % 18) + right.repeat(cell.1 % 7)
+  before = after_typing(way, book)
   for letter in "abcdefghijklmnopqrstuvwxyz".chars {
-    screen = after_typing("{way}2{letter}", evening_book())
+    screen = after_typing("{way}2{letter}", book)
     expect screen.app.book == before.app.book
       and screen.app.question is none
       and not screen.has_quit
@@ -289,9 +298,6 @@ test "pasted text is ignored" {
   expect screen.app.typed == "1" and screen.app.book == Book.new()
 }
 
-// The keys that lead from the count to a page.
-fn way_to(tab: Tab) -> Text { "\t".repeat(Int(tab)) }
-
 test "a result allows for the vouchers wherever it's shown" {
   keys = each("", way_to(:deposit), way_to(:slips), "c", "cy", "cy\t")
   screen = after_typing(keys, bakery_book(bakery_vouchers()))
@@ -303,4 +309,64 @@ test "the deposit includes the safe's bills wherever it's shown" {
   bank_slip = right.repeat(2)
   keys = each(way_to(:deposit), way_to(:slips) + bank_slip, "c", "cy" + bank_slip)
   expect after_typing(keys, bakery_book(bakery_vouchers())).text.contains("$800.00")
+}
+
+test "vouchers are entered along their rows, before anything is counted" {
+  expect after_typing("\t").text.contains("The day has no vouchers")
+
+  screen = after_typing("\t" + bakery_voucher_keys)
+  expect screen.app.book.vouchers == bakery_vouchers() and screen.app.notice is none
+  expect bottom_line(screen) == "tab next page  a add  x remove  c close the day  q quit"
+}
+
+test "each cell of a voucher says what to type in it" {
+  (keys, hint) = each(
+    ("", "1 for Paid out, 2 for Put in, 3 for Passed or 4 for To safe"),
+    ("\r", "number of the drawer, and"),
+    ("3\r\r", "passed to"),
+    ("4\r\r", "how many bills"),
+    ("4\r\r\r", "20, 50, 100, 200, 500 or 1000"),
+    ("\r\r", "Type the amount"),
+    ("\r\r\r", "Enter leaves this cell"),
+  )
+  expect after_typing("\ta" + keys).text.contains(hint)
+}
+
+test "no letter of a note is a command, not even its first" {
+  for note in ["azúcar", "café", "queso", "xoconostle", "y", "Ñandú 3x50", "pan de ayer"] {
+    screen = after_typing("\ta\r\r5\r{note}\r", evening_book())
+    expect screen.app.book.vouchers == [Voucher { amount: 5, note }]
+    expect screen.app.question is none and not screen.has_quit
+  }
+}
+
+test "the letter commands are off for as long as the cursor is on a note" {
+  on_note = "\t" + each(right.repeat(6), right.repeat(9) + down, "\r\r\r")
+  screen =
+    after_typing(on_note + each("", "a\x7f", "b{escape}") + "q", bakery_book(bakery_vouchers()))
+  expect screen.app.typed == "q" and not screen.has_quit and bottom_line(screen) == "tab next page"
+}
+
+test "Enter leaves the last note, so that the next command isn't typed over it" {
+  book = after_typing("\ta\r\r5\rpan\ra").app.book
+  expect book.vouchers == [Voucher { amount: 5, note: "pan" }, Voucher {}]
+}
+
+test "x removes the cursor's voucher, after asking" {
+  book = bakery_book(bakery_vouchers())
+  asked = after_typing("\t{down}x\r", book)
+  expect asked.text.contains("Remove voucher 2?") and asked.text.contains("To safe, -$200.00")
+  expect asked.app.book == book
+  expect after_typing("\t{down}x" + each("n", escape) + "y", book).app.book == book
+  expect after_typing("\t{down}xy", book).app.book.vouchers
+    == [0, 2, 3].map(at => bakery_vouchers()[at])
+
+  emptied = after_typing("\t" + down.repeat(3) + "xy".repeat(4) + "x", book)
+  expect emptied.app.book == bakery_book() and emptied.text.contains("no voucher to remove")
+}
+
+test "the day isn't closed while a voucher is unfinished, and the refusal says which" {
+  screen = after_typing("\ta4\r\r3\r\tc", bakery_book(bakery_vouchers()))
+  expect screen.text.contains("Voucher 5 is unfinished. It needs the denomination of its bills.")
+  expect screen.app.question is none
 }

@@ -59,7 +59,7 @@ entries = [
     for at in range(20)
 ]
 write_book("full", {"entries": entries})
-book = type_keys("full", "\t" * 8 + "cy")
+book = type_keys("full", "\t" * 9 + "cy")
 assert len(book["closings"][0]["plan"]["settlement"]["swaps"]) >= 10
 with open("paper.txt") as file:
     assert len(file.read().split("\f")) == 21
