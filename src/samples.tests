@@ -5,7 +5,7 @@ import ./book { Book, Entry }
 import ./cash { Cash, Denomination, Pesos }
 import ./drawer { Drawer }
 import ./replay { Purchase }
-import ./voucher { Voucher }
+import ./voucher { Amount, Kind, Voucher }
 
 pub fn closing_time() -> LocalTime { evening_of(8, "21:40") }
 
@@ -105,4 +105,28 @@ pub fn uneven_drawers(edit rng: random.Rng) -> List<Drawer> {
 
     column(0, Pesos(rng.below(3_000)), counts)
   })
+}
+
+// A finished voucher of any kind, in a shop that has at least two drawers.
+pub fn any_voucher(edit rng: random.Rng, drawers: Size) -> Voucher {
+  drawer = rng.below(drawers)
+  amount = Amount(Pesos.units(50 * rng.between(1, 1_999_999)))
+  kind = Kind.all[rng.below(Kind.all.size)]
+  match kind {
+    :paid_out | :put_in => Voucher { kind, drawer, amount }
+    :passed => Voucher {
+      kind,
+      drawer,
+      amount,
+      to: (drawer + rng.between(1, drawers - 1)) % drawers,
+    }
+    :to_safe => {
+      Voucher {
+        kind,
+        drawer,
+        bills: rng.between(1, 9_999),
+        bill: Denomination.all[rng.between(6, 11)],
+      }
+    }
+  }
 }

@@ -2,7 +2,7 @@ import random
 import ./plan { propose }
 import ./replay { usual_purchases }
 import ./reserve { RollSizes }
-import ./samples { bakery_book, bakery_vouchers, evening_book, uneven_drawers }
+import ./samples { any_voucher, bakery_book, bakery_vouchers, evening_book, uneven_drawers }
 
 fn evening_slips() -> List<Slip> {
   slips(evening_book().proposal() else panic("its sales are entered"), [], "Closing 1")
@@ -188,4 +188,51 @@ test "cashiers who follow only the slips account for every piece" (seed: u32, ro
   expect paper.size == drawers.size + 1
   expect listed(paper[drawers.size], "Deposit", rolls) == deposit
   expect listed(paper[drawers.size], "Order", rolls) == order
+}
+
+// The amount that ends a line, which may have a sign, or be a result.
+fn amount_on(text: Str) -> Pesos {
+  (before, some(digits)) = text.cut_last('$') else return 0
+  amount = Pesos.read(digits.replace(",", "")) else panic("it's an amount")
+  if before.ends_with("-") or before.ends_with("over ") { -amount } else { amount }
+}
+
+test "with any vouchers, each slip adds up, and the bank gets every bill" (seed: u32) {
+  var rng = random.new(seed)
+  drawers = uneven_drawers(edit rng)
+  vouchers = List.filled_by(rng.between(1, 12), _ => any_voucher(edit rng, drawers.size))
+  plan = propose(drawers, usual_purchases, RollSizes {})
+  (paper, without) = (slips(plan, vouchers, ""), slips(plan, [], ""))
+
+  // A plain model of what each drawer should hold, and of the deposit.
+  var owed = drawers.map(drawer => drawer.opening + drawer.sales)
+  var deposit = listed(without[drawers.size], "Deposit", plan.rolls), safe = Pesos(0)
+  for voucher in vouchers {
+    var amount: Pesos = voucher.amount else 0
+    if (voucher.bills, voucher.bill) is (some(count), some(bill)) {
+      amount = bill.value * count
+      deposit.add(count, bill)
+      safe += amount
+    }
+
+    owed[voucher.drawer] += if voucher.kind == :put_in { amount } else { -amount }
+    if voucher.to is some(to) { owed[to] += amount }
+  }
+
+  for at, drawer in drawers {
+    slip = paper[at]
+    counted = slip.find_where(text => text.starts_with("Counted")) else panic("it has the count")
+    amounts =
+      slip[3..counted].filter(text => not text.starts_with(" ")).map(text => amount_on(text))
+    expect amounts.size == 2 + vouchers.count(voucher => voucher.drawer == at or voucher.to == at)
+    expect amounts.sum() == owed[at]
+    expect amount_on(slip[counted + 1]) == owed[at] - drawer.counted.value()
+    expect slip[counted + 2..] == without[at][7..]
+  }
+
+  expect listed(paper[drawers.size], "Deposit", plan.rolls) == deposit
+  expect paper[drawers.size]
+      .first_where(text => text.starts_with("From the safe"))
+      .map(text => amount_on(text))
+    == safe
 }

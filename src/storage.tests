@@ -1,3 +1,4 @@
+import random
 import system { FakeDisk }
 import zone { LocalTime }
 import ./book { Entry }
@@ -5,7 +6,7 @@ import ./cash { Cash, Denomination }
 import ./plan { propose }
 import ./replay { Purchase }
 import ./samples {
-  add_vouchers, bakery_book, bakery_vouchers, closing_time, evening_book, evening_of,
+  add_vouchers, any_voucher, bakery_book, bakery_vouchers, closing_time, evening_book, evening_of,
 }
 import ./voucher { Voucher }
 
@@ -298,4 +299,51 @@ test "a saved voucher for a drawer that isn't there is refused" {
 test "a closing with an unfinished voucher is refused" {
   forge_voucher(`"amount":185.50,`, "")
   expect load("till") fails BadClosing { number: 1 }
+}
+
+type Chore = add | change | remove | close | reopen | restart
+type Chores = List<Chore> where it.size <= 40
+
+test "every voucher stays with its own day, whatever is done after it" (chores: Chores, seed: u32) {
+  io.make_folders("till")
+  var rng = random.new(seed), book = bakery_book()
+
+  // The model has a list of vouchers for each day, and `today` is the one on the table.
+  var days = List.filled(chores.size + 1, List<Voucher>()), today = 0
+  for chore in chores {
+    voucher = any_voucher(edit rng, 2)
+    at = rng.below(max(days[today].size, 1))
+    match chore {
+      :add => {
+        add_vouchers(edit book, [voucher])
+        days[today].push(voucher)
+      }
+      :change => if at < days[today].size {
+        book.replace_voucher(at, voucher)
+        days[today][at] = voucher
+      }
+      :remove => if at < days[today].size {
+        book.remove_voucher(at)
+        _ = days[today].remove(at)
+      }
+      :close => {
+        book.entries = bakery_book().entries
+        book.close(closing_time())
+        today += 1
+      }
+      :reopen => if today > 0 {
+        book.entries = [Entry { opening: 1_900 }, Entry { opening: 380 }]
+        book.reopen()
+        today -= 1
+      }
+      :restart => {
+        save("till", book)
+        book = load("till")
+      }
+    }
+
+    expect book.closings.map(closing => closing.vouchers) + [book.vouchers] == days[..=today]
+    expect book.reopenings.map(reopening => reopening.waiting)
+      == days[today + 1..=today + book.reopened.size]
+  }
 }

@@ -370,3 +370,12 @@ test "the day isn't closed while a voucher is unfinished, and the refusal says w
   expect screen.text.contains("Voucher 5 is unfinished. It needs the denomination of its bills.")
   expect screen.app.question is none
 }
+
+test "no keys upset the vouchers, whatever the screen's size" (presses: Presses, size: (u8, u8)) {
+  keys: List<Text> = [up, down, right, right.repeat(6), page_down, delete, escape, "\x7f", "\r"]
+    + ["1\r", "2\r", "3\r", "4\r", "50\r", "ñ", "🥐", "a", "x", "xy", "n"]
+    + ["cy\t\t\t", "{back_tab}{reopen}\t", "{back_tab}a\t", "{back_tab}x\t"]
+  typed = presses.map(press => keys[press % keys.size]).join("")
+  app = after_typing("\t" + typed, bakery_book(bakery_vouchers()), (size.0, size.1 % 40)).app
+  expect app.sheet().moved(app.cursor, 0, 0) == app.cursor and app.book.vouchers_fit()
+}
