@@ -101,3 +101,35 @@ write_book("years", book)
 corrected = type_keys("years", "\x1b[Zry5\rcy")
 book["closings"][0]["plan"]["settlement"]["drawers"][0]["opening"] = 5
 assert corrected == book
+
+# A thousand of the largest vouchers, in twenty drawers, and one more that's typed.
+note = "ñ" * 30
+largest = [
+    {"kind": "paid_out", "amount": 999999.5},
+    {"kind": "put_in", "amount": 999999.5},
+    {"kind": "passed", "to": 19, "amount": 999999.5},
+    {"kind": "to_safe", "bills": 9999, "bill": "bill_1000"},
+]
+vouchers = [{**largest[at % 4], "drawer": at % 19, "note": note} for at in range(1000)]
+write_book("vouchers", {"entries": [{"sales": 0}] * 20, "vouchers": vouchers})
+book = type_keys("vouchers", f"\ta4\r20\r9999\r1000\r{note}\r" + "\t" * 8 + "cy")
+assert book["closings"][0]["vouchers"] == vouchers + [{**vouchers[3], "drawer": 19}]
+with open("paper.txt", encoding="utf-8") as file:
+    paper = file.read()
+assert paper.count(note) == 1251 and f"From the safe  ${251 * 9_999_000:,}.00" in paper
+
+# A line grows rather than lose a digit, as the one for the safe's $2.5 billion has to.
+assert [line for line in paper.splitlines() if len(line) > 32] == [
+    " 2509749 x $1,000 $2,509,749,000.00"
+]
+
+# Ten years of days with ten vouchers each. The last is corrected while today's voucher waits.
+daily = [{**largest[0], "drawer": at % 3, "note": note} for at in range(10)]
+write_book("busy", {"entries": [{"sales": 0}] * 3, "vouchers": daily})
+book = type_keys("busy", "cy")
+book["closings"] *= 3650
+book["vouchers"] = daily[:1]
+write_book("busy", book)
+corrected = type_keys("busy", "\x1b[Zry\txycy\t\x1b[6~")
+assert corrected["closings"][:-1] == book["closings"][:-1] and corrected["vouchers"] == daily[:1]
+assert corrected["closings"][-1]["vouchers"] == daily[1:]
