@@ -42,7 +42,11 @@ pub fn enter(edit book: Book, field: Field, text: Str) {
   claim if fails { identical(book, old book) }
   claim book.closings == old book.closings and book.reopened == old book.reopened
   claim book.reopenings == old book.reopenings
-  claim field is :voucher(_, _) or book.vouchers == old book.vouchers
+
+  // No voucher changes but the one that's typed in.
+  claim book.vouchers.size == (old book.vouchers).size and every other, voucher in book.vouchers {
+    (field is :voucher(at, _) and at == other) or voucher == (old book.vouchers)[other]
+  }
 
   // Not every part of a voucher is a number.
   typed: Text = if field is :voucher(_, _) {

@@ -2,6 +2,8 @@
 import unicode
 import ./cash { Cash, Denomination, Pesos }
 
+part proofs/voucher
+
 pub table Kind | label: Str {
   paid_out     | "Paid out"
   put_in       | "Put in"

@@ -2,25 +2,27 @@
 part of book
 
 // Closes a day, changes the purchases and roll sizes, reopens it, changes any of its cash sales and
-// opening cash, and closes it again. It has the same moves and time, and leaves the same table for
-// tomorrow.
+// opening cash, replaces its vouchers, and closes it again. It has the same moves and time, and
+// leaves the same table and vouchers for tomorrow.
 pub fn correcting_moves_nothing(
   take book: Book,
   purchases: Purchases,
   rolls: RollSizes,
   corrections: [(Opening, Sales)],
+  vouchers: [Voucher],
   first_time: LocalTime,
   second_time: LocalTime,
 ) -> ProofOnly<Bool> {
   proved require corrections.size == book.entries.size
   proved require every entry in book.entries { entry.sales is not none }
   proved require every voucher in book.vouchers { voucher.is_finished() }
+  proved require every voucher in vouchers { voucher.is_finished() }
   claim succeeds and result
 
   day = book.closings.size
   book.close(first_time)
   spec first = book.closings[day]
-  spec tomorrow = book.entries
+  spec tomorrow = (book.entries, book.vouchers)
 
   (book.purchases, book.rolls) = (purchases, rolls)
   book.reopen()
@@ -28,9 +30,12 @@ pub fn correcting_moves_nothing(
     Entry { ..book.entries[at], opening: corrections[at].0, sales: corrections[at].1 }
   })
 
+  book.vouchers = vouchers
   book.close(second_time)
   second = book.closings[day]
   proof_only(
-    moves_alike(second.plan, first.plan) and second.time == first.time and book.entries == tomorrow,
+    moves_alike(second.plan, first.plan)
+      and second.time == first.time
+      and (book.entries, book.vouchers) == tomorrow,
   )
 }
