@@ -1,7 +1,7 @@
 # Notes
 
 ## Open questions
-1. Should a drawer that was added today stop me reopening yesterday? It does, as before, and now it can't be removed while a voucher names it. So that voucher has to be removed or given another drawer first, and put right afterward. The alternative is for the drawer to wait along with its vouchers.
+1. Should a drawer that was added today stop me reopening yesterday? It does, as before, and now it can't be removed while a voucher names it. So that voucher has to be removed or given another drawer first, and put right afterward. The same goes for going back past the day on which a drawer was added. The alternative is for the drawer to wait along with its vouchers.
 
 ## Rules that must always hold
 1. Every coin and bill that I counted ends up in exactly one drawer or in the deposit.
@@ -11,7 +11,7 @@
 5. The order is in whole rolls: enough for tomorrow's change, and not a roll more.
 6. No roll is ordered that a plain swap would save. README.md says what a plain swap is.
 7. What I've entered, and every day that I've closed, is still there when I come back.
-8. Correcting only a closed day's cash sales, opening cash or vouchers moves no counted coin or bill, and changes no order.
+8. Correcting only a closed day's cash sales or opening cash moves no coin or bill, and changes no order. Correcting its vouchers changes only the results and the safe's part of the deposit.
 9. A day keeps its date, however often I correct it.
 10. No letter that I type in the middle of a number stores, adds or removes anything. No letter of a note is a command, not even its first.
 11. Every voucher counts exactly once, on its own day, and only for the drawers that it names.
@@ -43,9 +43,9 @@
 - The last closing can be reopened only while the next table is as that closing left it. So a change to its "Opened with", or to its number of drawers, has to be undone first, and made again afterward.
 - When a day is reopened, the vouchers on the page wait as they stand, and come back when that day is closed again. After going back several days, a later day's vouchers come back, but its count is typed in again.
 - After a reopening, sales tomorrow come back as the amounts that the day was planned for, and never as "same as today".
-- A day that's closed keeps its swaps and slips, even if the search would now find better ones. It keeps its swaps, deposit and order through a reopening too, unless its counts, sales tomorrow or drawers differ from its last closing's. Rule 6 is about a new plan, and such a day orders nothing new.
+- A day that's closed keeps its swaps and slips, even if the search would now find better ones. It keeps its swaps, its order and what its drawers bank through a reopening too, unless its counts, sales tomorrow or drawers differ from its last closing's. Rule 6 is about a new plan, and such a day orders nothing new.
 - The purchases and roll sizes plan a reopened day afresh only if they differ from what they were when that day was reopened. Even then it keeps its moves if they give the estimate and roll sizes that it was closed with. For a day that an earlier version reopened, that's the only test.
-- A day that keeps its moves keeps its estimate and the size of its rolls too. If today's roll sizes differ, the Rolls page shows both.
+- A day that keeps its moves keeps its estimate and the size of its rolls too, and rules 4 and 5 go by those. If today's roll sizes differ, the Rolls page shows both.
 - Slips are printed only for a closing that has been saved. A new day is numbered, and dated by the computer's local time when it's closed.
 - A day that's closed again keeps the number, date and time of its first closing, even after a restart or going back through several days. Its old file of slips stays until the new ones are printed.
 - A day that an earlier version left reopened is dated when it's closed, and its sales tomorrow stay as that version left them.

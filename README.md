@@ -1,10 +1,10 @@
 # Counting Down the Till
-A full-screen terminal program for closing a bakery's registers in Mexican pesos. Enter each drawer's count and sales. It shows who is short, estimates tomorrow's need for change, and proposes swaps between drawers, a deposit and an order for rolls of coins. Then it prints a slip for each drawer, and one for the bank.
+A full-screen terminal program for closing a bakery's registers in Mexican pesos. Enter each drawer's count and sales, and a voucher for any other cash that left or entered it. It shows who is short, estimates tomorrow's need for change, and proposes swaps between drawers, a deposit and an order for rolls of coins. Then it prints a slip for each drawer, and one for the bank.
 
     stet build
     tmp/main data
 
-`data` is the folder for the shop's records, and is made if it's missing. Each number is saved there just after it's entered.
+`data` is the folder for the shop's records, and is made if it's missing. Each number and note is saved there just after it's entered.
 
 ## Closing a day
 Tab and Shift-Tab turn the pages, the arrows and Page Up and Page Down move, and `q` quits. To fill in a cell, type a number and press Enter. Esc takes the number back, and Delete clears a cell of the count. In the middle of a number no letter is a command, not even `q`, so `3x50` stays in its cell and is refused.
@@ -12,10 +12,11 @@ Tab and Shift-Tab turn the pages, the arrows and Page Up and Page Down move, and
 | Page | What it's for |
 |-|-|
 | Count | Enter each drawer's coins, bills and cash sales, and on the first day what it opened with. If tomorrow will be busier or quieter, enter its sales too. `a` adds a drawer, and `x` removes the last. |
+| Vouchers | Cash that left or entered a drawer during the day. `a` adds one, and `x` removes one after asking. |
 | Purchases | What customers typically spend and pay with. These start as a guess, so adjust them to your shop. `a` adds one, and `x` removes one. |
 | Change | Each drawer's pieces beside those that it needs tomorrow. |
 | Swaps | What each drawer hands to another. |
-| Deposit | What stays in each drawer, and what is banked. |
+| Deposit | What stays in each drawer, and what is banked, with a column for any bills from the safe. |
 | Rolls | The order. Set how many coins your bank puts in a roll here. |
 | Slips | The slips as they'll be printed. |
 | History | Each drawer's result at every closing. Enter shows a closing's slips, and `r` reopens the last closing to correct it. |
@@ -24,14 +25,31 @@ Press `c` and then `y` to close the day. The slips are saved in `data/slips/` an
 
 The estimate of tomorrow's change has no margin. It just covers 20 replayed days, so a real day can need more. To keep more change, raise "Sales tomorrow".
 
+## Vouchers
+Enter these at any time of day. Press `a`, and fill in the row, with Enter after each cell. The line at the bottom says what to type. To change a part, move to its cell and type over it, or press Delete to clear it.
+
+| Kind | Type | What happened | What else to enter |
+|-|-|-|-|
+| Paid out | `1` | Cash left the drawer and the shop. | The amount |
+| Put in | `2` | Cash entered the drawer from outside. | The amount |
+| Passed | `3` | Cash went to another drawer. | That drawer, under "To", and the amount |
+| To safe | `4` | Bills went to the safe. | How many, under "Bills", and their value, under "Of" |
+
+Each also has a drawer, and may have a note of up to 30 characters. While the cursor is on a note, every letter goes in it, so press Enter or Left before a command. A `?` marks a missing part. Until that's entered the voucher counts for nothing, and the day can't be closed.
+
+A drawer's result allows for its vouchers, and its slip lists them. They don't change the plan. The safe's bills are sealed, so they join that day's deposit, and are never swapped or kept as change.
+
 ## Correcting a day
-Reopening brings back the day's table, with "Sales tomorrow" as the amounts that it was planned for. When you close it again, it keeps the number, date and time of its first closing.
+Reopening brings back the day's table and vouchers, with "Sales tomorrow" as the amounts that it was planned for. When you close it again, it keeps the number, date and time of its first closing.
 - If you change only cash sales or "Opened with", the results change. The swaps, the deposit, the order and tomorrow's opening cash stay as they were.
-- If you change a count, sales tomorrow or the drawers, the day is planned afresh. So it is if the purchases or the roll sizes have changed since it was closed, even before you reopened it.
+- If you change its vouchers, the results change, and so may the safe's part of the deposit. Nothing else does.
+- If you change a count, sales tomorrow or the drawers, the day is planned afresh. So it is if the purchases or the roll sizes differ from what they were when you reopened it, unless they give the estimate and roll sizes that it was closed with.
+
+Today's vouchers wait while an earlier day is reopened, even if you quit, and come back when it's closed again. A drawer can't be removed while one of them names it.
 
 A new plan starts from the count before any swaps or deposit. The program can't know whether you've already moved the cash. If you have, put it back as it was counted before you follow the new slips.
 
-To go back another day, clear the reopened day's counts, cash sales and sales tomorrow, and reopen again. Note them first, since you'll have to type them in again.
+To go back another day, clear the reopened day's counts, cash sales and sales tomorrow, and reopen again. Note them first, since you'll have to type them in again. Its vouchers come back by themselves.
 
 ## Which swaps it finds
 Once the proposed swaps are made, no plain swap is left that would lower the number of rolls in the order.
@@ -50,10 +68,11 @@ These hold for every plan that the program proposes:
 - Every counted coin and bill ends up in exactly one drawer or the deposit.
 - Both sides of a swap are worth the same. All of a drawer's swaps together use only pieces that were counted in it.
 - What a drawer keeps and banks is worth just what was counted in it, so no swap moves a shortage.
-- The plan uses the book's purchases and roll sizes. Each drawer's estimate is for its own sales tomorrow, or today's if those are left out.
-- The estimate is the fewest pieces of each denomination that give every customer the usual change on every replayed day. A replayed day ends with the customer who brings it up to those sales.
+- The deposit is exactly what the drawers bank, plus the bills in the day's vouchers to the safe, which are never coins.
 
-These hold for every new plan. A corrected day that keeps its moves has the ones that it was closed with, which an earlier version may have planned.
+These hold for every new plan. A corrected day that keeps its moves has the ones that it was closed with, and that estimate and those roll sizes. They may have come from other purchases, or from an earlier version.
+- The plan uses the book's purchases and roll sizes, and no voucher. Each drawer's estimate is for its own sales tomorrow, or today's if those are left out.
+- The estimate is the fewest pieces of each denomination that give every customer the usual change on every replayed day. A replayed day ends with the customer who brings it up to those sales.
 - Each pair of drawers has at most one swap, in which no denomination goes both ways.
 - A drawer has a use for the pieces in its estimate, and for the smaller ones that stand in for bills that it's missing. All the rest are spare. Every spare bill is banked, and no other bill or coin is.
 - No drawer gives up a piece that the estimate says it needs. None ends up lacking more of anything, or ordering more rolls, than if it had made no swaps.
@@ -61,14 +80,17 @@ These hold for every new plan. A corrected day that keeps its moves has the ones
 - Once the swaps are made, no plain swap is left that would lower the number of rolls ordered for its two drawers. The searches for swaps always end.
 
 And these hold of the book:
-- Closing records the proposed plan, with each drawer's own count, opening cash and sales. It's refused only if a drawer's sales are missing, and only reopening removes or changes a closing.
-- A closing's result for a drawer is that drawer's own opening cash and sales, less what it kept and banked.
-- After a closing, each drawer has a blank column that opens with what it kept plus its rolls. That's its count, less its deposit, plus its rolls, so a shortage isn't carried over.
+- Closing records the proposed plan, with each drawer's own count, opening cash and sales, and the day's vouchers. It's refused exactly when a drawer's sales are missing or a voucher is unfinished, and only reopening removes or changes a closing.
+- A closing's result for a drawer is that drawer's own opening cash and sales, plus what that day's vouchers brought into it, less what they took out, less what it kept and banked.
+- A voucher counts only for the drawers that it names. Over all of the drawers it counts exactly once, and one that passes cash adds up to nothing.
+- Closing and reopening leave every day with its own vouchers, in order, whether it's closed, on the table or waiting. Nothing changes those of a day that isn't on the table, and a number or a note that's entered changes no voucher but its own.
+- No voucher is ever left naming a drawer that its day doesn't have, even while it's waiting.
+- After a closing, each drawer has a blank column that opens with what it kept plus its rolls. That's its count, less what it banked, plus its rolls, so a shortage isn't carried over.
 - Reopening brings back each drawer's count, opening cash, sales and sales tomorrow, which is always an amount. It's refused exactly when nothing has been closed, or the table that it would replace isn't as the closing left it: it has a count, any sales, other opening cash or another number of drawers.
-- If you close a day, reopen it, change only cash sales or opening cash and close it again, it has the same swaps, deposit and order, and leaves the same table for tomorrow.
-- A reopened day keeps its saved moves if its counts, sales tomorrow, estimates and roll sizes are the same as they were. Any other table gets a new plan.
+- If you close a day, reopen it, change only cash sales, opening cash or vouchers and close it again, it has the same swaps and order, each drawer banks the same pieces, and it leaves the same table for tomorrow. That holds even if the purchases and roll sizes were changed before it was reopened.
+- A reopened day keeps its saved moves if its counts and sales tomorrow are the same as they were, and the purchases and roll sizes either are as they were when it was reopened, or give the estimates and roll sizes that it was closed with. Any other table gets a new plan.
 - Nothing changes the number, date or time of a day that has been closed, even while it's reopened. A new day gets the time at which it's closed.
-- The commands that add or remove a drawer or a purchase, or ask to close the day, never run in the middle of a number. Typing a character leaves the book alone.
+- The commands that add or remove a drawer or a purchase, add a voucher, or ask to remove one or to close the day, never run in the middle of a number or on a note. Typing a character leaves the book alone.
 - Closing and reopening leave the purchases and the roll sizes alone, and change nothing if they're refused.
 - The plan that's kept for the screen is always the one for the book as it stands.
 - Any change marks the book as unsaved until a save of that book has succeeded, and no slips are printed while it's marked.
@@ -79,11 +101,12 @@ The proofs are about calls that return. They don't rule out a panic, and they st
 - That the replay draws purchases as often as their customers say, and the same ones on every run. That the usual change is the fewest pieces, though its value is proved.
 - That a cashier who follows the plan never runs out of change on the replayed days, even with smaller pieces in place of bills.
 - That useful mixed swaps are found, that no swap is empty, and which plain swap is chosen first.
-- That the screen and the slips show the plan's numbers, and that the keys put numbers where they belong, and a number with a stray character is refused. That no letter quits or is offered in the middle of a number, and when a number begins and ends. The slips of random tables are read back and acted out.
-- That a reopened day keeps its date and its moves after a restart, and that an earlier version's records open.
+- That the screen and the slips show the plan's numbers and the vouchers, and that the keys put numbers where they belong, and a number with a stray character is refused. That no letter quits or is offered in the middle of a number, and when a number begins and ends. The slips of random tables are read back and acted out.
+- That each part of a voucher is stored as it's typed or else refused, and that no letter of a note quits or is offered. The slips of random vouchers are read back and added up.
+- That a reopened day keeps its date, its moves and its vouchers after a restart, that waiting vouchers are still there, and that an earlier version's records open.
 - Saving, loading and printing, including a kill, a power cut or a failing disk during a closing. Printing is tested with a stand-in for `lp`, and not on paper.
-- That the largest numbers and a ten-year history cause no panic.
+- That the largest numbers, a thousand vouchers in a day and a ten-year history cause no panic.
 
 ## What's checked as it runs
-- A number is checked against its limits when it's entered, and when it's read from the file.
-- A saved closing's swaps and deposit are checked as the file is read, even if it's reopened, and so is that it has a drawer and orders whole rolls. A file that fails is reported and left alone. An edit that keeps those rules isn't noticed.
+- A number or a note is checked against its limits when it's entered, and when it's read from the file.
+- A saved closing's swaps and deposit are checked as the file is read, even if it's reopened, and so is that it has a drawer and orders whole rolls. So is that its vouchers are finished, and that the vouchers of a closed day, on the page or waiting name drawers that are there. A file that fails is reported and left alone. An edit that keeps those rules isn't noticed.
