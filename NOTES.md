@@ -1,7 +1,7 @@
 # Notes
 
 ## Open questions
-1. Should a drawer that was added today stop me reopening yesterday? It does, as before, and now it can't be removed while a voucher names it. So that voucher has to be removed or given another drawer first, and put right afterward. The same goes for going back past the day on which a drawer was added. The alternative is for the drawer to wait along with its vouchers.
+None.
 
 ## Rules that must always hold
 1. Every coin and bill that I counted ends up in exactly one drawer or in the deposit.
@@ -17,6 +17,8 @@
 11. Every voucher counts exactly once, on its own day, and only for the drawers that it names.
 12. Passing cash between drawers never changes what the shop as a whole is short or over.
 13. The deposit is exactly what the drawers bank, plus the bills that went to the safe that day.
+14. There's always a drawer on Count, and no two have the same number.
+15. A drawer is never removed with anything entered in its column.
 
 ## Other rules
 - A shortage is the opening cash plus the cash sales, plus what vouchers brought in, less what they took out, less the count. It isn't carried into the next day, and a surplus is never set against it.
@@ -30,7 +32,7 @@
 - Rolls are charged to the bank account, so they don't reduce the deposit, and are taken to be in the drawers by the next closing. If they don't come, the manager has to lower "Opened with", or the drawer shows short.
 - There are no 10¢ or 20¢ coins, since shops round cash to 50¢.
 - Vouchers don't change the estimate, the swaps, what each drawer keeps and banks, the order or tomorrow's opening cash. The safe's bills are never swapped or kept as change.
-- A new voucher starts as "Paid out" of Drawer 1, with no amount. Changing its kind keeps its drawer and note, and its amount unless either kind is "To safe".
+- A new voucher starts as "Paid out" of the first drawer on Count, with no amount. A number that isn't on Count is refused as its drawer or its "To". Changing its kind keeps its drawer and note, and its amount unless either kind is "To safe".
 - An unfinished voucher is saved, but counts for nothing and is on no slip. The day can't be closed until it's finished or removed. One that's waiting doesn't stop an earlier day from closing.
 - A voucher isn't checked against what its drawer held, so it can leave the drawer over.
 - A voucher's amount is $0.50 to $999,999.50 in steps of 50¢, or 1 to 9,999 bills of one denomination for the safe.
@@ -39,9 +41,13 @@
 - The starting purchases and roll sizes are guesses, which the manager can change.
 - The screen and the slips are in English.
 - There's no plan, and the day can't be closed, until every drawer's sales are entered, even as 0.
-- Only the last drawer can be removed, and only when its column is clear and no voucher names it, on the page or waiting. A drawer that's added later has that number's history.
-- The last closing can be reopened only while the next table is as that closing left it. So a change to its "Opened with", or to its number of drawers, has to be undone first, and made again afterward.
-- When a day is reopened, the vouchers on the page wait as they stand, and come back when that day is closed again. After going back several days, a later day's vouchers come back, but its count is typed in again.
+- `x` on Count removes the cursor's drawer. It's refused, with a reason that names the drawer, if it's the only one, its column isn't clear, or a voucher names it, on the page or waiting. In the "All" column it removes nothing.
+- After a removal the cursor stays on its row, and goes to the next drawer, or to the one before if there's no next.
+- Drawers keep their numbers, and are shown and planned in that order. A removed one stays removed until it's added again. An earlier version's drawers are numbered from 1, as it showed them.
+- `a` adds the lowest number that isn't on Count, with a clear column, and the cursor goes to the top of it. The drawer has that number's history.
+- History has a column for each drawer that's on Count or in any closing that it lists. It's blank for a day that didn't have that drawer.
+- The last closing can be reopened only while the next table is as that closing left it. So a change to its "Opened with", or a drawer that was added or removed, has to be undone first, and made again afterward. Another drawer in place of the removed one doesn't undo it. A voucher that names an added drawer has to be changed or removed first.
+- When a day is reopened, the vouchers on the page wait as they stand, and come back when that day is closed again. After going back several days, a later day's vouchers come back, but its count is typed in again, and its drawers are added or removed again.
 - After a reopening, sales tomorrow come back as the amounts that the day was planned for, and never as "same as today".
 - A day that's closed keeps its swaps and slips, even if the search would now find better ones. It keeps its swaps, its order and what its drawers bank through a reopening too, unless its counts, sales tomorrow or drawers differ from its last closing's. Rule 6 is about a new plan, and such a day orders nothing new.
 - The purchases and roll sizes plan a reopened day afresh only if they differ from what they were when that day was reopened. Even then it keeps its moves if they give the estimate and roll sizes that it was closed with. For a day that an earlier version reopened, that's the only test.
