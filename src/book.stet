@@ -2,16 +2,17 @@
 import json { Json }
 import zone { LocalTime }
 import ./cash { Cash, Denomination, Pesos }
-import ./drawer { Counted, Drawer, Opening, Sales }
+import ./drawer { Counted, Drawer, DrawerNumber, Opening, Sales, are_in_order }
 import ./plan { Plan, is_planned_for, moves_alike, propose }
 import ./replay { Purchase, Purchases, change_needed, usual_purchases }
 import ./reserve { RollSizes }
 import ./voucher { Part, Voucher, net_centavos }
 
-part proofs/book
+part book_v1, proofs/book
 
 // A drawer's column of the table, which may not be complete yet.
 pub data Entry {
+  number: DrawerNumber,
   opening: Opening = 0,
   sales: Sales? = none,
   // If this is left out, tomorrow is expected to be like today.
@@ -21,11 +22,12 @@ pub data Entry {
 
 pub fn Entry.completed(self) -> Drawer? {
   sales = try @sales
-  Drawer { opening: @opening, sales, sales_tomorrow: @sales_tomorrow else sales, counted: @counted }
+  sales_tomorrow = @sales_tomorrow else sales
+  Drawer { number: @number, opening: @opening, sales, sales_tomorrow, counted: @counted }
 }
 
 // Whether nothing has been entered about the day.
-fn Entry.is_blank(self) -> Bool { self == Entry { opening: @opening } }
+fn Entry.is_blank(self) -> Bool { self == Entry { number: @number, opening: @opening } }
 
 pub data Closing { time: LocalTime, plan: Plan, vouchers: List<Voucher> = [] }
 
@@ -51,11 +53,11 @@ pub fn Unfinished.message(self) -> Text {
   "Voucher {@at + 1} is unfinished. It needs {@lacked.label}."
 }
 
-pub type Entries = List<Entry> where it.size > 0
+pub type Entries = List<Entry> where it.size > 0 and are_in_order(it.map(entry => entry.number))
 
-// A drawer is known by its position, here and in every closing.
+// A drawer is known by its number, here and in every closing.
 pub type Book {
-  pub entries: Entries = [Entry {}, Entry {}],
+  pub entries: Entries = [Entry { number: 1 }, Entry { number: 2 }],
   // Those of the day that's on the table, in the order entered.
   pub readonly vouchers: List<Voucher> = [],
   pub purchases: Purchases = usual_purchases,
@@ -77,7 +79,11 @@ pub type Book {
     @closings.size >= (old @closings).size and @closings[..(old @closings).size] == old @closings
   }
 
-pub Book is Json { is_saved = true }
+pub Book is Json {
+  is_saved = true
+  version = 2
+  fn upgrade(take old: BookV1) -> Book { old.numbered() }
+}
 
 // Every day is still at its position, with its time.
 pub spec fn keeps_dates(before: [Frozen<Closing>], after: [Frozen<Closing>]) -> Bool {
@@ -104,6 +110,9 @@ fn all_fit(vouchers: [Voucher], drawers: Size) -> Bool {
 }
 
 pub fn Book.new() -> Book { Book {} }
+
+// The drawers that are on the table.
+pub fn Book.numbers(self) -> List<DrawerNumber> { @entries.map(entry => entry.number) }
 
 // Returns none until every drawer's sales have been entered.
 pub fn Book.proposal(self) -> Plan? {
@@ -132,9 +141,9 @@ pub fn Book.proposal(self) -> Plan? {
   if is_as_reopened or is_as_closed { closing.plan.corrected(drawers) else fresh } else { fresh }
 }
 
-// Whether the day is a reopened one, with the counts and sales tomorrow that it was closed with.
-// The purchases and roll sizes have to be as they were when it was reopened, or else agree with
-// its plan.
+// Whether the day is a reopened one, with the drawers, counts and sales tomorrow that it was closed
+// with. The purchases and roll sizes have to be as they were when it was reopened, or else agree
+// with its plan.
 spec fn Book.keeps_moves(self, drawers: [Drawer]) -> Bool {
   @reopened.size > 0
     and is_planned_for(@reopened[0].plan, drawers)
@@ -152,10 +161,11 @@ spec fn is_up_to_date(plan: Plan, purchases: Purchases, rolls: RollSizes) -> Boo
 }
 
 // Whether the plan has each drawer's own count, opening cash and sales, which give its shortage,
-// and its own sales tomorrow.
+// and its own number and sales tomorrow.
 spec fn records(plan: Plan, entries: [Entry]) -> Bool {
   plan.settlement.tills.size == entries.size and every at, till in plan.settlement.tills {
-    till.drawer.counted == entries[at].counted
+    till.drawer.number == entries[at].number
+      and till.drawer.counted == entries[at].counted
       and till.drawer.opening == entries[at].opening
       and till.drawer.sales == entries[at].sales
       and till.drawer.sales_tomorrow == (entries[at].sales_tomorrow else till.drawer.sales)
@@ -173,6 +183,7 @@ spec fn is_unstarted(entry: Entry) -> Bool {
 spec fn follows(entries: [Entry], plan: Plan) -> Bool {
   entries.size == plan.settlement.tills.size and every at, entry in entries {
     is_unstarted(entry)
+      and entry.number == plan.settlement.tills[at].drawer.number
       and entry.opening.units
         == plan.settlement.tills[at].kept.value().units + plan.ordered[at].value().units
   }
@@ -228,7 +239,10 @@ pub fn Book.close(edit self, now: LocalTime) {
   plan = @proposal() else fail Refusal.sales_missing
   if @unfinished() is some(voucher) { fail voucher }
 
-  @entries = List.filled_by(@entries.size, at => Entry { opening: plan.opening(at).value() })
+  @entries = List.filled_by(@entries.size, at => {
+    Entry { number: plan.number(at), opening: plan.opening(at).value() }
+  })
+
   time = if @reopened.is_empty() { now } else { @reopened.remove(0).time }
   @closings.push(Frozen.of(Closing { time, plan, vouchers: @vouchers }))
   @vouchers = if @reopenings.is_empty() { [] } else { @reopenings.remove(0).waiting }
@@ -240,7 +254,7 @@ fn opens_as_planned(entries: [Entry], plan: Plan) -> Bool {
 
   if entries.size != plan.settlement.tills.size { return false }
   for at, entry in entries {
-    if entry.opening != plan.opening(at).value() { return false }
+    if entry.number != plan.number(at) or entry.opening != plan.opening(at).value() { return false }
   }
 
   true
@@ -278,6 +292,7 @@ pub fn Book.reopen(edit self) {
   if not opens_as_planned(@entries, closing.plan) { fail Refusal.opening_changed }
 
   @entries = closing.plan.settlement.drawers().map(drawer => Entry {
+    number: drawer.number,
     opening: drawer.opening,
     sales: drawer.sales,
     sales_tomorrow: drawer.sales_tomorrow,
@@ -289,7 +304,7 @@ pub fn Book.reopen(edit self) {
   @reopenings.insert(0, Frozen.of(Reopening { purchases: @purchases, rolls: @rolls, waiting }))
 }
 
-pub fn Book.add_drawer(edit self) { @entries.push(Entry {}) }
+pub fn Book.add_drawer(edit self) { @entries.push(Entry { number: @entries.size + 1 }) }
 
 // Only the last drawer can go, since otherwise the next would inherit its shortages.
 pub fn Book.remove_last_drawer(edit self) {
@@ -300,7 +315,7 @@ pub fn Book.remove_last_drawer(edit self) {
     fail Refusal.drawer_awaited
   }
 
-  if @entries[last] != Entry {} { fail Refusal.drawer_in_use }
+  if @entries[last] != Entry { number: last + 1 } { fail Refusal.drawer_in_use }
   _ = @entries.pop()
 }
 
@@ -336,15 +351,18 @@ pub fn Book.remove_purchase(edit self, at: Size) {
 }
 
 // Returns none if the drawer didn't exist on that day.
-pub fn Closing.shortage(self, at: Size) -> Pesos? {
-  claim (result is none) == (at >= @plan.settlement.tills.size)
+pub fn Closing.shortage(self, number: DrawerNumber) -> Pesos? {
+  claim (result is none) == not @plan.settlement.numbers().has(number)
 
   // It's just what is missing from this drawer's own money, after its vouchers and swaps.
   claim if result is some(missing) {
-    own = @plan.settlement.tills[at]
-    own.kept.value().units + own.banked.value().units + missing.units
-      == own.drawer.opening.units + own.drawer.sales.units + net_centavos(@vouchers, at)
+    any at, own in @plan.settlement.tills {
+      own.drawer.number == number
+        and own.kept.value().units + own.banked.value().units + missing.units
+          == own.drawer.opening.units + own.drawer.sales.units + net_centavos(@vouchers, at)
+    }
   }
 
-  if at < @plan.settlement.tills.size { @plan.shortage(at, @vouchers) } else { none }
+  at = try @plan.settlement.tills.find_where(till => till.drawer.number == number)
+  @plan.shortage(at, @vouchers)
 }

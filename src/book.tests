@@ -9,11 +9,11 @@ test "closing records each shortage, and carries the drawers over to tomorrow" {
   book.close(closing_time())
   closing = book.closings[0]
   expect closing.plan.settlement.swaps.size == 1
-  expect closing.shortage(0) == 50 and closing.shortage(1) == -3 and closing.shortage(2) is none
+  expect closing.shortage(1) == 50 and closing.shortage(2) == -3 and closing.shortage(3) is none
 
   // The first can pay for only $70 of the coins that it wants, and gets a roll each of $1 and $2.
   // The second banks those $70 in bills.
-  expect book.entries == [Entry { opening: 220 }, Entry { opening: 153 }]
+  expect book.entries == [Entry { number: 1, opening: 220 }, Entry { number: 2, opening: 153 }]
 }
 
 test "a shortage isn't counted again the next day" {
@@ -25,7 +25,7 @@ test "a shortage isn't counted again the next day" {
   }
 
   book.close(closing_time())
-  expect book.closings.map(closing => closing.shortage(0)) == [50, 0]
+  expect book.closings.map(closing => closing.shortage(1)) == [50, 0]
 }
 
 test "a day can't be closed while a drawer's sales are missing" {
@@ -51,12 +51,13 @@ test "reopening brings back the table, unless that would wipe out the next one" 
 test "any count or sales on the next table stop a reopening" {
   var book = evening_book()
   book.close(closing_time())
+  at = each(0, 1)
   started = each(
-    Entry { sales: 0 },
-    Entry { sales_tomorrow: 0 },
-    Entry { counted: Cash.of([(1, :coin_50c)]) },
+    Entry { number: at + 1, sales: 0 },
+    Entry { number: at + 1, sales_tomorrow: 0 },
+    Entry { number: at + 1, counted: Cash.of([(1, :coin_50c)]) },
   )
-  book.entries[each(0, 1)] = started
+  book.entries[at] = started
   expect book.reopen() fails :next_day_started
 }
 
@@ -64,7 +65,12 @@ test "a change to the next table's opening cash or drawers stops a reopening, un
   var book = evening_book()
   book.close(closing_time())
   fresh = book.entries
-  book.entries = each([Entry { opening: 70 }, fresh[1]], fresh + [Entry {}], [fresh[0]])
+  book.entries = each(
+    [Entry { number: 1, opening: 70 }, fresh[1]],
+    fresh + [Entry { number: 3 }],
+    [fresh[0]],
+    [fresh[0], Entry { ..fresh[1], number: 3 }],
+  )
   expect book.reopen() fails :opening_changed
 
   book.entries = fresh
@@ -93,6 +99,7 @@ test "only an empty last drawer can be removed, and one always stays" {
 test "correcting sales and opening cash changes the results, and moves nothing" (seed: u32) {
   var rng = random.new(seed), book = Book.new()
   book.entries = uneven_drawers(edit rng).map(drawer => Entry {
+    number: drawer.number,
     sales: drawer.sales,
     sales_tomorrow: if rng.chance(0.5) { none } else { Sales(Pesos(rng.below(3_000))) },
     counted: drawer.counted,
@@ -114,7 +121,7 @@ test "correcting sales and opening cash changes the results, and moves nothing" 
     expect again.plan.ordered == first.ordered and book.entries == tomorrow
     for at, entry in corrected {
       expect again.plan.settlement.tills[at].banked == first.settlement.tills[at].banked
-      expect again.shortage(at)
+      expect again.shortage(entry.number)
         == entry.sales.map(sales => entry.opening + sales - entry.counted.value())
     }
   }
@@ -223,7 +230,7 @@ test "a drawer stays while a voucher names it, on the page or waiting" {
   expect book.remove_last_drawer() fails :drawer_named
 
   book.reopen()
-  book.entries[1] = Entry {}
+  book.entries[1] = Entry { number: 2 }
   expect book.remove_last_drawer() fails :drawer_awaited
 
   book.entries[1].sales = 0

@@ -10,7 +10,19 @@ pub type Counted = Cash where it.counts.all(count => count <= max_count)
 // a little over $1,000 each.
 pub type Opening = Pesos where 0 <= it <= 9_999_999_999.99
 
+// What's painted on the register. It's never a position in a list, since a shop can have just
+// Drawers 1 and 3.
+pub type DrawerNumber = Int where it >= 1
+
+pub fn drawer_name(number: DrawerNumber) -> Text { "Drawer {number}" }
+
+// Whether each number is above those before it, so that no two are the same.
+pub fn are_in_order(numbers: [DrawerNumber]) -> Bool {
+  every at in 1..numbers.size { numbers[at - 1] < numbers[at] }
+}
+
 pub data Drawer {
+  number: DrawerNumber,
   // What it held when the day began.
   opening: Opening,
   // The day's sales in cash.
@@ -29,6 +41,7 @@ pub fn Drawer.shortage(self, from_vouchers: Pesos) -> Pesos {
 
 test "a drawer is short by what its opening cash and sales don't account for" {
   counted = Cash.of([(5, :bill_100), (3, :coin_50c)])
-  expect Drawer { opening: 200, sales: 320, sales_tomorrow: 0, counted }.shortage(0) == 18.50
-  expect Drawer { opening: 200, sales: 300, sales_tomorrow: 0, counted }.shortage(0) == -1.50
+  drawer = Drawer { number: 1, opening: 200, sales: 320, sales_tomorrow: 0, counted }
+  expect drawer.shortage(0) == 18.50
+  expect Drawer { ..drawer, sales: 300 }.shortage(0) == -1.50
 }

@@ -12,8 +12,10 @@ test "each field goes to its own drawer, and can be cleared" {
   var book = Book.new()
   for (field, typed) in typing { enter(edit book, field, typed) }
   counted = Cash.of([(9_999, :coin_5)])
-  expect book.entries
-    == [Entry {}, Entry { opening: 1500, sales: 820.50, sales_tomorrow: 0, counted }]
+  expect book.entries == [
+    Entry { number: 1 },
+    Entry { number: 2, opening: 1500, sales: 820.50, sales_tomorrow: 0, counted },
+  ]
 
   for (field, _) in typing { enter(edit book, field, "") }
   expect book == Book.new()

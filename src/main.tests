@@ -476,7 +476,7 @@ test "the safe's bills aren't kept as change, even for a drawer that needs them"
   scenarios.run(main, autostart: false, () => {
     var book = bakery_book()
     counted = Cash.of([(10, :coin_10), (10, :coin_5), (10, :coin_2), (10, :coin_1)])
-    book.entries = [Entry { opening: 260, sales: 120, counted }]
+    book.entries = [Entry { number: 1, opening: 260, sales: 120, counted }]
     till = start_with(book)
     see(till, "\ta4\r\r10\r20\r\r\t\t", ["$20 bill 0 / 10"])
 
@@ -520,7 +520,7 @@ test "a drawer can be removed only once no voucher names it" {
 test "a voucher needs its amount before the day can close, and its whole note is printed" {
   scenarios.run(main, autostart: false, () => {
     var book = bakery_book()
-    book.entries = [Entry { sales: 0 }]
+    book.entries = [Entry { number: 1, sales: 0 }]
     till = start_with(book)
     see(till, "\tac", ["Voucher 1 is unfinished. It needs an amount."])
     expect closings_saved() == 0

@@ -1,6 +1,6 @@
 // The proposal for a closing: the swaps, the deposit, and the order for rolls.
 import ./cash { Cash, Denomination, Pesos }
-import ./drawer { Drawer }
+import ./drawer { Drawer, DrawerNumber }
 import ./plain_swaps { Market, PlainSwap, saving_is_real }
 import ./replay { Purchases, change_needed }
 import ./reserve {
@@ -353,10 +353,12 @@ fn as_trader(till: Till, need: Cash) -> Trader {
   Trader { need, held: till.kept, spare: spare(need, till.kept).shared_with(till.swappable()) }
 }
 
-// The plan is for these counts and sales tomorrow. The cash sales and opening cash may differ.
+// The plan is for these drawers, counts and sales tomorrow. The cash sales and opening cash may
+// differ.
 pub spec fn is_planned_for(plan: Plan, drawers: [Drawer]) -> Bool {
   plan.settlement.tills.size == drawers.size and every at, till in plan.settlement.tills {
-    till.drawer.counted == drawers[at].counted
+    till.drawer.number == drawers[at].number
+      and till.drawer.counted == drawers[at].counted
       and till.drawer.sales_tomorrow == drawers[at].sales_tomorrow
   }
 }
@@ -391,6 +393,9 @@ pub fn Plan.corrected(self, drawers: [Drawer]) -> Plan? {
 
   Plan { ..self, settlement: @settlement.with_drawers(drawers) }
 }
+
+// The number of the drawer at this position.
+pub fn Plan.number(self, at: Size) -> DrawerNumber { @settlement.tills[at].drawer.number }
 
 pub fn Plan.shortage(self, at: Size, vouchers: [Voucher]) -> Pesos {
   @settlement.tills[at].drawer.shortage(net(vouchers, at))

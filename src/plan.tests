@@ -7,10 +7,11 @@ type Count = Int where 0 <= it <= 150
 type DaySales = Int where 0 <= it <= 3_000
 data Sample { counts: [Count; 12], sales: DaySales }
 
+// No plan depends on the drawers' numbers, so here they're all 1.
 fn Sample.drawer(self) -> Drawer {
   var counted = Cash {}
   for kind in Denomination.all { counted.set(kind, @counts[Int(kind)]) }
-  Drawer { opening: 0, sales: Pesos(@sales), sales_tomorrow: Pesos(@sales), counted }
+  Drawer { number: 1, opening: 0, sales: Pesos(@sales), sales_tomorrow: Pesos(@sales), counted }
 }
 
 // A cashier who knows nothing of the plan gives change with whatever is in the drawer.
@@ -32,7 +33,7 @@ fn can_serve_everyone(opening: Cash, drawer: Drawer) -> Bool {
 
 test "a lone drawer keeps its change, banks its bills and orders what it lacks" {
   counted = Cash.of([(3, :coin_1), (40, :coin_2), (10, :coin_5), (4, :bill_100)])
-  drawer = Drawer { opening: 433, sales: 120, sales_tomorrow: 120, counted }
+  drawer = Drawer { number: 1, opening: 433, sales: 120, sales_tomorrow: 120, counted }
   plan = propose([drawer], [Purchase { price: 12, paid: 20, customers: 1 }], RollSizes {})
   expect plan.settlement.banked() == Cash.of([(4, :bill_100)])
   expect plan.order() == Cash.of([(50, :coin_1)])
@@ -46,9 +47,16 @@ test "with the plan carried out, no customer goes without change" (samples: [Sam
 }
 
 test "coins come from another drawer before any are ordered" {
-  poor = Drawer { opening: 0, sales: 150, sales_tomorrow: 120, counted: Cash.of([(1, :bill_100)]) }
+  poor = Drawer {
+    number: 1,
+    opening: 0,
+    sales: 150,
+    sales_tomorrow: 120,
+    counted: Cash.of([(1, :bill_100)]),
+  }
+
   coins = Cash.of([(30, :coin_1), (30, :coin_2), (30, :coin_5)])
-  rich = Drawer { opening: 120, sales: 120, sales_tomorrow: 120, counted: coins }
+  rich = Drawer { number: 2, opening: 120, sales: 120, sales_tomorrow: 120, counted: coins }
   plan = propose([poor, rich], [Purchase { price: 12, paid: 20, customers: 1 }], RollSizes {})
   expect plan.settlement.swaps.size == 1 and plan.order().is_empty()
   expect plan.opening(0) == Cash.of([(10, :coin_1), (10, :coin_2), (14, :coin_5)])

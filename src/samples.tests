@@ -3,7 +3,7 @@ import random
 import zone { LocalTime }
 import ./book { Book, Entry }
 import ./cash { Cash, Denomination, Pesos }
-import ./drawer { Drawer }
+import ./drawer { Drawer, DrawerNumber }
 import ./replay { Purchase }
 import ./voucher { Amount, Kind, Voucher }
 
@@ -21,11 +21,13 @@ pub fn evening_book() -> Book {
   book.purchases = [Purchase { price: 12, paid: 20, customers: 1 }]
   book.entries = [
     Entry {
+      number: 1,
       opening: 500,
       sales: 120,
       counted: Cash.of([(1, :bill_500), (1, :bill_50), (1, :bill_20)]),
     },
     Entry {
+      number: 2,
       opening: 130,
       sales: 90,
       sales_tomorrow: 120,
@@ -49,7 +51,7 @@ pub fn mistaken_book() -> Book {
   var book = Book.new()
   book.purchases = [Purchase { price: 12, paid: 50, customers: 1 }]
   counted = Cash.of([(30, :bill_20), (40, :coin_10), (20, :coin_5), (20, :coin_2), (20, :coin_1)])
-  book.entries = [Entry { opening: 950, sales: 120, counted }]
+  book.entries = [Entry { number: 1, opening: 950, sales: 120, counted }]
   book.close(evening_of(2))
   book
 }
@@ -61,8 +63,14 @@ pub fn bakery_book(vouchers: [Voucher] = []) -> Book {
   book.purchases = [Purchase { price: 12, paid: 50, customers: 1 }]
   book.entries = [
     column(2_000, 600, [0, 0, 0, 0, 0, 60, 0, 50, 50, 50, 50, 0]),
-    column(500, 120, [0, 0, 0, 0, 4, 20, 0, 10, 10, 10, 10, 0]),
-  ].map(drawer => Entry { opening: drawer.opening, sales: drawer.sales, counted: drawer.counted })
+    column(500, 120, [0, 0, 0, 0, 4, 20, 0, 10, 10, 10, 10, 0], number: 2),
+  ].map(drawer => Entry {
+    number: drawer.number,
+    opening: drawer.opening,
+    sales: drawer.sales,
+    counted: drawer.counted,
+  })
+
   add_vouchers(edit book, vouchers)
   book
 }
@@ -89,21 +97,21 @@ pub const bakery_voucher_keys =
   "a\r\r185.50\razúcar\r" + "a4\r\r4\r50\r\r" + "a3\r\r2\r100\r\r" + "a2\r2\r60\rcambio\r"
 
 // The counts go from the $1,000 down to the 50c, as they do on the screen.
-pub fn column(opening: Pesos, sales: Pesos, counts: [Int; 12]) -> Drawer {
+pub fn column(opening: Pesos, sales: Pesos, counts: [Int; 12], number: DrawerNumber = 1) -> Drawer {
   var counted = Cash {}
   for at, kind in Denomination.all.reversed() { counted.set(kind, counts[at]) }
-  Drawer { opening, sales, sales_tomorrow: sales, counted }
+  Drawer { number, opening, sales, sales_tomorrow: sales, counted }
 }
 
 // Two to five drawers, each of which has hardly any of some denominations and plenty of others.
 pub fn uneven_drawers(edit rng: random.Rng) -> List<Drawer> {
-  List.filled_by(rng.between(2, 5), _ => {
+  List.filled_by(rng.between(2, 5), position => {
     var counts = [0; 12]
     for at in 0..12 {
       counts[at] = rng.below(if rng.chance(0.5) { 4 } else { 10 + 15 * at })
     }
 
-    column(0, Pesos(rng.below(3_000)), counts)
+    column(0, Pesos(rng.below(3_000)), counts, position + 1)
   })
 }
 

@@ -1,9 +1,10 @@
 // Where the counted money goes. Money can only be moved by this module's methods, so the claims
 // here hold for whatever a planner proposes.
+import json { Json }
 import ./cash { Cash, Denomination, share_nothing }
-import ./drawer { Drawer }
+import ./drawer { Counted, Drawer, DrawerNumber, Opening, Sales }
 
-// A trade between two drawers, which are named by their positions.
+// A trade between two drawers, which are named by their positions in the settlement.
 pub data Swap { first: Size, second: Size, from_first: Cash, from_second: Cash }
 
 // The drawers can be given in either order.
@@ -89,6 +90,8 @@ pub fn Settlement.new(drawers: [Drawer]) -> Settlement {
 }
 
 pub fn Settlement.drawers(self) -> List<Drawer> { @tills.map(till => till.drawer) }
+
+pub fn Settlement.numbers(self) -> List<DrawerNumber> { @tills.map(till => till.drawer.number) }
 
 // The same moves, for drawers that have the same counts.
 pub fn Settlement.with_drawers(self, drawers: [Drawer]) -> Settlement {
@@ -207,6 +210,23 @@ pub fn Settlement.banked(self) -> Cash {
 
 // What a file holds. The moves are made again as it's read, so an edited file can't break a rule.
 pub data Moves { drawers: List<Drawer>, swaps: List<Swap>, banked: List<Cash> }
+
+pub Moves is Json {
+  version = 2
+  fn upgrade(take old: MovesV1) -> Moves {
+    drawers = List.filled_by(old.drawers.size, at => {
+      DrawerV1 { opening, sales, sales_tomorrow, counted } = old.drawers[at]
+      Drawer { number: at + 1, opening, sales, sales_tomorrow, counted }
+    })
+
+    Moves { drawers, swaps: old.swaps, banked: old.banked }
+  }
+}
+
+// In the first version, a drawer's position gave its number.
+data MovesV1 { drawers: List<DrawerV1>, swaps: List<Swap>, banked: List<Cash> }
+data DrawerV1 { opening: Opening, sales: Sales, sales_tomorrow: Sales, counted: Counted }
+pub MovesV1 is Json
 
 pub Settlement is StandIn {
   rejection = "must have only equal swaps, and move only pieces that are there"

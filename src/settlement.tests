@@ -4,9 +4,27 @@ const two_tens = Cash.of([(2, :coin_10)])
 // The first drawer is $30 short, and the others are right.
 fn three_drawers() -> Settlement {
   Settlement.new([
-    Drawer { opening: 0, sales: 70, sales_tomorrow: 0, counted: Cash.of([(2, :bill_20)]) },
-    Drawer { opening: 30, sales: 0, sales_tomorrow: 0, counted: Cash.of([(3, :coin_10)]) },
-    Drawer { opening: 20, sales: 0, sales_tomorrow: 0, counted: Cash.of([(4, :coin_5)]) },
+    Drawer {
+      number: 1,
+      opening: 0,
+      sales: 70,
+      sales_tomorrow: 0,
+      counted: Cash.of([(2, :bill_20)]),
+    },
+    Drawer {
+      number: 2,
+      opening: 30,
+      sales: 0,
+      sales_tomorrow: 0,
+      counted: Cash.of([(3, :coin_10)]),
+    },
+    Drawer {
+      number: 3,
+      opening: 20,
+      sales: 0,
+      sales_tomorrow: 0,
+      counted: Cash.of([(4, :coin_5)]),
+    },
   ])
 }
 
@@ -51,9 +69,11 @@ test "merged swaps are listed once for each pair of drawers, in the drawers' ord
 }
 
 test "pieces that a merged swap would send both ways stay in their own drawers" {
-  drawers = [Cash.of([(1, :bill_20), (5, :coin_10)]), Cash.of([(1, :bill_50), (2, :coin_10)])].map(
-    counted => Drawer { opening: 70, sales: 0, sales_tomorrow: 0, counted }
-  )
+  counts = [Cash.of([(1, :bill_20), (5, :coin_10)]), Cash.of([(1, :bill_50), (2, :coin_10)])]
+  drawers = List.filled_by(2, at => {
+    Drawer { number: at + 1, opening: 70, sales: 0, sales_tomorrow: 0, counted: counts[at] }
+  })
+
   var merged = Settlement.new(drawers), direct = Settlement.new(drawers)
   fifty = Cash.of([(1, :bill_50)])
   five_tens = Cash.of([(5, :coin_10)])

@@ -2,12 +2,13 @@
 import unicode
 import ./book { Book, Entry }
 import ./cash { Cash, Denomination, Pesos, money, signed_money }
+import ./drawer { drawer_name }
 import ./field { Field }
 import ./plan { Plan }
 import ./replay { Purchase }
 import ./reserve { RollSizes }
 import ./sheet { Cell, Row, Sheet }
-import ./slips { Slip, closing_name, describe_shortage, drawer_name, slip_width }
+import ./slips { Slip, closing_name, describe_shortage, slip_width }
 import ./voucher { Part, Voucher, in_safe, net }
 
 // A column of a sheet, which has a cell for each label.
@@ -68,7 +69,7 @@ fn entry_column(at: Size, entry: Entry, from_vouchers: Pesos) -> Column {
 
   shortage = entry.completed().map(drawer => drawer.shortage(from_vouchers))
   Column {
-    title: drawer_name(at),
+    title: drawer_name(entry.number),
     cells: [Cell { text: money(entry.opening), field: :opening(at) }]
       + kinds.map(kind => count_cell(entry.counted.count(kind), :pieces(at, kind)))
       + [
@@ -159,7 +160,7 @@ pub fn change_sheet(plan: Plan) -> Sheet {
     drawer = plan.settlement.tills[at].drawer
     need = plan.needs[at]
     Column {
-      title: drawer_name(at),
+      title: drawer_name(drawer.number),
       cells: kinds.map(kind => supply_cell(drawer.counted.count(kind), need.count(kind)))
         + [total_cell(need.value()), total_cell(drawer.sales_tomorrow)],
     }
@@ -186,8 +187,9 @@ fn cash_column(title: Str, cash: Cash) -> Column {
 pub fn swaps_sheet(plan: Plan) -> Sheet {
   var columns = List<Column>()
   for swap in plan.settlement.swaps {
-    columns.push(cash_column("{swap.first + 1} to {swap.second + 1}", swap.from_first))
-    columns.push(cash_column("{swap.second + 1} to {swap.first + 1}", swap.from_second))
+    (first, second) = (plan.number(swap.first), plan.number(swap.second))
+    columns.push(cash_column("{first} to {second}", swap.from_first))
+    columns.push(cash_column("{second} to {first}", swap.from_second))
   }
 
   from_columns(kind_labels() + ["Total"], columns)
@@ -196,7 +198,7 @@ pub fn swaps_sheet(plan: Plan) -> Sheet {
 pub fn deposit_sheet(plan: Plan, vouchers: [Voucher]) -> Sheet {
   var columns = List<Column>(), counted = Cash {}
   for at, till in plan.settlement.tills {
-    columns.push(cash_column(drawer_name(at), till.kept))
+    columns.push(cash_column(drawer_name(till.drawer.number), till.kept))
     columns[at].cells.push(shortage_cell(plan.shortage(at, vouchers)))
     counted = counted.plus(till.drawer.counted)
   }
@@ -228,7 +230,7 @@ pub fn rolls_sheet(plan: Plan, rolls: RollSizes) -> Sheet {
   }
 
   drawers = List.filled_by(plan.ordered.size, at => {
-    rolls_column(drawer_name(at), coins, plan.ordered[at], plan.rolls)
+    rolls_column(drawer_name(plan.number(at)), coins, plan.ordered[at], plan.rolls)
   })
 
   order = rolls_column("Order", coins, plan.order(), plan.rolls)
@@ -266,17 +268,17 @@ pub fn closing_in_row(book: Book, row: Size) -> Size? {
 }
 
 pub fn history_sheet(book: Book) -> Sheet {
-  var labels = history_totals, drawers = book.entries.size
+  var labels = history_totals, numbers = Set.of(book.numbers())
   for at, closing in reverse book.closings {
     labels.push(closing_name(at, closing))
-    drawers = max(drawers, closing.plan.settlement.tills.size)
+    numbers.extend(closing.plan.settlement.numbers())
   }
 
-  from_columns(labels, List.filled_by(drawers, at => {
-    shortages = book.closings.reversed().map(closing => closing.shortage(at))
+  from_columns(labels, numbers.keys().sorted().map(number => {
+    shortages = book.closings.reversed().map(closing => closing.shortage(number))
     amounts = shortages.filter_map(shortage => shortage)
     Column {
-      title: drawer_name(at),
+      title: drawer_name(number),
       cells: [
         total_cell(amounts.sum(amount => max(amount, 0))),
         total_cell(amounts.sum(amount => max(-amount, 0))),

@@ -200,3 +200,31 @@ test "the history keeps each shortage under its own drawer, apart from any surpl
     """
   expect [1, 2, 3, 4].map(row => closing_in_row(book, row)) == [none, 1, 0, none]
 }
+
+test "the history has a column for each drawer that any day had, in order" {
+  var book = evening_book()
+  book.entries[1].number = 4
+  book.close(closing_time())
+  book.entries = [Entry { number: 2, opening: 7, sales: 0 }, Entry { number: 4, sales: 1 }]
+  book.close(closing_time())
+  book.entries = [Entry { number: 5 }]
+  expect drawn(history_sheet(book)) == """
+                             Drawer 1      Drawer 2      Drawer 4      Drawer 5
+    Short in all               $50.00         $7.00         $1.00         $0.00
+    Over in all                 $0.00         $0.00         $3.00         $0.00
+    #2 2027-01-08 21:40                 short $7.00   short $1.00
+    #1 2027-01-08 21:40  short $50.00                  over $3.00
+    """
+}
+
+test "every page heads a drawer's column with its number" {
+  var book = evening_book()
+  book.entries[1].number = 5
+  book.entries[0].number = 3
+  plan = book.proposal() else panic("its sales are entered")
+  expect count_sheet(book).titles == ["Drawer 3", "Drawer 5", "All"]
+  expect change_sheet(plan).titles == ["Drawer 3", "Drawer 5"]
+  expect swaps_sheet(plan).titles == ["3 to 5", "5 to 3"]
+  expect deposit_sheet(plan, []).titles == ["Drawer 3", "Drawer 5", "Deposit", "Counted"]
+  expect rolls_sheet(plan, book.rolls).titles == ["Per roll", "Drawer 3", "Drawer 5", "Order"]
+}

@@ -1,6 +1,7 @@
 // The printed slips: one for each drawer, and one for the bank.
 import ./book { Closing }
 import ./cash { Cash, Denomination, Pesos, money, signed_money }
+import ./drawer { drawer_name }
 import ./plan { Plan }
 import ./voucher { Voucher, in_safe }
 
@@ -8,8 +9,6 @@ import ./voucher { Voucher, in_safe }
 pub const slip_width = 32
 
 pub type Slip = List<Text>
-
-pub fn drawer_name(at: Size) -> Text { "Drawer {at + 1}" }
 
 // As in "short $50.00".
 pub fn describe_shortage(shortage: Pesos) -> Text {
@@ -41,7 +40,7 @@ pub fn printable(all: [Slip]) -> Text { all.map(slip => slip.join("\n") + "\n").
 fn drawer_slip(plan: Plan, vouchers: [Voucher], at: Size, caption: Str) -> Slip {
   till = plan.settlement.tills[at]
   drawer = till.drawer
-  var slip = heading(drawer_name(at), caption)
+  var slip = heading(drawer_name(drawer.number), caption)
     + [line("Opened with", money(drawer.opening)), line("Cash sales", money(drawer.sales))]
   for voucher in vouchers {
     if voucher.is_finished() and voucher.names(at) { slip += voucher_lines(voucher, at) }
@@ -53,7 +52,7 @@ fn drawer_slip(plan: Plan, vouchers: [Voucher], at: Size, caption: Str) -> Slip 
   ]
   for swap in plan.settlement.swaps {
     if at != swap.first and at != swap.second { continue }
-    other = drawer_name(if at == swap.first { swap.second } else { swap.first })
+    other = drawer_name(plan.number(if at == swap.first { swap.second } else { swap.first }))
     slip += section("Give to {other}", swap.given_by(at))
     slip += section("Get from {other}", swap.received_by(at))
   }
@@ -74,7 +73,12 @@ fn drawer_slip(plan: Plan, vouchers: [Voucher], at: Size, caption: Str) -> Slip 
 fn voucher_lines(voucher: Voucher, at: Size) -> Slip {
   var lines: Slip = [line(voucher.kind.label, signed_money(voucher.brought_to(at)))]
   if voucher.to is some(to) {
-    other = if at == to { "from {drawer_name(voucher.drawer)}" } else { "to {drawer_name(to)}" }
+    other = if at == to {
+      "from {drawer_name(voucher.drawer + 1)}"
+    } else {
+      "to {drawer_name(to + 1)}"
+    }
+
     lines.push("  {other}")
   }
 

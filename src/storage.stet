@@ -2,6 +2,7 @@
 import io
 import json
 import ./book { Book, Closing }
+import ./drawer { are_in_order }
 
 // A closing that this program can't have made. `number` is the one on its slips.
 pub data BadClosing { number: Int }
@@ -25,11 +26,12 @@ pub fn load(folder: Path) -> Book {
   book
 }
 
-// A closing can't be reopened without a drawer, and its slips can list only whole rolls of coins
-// and finished vouchers.
+// A closing can't be reopened without a drawer, or with its drawers out of order. Its slips can
+// list only whole rolls of coins and finished vouchers.
 fn is_usable(closing: Closing) -> Bool {
   plan = closing.plan
   not plan.settlement.tills.is_empty()
+    and are_in_order(plan.settlement.numbers())
     and plan.ordered.all(order => plan.rolls.can_supply(order))
     and closing.vouchers.all(voucher => voucher.is_finished())
 }

@@ -71,6 +71,15 @@ test "a closing that orders a bill, or part of a roll, is refused" {
   expect load("till") fails BadClosing { number: 1 }
 }
 
+test "a table whose drawers share a number or are out of order is refused, and so is a closing" {
+  number = each(2, 3)
+  save_forged(`"number":1,"opening":220`, "\"number\":{number},\"opening\":220")
+  expect load("till") fails json.Error { .. }
+
+  save_forged(`"number":1,"opening":500`, "\"number\":{number},\"opening\":500")
+  expect load("till") fails BadClosing { number: 1 }
+}
+
 const empty_closing = """
   \{"closings":[\{"time":"2027-01-08T21:40:00","plan":\{
     "settlement":\{"drawers":[],"swaps":[],"banked":[]},"needs":[],"ordered":[],"rolls":\{}}}]}
@@ -108,16 +117,23 @@ fn unswapped_book() -> Book {
   book
 }
 
+test "an earlier version's drawers are numbered from 1" {
+  book = unswapped_book()
+  expect book.numbers() == [1, 2] and book.closings[0].plan.settlement.numbers() == [1, 2]
+  expect book.closings[0].shortage(1) == 41 and book.closings[0].shortage(2) == 0
+}
+
 test "a closed day keeps its swaps and its order, until what they were planned from changes" {
   var book = unswapped_book()
   expect book.closings[0].plan.settlement.swaps.is_empty()
   expect book.closings[0].plan.order().value() == 700
 
   book.reopen()
-  match each("count", "sales tomorrow", "drawers", "purchases", "rolls") {
+  match each("count", "sales tomorrow", "drawers", "number", "purchases", "rolls") {
     "count" => book.entries[1].counted = book.entries[1].counted.plus(Cash.only(1, :coin_50c))
     "sales tomorrow" => book.entries[1].sales_tomorrow = 119
-    "drawers" => book.entries.push(Entry { sales: 0 })
+    "drawers" => book.entries.push(Entry { number: 3, sales: 0 })
+    "number" => book.entries[1].number = 3
     "purchases" => book.purchases[0].price = 12.50
     else => book.rolls.set(:coin_50c, 10)
   }
@@ -146,18 +162,18 @@ test "correcting the sales of a day that an earlier version planned moves nothin
 
   closing = book.closings[0]
   expect closing.plan.settlement.swaps.is_empty() and closing.plan.order().value() == 700
-  expect book.entries == [Entry { opening: 729 }, Entry { opening: 731 }]
-  expect closing.shortage(0) == 131
+  expect book.entries == [Entry { number: 1, opening: 729 }, Entry { number: 2, opening: 731 }]
+  expect closing.shortage(1) == 131
 }
 
 type Count = Int where 0 <= it <= 200
 
 test "any closing reads back" (counts: [[Count; 12]; 3]) {
   var book = Book.new()
-  book.entries = counts.map(column => {
+  book.entries = List.filled_by(3, at => {
     var counted = Cash {}
-    for kind in Denomination.all { counted.set(kind, column[Int(kind)]) }
-    Entry { sales: 4_000, counted }
+    for kind in Denomination.all { counted.set(kind, counts[at][Int(kind)]) }
+    Entry { number: 2 * at + 1, sales: 4_000, counted }
   })
 
   book.close(closing_time())
@@ -182,7 +198,10 @@ test "every day has the time of its first closing, whatever is done after it" (s
         if book.closings.size > first_closed.size { first_closed.push(now) }
       }
       :reopen => if book.closings.last() is some(closing) {
-        book.entries = List.filled_by(2, at => Entry { opening: closing.plan.opening(at).value() })
+        book.entries = List.filled_by(2, at => {
+          Entry { number: at + 1, opening: closing.plan.opening(at).value() }
+        })
+
         book.reopen()
       }
       :restart => {
@@ -232,8 +251,10 @@ test "a day that an earlier version reopened keeps its moves while its estimate 
   io.save("till/book.json", unswapped_closing.replace(`"closings"`, `"reopened"`))
   var book = load("till")
   plan = book.reopened[0].plan
-  book.entries =
-    plan.settlement.drawers().map(drawer => Entry { sales: 120, counted: drawer.counted })
+  book.entries = plan.settlement.drawers().map(drawer => {
+    Entry { number: drawer.number, sales: 120, counted: drawer.counted }
+  })
+
   expect book.proposal()?.ordered != plan.ordered
 
   book.purchases = purchases
@@ -332,7 +353,7 @@ test "every voucher stays with its own day, whatever is done after it" (chores: 
         today += 1
       }
       :reopen => if today > 0 {
-        book.entries = [Entry { opening: 1_900 }, Entry { opening: 380 }]
+        book.entries = [Entry { number: 1, opening: 1_900 }, Entry { number: 2, opening: 380 }]
         book.reopen()
         today -= 1
       }

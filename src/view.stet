@@ -5,10 +5,11 @@ import extra/tui { Run, Style }
 import ./app { App, Tab }
 import ./book { Refusal }
 import ./cash { money, signed_money }
+import ./drawer { drawer_name }
 import ./grid
 import ./plan { Plan }
 import ./sheet { Sheet }
-import ./slips { describe_shortage, drawer_name }
+import ./slips { describe_shortage }
 
 // This runs again after every key or timer, so it changes the state only inside a handler.
 pub fn show(edit app: App, now: LocalTime) {
@@ -64,7 +65,8 @@ fn scrolling_grid(edit app: App, sheet: Sheet) {
 fn close_dialog(edit app: App, plan: Plan, now: LocalTime) {
   ui.dialog("close", "Close the day?", () => {
     for at in 0..plan.settlement.tills.size {
-      ui.label("{drawer_name(at)}: {describe_shortage(plan.shortage(at, app.book.vouchers))}")
+      shortage = plan.shortage(at, app.book.vouchers)
+      ui.label("{drawer_name(plan.number(at))}: {describe_shortage(shortage)}")
     }
 
     ui.label("Deposit: {money(plan.deposit(app.book.vouchers).value())}")
@@ -101,7 +103,7 @@ fn remove_voucher_dialog(edit app: App, at: Size) {
   }
 
   ui.dialog("remove", "Remove voucher {at + 1}?", () => {
-    ui.label("{drawer_name(voucher.drawer)}: {voucher.kind.label}, {amount}")
+    ui.label("{drawer_name(voucher.drawer + 1)}: {voucher.kind.label}, {amount}")
     if not voucher.note.is_blank() { ui.label(voucher.note) }
     if is_confirmed(edit app) { app.remove_voucher(at) }
   })

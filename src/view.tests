@@ -37,7 +37,7 @@ test "Enter goes down a drawer's column, and then on to the next drawer" {
   screen = after_typing("500\r\r1\r\r\r1\r1\r\r\r\r\r\r\r120\r\r130\r")
   counted = Cash.of([(1, :bill_500), (1, :bill_50), (1, :bill_20)])
   expect screen.app.book.entries
-    == [Entry { opening: 500, sales: 120, counted }, Entry { opening: 130 }]
+    == [Entry { number: 1, opening: 500, sales: 120, counted }, Entry { number: 2, opening: 130 }]
   expect screen.text.contains("short $50.00")
 }
 
@@ -213,7 +213,7 @@ test "correcting a closed day's sales changes its result, and not its deposit" {
   screen = after_typing(reopen + down.repeat(14) + "210\rcy", mistaken_book())
   closing = screen.app.book.closings[0]
   expect closing.plan.deposit(closing.vouchers) == Cash.of([(20, :bill_20)])
-  expect closing.shortage(0) == 0 and screen.app.book.entries == [Entry { opening: 760 }]
+  expect closing.shortage(1) == 0 and screen.app.book.entries == [Entry { number: 1, opening: 760 }]
   expect screen.text.count("Closing #1 2027-01-02 21:30") == 2
 
   table_rows =
@@ -224,7 +224,7 @@ test "correcting a closed day's sales changes its result, and not its deposit" {
 test "a reopened day is planned afresh if its sales tomorrow are cleared" {
   book = after_typing(reopen + down.repeat(14) + "210\r{delete}cy", mistaken_book()).app.book
   expect book.closings[0].plan.deposit(book.closings[0].vouchers) == Cash.of([(12, :bill_20)])
-  expect book.closings[0].shortage(0) == 0 and book.entries == [Entry { opening: 920 }]
+  expect book.closings[0].shortage(1) == 0 and book.entries == [Entry { number: 1, opening: 920 }]
   expect book.closings[0].time == evening_of(2)
 }
 
@@ -246,7 +246,7 @@ test "a letter in a count is refused, and doesn't remove or add a drawer" {
   expect refused.text.contains("Type just one number") and refused.text.contains("{number}_")
   expect refused.app.book == Book.new()
   expect after_typing(keys + escape).app.book == Book.new()
-  expect after_typing(keys + escape + "x").app.book.entries == [Entry {}]
+  expect after_typing(keys + escape + "x").app.book.entries == [Entry { number: 1 }]
 }
 
 test "a letter in a price is refused, and doesn't remove the purchase" {
