@@ -100,12 +100,13 @@ pub spec fn Book.vouchers_on(self, day: Int) -> [Voucher] {
 
 // Whether every voucher names only drawers that its day has.
 pub fn Book.vouchers_fit(self) -> Bool {
-  all_fit(@vouchers, @entries.size)
-    and @reopenings.all(reopening => all_fit(reopening.waiting, @entries.size))
-    and @closings.all(closing => all_fit(closing.vouchers, closing.plan.settlement.tills.size))
+  numbers = @numbers()
+  all_fit(@vouchers, numbers)
+    and @reopenings.all(reopening => all_fit(reopening.waiting, numbers))
+    and @closings.all(closing => all_fit(closing.vouchers, closing.plan.settlement.numbers()))
 }
 
-fn all_fit(vouchers: [Voucher], drawers: Size) -> Bool {
+fn all_fit(vouchers: [Voucher], drawers: [DrawerNumber]) -> Bool {
   vouchers.all(voucher => voucher.fits(drawers))
 }
 
@@ -310,8 +311,8 @@ pub fn Book.add_drawer(edit self) { @entries.push(Entry { number: @entries.size 
 pub fn Book.remove_last_drawer(edit self) {
   if @entries.size == 1 { fail Refusal.only_drawer }
   last = @entries.size - 1
-  if @vouchers.any(voucher => voucher.names(last)) { fail Refusal.drawer_named }
-  if @reopenings.any(reopening => reopening.waiting.any(voucher => voucher.names(last))) {
+  if @vouchers.any(voucher => voucher.names(last + 1)) { fail Refusal.drawer_named }
+  if @reopenings.any(reopening => reopening.waiting.any(voucher => voucher.names(last + 1))) {
     fail Refusal.drawer_awaited
   }
 
@@ -321,13 +322,13 @@ pub fn Book.remove_last_drawer(edit self) {
 
 pub fn Book.add_voucher(edit self) {
   claim identical(self, Book { ..old self, vouchers: @vouchers })
-  claim @vouchers == old @vouchers + [Voucher {}]
+  claim @vouchers == old @vouchers + [Voucher { drawer: @entries[0].number }]
 
-  @vouchers.push(Voucher {})
+  @vouchers.push(Voucher { drawer: @entries[0].number })
 }
 
 pub fn Book.replace_voucher(edit self, at: Size, take voucher: Voucher) {
-  require voucher.fits(@entries.size)
+  require voucher.fits(@numbers())
   claim identical(self, Book { ..old self, vouchers: @vouchers })
   claim @vouchers == (old @vouchers).with_item_at(at, old voucher)
 
@@ -356,10 +357,10 @@ pub fn Closing.shortage(self, number: DrawerNumber) -> Pesos? {
 
   // It's just what is missing from this drawer's own money, after its vouchers and swaps.
   claim if result is some(missing) {
-    any at, own in @plan.settlement.tills {
+    any own in @plan.settlement.tills {
       own.drawer.number == number
         and own.kept.value().units + own.banked.value().units + missing.units
-          == own.drawer.opening.units + own.drawer.sales.units + net_centavos(@vouchers, at)
+          == own.drawer.opening.units + own.drawer.sales.units + net_centavos(@vouchers, number)
     }
   }
 

@@ -226,7 +226,7 @@ test "a drawer stays while a voucher names it, on the page or waiting" {
   var book = Book.new()
   for edit entry in book.entries { entry.sales = 0 }
   book.close(closing_time())
-  add_vouchers(edit book, [each(Voucher { drawer: 1 }, Voucher { kind: :passed, to: 1 })])
+  add_vouchers(edit book, [each(Voucher { drawer: 2 }, Voucher { kind: :passed, to: 2 })])
   expect book.remove_last_drawer() fails :drawer_named
 
   book.reopen()
@@ -235,6 +235,6 @@ test "a drawer stays while a voucher names it, on the page or waiting" {
 
   book.entries[1].sales = 0
   book.close(closing_time())
-  book.replace_voucher(0, Voucher { drawer: 0 })
+  book.replace_voucher(0, Voucher { drawer: 1 })
   book.remove_last_drawer()
 }

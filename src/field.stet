@@ -1,7 +1,7 @@
 // The numbers and notes that the manager can type, and where each goes in the book.
 import ./book { Book }
 import ./cash { Denomination, Pesos }
-import ./drawer { Opening, Sales, max_count }
+import ./drawer { DrawerNumber, Opening, Sales, max_count }
 import ./replay { Customers, Price, Purchase }
 import ./reserve { Coin, RollSize }
 import ./voucher { Amount, Bill, BillCount, Kind, Note, Part, Voucher }
@@ -91,13 +91,13 @@ pub fn enter(edit book: Book, field: Field, text: Str) {
       book.rolls.set(coin, RollSize.of(number) else fail Rejection.bad_roll_size)
     }
     :voucher(at, part) => {
-      book.replace_voucher(at, with_part(book.vouchers[at], part, typed, book.entries.size))
+      book.replace_voucher(at, with_part(book.vouchers[at], part, typed, book.numbers()))
     }
   }
 }
 
-// `drawers` is how many the shop has.
-fn with_part(voucher: Voucher, part: Part, text: Str, drawers: Size) -> Voucher {
+// `drawers` has those that are on Count.
+fn with_part(voucher: Voucher, part: Part, text: Str, drawers: [DrawerNumber]) -> Voucher {
   require voucher.kind.has(part)
   claim if succeeds and voucher.fits(drawers) { result.fits(drawers) }
 
@@ -107,13 +107,13 @@ fn with_part(voucher: Voucher, part: Part, text: Str, drawers: Size) -> Voucher 
       voucher.with_kind(Kind.all[at])
     }
     :drawer => {
-      drawer = read_position(text, drawers) else fail Rejection.no_such_drawer
+      drawer = read_drawer(text, drawers)
       if voucher.to == drawer { fail Rejection.same_drawer }
       Voucher { ..voucher, drawer }
     }
     :to => {
       if text.is_empty() { return Voucher { ..voucher, to: none } }
-      to = read_position(text, drawers) else fail Rejection.no_such_drawer
+      to = read_drawer(text, drawers)
       if to == voucher.drawer { fail Rejection.same_drawer }
       Voucher { ..voucher, to }
     }
@@ -164,6 +164,11 @@ fn read_whole(text: Str) -> Int? { (try bare_number(text)).to_int() }
 fn read_position(text: Str, count: Size) -> Size? {
   number = try read_whole(text)
   if 1 <= number <= count { number - 1 } else { none }
+}
+
+fn read_drawer(text: Str, drawers: [DrawerNumber]) -> DrawerNumber {
+  number = read_whole(text)
+  drawers.first_where(drawer => number == drawer) else fail Rejection.no_such_drawer
 }
 
 fn read_amount(text: Str) -> Amount? {

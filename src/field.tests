@@ -58,7 +58,7 @@ test "each part of a voucher goes to its own place, and leaves the rest of the b
   var book = bakery_book(bakery_vouchers()), expected = bakery_vouchers()
   (at, part, typed, voucher) = each(
     (0, Part.kind, "2", Voucher { ..expected[0], kind: :put_in }),
-    (0, Part.drawer, "2", Voucher { ..expected[0], drawer: 1 }),
+    (0, Part.drawer, "2", Voucher { ..expected[0], drawer: 2 }),
     (0, Part.amount, "0.5", Voucher { ..expected[0], amount: 0.50 }),
     (0, Part.amount, "$999,999.50", Voucher { ..expected[0], amount: 999_999.50 }),
     (0, Part.amount, "", Voucher { ..expected[0], amount: none }),
@@ -120,4 +120,21 @@ test "anything else in a voucher is refused, with its reason" {
   expect enter(edit book, :voucher(2, :to), "1") fails :same_drawer
   expect enter(edit book, :voucher(0, :note), "é".repeat(31)) fails :bad_note
   expect book == bakery_book(bakery_vouchers())
+}
+
+test "a voucher starts with the first drawer on Count, and takes only numbers that are there" {
+  var book = Book.new()
+  book.entries = [2, 4, 7].map(number => Entry { number })
+  book.add_voucher()
+  expect book.vouchers == [Voucher { kind: :paid_out, drawer: 2 }]
+
+  enter(edit book, :voucher(0, :kind), "3")
+  for text in ["1", "3", "8"] {
+    expect enter(edit book, :voucher(0, :drawer), text) fails :no_such_drawer
+    expect enter(edit book, :voucher(0, :to), text) fails :no_such_drawer
+  }
+
+  enter(edit book, :voucher(0, :drawer), "7")
+  enter(edit book, :voucher(0, :to), "4")
+  expect book.vouchers == [Voucher { kind: :passed, drawer: 7, to: 4 }]
 }

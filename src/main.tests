@@ -536,7 +536,7 @@ test "a voucher needs its amount before the day can close, and its whole note is
 
 test "a voucher for a drawer that isn't there is reported, and the book is left alone" {
   scenarios.run(main, autostart: false, () => {
-    damaged = json.encode(bakery_book(bakery_vouchers())).replace(`"to":1`, `"to":2`)
+    damaged = json.encode(bakery_book(bakery_vouchers())).replace(`"to":2`, `"to":3`)
     write_file("shop/book.json", damaged)
     till = start_command("shop", has_terminal: true)
     expect till.wait_for_exit(1s) == 1 and screen(till).contains("a voucher names a drawer")

@@ -398,7 +398,7 @@ pub fn Plan.corrected(self, drawers: [Drawer]) -> Plan? {
 pub fn Plan.number(self, at: Size) -> DrawerNumber { @settlement.tills[at].drawer.number }
 
 pub fn Plan.shortage(self, at: Size, vouchers: [Voucher]) -> Pesos {
-  @settlement.tills[at].drawer.shortage(net(vouchers, at))
+  @settlement.tills[at].drawer.shortage(net(vouchers, @number(at)))
 }
 
 // The safe's bills are sealed, so the plan knows nothing of them until here.

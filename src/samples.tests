@@ -85,10 +85,10 @@ pub fn add_vouchers(edit book: Book, vouchers: [Voucher]) {
 // These take $485.50 out of the first drawer, and bring $160 into the second.
 pub fn bakery_vouchers() -> List<Voucher> {
   [
-    Voucher { kind: :paid_out, drawer: 0, amount: 185.50, note: "azúcar" },
-    Voucher { kind: :to_safe, drawer: 0, bills: 4, bill: :bill_50 },
-    Voucher { kind: :passed, drawer: 0, to: 1, amount: 100 },
-    Voucher { kind: :put_in, drawer: 1, amount: 60, note: "cambio" },
+    Voucher { kind: :paid_out, drawer: 1, amount: 185.50, note: "azúcar" },
+    Voucher { kind: :to_safe, drawer: 1, bills: 4, bill: :bill_50 },
+    Voucher { kind: :passed, drawer: 1, to: 2, amount: 100 },
+    Voucher { kind: :put_in, drawer: 2, amount: 60, note: "cambio" },
   ]
 }
 
@@ -104,20 +104,24 @@ pub fn column(opening: Pesos, sales: Pesos, counts: [Int; 12], number: DrawerNum
 }
 
 // Two to five drawers, each of which has hardly any of some denominations and plenty of others.
+// Their numbers may have gaps.
 pub fn uneven_drawers(edit rng: random.Rng) -> List<Drawer> {
-  List.filled_by(rng.between(2, 5), position => {
+  var number = 0
+  List.filled_by(rng.between(2, 5), _ => {
+    number += rng.between(1, 2)
     var counts = [0; 12]
     for at in 0..12 {
       counts[at] = rng.below(if rng.chance(0.5) { 4 } else { 10 + 15 * at })
     }
 
-    column(0, Pesos(rng.below(3_000)), counts, position + 1)
+    column(0, Pesos(rng.below(3_000)), counts, number)
   })
 }
 
 // A finished voucher of any kind, in a shop that has at least two drawers.
-pub fn any_voucher(edit rng: random.Rng, drawers: Size) -> Voucher {
-  drawer = rng.below(drawers)
+pub fn any_voucher(edit rng: random.Rng, drawers: [DrawerNumber]) -> Voucher {
+  at = rng.below(drawers.size)
+  drawer = drawers[at]
   amount = Amount(Pesos.units(50 * rng.between(1, 1_999_999)))
   kind = Kind.all[rng.below(Kind.all.size)]
   match kind {
@@ -126,7 +130,7 @@ pub fn any_voucher(edit rng: random.Rng, drawers: Size) -> Voucher {
       kind,
       drawer,
       amount,
-      to: (drawer + rng.between(1, drawers - 1)) % drawers,
+      to: drawers[(at + rng.between(1, drawers.size - 1)) % drawers.size],
     }
     :to_safe => {
       Voucher {

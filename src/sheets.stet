@@ -51,7 +51,7 @@ pub fn count_sheet(book: Book) -> Sheet {
   labels = ["Opened with"]
     + kind_labels()
     + ["Counted", "Cash sales", "Vouchers", "Result", "Sales tomorrow"]
-  nets = List.filled_by(book.entries.size, at => net(book.vouchers, at))
+  nets = book.entries.map(entry => net(book.vouchers, entry.number))
   columns = List.filled_by(book.entries.size, at => entry_column(at, book.entries[at], nets[at]))
   from_columns(labels, columns + [all_entries_column(book.entries, nets.sum())])
 }
@@ -122,8 +122,8 @@ fn voucher_cell(at: Size, voucher: Voucher, part: Part) -> Cell {
 
   entered: Text? = match part {
     :kind => Text(voucher.kind.label)
-    :drawer => "{voucher.drawer + 1}"
-    :to => voucher.to.map(to => "{to + 1}")
+    :drawer => "{voucher.drawer}"
+    :to => voucher.to.map(to => "{to}")
     :bills => voucher.bills.map(count => count.with_commas())
     :bill => voucher.bill.map(bill => Text(bill.label))
     :amount => voucher.amount.map(amount => money(amount))

@@ -1,7 +1,7 @@
 // The printed slips: one for each drawer, and one for the bank.
 import ./book { Closing }
 import ./cash { Cash, Denomination, Pesos, money, signed_money }
-import ./drawer { drawer_name }
+import ./drawer { DrawerNumber, drawer_name }
 import ./plan { Plan }
 import ./voucher { Voucher, in_safe }
 
@@ -43,7 +43,9 @@ fn drawer_slip(plan: Plan, vouchers: [Voucher], at: Size, caption: Str) -> Slip 
   var slip = heading(drawer_name(drawer.number), caption)
     + [line("Opened with", money(drawer.opening)), line("Cash sales", money(drawer.sales))]
   for voucher in vouchers {
-    if voucher.is_finished() and voucher.names(at) { slip += voucher_lines(voucher, at) }
+    if voucher.is_finished() and voucher.names(drawer.number) {
+      slip += voucher_lines(voucher, drawer.number)
+    }
   }
 
   slip += [
@@ -70,14 +72,10 @@ fn drawer_slip(plan: Plan, vouchers: [Voucher], at: Size, caption: Str) -> Slip 
 
 // A voucher as it is on this drawer's slip. The details have their own lines, so that all of them
 // fit.
-fn voucher_lines(voucher: Voucher, at: Size) -> Slip {
-  var lines: Slip = [line(voucher.kind.label, signed_money(voucher.brought_to(at)))]
+fn voucher_lines(voucher: Voucher, number: DrawerNumber) -> Slip {
+  var lines: Slip = [line(voucher.kind.label, signed_money(voucher.brought_to(number)))]
   if voucher.to is some(to) {
-    other = if at == to {
-      "from {drawer_name(voucher.drawer + 1)}"
-    } else {
-      "to {drawer_name(to + 1)}"
-    }
+    other = if number == to { "from {drawer_name(voucher.drawer)}" } else { "to {drawer_name(to)}" }
 
     lines.push("  {other}")
   }

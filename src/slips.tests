@@ -125,7 +125,7 @@ test "an unfinished voucher is on no slip" {
 test "the largest vouchers and the longest notes fit on the paper" {
   note = "ñ".repeat(30)
   paper = bakery_slips([
-    Voucher { kind: :passed, to: 1, amount: 999_999.50, note },
+    Voucher { kind: :passed, to: 2, amount: 999_999.50, note },
     Voucher { kind: :to_safe, bills: 9_999, bill: :bill_1000, note },
   ])
   expect paper.all(slip => slip.all(text => text.char_count() <= 32))
@@ -166,13 +166,16 @@ test "cashiers who follow only the slips account for every piece" (seed: u32, ro
   var deposit = Cash {}, order = Cash {}
   for at, drawer in drawers {
     slip = paper[at]
+    expect slip[0] == "DRAWER {drawer.number}"
+
     var own = drawer.counted, received = Cash {}
     for other in 0..drawers.size {
-      given = listed(slip, "Give to Drawer {other + 1}", rolls)
-      got = listed(slip, "Get from Drawer {other + 1}", rolls)
-      expect given == listed(paper[other], "Get from Drawer {at + 1}", rolls)
+      given = listed(slip, "Give to Drawer {drawers[other].number}", rolls)
+      got = listed(slip, "Get from Drawer {drawers[other].number}", rolls)
+      expect given == listed(paper[other], "Get from Drawer {drawer.number}", rolls)
       expect given.value() == got.value() and own.contains(given)
-      expect given.is_empty() != slip.any(text => text.starts_with("Give to Drawer {other + 1} "))
+      expect given.is_empty()
+        != slip.any(text => text.starts_with("Give to Drawer {drawers[other].number} "))
       (own, received) = (own.minus(given), received.plus(got))
     }
 
@@ -200,12 +203,13 @@ fn amount_on(text: Str) -> Pesos {
 test "with any vouchers, each slip adds up, and the bank gets every bill" (seed: u32) {
   var rng = random.new(seed)
   drawers = uneven_drawers(edit rng)
-  vouchers = List.filled_by(rng.between(1, 12), _ => any_voucher(edit rng, drawers.size))
+  numbers = drawers.map(drawer => drawer.number)
+  vouchers = List.filled_by(rng.between(1, 12), _ => any_voucher(edit rng, numbers))
   plan = propose(drawers, usual_purchases, RollSizes {})
   (paper, without) = (slips(plan, vouchers, ""), slips(plan, [], ""))
 
   // A plain model of what each drawer should hold, and of the deposit.
-  var owed = drawers.map(drawer => drawer.opening + drawer.sales)
+  var owed = Map.of(drawers, drawer => (drawer.number, drawer.opening + drawer.sales))
   var deposit = listed(without[drawers.size], "Deposit", plan.rolls), safe = Pesos(0)
   for voucher in vouchers {
     var amount: Pesos = voucher.amount else 0
@@ -220,13 +224,14 @@ test "with any vouchers, each slip adds up, and the bank gets every bill" (seed:
   }
 
   for at, drawer in drawers {
-    slip = paper[at]
+    (slip, number) = (paper[at], drawer.number)
     counted = slip.find_where(text => text.starts_with("Counted")) else panic("it has the count")
     amounts =
       slip[3..counted].filter(text => not text.starts_with(" ")).map(text => amount_on(text))
-    expect amounts.size == 2 + vouchers.count(voucher => voucher.drawer == at or voucher.to == at)
-    expect amounts.sum() == owed[at]
-    expect amount_on(slip[counted + 1]) == owed[at] - drawer.counted.value()
+    expect amounts.size
+      == 2 + vouchers.count(voucher => voucher.drawer == number or voucher.to == number)
+    expect amounts.sum() == owed[number]
+    expect amount_on(slip[counted + 1]) == owed[number] - drawer.counted.value()
     expect slip[counted + 2..] == without[at][7..]
   }
 

@@ -268,9 +268,9 @@ fn book_with_vouchers() -> Book {
   book.close(closing_time())
   book.entries = bakery_book().entries
   book.close(closing_time())
-  add_vouchers(edit book, [Voucher { drawer: 1, note: "waiting" }])
+  add_vouchers(edit book, [Voucher { drawer: 2, note: "waiting" }])
   book.reopen()
-  add_vouchers(edit book, [Voucher { kind: :to_safe, drawer: 1, bills: 7 }])
+  add_vouchers(edit book, [Voucher { kind: :to_safe, drawer: 2, bills: 7 }])
   book
 }
 
@@ -283,6 +283,38 @@ test "vouchers come back as they were saved, finished or not" {
 test "an earlier version's records have no vouchers" {
   book = unswapped_book()
   expect book.vouchers.is_empty() and book.closings[0].vouchers.is_empty()
+}
+
+// The version before drawers had numbers named them by position, from 0.
+const vouchers_by_position = """
+  \{"entries":[\{},\{},\{"opening":3.00}],
+  "vouchers":[\{"kind":"to_safe","drawer":1,"bills":4,"bill":"bill_20","note":""}],
+  "closings":[\{"time":"2027-01-08T21:40:00","plan":\{
+    "settlement":\{
+      "drawers":[
+        \{"opening":0.00,"sales":10.00,"sales_tomorrow":0.00,"counted":\{}},
+        \{"opening":0.00,"sales":20.00,"sales_tomorrow":0.00,"counted":\{}}],
+      "swaps":[],"banked":[\{},\{}]},
+    "needs":[\{},\{}],"ordered":[\{},\{}],"rolls":\{}},
+    "vouchers":[\{"kind":"passed","drawer":1,"to":0,"amount":5.00,"note":"monedas"}]}],
+  "reopenings":[\{"purchases":[\{"price":12.00,"paid":50.00,"customers":1}],"rolls":\{},
+    "waiting":[\{"kind":"put_in","drawer":2,"amount":7.00,"note":"hoy"}]}]}
+  """
+
+test "an earlier version's vouchers stay with their drawers, closed, on the page or waiting" {
+  io.make_folders("till")
+  io.save("till/book.json", vouchers_by_position)
+  book = load("till")
+  expect book.entries == [Entry { number: 1 }, Entry { number: 2 }, Entry { number: 3, opening: 3 }]
+  expect book.vouchers == [Voucher { kind: :to_safe, drawer: 2, bills: 4, bill: :bill_20 }]
+  expect book.reopenings[0].waiting
+    == [Voucher { kind: :put_in, drawer: 3, amount: 7, note: "hoy" }]
+  expect book.closings[0].vouchers
+    == [Voucher { kind: :passed, drawer: 2, to: 1, amount: 5, note: "monedas" }]
+  expect book.closings[0].shortage(1) == 15 and book.closings[0].shortage(2) == 15
+
+  save("till", book)
+  expect load("till") == book
 }
 
 fn forge_voucher(honest: Str, forged: Str) {
@@ -299,7 +331,7 @@ test "a saved voucher that couldn't have been entered is refused" {
     ("185.50", "0"),
     (`"bills":4`, `"bills":10000`),
     ("bill_50", "coin_20"),
-    (`"to":1`, `"to":0`),
+    (`"to":2`, `"to":1`),
     (`"passed"`, `"paid_out"`),
     ("cambio", `a\fb`),
   )
@@ -309,9 +341,9 @@ test "a saved voucher that couldn't have been entered is refused" {
 
 test "a saved voucher for a drawer that isn't there is refused" {
   (honest, forged) = each(
-    (`"to":1`, `"to":2`),
-    (`"drawer":1,"bills":7`, `"drawer":2,"bills":7`),
-    (`"drawer":1,"note":"waiting"`, `"drawer":2,"note":"waiting"`),
+    (`"to":2`, `"to":3`),
+    (`"drawer":2,"bills":7`, `"drawer":3,"bills":7`),
+    (`"drawer":2,"note":"waiting"`, `"drawer":3,"note":"waiting"`),
   )
   forge_voucher(honest, forged)
   expect load("till") fails BadVoucher {}
@@ -332,7 +364,7 @@ test "every voucher stays with its own day, whatever is done after it" (chores: 
   // The model has a list of vouchers for each day, and `today` is the one on the table.
   var days = List.filled(chores.size + 1, List<Voucher>()), today = 0
   for chore in chores {
-    voucher = any_voucher(edit rng, 2)
+    voucher = any_voucher(edit rng, [1, 2])
     at = rng.below(max(days[today].size, 1))
     match chore {
       :add => {

@@ -103,7 +103,7 @@ fn remove_voucher_dialog(edit app: App, at: Size) {
   }
 
   ui.dialog("remove", "Remove voucher {at + 1}?", () => {
-    ui.label("{drawer_name(voucher.drawer + 1)}: {voucher.kind.label}, {amount}")
+    ui.label("{drawer_name(voucher.drawer)}: {voucher.kind.label}, {amount}")
     if not voucher.note.is_blank() { ui.label(voucher.note) }
     if is_confirmed(edit app) { app.remove_voucher(at) }
   })

@@ -1,6 +1,8 @@
 // Cash that leaves or enters a drawer during the day, other than by a sale.
+import json { Json }
 import unicode
 import ./cash { Cash, Denomination, Pesos }
+import ./drawer { DrawerNumber, are_in_order }
 
 part proofs/voucher
 
@@ -24,13 +26,12 @@ fn is_note(text: Str) -> Bool {
     and not text.chars.any(char => char.is_unsafe_to_print())
 }
 
-// A drawer is named by its position. A part is none until it's entered, or if this kind of voucher
-// doesn't have it.
+// A part is none until it's entered, or if this kind of voucher doesn't have it.
 pub data Voucher {
   kind: Kind = :paid_out,
-  drawer: Size = 0,
+  drawer: DrawerNumber = 1,
   // The drawer that cash is passed to.
-  to: Size? = none,
+  to: DrawerNumber? = none,
   amount: Amount? = none,
   // How many bills go to the safe, and which.
   bills: BillCount? = none,
@@ -40,6 +41,37 @@ pub data Voucher {
   where to != drawer
     and (to is none or kind == :passed)
     and if kind == :to_safe { amount is none } else { bills is none and bill is none }
+
+pub Voucher is Json {
+  version = 2
+  fn upgrade(take old: VoucherV1) -> Voucher {
+    Voucher {
+      kind: old.kind,
+      drawer: old.drawer + 1,
+      to: old.to.map(to => to + 1),
+      amount: old.amount,
+      bills: old.bills,
+      bill: old.bill,
+      note: old.note,
+    }
+  }
+}
+
+// The first version named a drawer by its position, which was one less than its number.
+data VoucherV1 {
+  kind: Kind = :paid_out,
+  drawer: Size = 0,
+  to: Size? = none,
+  amount: Amount? = none,
+  bills: BillCount? = none,
+  bill: Bill? = none,
+  note: Note = "",
+}
+  where to != drawer
+    and (to is none or kind == :passed)
+    and if kind == :to_safe { amount is none } else { bills is none and bill is none }
+
+pub VoucherV1 is Json
 
 // Keeps the parts that the other kind has too.
 pub fn Voucher.with_kind(self, kind: Kind) -> Voucher {
@@ -91,11 +123,11 @@ pub fn Voucher.is_finished(self) -> Bool {
   @missing() is none
 }
 
-pub fn Voucher.names(self, drawer: Size) -> Bool { @drawer == drawer or @to == drawer }
+pub fn Voucher.names(self, drawer: DrawerNumber) -> Bool { @drawer == drawer or @to == drawer }
 
-// Whether it names only drawers that a shop with this many has.
-pub fn Voucher.fits(self, drawers: Size) -> Bool {
-  @drawer < drawers and not (@to is some(to) and to >= drawers)
+// Whether it names only drawers that are among these.
+pub fn Voucher.fits(self, drawers: [DrawerNumber]) -> Bool {
+  drawers.has(@drawer) and not (@to is some(to) and not drawers.has(to))
 }
 
 // The bills that it takes to the safe.
@@ -110,7 +142,7 @@ pub fn Voucher.sealed(self) -> Cash {
 
 // What it brings into a drawer, which is negative if it takes cash out. An unfinished one moves
 // nothing.
-pub fn Voucher.brought_to(self, drawer: Size) -> Pesos {
+pub fn Voucher.brought_to(self, drawer: DrawerNumber) -> Pesos {
   claim result.units == @centavos_to(drawer)
   claim if not @names(drawer) { result == 0 }
 
@@ -132,7 +164,7 @@ spec fn Voucher.centavos_to(self, drawer: Int) -> Int {
 }
 
 // What the vouchers bring into a drawer, less what they take out of it.
-pub fn net(vouchers: [Voucher], drawer: Size) -> Pesos {
+pub fn net(vouchers: [Voucher], drawer: DrawerNumber) -> Pesos {
   claim result.units == net_centavos(vouchers, drawer)
 
   vouchers.sum(voucher => voucher.brought_to(drawer))

@@ -107,13 +107,14 @@ note = "ñ" * 30
 largest = [
     {"kind": "paid_out", "amount": 999999.5},
     {"kind": "put_in", "amount": 999999.5},
-    {"kind": "passed", "to": 19, "amount": 999999.5},
+    {"kind": "passed", "to": 20, "amount": 999999.5},
     {"kind": "to_safe", "bills": 9999, "bill": "bill_1000"},
 ]
-vouchers = [{**largest[at % 4], "drawer": at % 19, "note": note} for at in range(1000)]
+largest = [{"stet_version": 2, **voucher, "note": note} for voucher in largest]
+vouchers = [{**largest[at % 4], "drawer": at % 19 + 1} for at in range(1000)]
 write_book("vouchers", {"entries": [{"sales": 0}] * 20, "vouchers": vouchers})
 book = type_keys("vouchers", f"\ta4\r20\r9999\r1000\r{note}\r" + "\t" * 8 + "cy")
-assert book["closings"][0]["vouchers"] == vouchers + [{**vouchers[3], "drawer": 19}]
+assert book["closings"][0]["vouchers"] == vouchers + [{**vouchers[3], "drawer": 20}]
 with open("paper.txt", encoding="utf-8") as file:
     paper = file.read()
 assert paper.count(note) == 1251 and f"From the safe  ${251 * 9_999_000:,}.00" in paper
@@ -124,7 +125,7 @@ assert [line for line in paper.splitlines() if len(line) > 32] == [
 ]
 
 # Ten years of days with ten vouchers each. The last is corrected while today's voucher waits.
-daily = [{**largest[0], "drawer": at % 3, "note": note} for at in range(10)]
+daily = [{**largest[0], "drawer": at % 3 + 1} for at in range(10)]
 write_book("busy", {"entries": [{"sales": 0}] * 3, "vouchers": daily})
 book = type_keys("busy", "cy")
 book["closings"] *= 3650

@@ -12,14 +12,15 @@ spec fn Voucher.from_outside(self) -> Int {
   }
 }
 
-// What the vouchers add to the shortages of the first `drawers` drawers together.
-spec fn total_net(vouchers: [Voucher], drawers: Int) -> Int {
-  range_list(0, drawers).sum(drawer => net_centavos(vouchers, drawer))
+// What the vouchers add to the shortages of these drawers together.
+spec fn total_net(vouchers: [Voucher], drawers: [DrawerNumber]) -> Int {
+  drawers.sum(drawer => net_centavos(vouchers, drawer))
 }
 
 // Over all of the drawers, each voucher counts exactly once. So passing cash between them never
 // changes what the shop as a whole is short or over.
-pub proof fn each_counts_once(vouchers: [Voucher], drawers: Size) {
+pub proof fn each_counts_once(vouchers: [Voucher], drawers: [DrawerNumber]) {
+  require are_in_order(drawers)
   require every voucher in vouchers { voucher.fits(drawers) }
   claim total_net(vouchers, drawers) == vouchers.sum(voucher => voucher.from_outside())
 
@@ -29,11 +30,12 @@ pub proof fn each_counts_once(vouchers: [Voucher], drawers: Size) {
   one_more_voucher(earlier, last, drawers)
 }
 
-proof fn one_more_voucher(earlier: [Voucher], last: Voucher, drawers: Size) {
+proof fn one_more_voucher(earlier: [Voucher], last: Voucher, drawers: [DrawerNumber]) {
+  require are_in_order(drawers)
   claim total_net(earlier + [last], drawers)
     == total_net(earlier, drawers)
-      + (if last.drawer < drawers { last.centavos_to(last.drawer) } else { 0 })
-      + (if last.to is some(to) and to < drawers { last.centavos_to(to) } else { 0 })
+      + (if drawers.has(last.drawer) { last.centavos_to(last.drawer) } else { 0 })
+      + (if last.to is some(to) and drawers.has(to) { last.centavos_to(to) } else { 0 })
 
-  if drawers > 0 { one_more_voucher(earlier, last, drawers - 1) }
+  if drawers.size > 0 { one_more_voucher(earlier, last, drawers[..drawers.size - 1]) }
 }
