@@ -186,15 +186,23 @@ pub fn App.next_field(edit self) {
 pub fn App.add_drawer(edit self) {
   proved require not @is_typing()
 
-  @book.add_drawer()
+  column = @book.add_drawer()
   @note_change()
-  @cursor = Cursor { column: @book.entries.size - 1 }
+  @cursor = Cursor { column }
 }
 
 pub fn App.remove_drawer(edit self) {
   proved require not @is_typing()
 
-  @book.remove_last_drawer() catch refusal { return @warn(refusal.message) }
+  at = @cursor.column
+  if at >= @book.entries.size {
+    return @warn("Move to a drawer's column to remove that drawer.")
+  }
+
+  @book.remove_drawer(at) catch refusal { return @warn(refusal.message()) }
+
+  // The next drawer has taken its place. If there's none, the cursor mustn't end up under "All".
+  @cursor.column = min(at, @book.entries.size - 1)
   @note_change()
 }
 

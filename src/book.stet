@@ -2,7 +2,7 @@
 import json { Json }
 import zone { LocalTime }
 import ./cash { Cash, Denomination, Pesos }
-import ./drawer { Counted, Drawer, DrawerNumber, Opening, Sales, are_in_order }
+import ./drawer { Counted, Drawer, DrawerNumber, Opening, Sales, are_in_order, drawer_name }
 import ./plan { Plan, is_planned_for, moves_alike, propose }
 import ./replay { Purchase, Purchases, change_needed, usual_purchases }
 import ./reserve { RollSizes }
@@ -36,14 +36,25 @@ pub data Reopening { purchases: Purchases, rolls: RollSizes, waiting: List<Vouch
 
 pub table Refusal  | message: Str {
   sales_missing    | "Enter every drawer's cash sales first, even if they were 0."
-  only_drawer      | "There has to be at least one drawer."
-  drawer_in_use    | "Clear the last drawer's column before you remove it."
-  drawer_named     | "A voucher names the last drawer. Change or remove that voucher first."
-  drawer_awaited   | "A later day's voucher names the last drawer, so it can't be removed."
   only_purchase    | "There has to be at least one purchase."
   nothing_closed   | "No day has been closed yet."
   next_day_started | "Clear today's counts and sales before you reopen the last day."
   opening_changed  | "First put the drawers and \"Opened with\" back as the last day's slips have them."
+}
+
+pub type Obstacle = only_drawer | in_use | named | awaited
+
+// This drawer can't be removed, for this reason.
+pub data Unremovable { number: DrawerNumber, obstacle: Obstacle }
+
+pub fn Unremovable.message(self) -> Text {
+  name = drawer_name(@number)
+  match @obstacle {
+    :only_drawer => "{name} can't be removed. There has to be at least one drawer."
+    :in_use => "Clear {name}'s column before you remove it."
+    :named => "A voucher names {name}. Change or remove that voucher first."
+    :awaited => "A later day's voucher names {name}, so it can't be removed."
+  }
 }
 
 // The voucher at this position lacks this part.
@@ -305,19 +316,32 @@ pub fn Book.reopen(edit self) {
   @reopenings.insert(0, Frozen.of(Reopening { purchases: @purchases, rolls: @rolls, waiting }))
 }
 
-pub fn Book.add_drawer(edit self) { @entries.push(Entry { number: @entries.size + 1 }) }
+// Adds the lowest number that isn't on the table, and returns its position.
+pub fn Book.add_drawer(edit self) -> Size {
+  var at = 0
+  while at < @entries.size and @entries[at].number == at + 1 { at += 1 }
+  @entries.insert(at, Entry { number: at + 1 })
+  at
+}
 
-// Only the last drawer can go, since otherwise the next would inherit its shortages.
-pub fn Book.remove_last_drawer(edit self) {
-  if @entries.size == 1 { fail Refusal.only_drawer }
-  last = @entries.size - 1
-  if @vouchers.any(voucher => voucher.names(last + 1)) { fail Refusal.drawer_named }
-  if @reopenings.any(reopening => reopening.waiting.any(voucher => voucher.names(last + 1))) {
-    fail Refusal.drawer_awaited
+// Removes the drawer at this position. The others keep their numbers.
+pub fn Book.remove_drawer(edit self, at: Size) {
+  if @obstacle_to_removing(at) is some(obstacle) {
+    fail Unremovable { number: @entries[at].number, obstacle }
   }
 
-  if @entries[last] != Entry { number: last + 1 } { fail Refusal.drawer_in_use }
-  _ = @entries.pop()
+  _ = @entries.remove(at)
+}
+
+fn Book.obstacle_to_removing(self, at: Size) -> Obstacle? {
+  number = @entries[at].number
+  if @entries.size == 1 { return :only_drawer }
+  if @vouchers.any(voucher => voucher.names(number)) { return :named }
+  if @reopenings.any(reopening => reopening.waiting.any(voucher => voucher.names(number))) {
+    return :awaited
+  }
+
+  if @entries[at] != Entry { number } { :in_use } else { none }
 }
 
 pub fn Book.add_voucher(edit self) {

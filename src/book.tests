@@ -30,7 +30,7 @@ test "a shortage isn't counted again the next day" {
 
 test "a day can't be closed while a drawer's sales are missing" {
   var book = evening_book()
-  book.add_drawer()
+  _ = book.add_drawer()
   expect book.close(closing_time()) fails :sales_missing
   expect book.closings.is_empty() and book.entries[..2] == evening_book().entries
 }
@@ -86,14 +86,29 @@ test "after a reopening, tomorrow's sales are the amounts that the day was plann
   expect book.entries.map(entry => entry.sales_tomorrow) == [120, 120]
 }
 
-test "only an empty last drawer can be removed, and one always stays" {
+test "only a drawer with a clear column can be removed, and one always stays" {
   var book = Book.new()
-  book.entries[1].opening = 1
-  expect book.remove_last_drawer() fails :drawer_in_use
+  (at, number, other) = each((0, 1, 2), (1, 2, 1))
+  book.entries[at] = each(
+    Entry { number, opening: 1 },
+    Entry { number, sales: 0 },
+    Entry { number, sales_tomorrow: 0 },
+    Entry { number, counted: Cash.of([(1, :coin_50c)]) },
+  )
+  expect book.remove_drawer(at) fails Unremovable { number, obstacle: :in_use }
 
-  book.entries[1].opening = 0
-  book.remove_last_drawer()
-  expect book.remove_last_drawer() fails :only_drawer
+  book.entries[at] = Entry { number }
+  book.remove_drawer(at)
+  expect book.entries == [Entry { number: other }]
+  expect book.remove_drawer(0) fails Unremovable { number: other, obstacle: :only_drawer }
+}
+
+test "a drawer is added with the lowest number that's free, in its place" {
+  var book = Book.new()
+  book.entries = [2, 3, 5].map(number => Entry { number, opening: 9 })
+  expect List.filled_by(3, _ => book.add_drawer()) == [0, 3, 5]
+  expect book.numbers() == [1, 2, 3, 4, 5, 6]
+  expect book.entries.map(entry => entry.opening) == [0, 9, 9, 0, 9, 0]
 }
 
 test "correcting sales and opening cash changes the results, and moves nothing" (seed: u32) {
@@ -227,14 +242,14 @@ test "a drawer stays while a voucher names it, on the page or waiting" {
   for edit entry in book.entries { entry.sales = 0 }
   book.close(closing_time())
   add_vouchers(edit book, [each(Voucher { drawer: 2 }, Voucher { kind: :passed, to: 2 })])
-  expect book.remove_last_drawer() fails :drawer_named
+  expect book.remove_drawer(1) fails Unremovable { number: 2, obstacle: :named }
 
   book.reopen()
   book.entries[1] = Entry { number: 2 }
-  expect book.remove_last_drawer() fails :drawer_awaited
+  expect book.remove_drawer(1) fails Unremovable { number: 2, obstacle: :awaited }
 
   book.entries[1].sales = 0
   book.close(closing_time())
   book.replace_voucher(0, Voucher { drawer: 1 })
-  book.remove_last_drawer()
+  book.remove_drawer(1)
 }

@@ -512,8 +512,8 @@ test "what a voucher can't hold is refused, and isn't stored" {
 test "a drawer can be removed only once no voucher names it" {
   scenarios.run(main, autostart: false, () => {
     till = start()
-    see(till, "\ta3\r\r2\r50\r\r{back_tab}x", ["Drawer 2", "A voucher names the last drawer"])
-    see(till, "\txy{back_tab}x", ["Drawer 1 All"])
+    see(till, "\ta3\r\r2\r50\r\r{back_tab}{right}x", ["Drawer 2", "A voucher names Drawer 2"])
+    see(till, "\txy{back_tab}{right}x", ["Drawer 1 All"])
   })
 }
 

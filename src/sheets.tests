@@ -187,7 +187,7 @@ test "an order that's kept from before the roll sizes changed is shown with both
 test "the history keeps each shortage under its own drawer, apart from any surplus" {
   var book = evening_book()
   book.close(closing_time())
-  book.add_drawer()
+  _ = book.add_drawer()
   for edit entry in book.entries { entry.sales = 0 }
   book.entries[0].counted = Cash.of([(5, :bill_50)])
   book.close(closing_time())

@@ -135,7 +135,7 @@ fn letter_keys(edit app: App) {
   match app.tab {
     :count => {
       if ui.is_pressed(:char('a'), help: "add drawer") { app.add_drawer() }
-      if ui.is_pressed(:char('x'), help: "remove last") { app.remove_drawer() }
+      if ui.is_pressed(:char('x'), help: "remove drawer") { app.remove_drawer() }
     }
     :vouchers => {
       if ui.is_pressed(:char('a'), help: "add") { app.add_voucher() }

@@ -68,7 +68,27 @@ test "drawers are added and removed, and the table scrolls to the new one" {
   screen = after_typing("aaaaaa")
   expect screen.text.contains("Drawer 8") and screen.text.contains("◂")
   expect after_typing("aaxx").app.book == Book.new()
-  expect after_typing("a5\rx").text.contains("Clear the last drawer's column")
+  expect after_typing("a5\rx").text.contains("Clear Drawer 3's column")
+}
+
+test "x removes the cursor's drawer, and the cursor goes to the next, or else the one before" {
+  (column, numbers, after) = each((0, [2, 3], 0), (1, [1, 3], 1), (2, [1, 2], 1))
+  row = each(0, 13, 17)
+  screen = after_typing("a\t{back_tab}" + down.repeat(row) + right.repeat(column) + "x")
+  expect screen.app.book.numbers() == numbers and screen.app.cursor == Cursor { row, column: after }
+  expect bottom_line(screen)
+    == "tab next page  a add drawer  x remove drawer  c close the day  q quit"
+}
+
+test "x under All removes nothing, even if there's just one drawer" {
+  way = each("", "x") + right.repeat(2)
+  screen = after_typing(way + "x")
+  expect screen.app.book == after_typing(way).app.book and screen.text.contains("Move to a drawer")
+}
+
+test "the cursor goes to a drawer that's added before the others" {
+  expect after_typing("x{down}a5\r").app.book.entries
+    == [Entry { number: 1, opening: 5 }, Entry { number: 2 }]
 }
 
 test "Tab and Shift-Tab turn the pages, and keep a number that was being typed" {
@@ -246,7 +266,7 @@ test "a letter in a count is refused, and doesn't remove or add a drawer" {
   expect refused.text.contains("Type just one number") and refused.text.contains("{number}_")
   expect refused.app.book == Book.new()
   expect after_typing(keys + escape).app.book == Book.new()
-  expect after_typing(keys + escape + "x").app.book.entries == [Entry { number: 1 }]
+  expect after_typing(keys + escape + "x").app.book.entries == [Entry { number: 2 }]
 }
 
 test "a letter in a price is refused, and doesn't remove the purchase" {
@@ -290,7 +310,14 @@ test "the letter commands come back once a number is accepted or taken back" {
   ending = each("\r", down, "\t{back_tab}", escape, delete, "\x7f", "\x08")
   keys = each("", down.repeat(13)) + "2" + ending
   expect bottom_line(after_typing(keys)) == bottom_line(after_typing(""))
-  expect after_typing(keys + "x").app.book.entries.size == 1
+  expect after_typing(keys + "a").app.book.entries.size == 3
+
+  removal = after_typing(keys + "x")
+  if after_typing(keys).app.book.entries[0].opening == 2 {
+    expect removal.text.contains("Clear Drawer 1's column")
+  } else {
+    expect removal.app.book.numbers() == [2]
+  }
 }
 
 test "pasted text is ignored" {
