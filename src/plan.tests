@@ -135,6 +135,15 @@ test "on an ordinary day, no $10 coins are ordered while a drawer has them to sp
   expect plain_swap_left(plan) is none
 }
 
+test "a plan doesn't depend on the drawers' numbers" (seed: u32) {
+  var rng = random.new(seed)
+  drawers = uneven_drawers(edit rng)
+  without_gaps = List.filled_by(drawers.size, at => Drawer { ..drawers[at], number: at + 1 })
+  plan = propose(without_gaps, usual_purchases, RollSizes {})
+  expect propose(drawers, usual_purchases, RollSizes {})
+    == Plan { ..plan, settlement: plan.settlement.with_drawers(drawers) }
+}
+
 // Tries every plain swap on a finished plan, and describes one that would save a roll.
 fn plain_swap_left(plan: Plan) -> Text? {
   for buyer in 0..plan.needs.size {

@@ -1,8 +1,9 @@
 import random
 import system { FakeDisk }
 import zone { LocalTime }
-import ./book { Entry }
-import ./cash { Cash, Denomination }
+import ./book { Entry, Unremovable }
+import ./cash { Cash, Denomination, Pesos }
+import ./drawer { Sales }
 import ./plan { propose }
 import ./replay { Purchase }
 import ./samples {
@@ -398,5 +399,57 @@ test "every voucher stays with its own day, whatever is done after it" (chores: 
     expect book.closings.map(closing => closing.vouchers) + [book.vouchers] == days[..=today]
     expect book.reopenings.map(reopening => reopening.waiting)
       == days[today + 1..=today + book.reopened.size]
+  }
+}
+
+type Errand = add | remove(u8) | close | reopen | restart
+type Errands = List<Errand> where it.size <= 40
+
+test "every drawer keeps its number and its results, whatever is done after it" (errands: Errands) {
+  io.make_folders("till")
+
+  // The model has the numbers on Count, and those of each closed day. A drawer's sales are its
+  // number, and it's short by just that.
+  var book = Book.new(), today: List<Int> = [1, 2], days = List<List<Int>>()
+  for errand in errands {
+    match errand {
+      :add => {
+        var number = 1
+        while today.has(number) { number += 1 }
+        today = (today + [number]).sorted()
+        expect today[book.add_drawer()] == number
+      }
+      :remove(column) => if today.size == 1 {
+        expect book.remove_drawer(0) fails Unremovable { obstacle: :only_drawer, .. }
+      } else {
+        book.remove_drawer(column % today.size)
+        _ = today.remove(column % today.size)
+      }
+      :close => {
+        for edit entry in book.entries {
+          (entry.sales, entry.sales_tomorrow) = (Sales(Pesos(entry.number)), 0)
+        }
+
+        book.close(closing_time())
+        days.push(today)
+      }
+      :reopen => if days.last() == today {
+        book.reopen()
+        _ = days.pop()
+        for edit entry in book.entries { (entry.sales, entry.sales_tomorrow) = (none, none) }
+      } else if not days.is_empty() {
+        expect book.reopen() fails :opening_changed
+      }
+      :restart => {
+        save("till", book)
+        book = load("till")
+      }
+    }
+
+    expect book.entries == today.map(number => Entry { number })
+    for number in 1..=errands.size + 2 {
+      expect book.closings.map(closing => closing.shortage(number))
+        == days.map(day => if day.has(number) { some(Pesos(number)) } else { none })
+    }
   }
 }
