@@ -134,3 +134,21 @@ write_book("busy", book)
 corrected = type_keys("busy", "\x1b[Zry\txycy\t\x1b[6~")
 assert corrected["closings"][:-1] == book["closings"][:-1] and corrected["vouchers"] == daily[:1]
 assert corrected["closings"][-1]["vouchers"] == daily[1:]
+
+# A thousand drawers. All but the last are removed from the front, and then ten are added again.
+write_book("many", {"entries": [{}] * 1000})
+book = type_keys("many", "x" * 1000 + "a" * 10)
+assert [entry["number"] for entry in book["entries"]] == [*range(1, 11), 1000]
+
+# Ten years from the version that had no numbers, and then a day without Drawer 2.
+day = corrected["closings"][0]
+moves = day["plan"]["settlement"]
+del moves["stet_version"]
+for drawer in moves["drawers"]:
+    del drawer["number"]
+day["vouchers"] = [{"drawer": at % 3, "amount": 999999.5, "note": note} for at in range(10)]
+write_book("older", {"entries": [{"sales": 0}, {}, {"sales": 0}], "closings": [day] * 3650})
+closings = type_keys("older", "\x1b[Cxcy\t\x1b[6~")["closings"]
+numbers = [[drawer["number"] for drawer in day["plan"]["settlement"]["drawers"]] for day in closings]
+assert numbers == [[1, 2, 3]] * 3650 + [[1, 3]]
+assert all(day["vouchers"] == daily for day in closings[:-1])
