@@ -1,6 +1,6 @@
 // The state of the interface, and what the manager can do to it. There are no ports here.
 import zone { LocalTime }
-import ./book { Book, Refusal, Unfinished, keeps_dates }
+import ./book { Book, Refusal, Unfinished, is_clear, keeps_dates, same_drawers }
 import ./field { enter }
 import ./plan { Plan }
 import ./sheet { Cursor, Sheet }
@@ -79,6 +79,16 @@ pub type App {
   // No voucher is left naming a drawer that its day doesn't have.
   claim every method {
     if (old @book).vouchers_fit() { @book.vouchers_fit() }
+  }
+  // Drawers come and go only when the manager asks.
+  claim every method except [add_drawer, remove_drawer] {
+    same_drawers(old @book.entries, @book.entries)
+  }
+  // No drawer goes with anything entered in its column.
+  claim every method {
+    every entry in old @book.entries {
+      is_clear(entry) or any kept in @book.entries { kept.number == entry.number }
+    }
   }
   // No change to the book is left out of the next save.
   claim every method except [note_saved] {
@@ -193,6 +203,11 @@ pub fn App.add_drawer(edit self) {
 
 pub fn App.remove_drawer(edit self) {
   proved require not @is_typing()
+
+  // No drawer goes but the cursor's.
+  claim @book.entries == old @book.entries
+    or @book.entries
+      == (old @book.entries)[..old @cursor.column] + (old @book.entries)[old @cursor.column + 1..]
 
   at = @cursor.column
   if at >= @book.entries.size {

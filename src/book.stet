@@ -101,6 +101,13 @@ pub spec fn keeps_dates(before: [Frozen<Closing>], after: [Frozen<Closing>]) -> 
   before.size <= after.size and every at, day in before { after[at].time == day.time }
 }
 
+pub spec fn same_drawers(before: [Entry], after: [Entry]) -> Bool {
+  before.size == after.size and every at, entry in before { after[at].number == entry.number }
+}
+
+// Whether nothing at all is entered in this drawer's column.
+pub spec fn is_clear(entry: Entry) -> Bool { entry.opening == 0 and is_unstarted(entry) }
+
 // The vouchers of the day at this position, whether it's closed, on the table or still to come.
 pub spec fn Book.vouchers_on(self, day: Int) -> [Voucher] {
   if 0 <= day < @closings.size { return @closings[day].vouchers }
@@ -220,8 +227,10 @@ pub fn Book.close(edit self, now: LocalTime) {
     == ((old @entries).any(entry => entry.sales is none)
       or (old @vouchers).any(voucher => not voucher.is_finished()))
   claim every day: Int { @vouchers_on(day) == (old self).vouchers_on(day) }
+  claim if (old self).vouchers_fit() { @vouchers_fit() }
   claim if fails { self == old self }
   claim @purchases == old @purchases and @rolls == old @rolls
+  claim same_drawers(old @entries, @entries)
   claim if succeeds {
     @closings.size == (old @closings).size + 1
       and records(@closings[@closings.size - 1].plan, old @entries)
@@ -255,6 +264,7 @@ pub fn Book.close(edit self, now: LocalTime) {
     Entry { number: plan.number(at), opening: plan.opening(at).value() }
   })
 
+  prove @numbers() == (old self).numbers() and @numbers() == plan.settlement.numbers()
   time = if @reopened.is_empty() { now } else { @reopened.remove(0).time }
   @closings.push(Frozen.of(Closing { time, plan, vouchers: @vouchers }))
   @vouchers = if @reopenings.is_empty() { [] } else { @reopenings.remove(0).waiting }
@@ -285,6 +295,7 @@ pub fn Book.reopen(edit self) {
       and follows(old @entries, (old @closings)[(old @closings).size - 1].plan))
   claim if fails { self == old self }
   claim @purchases == old @purchases and @rolls == old @rolls
+  claim same_drawers(old @entries, @entries)
   claim if succeeds { records((old @closings)[@closings.size].plan, @entries) }
   claim @closings + @reopened == old @closings + old @reopened
   claim every day: Int { @vouchers_on(day) == (old self).vouchers_on(day) }
@@ -318,6 +329,13 @@ pub fn Book.reopen(edit self) {
 
 // Adds the lowest number that isn't on the table, and returns its position.
 pub fn Book.add_drawer(edit self) -> Size {
+  claim never panics
+  claim identical(self, Book { ..old self, entries: @entries })
+  claim @entries == (old @entries)[..result] + [@entries[result]] + (old @entries)[result..]
+  claim is_clear(@entries[result])
+  claim every entry in old @entries { entry.number != @entries[result].number }
+  claim every lower in 1..@entries[result].number { (old @entries)[lower - 1].number == lower }
+
   var at = 0
   while at < @entries.size and @entries[at].number == at + 1 { at += 1 }
   @entries.insert(at, Entry { number: at + 1 })
@@ -326,11 +344,33 @@ pub fn Book.add_drawer(edit self) -> Size {
 
 // Removes the drawer at this position. The others keep their numbers.
 pub fn Book.remove_drawer(edit self, at: Size) {
+  require at < @entries.size
+  claim never panics
+  claim identical(self, Book { ..old self, entries: @entries })
+  claim @entries
+    == if fails { old @entries } else { (old @entries)[..at] + (old @entries)[at + 1..] }
+  claim succeeds
+    == ((old @entries).size > 1
+      and is_clear((old @entries)[at])
+      and not (old self).has_voucher_for((old @entries)[at].number))
+  claim if (old self).vouchers_fit() { @vouchers_fit() }
+
   if @obstacle_to_removing(at) is some(obstacle) {
     fail Unremovable { number: @entries[at].number, obstacle }
   }
 
+  spec before = @numbers()
   _ = @entries.remove(at)
+  prove @numbers() == before[..at] + before[at + 1..]
+  prove every number in before { number == before[at] or @numbers().has(number) }
+}
+
+// Whether a voucher names this drawer, on the page or waiting.
+spec fn Book.has_voucher_for(self, number: DrawerNumber) -> Bool {
+  (any voucher in @vouchers { voucher.drawer == number or voucher.to == number })
+    or any reopening in @reopenings {
+      any voucher in reopening.waiting { voucher.drawer == number or voucher.to == number }
+    }
 }
 
 fn Book.obstacle_to_removing(self, at: Size) -> Obstacle? {
