@@ -362,7 +362,6 @@ pub fn Book.remove_drawer(edit self, at: Size) {
   spec before = @numbers()
   _ = @entries.remove(at)
   prove @numbers() == before[..at] + before[at + 1..]
-  prove every number in before { number == before[at] or @numbers().has(number) }
 }
 
 // Whether a voucher names this drawer, on the page or waiting.
