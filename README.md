@@ -11,7 +11,7 @@ Tab and Shift-Tab turn the pages, the arrows and Page Up and Page Down move, and
 
 | Page | What it's for |
 |-|-|
-| Count | Enter each drawer's coins, bills and cash sales, and on the first day what it opened with. If tomorrow will be busier or quieter, enter its sales too. `a` adds a drawer, and `x` removes the last. |
+| Count | Enter each drawer's coins, bills and cash sales, and on the first day what it opened with. If tomorrow will be busier or quieter, enter its sales too. `a` adds a drawer, and `x` removes the cursor's. |
 | Vouchers | Cash that left or entered a drawer during the day. `a` adds one, and `x` removes one after asking. |
 | Purchases | What customers typically spend and pay with. These start as a guess, so adjust them to your shop. `a` adds one, and `x` removes one. |
 | Change | Each drawer's pieces beside those that it needs tomorrow. |
@@ -24,6 +24,13 @@ Tab and Shift-Tab turn the pages, the arrows and Page Up and Page Down move, and
 Press `c` and then `y` to close the day. The slips are saved in `data/slips/` and sent to the default printer with `lp`, and `p` prints them again. If they don't print, a red line says so until they do. Tomorrow's table starts from what each drawer keeps, plus its rolls.
 
 The estimate of tomorrow's change has no margin. It just covers 20 replayed days, so a real day can need more. To keep more change, raise "Sales tomorrow".
+
+## Adding and removing drawers
+When a register is away, clear its column on Count, including "Opened with", and press `x` there. It then needs no sales and gets no slip, until you add it again. A drawer can't be removed while a voucher names it, or if it's the only one.
+
+The others keep their numbers, so a shop can have just Drawers 1 and 3. `a` adds the lowest number that isn't on Count, and each drawer's results stay under its own number in History.
+
+Records from an earlier version open as they were. Once this version has saved them, the earlier one can't read them.
 
 ## Vouchers
 Enter these at any time of day. Press `a`, and fill in the row, with Enter after each cell. The line at the bottom says what to type. To change a part, move to its cell and type over it, or press Delete to clear it.
@@ -45,7 +52,7 @@ Reopening brings back the day's table and vouchers, with "Sales tomorrow" as the
 - If you change its vouchers, the results change, and so may the safe's part of the deposit. Nothing else does.
 - If you change a count, sales tomorrow or the drawers, the day is planned afresh. So it is if the purchases or the roll sizes differ from what they were when you reopened it, unless they give the estimate and roll sizes that it was closed with.
 
-Today's vouchers wait while an earlier day is reopened, even if you quit, and come back when it's closed again. A drawer can't be removed while one of them names it.
+Today's vouchers wait while an earlier day is reopened, even if you quit, and come back when it's closed again. A drawer can't be removed while one of them names it. If you've added or removed a drawer today, undo that before you reopen.
 
 A new plan starts from the count before any swaps or deposit. The program can't know whether you've already moved the cash. If you have, put it back as it was counted before you follow the new slips.
 
@@ -80,15 +87,17 @@ These hold for every new plan. A corrected day that keeps its moves has the ones
 - Once the swaps are made, no plain swap is left that would lower the number of rolls ordered for its two drawers. The searches for swaps always end.
 
 And these hold of the book:
-- Closing records the proposed plan, with each drawer's own count, opening cash and sales, and the day's vouchers. It's refused exactly when a drawer's sales are missing or a voucher is unfinished, and only reopening removes or changes a closing.
+- Closing records the proposed plan, with each drawer's own number, count, opening cash and sales, and the day's vouchers. It's refused exactly when a drawer's sales are missing or a voucher is unfinished, and only reopening removes or changes a closing.
 - A closing's result for a drawer is that drawer's own opening cash and sales, plus what that day's vouchers brought into it, less what they took out, less what it kept and banked.
 - A voucher counts only for the drawers that it names. Over all of the drawers it counts exactly once, and one that passes cash adds up to nothing.
 - Closing and reopening leave every day with its own vouchers, in order, whether it's closed, on the table or waiting. Nothing changes those of a day that isn't on the table, and a number or a note that's entered changes no voucher but its own.
-- No voucher is ever left naming a drawer that its day doesn't have, even while it's waiting.
+- A drawer is never removed with anything entered in its column, and none is removed but the cursor's. Removing one is refused exactly when its column isn't clear, it's the only one, or a voucher names it, on the page or waiting.
+- Adding a drawer adds the lowest number that isn't on Count, with a clear column. Neither adding nor removing changes any other column, and both leave Count with at least one drawer, and its numbers in order with no two the same. Nothing else changes which drawers are on Count.
+- A new voucher starts with the first drawer on Count. No voucher is ever left naming a drawer that its day doesn't have, even while it's waiting.
 - After a closing, each drawer has a blank column that opens with what it kept plus its rolls. That's its count, less what it banked, plus its rolls, so a shortage isn't carried over.
-- Reopening brings back each drawer's count, opening cash, sales and sales tomorrow, which is always an amount. It's refused exactly when nothing has been closed, or the table that it would replace isn't as the closing left it: it has a count, any sales, other opening cash or another number of drawers.
+- Reopening brings back each drawer's count, opening cash, sales and sales tomorrow, which is always an amount. It's refused exactly when nothing has been closed, or the table that it would replace isn't as the closing left it: it has a count, any sales, other opening cash or other drawers.
 - If you close a day, reopen it, change only cash sales, opening cash or vouchers and close it again, it has the same swaps and order, each drawer banks the same pieces, and it leaves the same table for tomorrow. That holds even if the purchases and roll sizes were changed before it was reopened.
-- A reopened day keeps its saved moves if its counts and sales tomorrow are the same as they were, and the purchases and roll sizes either are as they were when it was reopened, or give the estimates and roll sizes that it was closed with. Any other table gets a new plan.
+- A reopened day keeps its saved moves if its drawers, counts and sales tomorrow are the same as they were, and the purchases and roll sizes either are as they were when it was reopened, or give the estimates and roll sizes that it was closed with. Any other table gets a new plan.
 - Nothing changes the number, date or time of a day that has been closed, even while it's reopened. A new day gets the time at which it's closed.
 - The commands that add or remove a drawer or a purchase, add a voucher, or ask to remove one or to close the day, never run in the middle of a number or on a note. Typing a character leaves the book alone.
 - Closing and reopening leave the purchases and the roll sizes alone, and change nothing if they're refused.
@@ -102,11 +111,13 @@ The proofs are about calls that return. They don't rule out a panic, and they st
 - That a cashier who follows the plan never runs out of change on the replayed days, even with smaller pieces in place of bills.
 - That useful mixed swaps are found, that no swap is empty, and which plain swap is chosen first.
 - That the screen and the slips show the plan's numbers and the vouchers, and that the keys put numbers where they belong, and a number with a stray character is refused. That no letter quits or is offered in the middle of a number, and when a number begins and ends. The slips of random tables are read back and acted out.
+- That the screen, the slips and History show each drawer under its own number, that a plan doesn't depend on the numbers, and where the cursor goes when a drawer is added or removed. That a removed drawer is still gone after a restart.
 - That each part of a voucher is stored as it's typed or else refused, and that no letter of a note quits or is offered. The slips of random vouchers are read back and added up.
-- That a reopened day keeps its date, its moves and its vouchers after a restart, that waiting vouchers are still there, and that an earlier version's records open.
+- That a reopened day keeps its date, its moves and its vouchers after a restart, that waiting vouchers are still there, and that an earlier version's records open, with each count and voucher under the drawer that it had.
 - Saving, loading and printing, including a kill, a power cut or a failing disk during a closing. Printing is tested with a stand-in for `lp`, and not on paper.
-- That the largest numbers, a thousand vouchers in a day and a ten-year history cause no panic.
+- That the largest numbers, a thousand drawers on Count, a thousand vouchers in a day and a ten-year history cause no panic.
 
 ## What's checked as it runs
 - A number or a note is checked against its limits when it's entered, and when it's read from the file.
-- A saved closing's swaps and deposit are checked as the file is read, even if it's reopened, and so is that it has a drawer and orders whole rolls. So is that its vouchers are finished, and that the vouchers of a closed day, on the page or waiting name drawers that are there. A file that fails is reported and left alone. An edit that keeps those rules isn't noticed.
+- That Count has a drawer, and its numbers in order with no two the same, is checked at every change to it, and when it's read from the file.
+- A saved closing's swaps and deposit are checked as the file is read, even if it's reopened, and so is that it has a drawer, has its numbers in order and orders whole rolls. So is that its vouchers are finished, and that the vouchers of a closed day, on the page or waiting name drawers that are there. A file that fails is reported and left alone. An edit that keeps those rules isn't noticed.
