@@ -71,40 +71,59 @@ The proposed swaps often mix denominations too, but the order isn't always the s
 It counts rolls, and not what they cost.
 
 ## What's proved
-These hold for every plan that the program proposes:
+The proofs cover the plan and the records, and not the screen, the paper or the disk. They don't rule out a crash. That each key runs its command is only tested.
+
+### Every plan
 - Every counted coin and bill ends up in exactly one drawer or the deposit.
 - Both sides of a swap are worth the same. All of a drawer's swaps together use only pieces that were counted in it.
 - What a drawer keeps and banks is worth just what was counted in it, so no swap moves a shortage.
-- The deposit is exactly what the drawers bank, plus the bills in the day's vouchers to the safe, which are never coins.
+- The deposit is exactly what the drawers bank, plus the bills that the day's vouchers sent to the safe. No coin goes to the safe.
 
-These hold for every new plan. A corrected day that keeps its moves has the ones that it was closed with, and that estimate and those roll sizes. They may have come from other purchases, or from an earlier version.
-- The plan uses the book's purchases and roll sizes, and no voucher. Each drawer's estimate is for its own sales tomorrow, or today's if those are left out.
+### Every new plan
+A corrected day may keep its old plan. These rules then go by the estimate and roll sizes that it was closed with, and an earlier version's plan may not meet them.
+- The plan uses the numbers on the Purchases and Rolls pages, and no voucher. Each drawer's estimate is for its own sales tomorrow, or today's if those are left out.
 - The estimate is the fewest pieces of each denomination that give every customer the usual change on every replayed day. A replayed day ends with the customer who brings it up to those sales.
 - Each pair of drawers has at most one swap, in which no denomination goes both ways.
-- A drawer has a use for the pieces in its estimate, and for the smaller ones that stand in for bills that it's missing. All the rest are spare. Every spare bill is banked, and no other bill or coin is.
+- A drawer has a use for the pieces in its estimate, and for stand-ins for any bills that it's missing. Those are the next smaller bills, then a $20 coin for a $20 bill, and one $10 coin toward a $50. All other pieces are spare.
+- Every spare bill is banked, and no other bill or coin is.
 - No drawer gives up a piece that the estimate says it needs. None ends up lacking more of anything, or ordering more rolls, than if it had made no swaps.
-- The order is in whole rolls. With them, each drawer has every coin in its estimate, and every bill or its value in smaller pieces. With any one roll fewer, it would lack a coin that it has a use for.
+- Each drawer orders its own whole rolls. With them, it has every coin in its estimate, and every bill or its value in smaller pieces.
+- With any one roll fewer, a drawer would lack a coin that it has a use for. Its spare coins don't count toward that, however many it has.
 - Once the swaps are made, no plain swap is left that would lower the number of rolls ordered for its two drawers. The searches for swaps always end.
 
-And these hold of the book:
-- Closing records the proposed plan, with each drawer's own number, count, opening cash and sales, and the day's vouchers. It's refused exactly when a drawer's sales are missing or a voucher is unfinished, and only reopening removes or changes a closing.
-- A closing's result for a drawer is that drawer's own opening cash and sales, plus what that day's vouchers brought into it, less what they took out, less what it kept and banked.
-- A voucher counts only for the drawers that it names. Over all of the drawers it counts exactly once, and one that passes cash adds up to nothing.
-- Closing and reopening leave every day with its own vouchers, in order, whether it's closed, on the table or waiting. Nothing changes those of a day that isn't on the table, and a number or a note that's entered changes no voucher but its own.
-- A drawer is never removed with anything entered in its column, and none is removed but the cursor's. Removing one is refused exactly when its column isn't clear, it's the only one, or a voucher names it, on the page or waiting.
-- Adding a drawer adds the lowest number that isn't on Count, with a clear column. Neither adding nor removing changes any other column, and both leave Count with at least one drawer, and its numbers in order with no two the same. Nothing else changes which drawers are on Count.
-- A new voucher starts with the first drawer on Count. No voucher is ever left naming a drawer that its day doesn't have, even while it's waiting.
-- After a closing, each drawer has a blank column that opens with what it kept plus its rolls. That's its count, less what it banked, plus its rolls, so a shortage isn't carried over.
-- Reopening brings back each drawer's count, opening cash, sales and sales tomorrow, which is always an amount. It's refused exactly when nothing has been closed, or the table that it would replace isn't as the closing left it: it has a count, any sales, other opening cash or other drawers.
-- If you close a day, reopen it, change only cash sales, opening cash or vouchers and close it again, it has the same swaps and order, each drawer banks the same pieces, and it leaves the same table for tomorrow. That holds even if the purchases and roll sizes were changed before it was reopened.
-- A reopened day keeps its saved moves if its drawers, counts and sales tomorrow are the same as they were, and the purchases and roll sizes either are as they were when it was reopened, or give the estimates and roll sizes that it was closed with. Any other table gets a new plan.
-- Nothing changes the number, date or time of a day that has been closed, even while it's reopened. A new day gets the time at which it's closed.
-- The commands that add or remove a drawer or a purchase, add a voucher, or ask to remove one or to close the day, never run in the middle of a number or on a note. Typing a character leaves the book alone.
+### Closing a day
+- Closing records the proposed plan, the day's vouchers, and each drawer's own number, count, opening cash and sales. It's refused exactly when a drawer's sales are missing or a voucher is unfinished.
+- A drawer's recorded shortage is its own opening cash and sales, plus what that day's vouchers brought in, less what they took out, less its count.
+- After a closing, each drawer has a blank column. It opens with its count, less what it banked, plus its rolls, so a shortage isn't carried over.
+- Only reopening removes or changes a closing.
+- A new day gets the time at which it's closed. After that, nothing changes its number, date or time, even while it's reopened.
 - Closing and reopening leave the purchases and the roll sizes alone, and change nothing if they're refused.
-- The plan that's kept for the screen is always the one for the book as it stands.
-- Any change marks the book as unsaved until a save of that book has succeeded, and no slips are printed while it's marked.
 
-The proofs are about calls that return. They don't rule out a panic, and they stop at the plan and the book, short of the screen, the paper and the disk.
+### Reopening a day
+- Reopening brings back each drawer's count, opening cash and sales, and its sales tomorrow as an amount.
+- It's refused exactly when nothing has been closed, or Count isn't as the closing left it: it has a count, any sales, other opening cash or other drawers.
+- A reopened day gets a new plan if its drawers, counts or sales tomorrow have changed. So it does if the purchases or roll sizes have changed since it was reopened, unless they give the estimates and roll sizes that it was closed with. Otherwise it keeps its saved plan.
+- Close a day, reopen it, change only cash sales, opening cash or vouchers, and close it again. It has the same swaps and order, and each drawer banks the same pieces and opens tomorrow with the same amount. That holds even if the purchases and roll sizes were changed before it was reopened.
+
+That last rule is proved for going back one day. If you go back further, it isn't proved that the later days' saved plans stay as they were.
+
+### Vouchers
+- A finished voucher counts exactly once, and only for the drawers that it names. One that passes cash adds up to nothing for the shop.
+- Closing and reopening leave every day with its own vouchers, in order. Nothing changes those of a closed day, or those that are waiting.
+- Entering a number or a note changes no voucher but its own.
+- A new voucher starts with the first drawer on Count. No voucher is ever left naming a drawer that its day doesn't have, even while it's waiting.
+
+### Drawers
+- Only the cursor's drawer is removed. That's refused exactly when anything is entered in its column, it's the only one, or a voucher names it, on the page or waiting.
+- Adding a drawer adds the lowest number that isn't on Count, with a clear column.
+- Neither changes any other column. Both leave Count with at least one drawer, and its numbers in order with no two the same.
+- Nothing else changes which drawers are on Count.
+
+### Typing and saving
+- While you're in the middle of a number or on a note, no command adds or removes a drawer or a purchase, adds a voucher, or asks to remove one or to close the day. Telling when you are is only tested.
+- A character that goes in a cell doesn't itself change the records.
+- The plan is never out of date with what's been entered.
+- Any change counts as unsaved until it has been saved successfully, and no slips are printed until then.
 
 ## What's only tested
 - That the replay draws purchases as often as their customers say, and the same ones on every run. That the usual change is the fewest pieces, though its value is proved.
