@@ -665,3 +665,81 @@ test "a drawer that was removed today stops a reopening, until it's added again"
     expect closings_saved() == 0
   })
 }
+
+// From the top of the only drawer's column. Nothing is needed for tomorrow, so all of it is banked.
+fn day_keys(bills_of_500: Int, sales: Int) -> Text {
+  "{down}{down}{bills_of_500}" + down.repeat(12) + "{sales}\r0\r"
+}
+
+const day_1 = "#1 2027-01-08 21:30"
+const day_2 = "#2 2027-01-09 20:15"
+
+// Drawer 1 alone has 4 x $500, and is exact.
+fn after_day_1() -> HostProcess {
+  Exec.register("lp", Script {})
+  set_clock("2027-01-08T21:30:00Z")
+  till = start()
+  see(till, right + "x" + day_keys(4, 2_000))
+  _ = close_day(till)
+  set_clock("2027-01-09T20:15:00Z")
+  till
+}
+
+// On the second day it has 3 x $500, and is $100 short.
+fn close_day_2(till: HostProcess) -> List<Text> {
+  see(till, day_keys(3, 1_600))
+  close_day(till)
+}
+
+fn after_day_2() -> HostProcess {
+  till = after_day_1()
+  _ = close_day_2(till)
+  till
+}
+
+// Turns through all the pages, and counts those that have the text.
+fn pages_with(till: HostProcess, text: Str) -> Int {
+  var count = 0
+  for _ in 0..9 {
+    see(till, "\t")
+    if screen(till).contains(text) { count += 1 }
+  }
+
+  count
+}
+
+test "a reopened day is named on every page, and stays in the history until it's closed again" {
+  scenarios.run(main, autostart: false, () => {
+    till = after_day_2()
+    expect pages_with(till, "Correcting") == 0
+
+    see(till, reopen)
+    expect pages_with(till, "Correcting {day_2}") == 9
+    see(till, back_tab, ["{day_2} reopened short $100.00", "Short in all $100.00"])
+
+    see(till, "\t" + down.repeat(14) + "1500\rc", ["Drawer 1: exact", "Drawer 1: short $100.00"])
+    expect screen(till).contains("│ Correcting {day_2}")
+
+    press(till, "y", "gone to the printer")
+    expect pages_with(till, "Correcting") == 0
+    see(till, "\t", ["Short in all $0.00\nOver in all $0.00\n{day_2} exact\n{day_1} exact\n\n"])
+  })
+}
+
+test "after going back two days, the second is still named, and its last slips can be seen" {
+  scenarios.run(main, autostart: false, () => {
+    first_run = after_day_2()
+    clear = down.repeat(2) + delete + down.repeat(12) + delete + down.repeat(3) + delete
+    see(first_run, reopen + clear + reopen, ["Correcting {day_1}"])
+    see(first_run, back_tab, ["{day_2} reopened short $100.00\n{day_1} reopened exact"])
+    press(first_run, "cy", "gone to the printer")
+
+    till = restart(first_run)
+    see(till, "", ["Correcting {day_2}", "Counted $0.00"])
+    see(till, back_tab, ["{day_2} reopened short $100.00\n{day_1} exact"])
+    see(till, "{down}{down}\r", ["Closing {day_2}", "Deposit $1,500.00", "3 x $500"])
+
+    see(till, "p", ["printed when it's closed again"])
+    expect Exec.calls.size == 3
+  })
+}
