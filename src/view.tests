@@ -1,7 +1,7 @@
 // A Session runs the view with no terminal.
 import ./book { Book, Entry }
-import ./cash { Cash, money }
-import ./drawer { Opening }
+import ./cash { Cash, Pesos, money }
+import ./drawer { Opening, Sales }
 import ./replay { Purchase }
 import ./samples {
   add_vouchers, bakery_book, bakery_voucher_keys, bakery_vouchers, closing_time, evening_book,
@@ -405,4 +405,83 @@ test "no keys upset the vouchers, whatever the screen's size" (presses: Presses,
   typed = presses.map(press => keys[press % keys.size]).join("")
   app = after_typing("\t" + typed, bakery_book(bakery_vouchers()), (size.0, size.1 % 40)).app
   expect app.sheet().moved(app.cursor, 0, 0) == app.cursor and app.book.vouchers_fit()
+}
+
+// The screen's lines, with one space between their words and without a dialog's sides.
+fn Screen.rows(self) -> List<Text> {
+  @text.replace("│", " ").lines().map(row => row.words().list().join(" "))
+}
+
+// The day at this position is first closed on that day of January.
+fn day_name(at: Size) -> Text { "#{at + 1} 2027-01-{(at + 1).zero_pad(2)} 21:30" }
+
+// Nothing is counted, so the only drawer is short by its sales.
+fn Book.close_short(edit self, shortage: u8) {
+  @entries = [Entry { number: 1, sales: Sales(Pesos(shortage)), sales_tomorrow: 0 }]
+  @close(evening_of(@closings.size + 1))
+}
+
+fn Book.clear_and_reopen(edit self) {
+  @entries = [Entry { number: 1 }]
+  @reopen()
+}
+
+type Visit = close(u8) | reopen
+type Visits = List<Visit> where it.size <= 12
+
+// Returns the book, and each day's last shortage as a plain model has it.
+fn after_visits(visits: Visits) -> (Book, List<Pesos>) {
+  var book = Book.new(), shortages = List<Pesos>(), today = 0
+  for visit in visits {
+    match visit {
+      :close(shortage) => {
+        book.close_short(shortage)
+        shortages.grow_to(today + 1, 0)
+        shortages[today] = Pesos(shortage)
+        today += 1
+      }
+      :reopen => if today > 0 {
+        book.clear_and_reopen()
+        today -= 1
+      }
+    }
+  }
+
+  expect book.closings.size == today
+  (book, shortages)
+}
+
+test "the history has the last result of every day that was ever closed" (visits: Visits) {
+  (book, shortages) = after_visits(visits)
+  history = after_typing(back_tab, book).rows()
+  expect history[3].starts_with("Short in all {money(shortages.sum())}")
+  expect history.count(row => row.starts_with("#")) == shortages.size
+  for at, shortage in shortages {
+    mark = if at < book.closings.size { "" } else { " reopened" }
+    expect history[4 + shortages.size - at] == "{day_name(at)}{mark} {describe_shortage(shortage)}"
+  }
+}
+
+test "any day's last slips can be seen, and only a closed day's printed" (visits: Visits, row: u8) {
+  (book, shortages) = after_visits([:close(7)] + visits.first_items(11))
+  latest = row % shortages.size
+  at = shortages.size - 1 - latest
+  slips = after_typing(back_tab + down.repeat(2 + latest) + "\rp", book)
+  expect slips.text.contains("Closing {day_name(at)}")
+  expect slips.rows().any(line => line.starts_with("Result {describe_shortage(shortages[at])}"))
+  expect slips.app.to_print == if at < book.closings.size { [at] } else { [] }
+}
+
+test "any page and the closing question name a reopened day" (visits: Visits, tab: Tab) {
+  (book, shortages) = after_visits(visits)
+  today = book.closings.size
+  page = after_typing(way_to(tab), book).rows()
+  question = after_typing(down.repeat(14) + "999\rc", book).rows().join("\n")
+  if shortages.get(today) is some(shortage) {
+    expect page.has("Correcting {day_name(today)}")
+    expect question.contains("last closed with")
+    expect question.contains("Drawer 1: {describe_shortage(shortage)}")
+  } else {
+    expect not page.any(row => row.contains("Correcting")) and not question.contains("Correcting")
+  }
 }
