@@ -19,6 +19,7 @@ None.
 13. The deposit is exactly what the drawers bank, plus the bills that went to the safe that day.
 14. There's always a drawer on Count, and no two have the same number.
 15. A drawer is never removed with anything entered in its column.
+16. A closed day's results stay in History until I close that day again.
 
 ## Other rules
 - A shortage is the opening cash plus the cash sales, plus what vouchers brought in, less what they took out, less the count. It isn't carried into the next day, and a surplus is never set against it.
@@ -54,7 +55,8 @@ None.
 - A day that keeps its moves keeps its estimate and the size of its rolls too, and rules 4 and 5 go by those. If today's roll sizes differ, the Rolls page shows both.
 - Slips are printed only for a closing that has been saved. A new day is numbered, and dated by the computer's local time when it's closed.
 - A day that's closed again keeps the number, date and time of its first closing, even after a restart or going back through several days. Its old file of slips stays until the new ones are printed.
-- A day that an earlier version left reopened is dated when it's closed, and its sales tomorrow stay as that version left them.
+- The closing question lists a reopened day's last results apart from the new ones, for the drawers that it had then.
+- The earliest versions kept no record of a day that they left reopened. It's taken for a new day, and dated when it's closed. Its sales tomorrow stay as that version left them.
 - A count goes up to 9,999, a drawer's sales up to $999,999.99, a price or a payment up to $99,999.50 in steps of 50¢, and a roll or a purchase's customers up to 999.
 - A number may have a `$`, and commas between its thousands. One with any other mark in it, such as `120,50` or `20+15`, is refused. Pasted text is ignored.
 - Once anything has been typed in a cell, every letter goes in that cell, `q` included, and the bottom line offers no letter commands. They come back when the number is accepted or taken back.

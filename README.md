@@ -19,7 +19,7 @@ Tab and Shift-Tab turn the pages, the arrows and Page Up and Page Down move, and
 | Deposit | What stays in each drawer, and what is banked, with a column for any bills from the safe. |
 | Rolls | The order. Set how many coins your bank puts in a roll here. |
 | Slips | The slips as they'll be printed. |
-| History | Each drawer's result at every closing. Enter shows a closing's slips, and `r` reopens the last closing to correct it. |
+| History | Each drawer's result at every closing. Enter shows a closing's slips, and `r` reopens the last day that's closed, to correct it. |
 
 Press `c` and then `y` to close the day. The slips are saved in `data/slips/` and sent to the default printer with `lp`, and `p` prints them again. If they don't print, a red line says so until they do. Tomorrow's table starts from what each drawer keeps, plus its rolls.
 
@@ -52,11 +52,13 @@ Reopening brings back the day's table and vouchers, with "Sales tomorrow" as the
 - If you change its vouchers, the results change, and so may the safe's part of the deposit. Nothing else does.
 - If you change a count, sales tomorrow or the drawers, the day is planned afresh. So it is if the purchases or the roll sizes differ from what they were when you reopened it, unless they give the estimate and roll sizes that it was closed with.
 
+While Count holds a reopened day, every page says "Correcting #2", with that day's date and time. The closing question says so too, and gives the results that the day was last closed with. History keeps those results, marked "reopened", and counts them in its totals. Enter there shows the day's last slips, but `p` doesn't print them.
+
 Today's vouchers wait while an earlier day is reopened, even if you quit, and come back when it's closed again. A drawer can't be removed while one of them names it. If you've added or removed a drawer today, undo that before you reopen.
 
 A new plan starts from the count before any swaps or deposit. The program can't know whether you've already moved the cash. If you have, put it back as it was counted before you follow the new slips.
 
-To go back another day, clear the reopened day's counts, cash sales and sales tomorrow, and reopen again. Note them first, since you'll have to type them in again. Its vouchers come back by themselves.
+To go back another day, clear the reopened day's counts, cash sales and sales tomorrow, and reopen again. Note them first, since you'll have to type them in again. Its vouchers come back by themselves. Don't enter tonight's count until "Correcting" has gone.
 
 ## Which swaps it finds
 Once the proposed swaps are made, no plain swap is left that would lower the number of rolls in the order.

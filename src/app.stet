@@ -44,7 +44,7 @@ pub type App {
   pub readonly typed: Text = "",
   // A number has been begun in a cell that can't take one, and only characters have followed.
   pub is_typing_astray: Bool = false,
-  // The closing whose slips are shown, in place of the proposal's.
+  // The day whose last slips are shown, in place of the proposal's. It may have been reopened.
   pub readonly shown_closing: Size? = none,
   pub question: Question? = none,
   // This is shown until the next key.
@@ -104,7 +104,7 @@ pub fn App.new(take book: Book) -> App {
 // The sheet is empty if it's about the plan, and there isn't one yet.
 pub fn App.sheet(self) -> Sheet {
   if @shown_closing is some(at) {
-    return sheets.slips_sheet(closing_slips(at, @book.closings[at]))
+    return sheets.slips_sheet(closing_slips(at, @book.days()[at]))
   }
 
   match (@tab, @plan) {
@@ -282,8 +282,8 @@ pub fn App.close(edit self, now: LocalTime) {
 pub fn App.reopen(edit self) {
   @question = none
   @book.reopen() catch refusal { return @warn(refusal.message) }
-  @to_print.retain(at => at < @book.closings.size)
-  @print_errors.retain((at, _) => at < @book.closings.size)
+  @to_print.retain(at => @book.is_closed(at))
+  @print_errors.retain((at, _) => @book.is_closed(at))
   @open(:count)
   @note_change()
 }
@@ -295,6 +295,10 @@ pub fn App.show_selected_closing(edit self) {
 // Only a closed day is printed, so that paper always matches the book.
 pub fn App.print_shown_closing(edit self) {
   at = @shown_closing else return @warn("These slips are printed when you close the day.")
+  if not @book.is_closed(at) {
+    return @warn("This day has been reopened. Its slips are printed when it's closed again.")
+  }
+
   @to_print.push_unique(at)
 }
 

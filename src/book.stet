@@ -130,6 +130,12 @@ fn all_fit(vouchers: [Voucher], drawers: [DrawerNumber]) -> Bool {
 
 pub fn Book.new() -> Book { Book {} }
 
+// Every day that has ever been closed, in order. A reopened one is as it was last closed.
+pub fn Book.days(self) -> List<Frozen<Closing>> { @closings + @reopened }
+
+// Whether the day at this position is closed now.
+pub fn Book.is_closed(self, at: Size) -> Bool { at < @closings.size }
+
 // The drawers that are on the table.
 pub fn Book.numbers(self) -> List<DrawerNumber> { @entries.map(entry => entry.number) }
 

@@ -264,18 +264,19 @@ const history_totals: List<Text> = ["Short in all", "Over in all"]
 // Which closing a row of the history shows. The latest comes first.
 pub fn closing_in_row(book: Book, row: Size) -> Size? {
   if row < history_totals.size { return none }
-  Size.of(book.closings.size - 1 - (row - history_totals.size))
+  Size.of(book.days().size - 1 - (row - history_totals.size))
 }
 
 pub fn history_sheet(book: Book) -> Sheet {
   var labels = history_totals, numbers = Set.of(book.numbers())
-  for at, closing in reverse book.closings {
-    labels.push(closing_name(at, closing))
+  days = book.days()
+  for at, closing in reverse days {
+    labels.push(closing_name(at, closing) + if book.is_closed(at) { "" } else { " reopened" })
     numbers.extend(closing.plan.settlement.numbers())
   }
 
   from_columns(labels, numbers.keys().sorted().map(number => {
-    shortages = book.closings.reversed().map(closing => closing.shortage(number))
+    shortages = days.reversed().map(closing => closing.shortage(number))
     amounts = shortages.filter_map(shortage => shortage)
     Column {
       title: drawer_name(number),

@@ -17,8 +17,7 @@ pub fn load(folder: Path) -> Book {
   }
 
   book = json.decode_saved<Book>(saved)
-  days = book.closings + book.reopened
-  if days.find_where(closing => not is_usable(closing)) is some(at) {
+  if book.days().find_where(closing => not is_usable(closing)) is some(at) {
     fail BadClosing { number: at + 1 }
   }
 

@@ -3,13 +3,14 @@ import zone { LocalTime }
 import extra/term_ui as ui
 import extra/tui { Run, Style }
 import ./app { App, Tab }
-import ./book { Refusal }
+import ./book { Book, Refusal }
 import ./cash { money, signed_money }
 import ./drawer { drawer_name }
 import ./grid
 import ./plan { Plan }
 import ./sheet { Sheet }
-import ./slips { describe_shortage }
+import ./slips { closing_name, describe_shortage }
+import ./voucher { Voucher }
 
 // This runs again after every key or timer, so it changes the state only inside a handler.
 pub fn show(edit app: App, now: LocalTime) {
@@ -21,7 +22,8 @@ pub fn show(edit app: App, now: LocalTime) {
 
   tab_bar(app.tab)
   sheet = app.sheet()
-  ui.column(height: :fill, padding: (1, 1), () => {
+  ui.column(height: :fill, padding: (1, 0), () => {
+    correcting_line(app.book)
     if sheet.rows.is_empty() and app.tab == :vouchers {
       ui.text("The day has no vouchers. Press a to add one.")
     } else if sheet.rows.is_empty() {
@@ -31,6 +33,8 @@ pub fn show(edit app: App, now: LocalTime) {
     } else {
       scrolling_grid(edit app, sheet)
     }
+
+    ui.label("")
   })
 
   status_line(app)
@@ -52,6 +56,13 @@ pub fn show(edit app: App, now: LocalTime) {
   if app.question is some(:remove_voucher(at)) { remove_voucher_dialog(edit app, at) }
 }
 
+// It's blank unless Count holds a reopened day.
+fn correcting_line(book: Book) {
+  day = book.reopened.first() else return ui.label("")
+  name = closing_name(book.closings.size, day)
+  ui.label("Correcting {name}", style: Style { color: :yellow, bold: true })
+}
+
 fn scrolling_grid(edit app: App, sheet: Sheet) {
   ui.with_size((_, rows) => {
     ui.canvas((edit frame) => grid.draw(edit frame, sheet, app.cursor, app.typed))
@@ -64,15 +75,24 @@ fn scrolling_grid(edit app: App, sheet: Sheet) {
 
 fn close_dialog(edit app: App, plan: Plan, now: LocalTime) {
   ui.dialog("close", "Close the day?", () => {
-    for at in 0..plan.settlement.tills.size {
-      shortage = plan.shortage(at, app.book.vouchers)
-      ui.label("{drawer_name(plan.number(at))}: {describe_shortage(shortage)}")
-    }
-
+    if not app.book.reopened.is_empty() { correcting_line(app.book) }
+    result_lines(plan, app.book.vouchers)
     ui.label("Deposit: {money(plan.deposit(app.book.vouchers).value())}")
     ui.label("Rolls to order: {money(plan.order().value())}")
+    if app.book.reopened.first() is some(day) {
+      ui.label("")
+      ui.label("It was last closed with:")
+      result_lines(day.plan, day.vouchers)
+    }
+
     if is_confirmed(edit app) { app.close(now) }
   })
+}
+
+fn result_lines(plan: Plan, vouchers: [Voucher]) {
+  for at in 0..plan.settlement.tills.size {
+    ui.label("{drawer_name(plan.number(at))}: {describe_shortage(plan.shortage(at, vouchers))}")
+  }
 }
 
 const correction_promise = "Changing only cash sales, \"Opened with\" or vouchers keeps its swaps, "
@@ -84,7 +104,7 @@ const new_plan_warning = "Any other change makes a new plan, as does one to the 
 
 fn reopen_dialog(edit app: App) {
   ui.dialog("reopen", "Reopen the last day?", () => {
-    ui.text("Its count comes back to the table, and it leaves the history until it's closed again.")
+    ui.text("Its count comes back to the table. History keeps its results until it's closed again.")
     ui.text("Today's vouchers wait until then.")
     ui.label("")
     ui.text(correction_promise)

@@ -485,3 +485,36 @@ test "any page and the closing question name a reopened day" (visits: Visits, ta
     expect not page.any(row => row.contains("Correcting")) and not question.contains("Correcting")
   }
 }
+
+test "the whole count still fits under the name of a reopened day" {
+  rows = after_typing(reopen, mistaken_book()).rows()
+  expect rows[1..3] == ["Correcting #1 2027-01-02 21:30", "Drawer 1 All"]
+  expect rows[20..22] == ["Sales tomorrow $120.00", ""] and rows[23].ends_with("q quit")
+}
+
+test "the last results are those of the drawers and the vouchers that the day had then" {
+  var book = bakery_book(bakery_vouchers())
+  book.close(closing_time())
+  book.reopen()
+  for _ in bakery_vouchers() { book.remove_voucher(0) }
+  book.entries[1].number = 3
+
+  question = after_typing("c", book).text.lines().filter_map(row => row.split_text("│").get(1))
+  expect question.map(row => row.trim()).join("\n").starts_with("""
+    Correcting #1 2027-01-08 21:40
+    Drawer 1: short $500.00
+    Drawer 3: over $160.00
+    Deposit: $600.00
+    Rolls to order: $0.00
+
+    It was last closed with:
+    Drawer 1: short $14.50
+    Drawer 2: exact
+    """)
+  expect after_typing(back_tab, book).rows()[2..6] == [
+    "Drawer 1 Drawer 2 Drawer 3",
+    "Short in all $14.50 $0.00 $0.00",
+    "Over in all $0.00 $0.00 $0.00",
+    "#1 2027-01-08 21:40 reopened short $14.50 exact",
+  ]
+}
