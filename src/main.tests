@@ -9,8 +9,8 @@ import ./samples {
   bakery_book, bakery_voucher_keys, bakery_vouchers, closing_time, evening_book, mistaken_book,
 }
 import server/scenarios {
-  HostProcess, becomes_true, main_host, move_clock, power_loss, read_file, start_command,
-  write_file,
+  HostProcess, becomes_true, main_host, move_clock, power_loss, read_file, remove_file,
+  start_command, write_file,
 }
 
 with scenarios
@@ -741,5 +741,62 @@ test "after going back two days, the second is still named, and its last slips c
 
     see(till, "p", ["printed when it's closed again"])
     expect Exec.calls.size == 3
+  })
+}
+
+const records_changed = "the records have changed. Quit and start again."
+
+fn book_text() -> Text { read_file("shop/book.json") else panic("there's a book") }
+
+// The first window's lock goes with the old folder, so a second window can open the copy.
+fn replace_folder_with_copy() {
+  saved = book_text()
+  main_host().run_function(() => io.rename("shop", "old"))
+  write_file("shop/book.json", saved)
+}
+
+test "a window doesn't save over the day that another has closed in a copy of its folder" {
+  scenarios.run(main, autostart: false, () => {
+    Exec.register("lp", Script {})
+    first = start()
+    see(first, "100\r")
+    replace_folder_with_copy()
+
+    second = start()
+    press(second, down.repeat(14) + "500{right}700\rcy", "gone to the printer")
+    second.type_text("q")
+    expect second.wait_for_exit(1s) == 0
+    left_by_second = book_text()
+
+    see(first, "3\r")
+    expect book_text() == left_by_second and screen(first).contains(records_changed)
+    first.type_text("q")
+    expect first.wait_for_exit(1s) == 1 and screen(first).contains("weren't saved")
+    expect book_text() == left_by_second
+    see(start(), back_tab, ["#1 ", "short $600.00 short $700.00"])
+  })
+}
+
+test "a backup that's put back while the window is open is left alone, and nothing is printed" {
+  scenarios.run(main, autostart: false, () => {
+    till = after_day_1()
+    backup = book_text()
+    _ = close_day_2(till)
+    write_file("shop/book.json", backup)
+
+    see(till, each(down.repeat(14) + "0\rcy", "{back_tab}{down}{down}\rp"))
+    expect book_text() == backup and screen(till).contains(records_changed)
+    till.type_text("q")
+    expect till.wait_for_exit(1s) == 1 and book_text() == backup
+    expect Exec.calls.size == 2 and read_file("shop/slips/3.txt") is none
+  })
+}
+
+test "a book that's deleted while the window is open is saved again" {
+  scenarios.run(main, autostart: false, () => {
+    till = after_day_2()
+    remove_file("shop/book.json")
+    see(till, each("5\r", "{back_tab}{down}{down}\rp", "q"))
+    expect closings_saved() == 2
   })
 }
