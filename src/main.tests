@@ -4,7 +4,7 @@ import tasks
 import time
 import extra/tui
 import ./book { Book, Entry }
-import ./cash { Cash }
+import ./cash { Cash, money }
 import ./samples {
   bakery_book, bakery_voucher_keys, bakery_vouchers, closing_time, evening_book, mistaken_book,
 }
@@ -798,5 +798,47 @@ test "a book that's deleted while the window is open is saved again" {
     remove_file("shop/book.json")
     see(till, each("5\r", "{back_tab}{down}{down}\rp", "q"))
     expect closings_saved() == 2
+  })
+}
+
+type Meddling = nothing | put_back(u8) | overwrite(Text) | delete
+type Work = enter(u8) | close | print
+type Turns = List<(Meddling, Work)> where it.size <= 6
+
+// These begin and end at the top of the count.
+fn Work.keys(self) -> Text {
+  match self {
+    :enter(amount) => "{amount}\r{up}"
+    :close => down.repeat(14) + "0\rcy\t\t"
+    :print => "{back_tab}{down}{down}\rp\t\t"
+  }
+}
+
+test "a window saves and prints unless book.json isn't as it left it" (turns: Turns) {
+  scenarios.run(main, autostart: false, () => {
+    till = start_with(mistaken_book())
+
+    // What the window has read or saved, with the latest last.
+    var versions: List<Text> = [book_text()]
+    for (meddling, work) in turns {
+      match meddling {
+        :nothing => {}
+        :put_back(pick) => write_file("shop/book.json", versions[pick % versions.size])
+        :overwrite(text) => write_file("shop/book.json", text)
+        :delete => if read_file("shop/book.json") is not none { remove_file("shop/book.json") }
+      }
+
+      (before, printed) = (read_file("shop/book.json"), Exec.calls.size)
+      see(till, work.keys())
+      if before is some(found) and found != versions.last() {
+        expect book_text() == found and Exec.calls.size == printed
+        expect screen(till).contains(records_changed)
+      } else {
+        expect not screen(till).contains("Not saved")
+        expect work is :enter(_) or Exec.calls.size > printed
+        expect_all(screen(till), ["Opened with {money(saved_book().entries[0].opening)}"])
+        versions.push(book_text())
+      }
+    }
   })
 }
