@@ -20,6 +20,7 @@ None.
 14. There's always a drawer on Count, and no two have the same number.
 15. A drawer is never removed with anything entered in its column.
 16. A closed day's results stay in History until I close that day again.
+17. The program never saves over records that it hasn't seen.
 
 ## Other rules
 - A shortage is the opening cash plus the cash sales, plus what vouchers brought in, less what they took out, less the count. It isn't carried into the next day, and a surplus is never set against it.
@@ -64,4 +65,7 @@ None.
 - Raising a price above its payment raises the payment to match.
 - A failed save is shown in red and retried. Quitting while it still fails loses those changes, says so and exits with 1.
 - Slips that couldn't be printed are reported in red until `p` prints them, or their day is reopened. Quitting before then says so again and exits with 1, and the next run doesn't remember it.
-- Only one copy of the program can have a folder open.
+- Records have changed if any byte of book.json has. That's a failed save like any other, so it's retried, and goes through once the file is as the window left it, or is deleted.
+- If they've changed, quitting exits with 1 only if an entry is unsaved or slips are waiting to be printed.
+- A folder that's moved or deleted while it's open isn't made again, so saves fail until it's back.
+- Only one copy of the program can have a folder open. A second can open a copy that's put in its place, and then only the first of the two to save can go on.

@@ -60,6 +60,13 @@ A new plan starts from the count before any swaps or deposit. The program can't 
 
 To go back another day, clear the reopened day's counts, cash sales and sales tomorrow, and reopen again. Note them first, since you'll have to type them in again. Its vouchers come back by themselves. Don't enter tonight's count until "Correcting" has gone.
 
+## Backups and lost records
+The records are in `data/book.json`. Quit before you put a backup in its place, or move the folder.
+
+If that file isn't what the open window last read or saved, the window leaves it alone and prints nothing. At your next entry, closing or `p`, a red line says that the records have changed. Note what you've entered since, as it isn't saved, and then quit and start again. If the file is only deleted, the window saves it again at your next entry, `p` or `q`.
+
+The file is compared just before each save, and two windows on one computer take turns. But a copy that another program or computer makes at the very instant of a save can still be overwritten, and one at the instant of printing doesn't stop the slips.
+
 ## Which swaps it finds
 Once the proposed swaps are made, no plain swap is left that would lower the number of rolls in the order.
 - In a plain swap, one drawer hands over spare bills of one denomination. It gets exactly their value from another drawer, in spare pieces of one denomination of smaller value.

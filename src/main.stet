@@ -11,7 +11,7 @@ import zone { Zone }
 import extra/term_ui as ui
 import ./app { App, Notice }
 import ./printer
-import ./storage
+import ./storage { BookFile }
 import ./view
 
 // Counts down the registers at closing time, and keeps the records in FOLDER.
@@ -29,14 +29,18 @@ claim never uses printer.print except [print_waiting]
 
 type Failure { message: LogLine }
 
-fn save_changes(folder: Path, edit app: App) {
+// All that changes while the screen is up.
+type Window { file: BookFile, app: App }
+
+// Even with nothing new to save, this fails if the book isn't the one on record.
+fn save_changes(edit file: BookFile, edit app: App) {
   claim if succeeds { not app.is_unsaved }
   claim before App.note_saved(noted) {
-    last storage.save(_, saved) returned _ and identical(saved, noted.book)
+    not noted.is_unsaved
+      or (last BookFile.save(_, saved) returned _ and identical(saved, noted.book))
   }
 
-  if not app.is_unsaved { return }
-  storage.save(folder, app.book)
+  if app.is_unsaved { file.save(app.book) } else { file.confirm(app.book) }
   app.note_saved()
 }
 
@@ -51,28 +55,49 @@ fn print_waiting(folder: Path, edit app: App) {
 
 // The count goes on after a save has failed, and the save is tried again. Slips wait for it, so
 // that nobody acts on a closing that isn't on record.
-fn save_and_print(folder: Path, edit app: App) {
-  save_changes(folder, edit app) catch e {
-    app.save_error = "{e}"
+fn save_and_print(edit file: BookFile, edit app: App) {
+  save_changes(edit file, edit app) catch e {
+    app.save_error = if e is storage.Changed(_) { "{e}. Quit and start again." } else { "{e}" }
     return
   }
 
   if app.to_print.is_empty() { return }
   sent = app.to_print
-  print_waiting(folder, edit app)
+  print_waiting(file.folder, edit app)
   if not sent.any(at => app.print_errors.has(at)) {
     app.notice = Notice { text: "The slips have gone to the printer.", is_problem: false }
   }
 }
 
+fn save_and_print_at_exit(edit file: BookFile, edit app: App) {
+  save_changes(edit file, edit app) catch e {
+    if app.is_unsaved {
+      fail Failure { message: "the latest changes weren't saved: {e}" }
+    }
+
+    if not app.to_print.is_empty() { fail Failure { message: "the slips weren't printed: {e}" } }
+
+    // This window had saved everything before its records were replaced, or their folder moved.
+    if e is not storage.Changed(_) | io.Error { reason: :missing, .. } {
+      fail Failure { message: "the book may not be on record: {e}" }
+    }
+  }
+
+  print_waiting(file.folder, edit app)
+  if not app.print_errors.is_empty() {
+    fail Failure { message: "{app.print_errors.values().join("; ")}" }
+  }
+}
+
 // Takes over the terminal, runs the view until it ends, and then puts the terminal back.
-fn run_on_screen(folder: Path, local: Zone, edit app: App) -> ui.Ending {
+fn run_on_screen(local: Zone, edit window: Window) -> ui.Ending {
   options = ui.Options { uses_mouse: false, uses_alt: false }
   (ending, received) = terminal.full_screen(time_to_stop, screen => with ScreenIo = screen.io() {
-    ui.run(edit app, options, (edit draft, edit provider) => with ui.View = edit provider {
-      view.show(edit draft, local.to_local(Clock.now()))
-      has_work = draft.is_unsaved or not draft.to_print.is_empty()
-      if has_work and ui.every("save", save_interval) { save_and_print(folder, edit draft) }
+    ui.run(edit window, options, (edit draft, edit provider) => with ui.View = edit provider {
+      edit app = draft.app
+      view.show(edit app, local.to_local(Clock.now()))
+      has_work = app.is_unsaved or not app.to_print.is_empty()
+      if has_work and ui.every("save", save_interval) { save_and_print(edit draft.file, edit app) }
     })
   })
 
@@ -81,7 +106,7 @@ fn run_on_screen(folder: Path, local: Zone, edit app: App) -> ui.Ending {
   ending
 }
 
-// Two copies of the program would save over each other's work.
+// Of two copies of the program, only the first to save could go on.
 fn lock(folder: Path) -> io.Lock {
   {
     io.make_folders(folder)
@@ -98,7 +123,8 @@ fn lock(folder: Path) -> io.Lock {
 fn run(folder: Path) -> ui.Ending {
   local = zone.local(system.time_zone()) catch e { fail Failure { message: "{e}" } }
   _lock = lock(folder)
-  book = storage.load(folder) catch e {
+  var file = BookFile(folder)
+  book = file.load() catch e {
     fail match e {
       io.Error(reason) => Failure { message: "can't read the book: {reason}" }
       json.Error(reason) => Failure { message: "book.json is damaged: {reason}" }
@@ -111,20 +137,12 @@ fn run(folder: Path) -> ui.Ending {
     }
   }
 
-  var app = App.new(book)
-  ending = run_on_screen(folder, local, edit app) catch e {
+  var window = Window { file, app: App.new(book) }
+  ending = run_on_screen(local, edit window) catch e {
     fail Failure { message: "can't use the terminal: {e}" }
   }
 
-  save_changes(folder, edit app) catch e {
-    fail Failure { message: "the latest changes weren't saved: {e}" }
-  }
-
-  print_waiting(folder, edit app)
-  if not app.print_errors.is_empty() {
-    fail Failure { message: "{app.print_errors.values().join("; ")}" }
-  }
-
+  save_and_print_at_exit(edit window.file, edit window.app)
   ending
 }
 

@@ -1,10 +1,11 @@
 // These tests run the real main on a simulated machine, where waiting takes no time.
 import exec { Script }
+import sim
 import tasks
 import time
 import extra/tui
 import ./book { Book, Entry }
-import ./cash { Cash, money }
+import ./cash { Cash, Pesos, money }
 import ./samples {
   bakery_book, bakery_voucher_keys, bakery_vouchers, closing_time, evening_book, mistaken_book,
 }
@@ -840,5 +841,71 @@ test "a window saves and prints unless book.json isn't as it left it" (turns: Tu
         versions.push(book_text())
       }
     }
+  })
+}
+
+test "quitting with nothing to save is a success, even if the records are replaced or moved" {
+  scenarios.run(main, autostart: false, () => {
+    till = start_in_the_evening()
+    is_moved = each(true, false)
+    if is_moved {
+      main_host().run_function(() => io.rename("shop", "old"))
+    } else {
+      write_file("shop/book.json", "newer")
+    }
+
+    till.type_text("q")
+    expect till.wait_for_exit(1s) == 0
+    expect read_file("shop/book.json") == if is_moved { none } else { some("newer") }
+  })
+}
+
+test "quitting says so if a deleted book can't be saved again" {
+  scenarios.run(main, autostart: false, () => {
+    till = start_in_the_evening()
+    remove_file("shop/book.json")
+    main_host().edit_disk(disk => disk.free_bytes = 0)
+    till.type_text("q")
+    expect till.wait_for_exit(1s) == 1 and screen(till).contains("may not be on record")
+  })
+}
+
+test "of two windows that save at the same time, one is saved and the other is told" {
+  scenarios.run(main, autostart: false, () => {
+    first = start_in_the_evening()
+    replace_folder_with_copy()
+    second = start()
+    operation = each(1..=30)
+    (_, paused) = sim.pause_at_file_operation(
+      operation,
+      1s,
+      () => see(first, "111\r"),
+      _ => see(second, "222\r"),
+    )
+
+    if operation == 30 { expect paused is none }  // So no operation was left out.
+    if paused is none { second.type_text("222\r") }
+    _ = tasks.sleep(2s)
+    for (till, opening) in [(first, Pesos(111)), (second, Pesos(222))] {
+      expect screen(till).contains(records_changed) == (saved_book().entries[0].opening != opening)
+    }
+
+    expect saved_book().entries[0].opening != evening_book().entries[0].opening
+  })
+}
+
+test "a signal in the middle of a save loses nothing, and isn't taken for a change" {
+  scenarios.run(main, autostart: false, () => {
+    till = start_in_the_evening()
+    (_, paused) = sim.pause_at_file_operation(
+      each(1..=30),
+      1s,
+      () => see(till, "111\r"),
+      _ => till.signal(:term),
+    )
+
+    if paused is none { till.signal(:term) }
+    expect till.wait_for_exit(5s) is not none
+    expect saved_book().entries[0].opening == 111 and not screen(till).contains("have changed")
   })
 }

@@ -1,4 +1,5 @@
 // The folder that holds the book.
+import file_changes { Snapshot }
 import io
 import json
 import ./book { Book, Closing }
@@ -10,12 +11,35 @@ pub data BadClosing { number: Int }
 // A voucher names a drawer that its day doesn't have.
 pub data BadVoucher {}
 
-// A folder that has no book yet gives a new one.
-pub fn load(folder: Path) -> Book {
-  saved = io.read("{folder}/book.json") catch io.Error { reason: :missing, .. } {
-    return Book.new()
-  }
+// The file holds something that this window neither read nor saved.
+pub data Changed {}
 
+pub Changed is Shown {
+  fn text(self) -> LogLine { "the records have changed" }
+}
+
+// book.json, as one window knows it. The screen copies this for every key, so the bytes are shared.
+pub type BookFile {
+  pub readonly folder: Path,
+  // What this window last read or saved.
+  seen: Frozen<List<u8>>? = none,
+  // A save that failed may still have put this in the file.
+  attempted: Frozen<List<u8>>? = none,
+}
+
+pub fn BookFile.new(take folder: Path) -> BookFile { BookFile { folder } }
+
+fn BookFile.path(self) -> Path { "{@folder}/book.json" }
+
+// A folder that has no book yet gives a new one.
+pub fn BookFile.load(edit self) -> Book {
+  saved = io.read(@path()) catch io.Error { reason: :missing, .. } { return Book.new() }
+  book = decode(saved)
+  @seen = Frozen.of(saved)
+  book
+}
+
+fn decode(saved: [u8]) -> Book {
   book = json.decode_saved<Book>(saved)
   if book.days().find_where(closing => not is_usable(closing)) is some(at) {
     fail BadClosing { number: at + 1 }
@@ -35,4 +59,24 @@ fn is_usable(closing: Closing) -> Bool {
     and closing.vouchers.all(voucher => voucher.is_finished())
 }
 
-pub fn save(folder: Path, book: Book) { io.save("{folder}/book.json", json.encode(book)) }
+pub fn BookFile.save(edit self, book: Book) {
+  found = @read_own()
+  contents = Frozen.of(json.encode(book).into_bytes())
+  @attempted = contents
+  found.replace_if_unchanged(@path(), contents)
+  (@seen, @attempted) = (contents, none)
+}
+
+// Makes sure that the book is still on record, though nothing in it has changed.
+pub fn BookFile.confirm(edit self, book: Book) {
+  if @read_own().bytes is none and @seen is not none { @save(book) }
+}
+
+// Fails unless the file is missing, or as this window left it.
+fn BookFile.read_own(edit self) -> Snapshot {
+  found = file_changes.snapshot(@path())
+  contents = found.bytes else return found
+  if @attempted is some(own) and own[..] == contents { @seen = own }
+  if not (@seen is some(own) and own[..] == contents) { fail Changed {} }
+  found
+}

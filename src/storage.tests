@@ -13,6 +13,18 @@ import ./voucher { Voucher }
 
 with Fs, Disk, FileInfo, FileControl = FakeDisk.new()
 
+// Each of these is a new window's.
+fn load(folder: Path) -> Book {
+  var file = BookFile(folder)
+  file.load()
+}
+
+fn save(folder: Path, book: Book) {
+  var file = BookFile(folder)
+  _ = file.load()
+  file.save(book)
+}
+
 fn closed_book() -> Book {
   var book = evening_book()
   book.close(closing_time())
@@ -452,4 +464,18 @@ test "every drawer keeps its number and its results, whatever is done after it" 
         == days.map(day => if day.has(number) { some(Pesos(number)) } else { none })
     }
   }
+}
+
+test "what a failed save left in the file isn't taken for somebody else's" {
+  io.make_folders("till")
+  var file = BookFile("till")
+  file.save(Book.new())
+  for book in [evening_book(), bakery_book()] {
+    Fs.failing_changes = [each(0..8)]
+    file.save(book) catch io.Error(_) {}
+  }
+
+  Fs.failing_changes = []
+  file.save(closed_book())
+  expect load("till") == closed_book()
 }

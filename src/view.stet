@@ -179,7 +179,7 @@ fn status_line(app: App) {
   if app.notice is some(notice) {
     ui.label(notice.text, style: if notice.is_problem { alarm } else { Style { color: :green } })
   } else if app.save_error is some(error) {
-    ui.label("Not saved: {error}", style: alarm)
+    ui.label("Not {if app.is_unsaved { "saved" } else { "printed" }}: {error}", style: alarm)
   } else if app.print_errors.values().last() is some(error) {
     ui.label(error, style: alarm)
   } else {
