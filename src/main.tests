@@ -909,3 +909,31 @@ test "a signal in the middle of a save loses nothing, and isn't taken for a chan
     expect saved_book().entries[0].opening == 111 and not screen(till).contains("have changed")
   })
 }
+
+test "a line feed after a count is an Enter, and with a carriage return it's still one" {
+  scenarios.run(main, autostart: false, () => {
+    (keys, rows, counted) = each(
+      ("2\n5\n8\n", "$1,000 2 · 2\n$500 5 · 5\n$200 8 · 8", "$6,100.00"),
+      ("2\r\n5\r\n8\r\n", "$1,000 2 · 2\n$500 5 · 5\n$200 8 · 8", "$6,100.00"),
+      ("2\n\n5\n8\n", "$1,000 2 · 2\n$500 · · ·\n$200 5 · 5\n$100 8 · 8", "$3,800.00"),
+    )
+    till = start()
+    if each(true, false) {
+      see(till, down + keys)
+    } else {
+      see(till, down)
+      for key in keys.chars { see(till, "{key}") }
+    }
+
+    see(till, "", [rows, "Counted {counted}"])
+  })
+}
+
+test "a line feed ends a note, and shows a closing's slips" {
+  scenarios.run(main, autostart: false, () => {
+    till = after_day_1()
+    see(till, "\ta\n\n5\npan\na")
+    expect saved_book().vouchers.map(voucher => voucher.note) == ["pan", ""]
+    see(till, "{back_tab}{back_tab}{down}{down}\n", ["Closing {day_1}"])
+  })
+}
