@@ -1,4 +1,5 @@
 // A Session runs the view with no terminal.
+import random
 import ./book { Book, Entry }
 import ./cash { Cash, Pesos, money }
 import ./drawer { Opening, Sales }
@@ -517,4 +518,20 @@ test "the last results are those of the drawers and the vouchers that the day ha
     "Over in all $0.00 $0.00 $0.00",
     "#1 2027-01-08 21:40 reopened short $14.50 exact",
   ]
+}
+
+test "Enter does the same, however the terminal sends it" (presses: Presses, seed: u32) {
+  keys: List<Text> = ["\r", "\r", "\r", "2\r", "1.5\r", "3", "ñ", up, down, down.repeat(13), right]
+    + ["\t", "{back_tab}{down}{down}", "\ta", "a", "x", "c", "y", "n", "\x7f"]
+  plain = presses.map(press => keys[press % keys.size]).join("")
+  var rng = random.new(seed), sent = ""
+  for key in plain.chars {
+    // Right after a carriage return, a line feed wouldn't be another Enter.
+    spellings: List<Text> = if sent.ends_with("\r") { ["\r", "\r\n"] } else { ["\r", "\r\n", "\n"] }
+    sent += if key == '\r' { spellings[rng.below(spellings.size)] } else { "{key}" }
+  }
+
+  (expected, screen) = (after_typing(plain, mistaken_book()), after_typing(sent, mistaken_book()))
+  expect screen.text == expected.text and screen.app.book == expected.app.book
+  expect screen.app.cursor == expected.app.cursor
 }
