@@ -60,6 +60,7 @@ None.
 - The earliest versions kept no record of a day that they left reopened. It's taken for a new day, and dated when it's closed. Its sales tomorrow stay as that version left them.
 - A count goes up to 9,999, a drawer's sales up to $999,999.99, a price or a payment up to $99,999.50 in steps of 50¢, and a roll or a purchase's customers up to 999.
 - A number may have a `$`, and commas between its thousands. One with any other mark in it, such as `120,50` or `20+15`, is refused. Pasted text is ignored.
+- A line feed is an Enter, unless the key before it was a carriage return, however long before.
 - Once anything has been typed in a cell, every letter goes in that cell, `q` included, and the bottom line offers no letter commands. They come back when the number is accepted or taken back.
 - A digit on a cell that can't be typed in, such as a total, turns the letter commands off too, until Esc or any other key that isn't a character.
 - Raising a price above its payment raises the payment to match.

@@ -44,6 +44,8 @@ pub type App {
   pub readonly typed: Text = "",
   // A number has been begun in a cell that can't take one, and only characters have followed.
   pub is_typing_astray: Bool = false,
+  // The last key was a carriage return, so a line feed now would be part of that Enter.
+  pub follows_return: Bool = false,
   // The day whose last slips are shown, in place of the proposal's. It may have been reopened.
   pub readonly shown_closing: Size? = none,
   pub question: Question? = none,

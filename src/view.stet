@@ -15,6 +15,9 @@ import ./voucher { Voucher }
 // This runs again after every key or timer, so it changes the state only inside a handler.
 pub fn show(edit app: App, now: LocalTime) {
   ui.intercept_keys(event => {
+    followed_return = replace(edit app.follows_return, event is :key(:enter, _))
+    if followed_return and event is :key(:char('j'), :ctrl) { return true }
+
     app.notice = none
     if event is :key(_, _) and event is not :key(:char(_), :plain) { app.is_typing_astray = false }
     false
@@ -42,8 +45,8 @@ pub fn show(edit app: App, now: LocalTime) {
   if ui.is_pressed(:tab, help: "next page") { app.turn_tab(1) }
   if ui.is_pressed(:tab, mods: :shift) { app.turn_tab(-1) }
   if app.tab == :history {
-    if ui.is_pressed(:enter, help: "see slips") { app.show_selected_closing() }
-  } else if ui.is_pressed(:enter) {
+    if is_enter_pressed(help: "see slips") { app.show_selected_closing() }
+  } else if is_enter_pressed() {
     app.next_field()
   }
 
@@ -54,6 +57,11 @@ pub fn show(edit app: App, now: LocalTime) {
   if app.question is :close and app.plan is some(plan) { close_dialog(edit app, plan, now) }
   if app.question is :reopen { reopen_dialog(edit app) }
   if app.question is some(:remove_voucher(at)) { remove_voucher_dialog(edit app, at) }
+}
+
+// Enter may arrive as a line feed, which is read as Ctrl-J.
+fn is_enter_pressed(help: Str = "") -> Bool {
+  ui.is_pressed(:enter, help: help) or ui.is_pressed(:char('j'), mods: :ctrl)
 }
 
 // It's blank unless Count holds a reopened day.

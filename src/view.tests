@@ -535,3 +535,7 @@ test "Enter does the same, however the terminal sends it" (presses: Presses, see
   expect screen.text == expected.text and screen.app.book == expected.app.book
   expect screen.app.cursor == expected.app.cursor
 }
+
+test "the line feed after a carriage return doesn't take away a refusal" {
+  expect after_typing("\r1.5\r\n").text.contains("A count is a whole number")
+}
