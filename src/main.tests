@@ -937,3 +937,32 @@ test "a line feed ends a note, and shows a closing's slips" {
     see(till, "{back_tab}{back_tab}{down}{down}\n", ["Closing {day_1}"])
   })
 }
+
+// Checks the first day's two slips, on the screen and in the file that was sent to the printer.
+fn expect_correction(till: HostProcess, number: Int) {
+  name = "Closing {day_1}"
+  expect_all(screen(till), ["{name} {name}\nCorrection {number} Correction {number}\n="])
+  expect read_file("shop/slips/1.txt") is some(paper)
+    and paper.count("{name}\nCorrection {number}\n=") == 2
+}
+
+test "the slips of a day that's closed again say which correction they are" {
+  scenarios.run(main, autostart: false, () => {
+    first_run = after_day_1()
+    expect read_file("shop/slips/1.txt") is some(paper) and not paper.contains("Correction")
+
+    see(first_run, reopen + "{down}{down}3\rcy", ["Deposit $1,500.00"])
+    expect_correction(first_run, 1)
+    see(first_run, "p", ["gone to the printer"])
+    expect_correction(first_run, 1)
+
+    till = restart(first_run)
+    see(till, reopen + "cy")
+    expect_correction(till, 2)
+
+    see(till, "\t\t")
+    expect close_day_2(till).all(slip => not slip.contains("Correction"))
+    see(till, back_tab + down.repeat(3) + "\r")
+    expect_correction(till, 2)
+  })
+}
