@@ -9,6 +9,7 @@ import ./replay { Purchase }
 import ./samples {
   add_vouchers, any_voucher, bakery_book, bakery_vouchers, closing_time, evening_book, evening_of,
 }
+import ./slips { closing_slips }
 import ./voucher { Voucher }
 
 with Fs, Disk, FileInfo, FileControl = FakeDisk.new()
@@ -224,6 +225,39 @@ test "every day has the time of its first closing, whatever is done after it" (s
     }
 
     expect book.closings.map(closing => closing.time) == first_closed[..book.closings.size]
+  }
+}
+
+test "every slip says how often its day was corrected, whatever is done after it" (steps: Steps) {
+  // The model has how often each day was closed. An earlier version closed the first.
+  var book = unswapped_book(), times_closed: List<Int> = [1]
+  for step in steps {
+    match step {
+      :close(coins) => {
+        times_closed.grow_to(book.closings.size + 1, 0)
+        times_closed[book.closings.size] += 1
+        book.entries = [Entry { number: 1, sales: 0, counted: Cash.of([(coins, :coin_1)]) }]
+        book.close(closing_time())
+      }
+      :reopen => if book.closings.last() is some(closing) {
+        book.entries = List.filled_by(closing.plan.ordered.size, at => {
+          Entry { number: at + 1, opening: closing.plan.opening(at).value() }
+        })
+
+        book.reopen()
+      }
+      :restart => {
+        save("till", book)
+        book = load("till")
+      }
+    }
+
+    for at, times in times_closed {
+      expected: List<Text> = if times == 1 { [] } else { ["Correction {times - 1}"] }
+      for slip in closing_slips(at, book.days()[at]) {
+        expect slip[2..].starts_with(expected + ["=".repeat(32)])
+      }
+    }
   }
 }
 
