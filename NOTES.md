@@ -21,6 +21,7 @@ None.
 15. A drawer is never removed with anything entered in its column.
 16. A closed day's results stay in History until I close that day again.
 17. The program never saves over records that it hasn't seen.
+18. Each correction of a day is numbered one higher than the one before.
 
 ## Other rules
 - A shortage is the opening cash plus the cash sales, plus what vouchers brought in, less what they took out, less the count. It isn't carried into the next day, and a surplus is never set against it.
@@ -56,6 +57,7 @@ None.
 - A day that keeps its moves keeps its estimate and the size of its rolls too, and rules 4 and 5 go by those. If today's roll sizes differ, the Rolls page shows both.
 - Slips are printed only for a closing that has been saved. A new day is numbered, and dated by the computer's local time when it's closed.
 - A day that's closed again keeps the number, date and time of its first closing, even after a restart or going back through several days. Its old file of slips stays until the new ones are printed.
+- Corrections that an earlier version made aren't counted, so such a day's next is "Correction 1". A proposal's slips never have that line.
 - The closing question lists a reopened day's last results apart from the new ones, for the drawers that it had then.
 - The earliest versions kept no record of a day that they left reopened. It's taken for a new day, and dated when it's closed. Its sales tomorrow stay as that version left them.
 - A count goes up to 9,999, a drawer's sales up to $999,999.99, a price or a payment up to $99,999.50 in steps of 50¢, and a roll or a purchase's customers up to 999.

@@ -47,7 +47,7 @@ Each also has a drawer, and may have a note of up to 30 characters. While the cu
 A drawer's result allows for its vouchers, and its slip lists them. They don't change the plan. The safe's bills are sealed, so they join that day's deposit, and are never swapped or kept as change.
 
 ## Correcting a day
-Reopening brings back the day's table and vouchers, with "Sales tomorrow" as the amounts that it was planned for. When you close it again, it keeps the number, date and time of its first closing.
+Reopening brings back the day's table and vouchers, with "Sales tomorrow" as the amounts that it was planned for. When you close it again, it keeps the number, date and time of its first closing. Under that date, its slips say "Correction 1", the next time "Correction 2", and so on, even if nothing changed. The highest is in force.
 - If you change only cash sales or "Opened with", the results change. The swaps, the deposit, the order and tomorrow's opening cash stay as they were.
 - If you change its vouchers, the results change, and so may the safe's part of the deposit. Nothing else does.
 - If you change a count, sales tomorrow or the drawers, the day is planned afresh. So it is if the purchases or the roll sizes differ from what they were when you reopened it, unless they give the estimate and roll sizes that it was closed with.

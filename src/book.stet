@@ -29,7 +29,13 @@ pub fn Entry.completed(self) -> Drawer? {
 // Whether nothing has been entered about the day.
 fn Entry.is_blank(self) -> Bool { self == Entry { number: @number, opening: @opening } }
 
-pub data Closing { time: LocalTime, plan: Plan, vouchers: List<Voucher> = [] }
+pub data Closing {
+  time: LocalTime,
+  plan: Plan,
+  vouchers: List<Voucher> = [],
+  // How often the day has been closed again.
+  corrections: Size = 0,
+}
 
 // How things stood when a day was reopened. `waiting` has the next day's vouchers.
 pub data Reopening { purchases: Purchases, rolls: RollSizes, waiting: List<Voucher> }
@@ -271,8 +277,13 @@ pub fn Book.close(edit self, now: LocalTime) {
   })
 
   prove @numbers() == (old self).numbers() and @numbers() == plan.settlement.numbers()
-  time = if @reopened.is_empty() { now } else { @reopened.remove(0).time }
-  @closings.push(Frozen.of(Closing { time, plan, vouchers: @vouchers }))
+  var closing = Closing { time: now, plan, vouchers: @vouchers }
+  if not @reopened.is_empty() {
+    before = @reopened.remove(0)
+    (closing.time, closing.corrections) = (before.time, before.corrections + 1)
+  }
+
+  @closings.push(Frozen.of(closing))
   @vouchers = if @reopenings.is_empty() { [] } else { @reopenings.remove(0).waiting }
 }
 

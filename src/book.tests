@@ -152,10 +152,11 @@ test "a change to the purchases or roll sizes before a day is reopened leaves it
   book.close(closing_time())
   (first, tomorrow) = (book.closings[0], book.entries)
   book.adjust(each(true, false))
-  for _ in 0..2 {
+  for corrections in 1..=2 {
     book.reopen()
     book.close(closing_time())
-    expect book.closings[0] == first and book.entries == tomorrow
+    expect book.closings[0] == Frozen.of(Closing { ..first, corrections })
+      and book.entries == tomorrow
   }
 }
 

@@ -4,7 +4,7 @@ import sim
 import tasks
 import time
 import extra/tui
-import ./book { Book, Entry }
+import ./book { Book, Closing, Entry }
 import ./cash { Cash, Pesos, money }
 import ./samples {
   bakery_book, bakery_voucher_keys, bakery_vouchers, closing_time, evening_book, mistaken_book,
@@ -309,7 +309,7 @@ test "a corrected day keeps its date after a restart, and so do the days after i
     _ = close_as(till, 2, "2027-01-09 20:15")
 
     till.type_text(reopen + down.repeat(14) + delete + down.repeat(3) + delete + reopen)
-    expect close_as(till, 1, "2027-01-02 21:30") == paper
+    expect close_as(till, 1, "2027-01-02 21:30") == paper.replace("Correction 1", "Correction 2")
 
     set_clock("2027-01-10T22:00:00Z")
     till.type_text(down.repeat(14) + "0\r")
@@ -451,7 +451,8 @@ test "today's vouchers wait while yesterday is reopened, even after a restart" {
     expect saved_book().vouchers == bakery_vouchers() and not screen(first_run).contains("queso")
 
     till = restart(first_run)
-    expect close_day(till) == before and saved_book().closings == [closed]
+    expect close_day(till) == before.map(slip => slip.replace("\n=", "\nCorrection 1\n="))
+    expect saved_book().closings == [Frozen.of(Closing { ..closed, corrections: 1 })]
     see(till, "\t", ["Note\n1 Paid out 2 $30.00 queso\n\n"])
 
     counts = down.repeat(4) + "19\r" + right + "7\r"

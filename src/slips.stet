@@ -16,7 +16,8 @@ pub fn describe_shortage(shortage: Pesos) -> Text {
   if shortage < 0 { "over {money(-shortage)}" } else { "exact" }
 }
 
-// `caption` goes under each slip's title, to say which closing it's from.
+// `caption` goes under each slip's title, to say which closing it's from. It may have several
+// lines.
 pub fn slips(plan: Plan, vouchers: [Voucher], caption: Str) -> List<Slip> {
   var all =
     List.filled_by(plan.settlement.tills.size, at => drawer_slip(plan, vouchers, at, caption))
@@ -31,7 +32,9 @@ pub fn closing_name(at: Size, closing: Closing) -> Text {
 }
 
 pub fn closing_slips(at: Size, closing: Closing) -> List<Slip> {
-  slips(closing.plan, closing.vouchers, "Closing {closing_name(at, closing)}")
+  var caption = "Closing {closing_name(at, closing)}"
+  if closing.corrections > 0 { caption += "\nCorrection {closing.corrections}" }
+  slips(closing.plan, closing.vouchers, caption)
 }
 
 // A form feed puts each slip on its own piece of paper.
@@ -102,7 +105,7 @@ fn bank_slip(plan: Plan, vouchers: [Voucher], caption: Str) -> Slip {
 }
 
 fn heading(title: Str, caption: Str) -> Slip {
-  [title.upper_ascii(), Text(caption), "=".repeat(slip_width)]
+  [title.upper_ascii()] + caption.split('\n').map(text => Text(text)) + ["=".repeat(slip_width)]
 }
 
 fn section(title: Str, pieces: Cash) -> Slip {

@@ -64,9 +64,10 @@ assert len(book["closings"][0]["plan"]["settlement"]["swaps"]) >= 10
 with open("paper.txt") as file:
     assert len(file.read().split("\f")) == 21
 
-# Correcting its sales changes nothing else.
+# Correcting its sales changes nothing else but the number of corrections.
 corrected = type_keys("full", "\x1b[Zry" + "\x1b[B" * 14 + "5\rcy")
 book["closings"][0]["plan"]["settlement"]["drawers"][0]["sales"] = 5
+book["closings"][0]["corrections"] = 1
 assert corrected == book
 
 # Twenty uneven drawers with the most sales. With one coin to a roll, every plain swap is worthwhile.
@@ -100,6 +101,7 @@ book["reopened"], book["closings"] = book["closings"][:-1], book["closings"][-1:
 write_book("years", book)
 corrected = type_keys("years", "\x1b[Zry5\rcy")
 book["closings"][0]["plan"]["settlement"]["drawers"][0]["opening"] = 5
+book["closings"][0]["corrections"] = 1
 assert corrected == book
 
 # A thousand of the largest vouchers, in twenty drawers, and one more that's typed.
