@@ -967,3 +967,21 @@ test "the slips of a day that's closed again say which correction they are" {
     expect_correction(till, 2)
   })
 }
+
+test "saved slips with no book are reported and left alone, until they're moved out" {
+  scenarios.run(main, autostart: false, () => {
+    first_run = after_day_1()
+    first_run.type_text("q")
+    expect first_run.wait_for_exit(1s) == 0
+    remove_file("shop/book.json")
+    before = main_host().edit_disk(disk => disk.files)
+
+    till = start_command("shop", has_terminal: true)
+    expect till.wait_for_exit(1s) == 1 and screen(till).contains("book.json is missing")
+    expect main_host().edit_disk(disk => disk.files) == before
+
+    moved: Path = each("shop/slips", "shop/slips/1.txt")
+    main_host().run_function(() => io.rename(moved, "old"))
+    see(start(), "", [columns([1, 2]), "Opened with $0.00 $0.00"])
+  })
+}
