@@ -985,3 +985,42 @@ test "saved slips with no book are reported and left alone, until they're moved 
     see(start(), "", [columns([1, 2]), "Opened with $0.00 $0.00"])
   })
 }
+
+type Mishap = nothing | lose_book | put_back(u8)
+type Mishaps = List<Mishap> where it.size <= 5
+
+fn saved_slips() -> List<Text> {
+  paths = main_host().edit_disk(disk => disk.files.keys())
+  paths.filter(path => path.contains("shop/slips/")).filter_map(path => read_file(path))
+}
+
+test "no day's saved slips are lost, whatever happens to the book between days" (mishaps: Mishaps) {
+  scenarios.run(main, autostart: false, () => {
+    Exec.register("lp", Script {})
+    var backups: List<Text> = [json.encode(mistaken_book())], printed = List<Text>()
+    write_file("shop/book.json", backups[0])
+    for mishap in mishaps {
+      match mishap {
+        :nothing => {}
+        :lose_book => if read_file("shop/book.json") is not none { remove_file("shop/book.json") }
+        :put_back(pick) => write_file("shop/book.json", backups[pick % backups.size])
+      }
+
+      // If it starts at all, a day is closed.
+      move_clock(24h)
+      till = start_command("shop", has_terminal: true)
+      if till.wait_for_exit(1s) is none {
+        see(till, down.repeat(14) + "0{right}")
+        if screen(till).contains("Drawer 2") { see(till, "0\r") }
+        printed.push(close_day(till).join("\x0c"))
+        backups.push(book_text())
+        till.type_text("q")
+        expect till.wait_for_exit(1s) == 0
+      } else {
+        expect read_file("shop/book.json") is none and not printed.is_empty()
+      }
+
+      expect saved_slips().sorted() == printed.sorted()
+    }
+  })
+}
