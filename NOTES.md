@@ -71,4 +71,5 @@ None.
 - Records have changed if any byte of book.json has. That's a failed save like any other, so it's retried, and goes through once the file is as the window left it, or is deleted.
 - If they've changed, quitting exits with 1 only if an entry is unsaved or slips are waiting to be printed.
 - A folder that's moved or deleted while it's open isn't made again, so saves fail until it's back.
+- A file in `slips` counts as saved slips if its name begins with a day's number and ends in `.txt`. Nothing else there stops a new book.
 - Only one copy of the program can have a folder open. A second can open a copy that's put in its place, and then only the first of the two to save can go on.

@@ -67,6 +67,8 @@ If that file isn't what the open window last read or saved, the window leaves it
 
 The file is compared just before each save, and two windows on one computer take turns. But a copy that another program or computer makes at the very instant of a save can still be overwritten, and one at the instant of printing doesn't stop the slips.
 
+If `book.json` is missing and there are saved slips, the program says so, changes nothing and exits with 1. Put the file or a backup of it back. Or, to start afresh, move `data/slips` out of `data`, or name a new folder.
+
 ## Which swaps it finds
 Once the proposed swaps are made, no plain swap is left that would lower the number of rolls in the order.
 - In a plain swap, one drawer hands over spare bills of one denomination. It gets exactly their value from another drawer, in spare pieces of one denomination of smaller value.

@@ -128,6 +128,9 @@ fn run(folder: Path) -> ui.Ending {
     fail match e {
       io.Error(reason) => Failure { message: "can't read the book: {reason}" }
       json.Error(reason) => Failure { message: "book.json is damaged: {reason}" }
+      storage.Missing(_) => Failure {
+        message: "book.json is missing, but there are saved slips. Put it back, or move them out.",
+      }
       storage.BadClosing(bad) => Failure {
         message: "book.json is damaged, in closing #{bad.number}",
       }

@@ -28,3 +28,12 @@ pub fn print(folder: Path, book: Book, at: Size) {
     fail NotPrinted { message: "Not printed, as lp failed. {saved}" }
   }
 }
+
+// Only a file that's named like theirs counts, and not one that a file manager has left there.
+pub fn has_saved_slips(folder: Path) -> Bool {
+  names = io.list_names("{folder}/slips") catch io.Error { reason: :missing | :not_folder, .. } {
+    return false
+  }
+
+  names.any(name => name.get(0) is some('1'..='9') and name.ends_with(".txt"))
+}

@@ -4,12 +4,16 @@ import io
 import json
 import ./book { Book, Closing }
 import ./drawer { are_in_order }
+import ./printer { has_saved_slips }
 
 // A closing that this program can't have made. `number` is the one on its slips.
 pub data BadClosing { number: Int }
 
 // A voucher names a drawer that its day doesn't have.
 pub data BadVoucher {}
+
+// There's no book, though a day has been closed in this folder.
+pub data Missing {}
 
 // The file holds something that this window neither read nor saved.
 pub data Changed {}
@@ -31,9 +35,13 @@ pub fn BookFile.new(take folder: Path) -> BookFile { BookFile { folder } }
 
 fn BookFile.path(self) -> Path { "{@folder}/book.json" }
 
-// A folder that has no book yet gives a new one.
+// A folder that has never had a book gives a new one.
 pub fn BookFile.load(edit self) -> Book {
-  saved = io.read(@path()) catch io.Error { reason: :missing, .. } { return Book.new() }
+  saved = io.read(@path()) catch io.Error { reason: :missing, .. } {
+    if has_saved_slips(@folder) { fail Missing {} }
+    return Book.new()
+  }
+
   book = decode(saved)
   @seen = Frozen.of(saved)
   book

@@ -35,6 +35,14 @@ fn closed_book() -> Book {
 
 test "an empty folder gives a new book" { expect load("till") == Book.new() }
 
+test "without a book, any day's slips stop a new one, and other files don't" {
+  Fs.files[each("till/slips", "till/slips/.DS_Store", "till/slips/notes.txt", "till/1.txt")] = []
+  expect load("till") == Book.new()
+
+  Fs.files[each("shop/slips/1.txt", "shop/slips/365.txt")] = []
+  expect load("shop") fails Missing {}
+}
+
 test "a book comes back as it was saved, even after a power cut" {
   io.make_folders("till")
   save("till", closed_book())
