@@ -72,4 +72,5 @@ None.
 - If they've changed, quitting exits with 1 only if an entry is unsaved or slips are waiting to be printed.
 - A folder that's moved or deleted while it's open isn't made again, so saves fail until it's back.
 - A file in `slips` counts as saved slips if its name begins with a day's number and ends in `.txt`. Nothing else there stops a new book.
+- A file of slips is replaced only by slips with the same number, date and time. Any other is renamed first.
 - Only one copy of the program can have a folder open. A second can open a copy that's put in its place, and then only the first of the two to save can go on.

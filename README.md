@@ -69,6 +69,8 @@ The file is compared just before each save, and two windows on one computer take
 
 If `book.json` is missing and there are saved slips, the program says so, changes nothing and exits with 1. Put the file or a backup of it back. Or, to start afresh, move `data/slips` out of `data`, or name a new folder.
 
+After you put back an older backup, new days take the numbers of the days that it lacks. The saved slips of those are kept, under names such as `2-old-1.txt`.
+
 ## Which swaps it finds
 Once the proposed swaps are made, no plain swap is left that would lower the number of rolls in the order.
 - In a plain swap, one drawer hands over spare bills of one denomination. It gets exactly their value from another drawer, in spare pieces of one denomination of smaller value.

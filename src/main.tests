@@ -1024,3 +1024,24 @@ test "no day's saved slips are lost, whatever happens to the book between days" 
     }
   })
 }
+
+test "after a backup is put back, the slips of the days that it lacks are set aside" {
+  scenarios.run(main, autostart: false, () => {
+    var till = after_day_1(), papers = List<Text>()
+    backup = book_text()
+    for _ in 0..3 {
+      papers.push(close_day_2(till).join("\x0c"))
+      write_file("shop/book.json", backup)
+      till = restart(till)
+      move_clock(24h)
+    }
+
+    for at, name in ["2-old-1", "2-old-2", "2"] {
+      expect read_file("shop/slips/{name}.txt") == papers[at]
+    }
+
+    // A day's own slips are replaced when it's corrected.
+    press(till, reopen + "cy", "gone to the printer")
+    expect saved_slips().size == 4
+  })
+}
