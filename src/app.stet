@@ -1,6 +1,6 @@
 // The state of the interface, and what the manager can do to it. There are no ports here.
 import zone { LocalTime }
-import ./book { Book, Refusal, Unfinished, is_clear, keeps_dates, same_drawers }
+import ./book { Book, Refusal, Unfinished, is_clear, keeps_dates, keeps_others, same_drawers }
 import ./field { enter }
 import ./plan { Plan }
 import ./sheet { Cursor, Sheet }
@@ -71,6 +71,10 @@ pub type App {
   // Not even reopening changes its number, date or time.
   claim every method {
     keeps_dates(old @book.closings + old @book.reopened, @book.closings + @book.reopened)
+  }
+  // A day stays as it was last closed, until that day is closed again.
+  claim every method except [close] {
+    @book.closings + @book.reopened == old @book.closings + old @book.reopened
   }
   // Nothing touches the vouchers of a day that isn't on the table.
   claim every method {
@@ -268,6 +272,12 @@ pub fn App.ask_to_close(edit self) {
 }
 
 pub fn App.close(edit self, now: LocalTime) {
+  claim keeps_others(
+    old @book.closings + old @book.reopened,
+    @book.closings + @book.reopened,
+    (old @book.closings).size,
+  )
+
   @question = none
   @book.close(now) catch e {
     return match e {

@@ -95,6 +95,8 @@ pub type Book {
   claim every method except [reopen] {
     @closings.size >= (old @closings).size and @closings[..(old @closings).size] == old @closings
   }
+  // Reopened or not, a day stays as it was last closed, until it's closed again.
+  claim every method except [close] { @closings + @reopened == old @closings + old @reopened }
 
 pub Book is Json {
   is_saved = true
@@ -105,6 +107,11 @@ pub Book is Json {
 // Every day is still at its position, with its time.
 pub spec fn keeps_dates(before: [Frozen<Closing>], after: [Frozen<Closing>]) -> Bool {
   before.size <= after.size and every at, day in before { after[at].time == day.time }
+}
+
+// Every day but the one at this position is just as it was.
+pub spec fn keeps_others(before: [Frozen<Closing>], after: [Frozen<Closing>], closed: Int) -> Bool {
+  before.size <= after.size and every at, day in before { at == closed or after[at] == day }
 }
 
 pub spec fn same_drawers(before: [Entry], after: [Entry]) -> Bool {
@@ -255,6 +262,14 @@ pub fn Book.close(edit self, now: LocalTime) {
   claim if succeeds and (old @reopened).is_empty() { @closings[@closings.size - 1].time == now }
   claim if succeeds { @reopened.size == max((old @reopened).size - 1, 0) }
 
+  // A first closing is no correction, and each one after it is numbered one higher.
+  claim if succeeds {
+    @closings[@closings.size - 1].corrections
+      == if (old @reopened).is_empty() { 0 } else { (old @reopened)[0].corrections + 1 }
+  }
+
+  claim keeps_others(old @closings + old @reopened, @closings + @reopened, (old @closings).size)
+
   claim if succeeds { follows(@entries, @closings[@closings.size - 1].plan) }
 
   // Tomorrow starts from what was counted, and not from what should have been there, so a shortage
@@ -314,7 +329,6 @@ pub fn Book.reopen(edit self) {
   claim @purchases == old @purchases and @rolls == old @rolls
   claim same_drawers(old @entries, @entries)
   claim if succeeds { records((old @closings)[@closings.size].plan, @entries) }
-  claim @closings + @reopened == old @closings + old @reopened
   claim every day: Int { @vouchers_on(day) == (old self).vouchers_on(day) }
 
   // From now on, the purchases and roll sizes are compared with these.

@@ -27,6 +27,9 @@ const save_interval = 200ms
 claim never uses App.note_saved except [save_changes]
 claim never uses printer.print except [print_waiting]
 
+// Nothing else can write over the records.
+claim never uses files except [files.read, BookFile.save, printer.print, lock]
+
 type Failure { message: LogLine }
 
 // All that changes while the screen is up.

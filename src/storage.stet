@@ -67,7 +67,17 @@ fn is_usable(closing: Closing) -> Bool {
     and closing.vouchers.all(voucher => voucher.is_finished())
 }
 
+// Whether these are bytes that this window read, or wrote itself.
+spec fn BookFile.knows(self, contents: [u8]) -> Bool {
+  (@seen is some(own) and own[..] == contents) or (@attempted is some(own) and own[..] == contents)
+}
+
 pub fn BookFile.save(edit self, book: Book) {
+  claim never uses files except [files.read, Snapshot.replace_if_unchanged]
+  claim before Snapshot.replace_if_unchanged(found, _, _, _) {
+    if found.bytes is some(replaced) { (old self).knows(replaced) }
+  }
+
   found = @read_own()
   contents = Frozen.of(json.encode(book).into_bytes())
   @attempted = contents
