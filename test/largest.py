@@ -104,6 +104,11 @@ book["closings"][0]["plan"]["settlement"]["drawers"][0]["opening"] = 5
 book["closings"][0]["corrections"] = 1
 assert corrected == book
 
+# The latest of those reopened days is in the history, and its slips aren't printed.
+os.remove("paper.txt")
+assert type_keys("years", "\x1b[Z\x1b[B\x1b[B\rp\t" + "\x1b[6~" * 200) == book
+assert not os.path.exists("paper.txt")
+
 # A thousand of the largest vouchers, in twenty drawers, and one more that's typed.
 note = "ñ" * 30
 largest = [
