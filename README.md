@@ -108,7 +108,8 @@ A corrected day may keep its old plan. These rules then go by the estimate and r
 - Closing records the proposed plan, the day's vouchers, and each drawer's own number, count, opening cash and sales. It's refused exactly when a drawer's sales are missing or a voucher is unfinished.
 - A drawer's recorded shortage is its own opening cash and sales, plus what that day's vouchers brought in, less what they took out, less its count.
 - After a closing, each drawer has a blank column. It opens with its count, less what it banked, plus its rolls, so a shortage isn't carried over.
-- Only reopening removes or changes a closing.
+- Only reopening takes back a closing. Even then it stays in the records just as it was, until that day is closed again.
+- A day's first closing is recorded as no correction, and each one after it as a correction that's one higher.
 - A new day gets the time at which it's closed. After that, nothing changes its number, date or time, even while it's reopened.
 - Closing and reopening leave the purchases and the roll sizes alone, and change nothing if they're refused.
 
@@ -118,7 +119,7 @@ A corrected day may keep its old plan. These rules then go by the estimate and r
 - A reopened day gets a new plan if its drawers, counts or sales tomorrow have changed. So it does if the purchases or roll sizes have changed since it was reopened, unless they give the estimates and roll sizes that it was closed with. Otherwise it keeps its saved plan.
 - Close a day, reopen it, change only cash sales, opening cash or vouchers, and close it again. It has the same swaps and order, and each drawer banks the same pieces and opens tomorrow with the same amount. That holds even if the purchases and roll sizes were changed before it was reopened.
 
-That last rule is proved for going back one day. If you go back further, it isn't proved that the later days' saved plans stay as they were.
+That last rule is proved for going back one day.
 
 ### Vouchers
 - A finished voucher counts exactly once, and only for the drawers that it names. One that passes cash adds up to nothing for the shop.
@@ -137,6 +138,7 @@ That last rule is proved for going back one day. If you go back further, it isn'
 - A character that goes in a cell doesn't itself change the records.
 - The plan is never out of date with what's been entered.
 - Any change counts as unsaved until it has been saved successfully, and no slips are printed until then.
+- A save goes ahead only if it has just found book.json missing, or holding bytes that the window remembers as its own. That those are just what it last read or wrote is only tested, and so is the same check before printing.
 
 ## What's only tested
 - That the replay draws purchases as often as their customers say, and the same ones on every run. That the usual change is the fewest pieces, though its value is proved.
@@ -146,6 +148,9 @@ That last rule is proved for going back one day. If you go back further, it isn'
 - That the screen, the slips and History show each drawer under its own number, that a plan doesn't depend on the numbers, and where the cursor goes when a drawer is added or removed. That a removed drawer is still gone after a restart.
 - That each part of a voucher is stored as it's typed or else refused, and that no letter of a note quits or is offered. The slips of random vouchers are read back and added up.
 - That a reopened day keeps its date, its moves and its vouchers after a restart, that waiting vouchers are still there, and that an earlier version's records open, with each count and voucher under the drawer that it had.
+- That History lists every day's last results, that every page and the closing question name a reopened day, and that each slip has its correction's number, even after a restart.
+- That a line feed does all that Enter does.
+- That changed records are reported, even when two windows save at once, and that a deleted book is saved again. That a missing one is noticed, and that no closing replaces another day's saved slips.
 - Saving, loading and printing, including a kill, a power cut or a failing disk during a closing. Printing is tested with a stand-in for `lp`, and not on paper.
 - That the largest numbers, a thousand drawers on Count, a thousand vouchers in a day and a ten-year history cause no panic.
 
