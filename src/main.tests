@@ -6,9 +6,11 @@ import time
 import extra/tui
 import ./book { Book, Closing, Entry }
 import ./cash { Cash, Pesos, money }
+import ./key_codes { back_tab, delete, down, escape, left, reopen, right, up }
 import ./samples {
   bakery_book, bakery_voucher_keys, bakery_vouchers, closing_time, evening_book, mistaken_book,
 }
+import ./screen_text { expect_all }
 import server/scenarios {
   HostProcess, becomes_true, main_host, move_clock, power_loss, read_file, remove_file,
   start_command, write_file,
@@ -221,7 +223,7 @@ test "a key that's pressed while lp is busy doesn't hide its failure" {
     till = start()
     till.type_text("cy")
     _ = tasks.sleep(1s)
-    till.type_text("\x1b[B")
+    till.type_text(down)
     _ = tasks.sleep(3s)
     expect screen(till).contains("Not printed")
   })
@@ -240,7 +242,7 @@ test "every closing that's sent to print is printed, or else named at the exit" 
 
     // This closes the second day, and asks for the first day's slips again.
     till = start()
-    till.type_text("cy\t" + "\x1b[B".repeat(3) + "\rp")
+    till.type_text("cy\t" + down.repeat(3) + "\rp")
     _ = tasks.sleep(each(0s, 1s, 6s))
     till.type_text("q")
     exit_code = till.wait_for_exit(10s)
@@ -269,12 +271,6 @@ test "slips are no longer reported once they're printed, or their day is reopene
     expect till.wait_for_exit(1s) == 0
   })
 }
-
-const down = "\x1b[B"
-const delete = "\x1b[3~"
-
-// From the count to the history, and then through the question.
-const reopen = "\x1b[Zry"
 
 fn set_clock(moment: Str) {
   move_clock((time.parse(moment) else panic("it's a time")) - Clock.now())
@@ -327,21 +323,6 @@ test "q quits only once the number is accepted, and then it's there on the next 
     expect till.wait_for_exit(1s) == 0
     expect screen(start()).contains("$50.00")
   })
-}
-
-const up = "\x1b[A"
-const left = "\x1b[D"
-const right = "\x1b[C"
-const back_tab = "\x1b[Z"
-const escape = "\x1b"
-
-// The text's lines, with one space between their words.
-fn squeezed(text: Str) -> Text {
-  text.lines().map(row => row.words().list().join(" ")).join("\n")
-}
-
-fn expect_all(text: Str, parts: [Str]) {
-  for part in parts { expect squeezed(text).contains(part) }
 }
 
 // Types the keys, and checks what's on the screen once they've been handled and saved.
@@ -456,7 +437,7 @@ test "today's vouchers wait while yesterday is reopened, even after a restart" {
     see(till, "\t", ["Note\n1 Paid out 2 $30.00 queso\n\n"])
 
     counts = down.repeat(4) + "19\r" + right + "7\r"
-    sales = down.repeat(8) + "0\x1b[D0\r"
+    sales = down.repeat(8) + "0{left}0\r"
     see(till, back_tab + counts + sales, ["Result exact exact"])
     expect_all(close_day(till)[2], ["Deposit $2,250.00", "From the safe nothing"])
   })

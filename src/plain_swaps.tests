@@ -1,8 +1,4 @@
-import ./reserve { spare }
-
-fn trader(need: [(Pieces, Denomination)], held: [(Pieces, Denomination)]) -> Trader {
-  Trader { need: Cash.of(need), held: Cash.of(held), spare: spare(Cash.of(need), Cash.of(held)) }
-}
+import ./samples { trader }
 
 fn best(buyer: Trader, seller: Trader) -> PlainSwap? {
   Market { buyer, seller, rolls: RollSizes {} }.best_swap()

@@ -2,9 +2,12 @@
 import random
 import zone { LocalTime }
 import ./book { Book, Entry }
-import ./cash { Cash, Denomination, Pesos }
+import ./cash { Cash, Denomination, Pesos, Pieces }
 import ./drawer { Drawer, DrawerNumber }
+import ./plan { Plan }
 import ./replay { Purchase }
+import ./reserve { spare }
+import ./swaps { Trader }
 import ./voucher { Amount, Kind, Voucher }
 
 pub fn closing_time() -> LocalTime { evening_of(8, "21:40") }
@@ -75,6 +78,8 @@ pub fn bakery_book(vouchers: [Voucher] = []) -> Book {
   book
 }
 
+pub fn plan_of(book: Book) -> Plan { book.proposal() else panic("its sales are entered") }
+
 pub fn add_vouchers(edit book: Book, vouchers: [Voucher]) {
   for voucher in vouchers {
     book.add_voucher()
@@ -116,6 +121,11 @@ pub fn uneven_drawers(edit rng: random.Rng) -> List<Drawer> {
 
     column(0, Pesos(rng.below(3_000)), counts, number)
   })
+}
+
+// A drawer that offers all that it can do without.
+pub fn trader(need: [(Pieces, Denomination)], held: [(Pieces, Denomination)]) -> Trader {
+  Trader { need: Cash.of(need), held: Cash.of(held), spare: spare(Cash.of(need), Cash.of(held)) }
 }
 
 // A finished voucher of any kind, in a shop that has at least two drawers.

@@ -1,6 +1,6 @@
 import extra/tui { Frame }
 import ./grid
-import ./samples { bakery_book, bakery_vouchers, closing_time, evening_book }
+import ./samples { bakery_book, bakery_vouchers, closing_time, evening_book, plan_of }
 import ./sheet { Cursor }
 import ./slips
 
@@ -75,18 +75,14 @@ test "a note that doesn't fit is cut short, until the cursor is on it" {
 test "a note's accents and wide characters don't push the next slip aside" {
   note = each("azúcar", "azu\u{301}car", "🥐 y 🥖")
   book = bakery_book([Voucher { amount: 5, note }])
-  plan = book.proposal() else panic("its sales are entered")
+  plan = plan_of(book)
   sheet = slips_sheet(slips.slips(plan, book.vouchers, ""))
   expect sheet.rows.all(row => unicode.display_width(row.cells[0].text) == slip_width)
   expect drawn(sheet).contains(note)
 }
 
-fn evening_plan() -> Plan {
-  evening_book().proposal() else panic("its sales are entered")
-}
-
 test "the change page sets what was counted beside what is needed" {
-  expect drawn(change_sheet(evening_plan())) == """
+  expect drawn(change_sheet(plan_of(evening_book()))) == """
                     Drawer 1   Drawer 2
     $1,000          0 /    0   0 /    0
     $500            1 /    0   0 /    0
@@ -106,7 +102,7 @@ test "the change page sets what was counted beside what is needed" {
 }
 
 test "a swap is shown from both sides" {
-  expect drawn(swaps_sheet(evening_plan())) == """
+  expect drawn(swaps_sheet(plan_of(evening_book()))) == """
                 1 to 2    2 to 1
     $1,000           ·         ·
     $500             ·         ·
@@ -125,7 +121,7 @@ test "a swap is shown from both sides" {
 }
 
 test "the drawers and the deposit add up to what was counted, and the shortage hasn't moved" {
-  expect drawn(deposit_sheet(evening_plan(), [])) == """
+  expect drawn(deposit_sheet(plan_of(evening_book()), [])) == """
                   Drawer 1      Drawer 2       Deposit       Counted
     $1,000               ·             ·             ·             ·
     $500                 ·             ·             1             1
@@ -145,7 +141,7 @@ test "the drawers and the deposit add up to what was counted, and the shortage h
 }
 
 test "the safe's bills have their own column, and are in the deposit" {
-  plan = bakery_book().proposal() else panic("its sales are entered")
+  plan = plan_of(bakery_book())
   rows = drawn(deposit_sheet(plan, bakery_vouchers())).lines()
   expect [0, 5, 6, 13, 14].map(at => rows[at]).join("\n") == """
                   Drawer 1  Drawer 2     Safe  Deposit    Counted
@@ -157,7 +153,7 @@ test "the safe's bills have their own column, and are in the deposit" {
 }
 
 test "the order is shown in rolls" {
-  expect drawn(rolls_sheet(evening_plan(), RollSizes {})) == """
+  expect drawn(rolls_sheet(plan_of(evening_book()), RollSizes {})) == """
               Per roll  Drawer 1  Drawer 2     Order
     $20 coin        20         ·         ·         ·
     $10             25         ·         ·         ·
@@ -172,7 +168,7 @@ test "the order is shown in rolls" {
 test "an order that's kept from before the roll sizes changed is shown with both sizes" {
   var rolls = RollSizes {}
   rolls.set(:coin_1, 20)
-  expect drawn(rolls_sheet(evening_plan(), rolls)) == """
+  expect drawn(rolls_sheet(plan_of(evening_book()), rolls)) == """
                 Per roll  At closing    Drawer 1    Drawer 2       Order
     $20 coin          20          20           ·           ·           ·
     $10               25          25           ·           ·           ·
@@ -221,7 +217,7 @@ test "every page heads a drawer's column with its number" {
   var book = evening_book()
   book.entries[1].number = 5
   book.entries[0].number = 3
-  plan = book.proposal() else panic("its sales are entered")
+  plan = plan_of(book)
   expect count_sheet(book).titles == ["Drawer 3", "Drawer 5", "All"]
   expect change_sheet(plan).titles == ["Drawer 3", "Drawer 5"]
   expect swaps_sheet(plan).titles == ["3 to 5", "5 to 3"]

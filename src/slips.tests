@@ -2,11 +2,11 @@ import random
 import ./plan { propose }
 import ./replay { usual_purchases }
 import ./reserve { RollSizes }
-import ./samples { any_voucher, bakery_book, bakery_vouchers, evening_book, uneven_drawers }
-
-fn evening_slips() -> List<Slip> {
-  slips(evening_book().proposal() else panic("its sales are entered"), [], "Closing 1")
+import ./samples {
+  any_voucher, bakery_book, bakery_vouchers, evening_book, plan_of, uneven_drawers,
 }
+
+fn evening_slips() -> List<Slip> { slips(plan_of(evening_book()), [], "Closing 1") }
 
 test "a drawer's slip has its shortage, and then each step in turn" {
   expect evening_slips()[0].join("\n") == """
@@ -70,7 +70,7 @@ test "the bank's slip adds up the drawers" {
 }
 
 fn bakery_slips(vouchers: [Voucher]) -> List<Slip> {
-  slips(bakery_book().proposal() else panic("its sales are entered"), vouchers, "Closing 1")
+  slips(plan_of(bakery_book()), vouchers, "Closing 1")
 }
 
 test "a drawer's vouchers are between its sales and its count" {

@@ -3,21 +3,15 @@ import random
 import ./book { Book, Entry }
 import ./cash { Cash, Pesos, money }
 import ./drawer { Opening, Sales }
+import ./key_codes { back_tab, delete, down, escape, page_down, reopen, right, up }
 import ./replay { Purchase }
 import ./samples {
   add_vouchers, bakery_book, bakery_voucher_keys, bakery_vouchers, closing_time, evening_book,
   evening_of, is_evening_reopened, mistaken_book,
 }
+import ./screen_text { squeezed }
 import ./sheet { Cursor }
 import ./voucher { Voucher }
-
-const down = "\x1b[B"
-const up = "\x1b[A"
-const right = "\x1b[C"
-const page_down = "\x1b[6~"
-const back_tab = "\x1b[Z"
-const delete = "\x1b[3~"
-const escape = "\x1b"
 
 data Screen { app: App, text: Text, has_quit: Bool }
 
@@ -228,8 +222,6 @@ test "reopening doesn't undo a correction for rolls that never came" {
   expect screen.app.book.entries[0].opening == 70 and screen.app.book.closings.size == 1
 }
 
-const reopen = "{back_tab}ry"
-
 test "correcting a closed day's sales changes its result, and not its deposit" {
   screen = after_typing(reopen + down.repeat(14) + "210\rcy", mistaken_book())
   closing = screen.app.book.closings[0]
@@ -237,9 +229,7 @@ test "correcting a closed day's sales changes its result, and not its deposit" {
   expect closing.shortage(1) == 0 and screen.app.book.entries == [Entry { number: 1, opening: 760 }]
   expect screen.text.count("Closing #1 2027-01-02 21:30") == 2
 
-  table_rows =
-    after_typing(reopen, mistaken_book()).text.lines().map(row => row.words().list().join(" "))
-  expect table_rows.has("Sales tomorrow $120.00")
+  expect after_typing(reopen, mistaken_book()).rows().has("Sales tomorrow $120.00")
 }
 
 test "a reopened day is planned afresh if its sales tomorrow are cleared" {
@@ -251,7 +241,7 @@ test "a reopened day is planned afresh if its sales tomorrow are cleared" {
 
 test "the question before reopening warns where a new plan starts" {
   screen = after_typing("{back_tab}r", mistaken_book())
-  words = screen.text.replace("│", " ").words().list().join(" ")
+  words = screen.rows().join(" ")
   expect words.contains("A new plan starts from the count before any swaps or deposit")
   expect words.contains("the purchases or roll sizes after you reopen it")
   expect words.contains("or vouchers keeps its swaps") and words.contains("Today's vouchers wait")
@@ -410,7 +400,7 @@ test "no keys upset the vouchers, whatever the screen's size" (presses: Presses,
 
 // The screen's lines, with one space between their words and without a dialog's sides.
 fn Screen.rows(self) -> List<Text> {
-  @text.replace("│", " ").lines().map(row => row.words().list().join(" "))
+  squeezed(@text.replace("│", " ")).lines().map(row => Text(row))
 }
 
 // The day at this position is first closed on that day of January.
