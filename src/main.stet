@@ -152,7 +152,7 @@ fn run(folder: Path) -> ui.Ending {
   ending
 }
 
-fn main() -> u8 {
+pub fn main() -> u8 {
   options = cli.read<Options>("till") catch e { return cli.report(e) }
   ending = run(options.folder.path()) catch failure {
     return io.report(1, "till: {failure.message}")

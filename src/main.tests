@@ -2,13 +2,15 @@
 import exec { Script }
 import sim
 import tasks
-import time
-import extra/tui
 import ./book { Book, Closing, Entry }
 import ./cash { Cash, Pesos, money }
 import ./key_codes { back_tab, delete, down, escape, left, reopen, right, up }
 import ./samples {
   bakery_book, bakery_voucher_keys, bakery_vouchers, closing_time, evening_book, mistaken_book,
+}
+import ./scenarios/driver {
+  book_text, close_day, closings_saved, columns, on_new_machine, restart, saved_book, screen, see,
+  set_clock, start, start_with,
 }
 import ./screen_text { expect_all }
 import server/scenarios {
@@ -18,28 +20,13 @@ import server/scenarios {
 
 with scenarios
 
-fn screen(till: HostProcess) -> Text {
-  var pane = tui.Pane.new(80, 24, 0)
-  _ = pane.push(till.terminal_output().bytes)
-  pane.frame(0).text()
-}
-
-// Types the keys, and waits for the screen to show the text.
-fn press(till: HostProcess, keys: Str, expected: Str) {
-  till.type_text(keys)
-  expect becomes_true(1s, () => screen(till).contains(expected))
-}
-
-fn start() -> HostProcess {
-  till = start_command("shop", has_terminal: true)
-  press(till, "", "Opened with")
-  till
-}
-
 test "the count is still there after the program ends, however it ends" {
-  scenarios.run(main, autostart: false, () => {
+  on_new_machine(() => {
     till = start()
-    press(till, "750\r2\r", "$2,000.00")
+
+    // This doesn't wait for the save, so it's the exit that has to make it.
+    till.type_text("750\r2\r")
+    expect becomes_true(1s, () => screen(till).contains("$2,000.00"))
     match each("q", "ctrl-c", "term", "kill") {
       "q" => till.type_text("q")
       "ctrl-c" => till.type_text("\x03")
@@ -57,7 +44,7 @@ test "the count is still there after the program ends, however it ends" {
 }
 
 test "q is a success, and Ctrl-C isn't" {
-  scenarios.run(main, autostart: false, () => {
+  on_new_machine(() => {
     (key, code) = each(("q", 0), ("\x03", 130))
     till = start()
     till.type_text(key)
@@ -66,16 +53,16 @@ test "q is a success, and Ctrl-C isn't" {
 }
 
 test "a second copy can't open the same folder" {
-  scenarios.run(main, autostart: false, () => {
+  on_new_machine(() => {
     first = start()
     second = start_command("shop", has_terminal: true)
     expect second.wait_for_exit(1s) == 1 and screen(second).contains("open in another window")
-    press(first, "750\r", "$750.00")
+    see(first, "750\r", ["$750.00"])
   })
 }
 
 test "a damaged book is reported and left alone" {
-  scenarios.run(main, autostart: false, () => {
+  on_new_machine(() => {
     write_file("shop/book.json", "flour, eggs")
     till = start_command("shop", has_terminal: true)
     expect till.wait_for_exit(1s) == 1 and screen(till).contains("book.json is damaged")
@@ -84,7 +71,7 @@ test "a damaged book is reported and left alone" {
 }
 
 test "a damaged closing is reported by its number, and left alone" {
-  scenarios.run(main, autostart: false, () => {
+  on_new_machine(() => {
     var book = evening_book()
     book.close(closing_time())
     damaged = json.encode(book).replace("[0,50,50,", "[0,49,50,")
@@ -96,10 +83,10 @@ test "a damaged closing is reported by its number, and left alone" {
 }
 
 test "a failed save is shown, and tried again until it works" {
-  scenarios.run(main, autostart: false, () => {
+  on_new_machine(() => {
     till = start()
     main_host().edit_disk(disk => disk.free_bytes = 0)
-    press(till, "750\r", "Not saved")
+    see(till, "750\r", ["Not saved"])
     main_host().edit_disk(disk => disk.free_bytes = 1 << 20)
     expect becomes_true(1s, () => not screen(till).contains("Not saved"))
     expect read_file("shop/book.json") is some(saved) and saved.contains("750.00")
@@ -107,7 +94,7 @@ test "a failed save is shown, and tried again until it works" {
 }
 
 test "quitting with changes that can't be saved is a failure" {
-  scenarios.run(main, autostart: false, () => {
+  on_new_machine(() => {
     till = start()
     main_host().edit_disk(disk => disk.free_bytes = 0)
     till.type_text("750\rq")
@@ -116,28 +103,16 @@ test "quitting with changes that can't be saved is a failure" {
 }
 
 test "it says so if there's no terminal" {
-  scenarios.run(main, autostart: false, () => {
+  on_new_machine(() => {
     result = scenarios.run_command("shop")
     expect result.exit_code == 1 and result.stderr.contains("can't use the terminal")
   })
 }
 
-fn start_in_the_evening(printer_exit_code: u8 = 0) -> HostProcess {
-  Exec.register("lp", Script { code: printer_exit_code })
-  write_file("shop/book.json", json.encode(evening_book()))
-  start()
-}
-
-fn saved_book() -> Book {
-  json.decode<Book>(read_file("shop/book.json") else panic("there's a book"))
-}
-
-fn closings_saved() -> Size { saved_book().closings.size }
-
 test "closing saves the day and prints its slips, and p prints them again" {
-  scenarios.run(main, autostart: false, () => {
-    till = start_in_the_evening()
-    press(till, "cy", "gone to the printer")
+  on_new_machine(() => {
+    till = start_with(evening_book())
+    see(till, "cy", ["gone to the printer"])
     expect closings_saved() == 1 and Exec.calls == [["lp", "--", "./shop/slips/1.txt"]]
     expect read_file("shop/slips/1.txt") is some(paper)
       and paper.split('\x0c').map(slip => slip.cut('\n').0) == ["DRAWER 1", "DRAWER 2", "BANK"]
@@ -148,35 +123,37 @@ test "closing saves the day and prints its slips, and p prints them again" {
 }
 
 test "if the printer fails, the day is still closed and the slips are in a file" {
-  scenarios.run(main, autostart: false, () => {
-    press(start_in_the_evening(printer_exit_code: 1), "cy", "The slips are in shop/slips/1.txt")
+  on_new_machine(() => {
+    see(start_with(evening_book(), lp: Script { code: 1 }), "cy", [
+      "The slips are in shop/slips/1.txt",
+    ])
     expect closings_saved() == 1 and read_file("shop/slips/1.txt") is not none
   })
 }
 
 test "slips aren't printed until the closing has been saved" {
-  scenarios.run(main, autostart: false, () => {
-    till = start_in_the_evening()
+  on_new_machine(() => {
+    till = start_with(evening_book())
     main_host().edit_disk(disk => disk.free_bytes = 0)
-    press(till, "cy", "Not saved")
+    see(till, "cy", ["Not saved"])
     expect closings_saved() == 0 and Exec.calls.is_empty()
 
     main_host().edit_disk(disk => disk.free_bytes = 1 << 20)
-    press(till, "", "gone to the printer")
+    see(till, "", ["gone to the printer"])
     expect closings_saved() == 1 and Exec.calls.size == 1
   })
 }
 
 test "whatever fails during a closing, the book is whole, and has any day that was printed" {
-  scenarios.run(main, autostart: false, () => {
-    till = start_in_the_evening()
+  on_new_machine(() => {
+    till = start_with(evening_book())
     simulate(() => {
       till.type_text("cy")
       _ = tasks.sleep(1s)
     })
 
     power_loss()
-    saved = json.decode<Book>(read_file("shop/book.json") else panic("there's a book"))
+    saved = saved_book()
     var expected = evening_book()
     if saved.closings.first() is some(closing) {
       expected.close(closing.time)
@@ -190,24 +167,24 @@ test "whatever fails during a closing, the book is whole, and has any day that w
 }
 
 test "if there's no lp, the day is still closed and the slips are in a file" {
-  scenarios.run(main, autostart: false, () => {
+  on_new_machine(() => {
     Exec.only_scripts = true
     write_file("shop/book.json", json.encode(evening_book()))
-    press(start(), "cy", "Not printed. The slips are in shop/slips/1.txt")
+    see(start(), "cy", ["Not printed. The slips are in shop/slips/1.txt"])
     expect closings_saved() == 1
   })
 }
 
 test "slips that can't be written aren't sent to the printer" {
-  scenarios.run(main, autostart: false, () => {
+  on_new_machine(() => {
     write_file("shop/slips", "a file, where the folder should be")
-    press(start_in_the_evening(), "cy", "Not printed:")
+    see(start_with(evening_book()), "cy", ["Not printed:"])
     expect closings_saved() == 1 and Exec.calls.is_empty()
   })
 }
 
 test "a book that can't be read isn't taken for a new one" {
-  scenarios.run(main, autostart: false, () => {
+  on_new_machine(() => {
     write_file("shop/book.json/inside", "")
     till = start_command("shop", has_terminal: true)
     expect till.wait_for_exit(1s) == 1 and screen(till).contains("can't read the book")
@@ -217,10 +194,8 @@ test "a book that can't be read isn't taken for a new one" {
 const jammed = Script { code: 1, steps: [:sleep(2s)] }
 
 test "a key that's pressed while lp is busy doesn't hide its failure" {
-  scenarios.run(main, autostart: false, () => {
-    Exec.register("lp", jammed)
-    write_file("shop/book.json", json.encode(evening_book()))
-    till = start()
+  on_new_machine(() => {
+    till = start_with(evening_book(), lp: jammed)
     till.type_text("cy")
     _ = tasks.sleep(1s)
     till.type_text(down)
@@ -230,7 +205,7 @@ test "a key that's pressed while lp is busy doesn't hide its failure" {
 }
 
 test "every closing that's sent to print is printed, or else named at the exit" {
-  scenarios.run(main, autostart: false, () => {
+  on_new_machine(() => {
     var book = evening_book()
     book.close(closing_time())
     book.entries = evening_book().entries
@@ -256,15 +231,15 @@ test "every closing that's sent to print is printed, or else named at the exit" 
 }
 
 test "slips are no longer reported once they're printed, or their day is reopened" {
-  scenarios.run(main, autostart: false, () => {
+  on_new_machine(() => {
     Exec.register_once("lp", Script { code: 1 })
-    till = start_in_the_evening()
-    press(till, "cy", "Not printed")
+    till = start_with(evening_book())
+    see(till, "cy", ["Not printed"])
     if each(true, false) {
-      press(till, "p", "gone to the printer")
-      press(till, "\t", "Each drawer's result")
+      see(till, "p", ["gone to the printer"])
+      see(till, "\t", ["Each drawer's result"])
     } else {
-      press(till, "\try", "Type a number")
+      see(till, "\try", ["Type a number"])
     }
 
     till.type_text("q")
@@ -272,84 +247,49 @@ test "slips are no longer reported once they're printed, or their day is reopene
   })
 }
 
-fn set_clock(moment: Str) {
-  move_clock((time.parse(moment) else panic("it's a time")) - Clock.now())
-}
-
-// Closes the day from the count, checks its name on the slips and in the history, and goes on to
-// the next count. Returns the slips that were printed.
-fn close_as(till: HostProcess, number: Int, date: Str) -> Text {
-  press(till, "cy", "gone to the printer")
-  paper = read_file("shop/slips/{number}.txt") else panic("it was printed")
-  expect paper.count("Closing #{number} {date}\n") == 2
-
-  press(till, "\t", "#{number} {date}")
-  press(till, "\t", "same as today")
-  paper
+// Checks a day's name on its two slips and in the history, and comes back to the count.
+fn expect_named(till: HostProcess, paper: [Text], name: Str) {
+  expect paper.map(slip => slip.count("Closing {name}\n")) == [1, 1]
+  see(till, back_tab, [name])
+  see(till, "\t", ["same as today"])
 }
 
 test "a corrected day keeps its date after a restart, and so do the days after it" {
-  scenarios.run(main, autostart: false, () => {
-    Exec.register("lp", Script {})
-    write_file("shop/book.json", json.encode(mistaken_book()))
+  on_new_machine(() => {
     set_clock("2027-01-09T20:15:00Z")
-    first_run = start()
+    first_run = start_with(mistaken_book())
     first_run.type_text(reopen + down.repeat(6) + "31\rq")
     expect first_run.wait_for_exit(1s) == 0
 
     till = start()
-    paper = close_as(till, 1, "2027-01-02 21:30")
-    expect ["over $110.00", " 21 x $20 bill", "$760.00"].all(text => paper.contains(text))
+    paper = close_day(till)
+    expect_named(till, paper, "#1 2027-01-02 21:30")
+    expect ["over $110.00", " 21 x $20 bill", "$760.00"].all(text => paper[0].contains(text))
 
     till.type_text(down.repeat(14) + "0\r")
-    _ = close_as(till, 2, "2027-01-09 20:15")
+    expect_named(till, close_day(till), "#2 2027-01-09 20:15")
 
     till.type_text(reopen + down.repeat(14) + delete + down.repeat(3) + delete + reopen)
-    expect close_as(till, 1, "2027-01-02 21:30") == paper.replace("Correction 1", "Correction 2")
+    again = close_day(till)
+    expect_named(till, again, "#1 2027-01-02 21:30")
+    expect again == paper.map(slip => slip.replace("Correction 1", "Correction 2"))
 
     set_clock("2027-01-10T22:00:00Z")
     till.type_text(down.repeat(14) + "0\r")
-    _ = close_as(till, 2, "2027-01-09 20:15")
+    expect_named(till, close_day(till), "#2 2027-01-09 20:15")
   })
 }
 
 test "q quits only once the number is accepted, and then it's there on the next run" {
-  scenarios.run(main, autostart: false, () => {
+  on_new_machine(() => {
     till = start()
-    press(till, down.repeat(5) + "1q", "1q_")
+    see(till, down.repeat(5) + "1q", ["1q_"])
     expect till.wait_for_exit(1s) is none
 
     till.type_text("\x7f\rq")
     expect till.wait_for_exit(1s) == 0
     expect screen(start()).contains("$50.00")
   })
-}
-
-// Types the keys, and checks what's on the screen once they've been handled and saved.
-fn see(till: HostProcess, keys: Str, parts: [Str] = []) {
-  till.type_text(keys)
-  _ = tasks.sleep(1s)
-  expect_all(screen(till), parts)
-}
-
-fn start_with(book: Book) -> HostProcess {
-  Exec.register("lp", Script {})
-  write_file("shop/book.json", json.encode(book))
-  start()
-}
-
-fn restart(till: HostProcess) -> HostProcess {
-  till.type_text("q")
-  expect till.wait_for_exit(1s) == 0
-  start()
-}
-
-// Closes the day, and goes on to the next count. Returns the slips that were printed.
-fn close_day(till: HostProcess) -> List<Text> {
-  press(till, "cy", "gone to the printer")
-  see(till, "\t\t", ["Opened with"])
-  paper = read_file("shop/slips/{closings_saved()}.txt") else panic("it was printed")
-  paper.split('\x0c').map(slip => Text(slip))
 }
 
 // The day of `bakery_book`, closed with its four vouchers.
@@ -362,7 +302,7 @@ fn after_closing_with_vouchers() -> (HostProcess, List<Text>) {
 const same_openings = "Opened with $1,900.00 $380.00"
 
 test "vouchers are saved as they're entered, and change the results but not the need" {
-  scenarios.run(main, autostart: false, () => {
+  on_new_machine(() => {
     first_run = start_with(bakery_book())
     see(first_run, "c", ["short $500.00", "over $160.00", "Deposit: $600.00"])
     see(first_run, "n\t" + bakery_voucher_keys)
@@ -379,7 +319,7 @@ test "vouchers are saved as they're entered, and change the results but not the 
 }
 
 test "a day is closed with its vouchers, and the safe's bills join its deposit" {
-  scenarios.run(main, autostart: false, () => {
+  on_new_machine(() => {
     till = start_with(bakery_book(bakery_vouchers()))
     see(till, "\t".repeat(4), ["nothing to swap"])
     see(till, "\t", ["Safe Deposit Counted", "$50 · · 4 8 4", "$200.00 $800.00 $2,880.00"])
@@ -408,7 +348,7 @@ test "a day is closed with its vouchers, and the safe's bills join its deposit" 
 }
 
 test "correcting vouchers changes only the results and the safe's part of the deposit" {
-  scenarios.run(main, autostart: false, () => {
+  on_new_machine(() => {
     (till, before) = after_closing_with_vouchers()
     see(till, reopen + "\t\r\r200\r\r\r\r5\r{back_tab}", ["Result over $50.00 exact"])
 
@@ -425,7 +365,7 @@ test "correcting vouchers changes only the results and the safe's part of the de
 }
 
 test "today's vouchers wait while yesterday is reopened, even after a restart" {
-  scenarios.run(main, autostart: false, () => {
+  on_new_machine(() => {
     (first_run, before) = after_closing_with_vouchers()
     closed = saved_book().closings[0]
     see(first_run, "\ta\r2\r30\rqueso\r{back_tab}{reopen}\t", ["azúcar", "4 Put in"])
@@ -444,7 +384,7 @@ test "today's vouchers wait while yesterday is reopened, even after a restart" {
 }
 
 test "a purchase that's changed before reopening keeps the plan, and one changed after doesn't" {
-  scenarios.run(main, autostart: false, () => {
+  on_new_machine(() => {
     (till, _) = after_closing_with_vouchers()
     change_purchase = "\t\t{right}20\r{back_tab}{back_tab}"
     (keys, deposit, openings) = each(
@@ -458,7 +398,7 @@ test "a purchase that's changed before reopening keeps the plan, and one changed
 }
 
 test "the safe's bills aren't kept as change, even for a drawer that needs them" {
-  scenarios.run(main, autostart: false, () => {
+  on_new_machine(() => {
     var book = bakery_book()
     counted = Cash.of([(10, :coin_10), (10, :coin_5), (10, :coin_2), (10, :coin_1)])
     book.entries = [Entry { number: 1, opening: 260, sales: 120, counted }]
@@ -472,7 +412,7 @@ test "the safe's bills aren't kept as change, even for a drawer that needs them"
 }
 
 test "what a voucher can't hold is refused, and isn't stored" {
-  scenarios.run(main, autostart: false, () => {
+  on_new_machine(() => {
     (way, typed, reason) = each(
       ("\r\r", "0", "An amount goes in steps of 50c"),
       ("\r\r", "12.30", "An amount goes in steps of 50c"),
@@ -495,7 +435,7 @@ test "what a voucher can't hold is refused, and isn't stored" {
 }
 
 test "a drawer can be removed only once no voucher names it" {
-  scenarios.run(main, autostart: false, () => {
+  on_new_machine(() => {
     till = start()
     see(till, "\ta3\r\r2\r50\r\r{back_tab}{right}x", ["Drawer 2", "A voucher names Drawer 2"])
     see(till, "\txy{back_tab}{right}x", ["Drawer 1 All"])
@@ -503,7 +443,7 @@ test "a drawer can be removed only once no voucher names it" {
 }
 
 test "a voucher needs its amount before the day can close, and its whole note is printed" {
-  scenarios.run(main, autostart: false, () => {
+  on_new_machine(() => {
     var book = bakery_book()
     book.entries = [Entry { number: 1, sales: 0 }]
     till = start_with(book)
@@ -520,7 +460,7 @@ test "a voucher needs its amount before the day can close, and its whole note is
 }
 
 test "a voucher for a drawer that isn't there is reported, and the book is left alone" {
-  scenarios.run(main, autostart: false, () => {
+  on_new_machine(() => {
     damaged = json.encode(bakery_book(bakery_vouchers())).replace(`"to":2`, `"to":3`)
     write_file("shop/book.json", damaged)
     till = start_command("shop", has_terminal: true)
@@ -537,13 +477,8 @@ fn start_with_three_drawers() -> HostProcess {
   till
 }
 
-// The whole line of titles on Count.
-fn columns(numbers: [Int]) -> Text {
-  "\n" + numbers.map(number => "Drawer {number} ").join("") + "All\n"
-}
-
 test "the middle drawer is removed, and stays removed after a restart" {
-  scenarios.run(main, autostart: false, () => {
+  on_new_machine(() => {
     till = start_with_three_drawers()
     see(till, right + down.repeat(14) + "x", [columns([1, 3])])
     see(till, "7\r", ["Cash sales not entered $7.00 $7.00"])
@@ -557,7 +492,7 @@ fn column_keys(opening: Int, counts: [Int; 12], sales: Int) -> Text {
 }
 
 test "Drawers 1 and 3 swap, get their slips and open tomorrow under their own numbers" {
-  scenarios.run(main, autostart: false, () => {
+  on_new_machine(() => {
     till = start_with_three_drawers()
     see(till, "\t\t" + "x".repeat(11) + "12\r50\r{back_tab}{back_tab}")
     see(till, column_keys(1_000, [0, 0, 0, 0, 0, 30, 0, 40, 10, 10, 9, 0], 120) + "\r{right}")
@@ -581,7 +516,7 @@ test "Drawers 1 and 3 swap, get their slips and open tomorrow under their own nu
 }
 
 test "drawers come back from the lowest number up, and a count stays with its own" {
-  scenarios.run(main, autostart: false, () => {
+  on_new_machine(() => {
     till = start_with_three_drawers()
     see(till, right.repeat(2) + down.repeat(5) + "4\r{left}{left}xx", [columns([3])])
     see(till, "a", [columns([1, 3]), "$50 · 4 4"])
@@ -599,7 +534,7 @@ test "drawers come back from the lowest number up, and a count stays with its ow
 }
 
 test "a drawer with anything in its column, or cash passed to it, isn't removed" {
-  scenarios.run(main, autostart: false, () => {
+  on_new_machine(() => {
     in_use = "Clear Drawer 2's column"
     (keys, reason) = each(
       (right + "100\r", in_use),
@@ -618,7 +553,7 @@ test "a drawer with anything in its column, or cash passed to it, isn't removed"
 }
 
 test "x removes drawers from the last one down, until just one is left" {
-  scenarios.run(main, autostart: false, () => {
+  on_new_machine(() => {
     till = start_with_three_drawers()
     see(till, right.repeat(2) + "x", [columns([1, 2])])
     see(till, "x", [columns([1])])
@@ -627,7 +562,7 @@ test "x removes drawers from the last one down, until just one is left" {
 }
 
 test "without Drawer 1, a voucher starts with Drawer 2, and can't be given Drawer 1" {
-  scenarios.run(main, autostart: false, () => {
+  on_new_machine(() => {
     till = start_with_three_drawers()
     see(till, "x\ta", ["1 Paid out 2 ?"])
     see(till, "\r1\r", ["no such drawer"])
@@ -637,7 +572,7 @@ test "without Drawer 1, a voucher starts with Drawer 2, and can't be given Drawe
 }
 
 test "a drawer that was removed today stops a reopening, until it's added again" {
-  scenarios.run(main, autostart: false, () => {
+  on_new_machine(() => {
     till = start_with_three_drawers()
     see(till, down.repeat(14) + "0{right}0{right}0\r")
     _ = close_day(till)
@@ -692,7 +627,7 @@ fn pages_with(till: HostProcess, text: Str) -> Int {
 }
 
 test "a reopened day is named on every page, and stays in the history until it's closed again" {
-  scenarios.run(main, autostart: false, () => {
+  on_new_machine(() => {
     till = after_day_2()
     expect pages_with(till, "Correcting") == 0
 
@@ -703,19 +638,19 @@ test "a reopened day is named on every page, and stays in the history until it's
     see(till, "\t" + down.repeat(14) + "1500\rc", ["Drawer 1: exact", "Drawer 1: short $100.00"])
     expect screen(till).contains("│ Correcting {day_2}")
 
-    press(till, "y", "gone to the printer")
+    see(till, "y", ["gone to the printer"])
     expect pages_with(till, "Correcting") == 0
     see(till, "\t", ["Short in all $0.00\nOver in all $0.00\n{day_2} exact\n{day_1} exact\n\n"])
   })
 }
 
 test "after going back two days, the second is still named, and its last slips can be seen" {
-  scenarios.run(main, autostart: false, () => {
+  on_new_machine(() => {
     first_run = after_day_2()
     clear = down.repeat(2) + delete + down.repeat(12) + delete + down.repeat(3) + delete
     see(first_run, reopen + clear + reopen, ["Correcting {day_1}"])
     see(first_run, back_tab, ["{day_2} reopened short $100.00\n{day_1} reopened exact"])
-    press(first_run, "cy", "gone to the printer")
+    see(first_run, "cy", ["gone to the printer"])
 
     till = restart(first_run)
     see(till, "", ["Correcting {day_2}", "Counted $0.00"])
@@ -729,8 +664,6 @@ test "after going back two days, the second is still named, and its last slips c
 
 const records_changed = "the records have changed. Quit and start again."
 
-fn book_text() -> Text { read_file("shop/book.json") else panic("there's a book") }
-
 // The first window's lock goes with the old folder, so a second window can open the copy.
 fn replace_folder_with_copy() {
   saved = book_text()
@@ -739,14 +672,14 @@ fn replace_folder_with_copy() {
 }
 
 test "a window doesn't save over the day that another has closed in a copy of its folder" {
-  scenarios.run(main, autostart: false, () => {
+  on_new_machine(() => {
     Exec.register("lp", Script {})
     first = start()
     see(first, "100\r")
     replace_folder_with_copy()
 
     second = start()
-    press(second, down.repeat(14) + "500{right}700\rcy", "gone to the printer")
+    see(second, down.repeat(14) + "500{right}700\rcy", ["gone to the printer"])
     second.type_text("q")
     expect second.wait_for_exit(1s) == 0
     left_by_second = book_text()
@@ -761,7 +694,7 @@ test "a window doesn't save over the day that another has closed in a copy of it
 }
 
 test "a backup that's put back while the window is open is left alone, and nothing is printed" {
-  scenarios.run(main, autostart: false, () => {
+  on_new_machine(() => {
     till = after_day_1()
     backup = book_text()
     _ = close_day_2(till)
@@ -776,7 +709,7 @@ test "a backup that's put back while the window is open is left alone, and nothi
 }
 
 test "a book that's deleted while the window is open is saved again" {
-  scenarios.run(main, autostart: false, () => {
+  on_new_machine(() => {
     till = after_day_2()
     remove_file("shop/book.json")
     see(till, each("5\r", "{back_tab}{down}{down}\rp", "q"))
@@ -798,7 +731,7 @@ fn Work.keys(self) -> Text {
 }
 
 test "a window saves and prints unless book.json isn't as it left it" (turns: Turns) {
-  scenarios.run(main, autostart: false, () => {
+  on_new_machine(() => {
     till = start_with(mistaken_book())
 
     // What the window has read or saved, with the latest last.
@@ -827,8 +760,8 @@ test "a window saves and prints unless book.json isn't as it left it" (turns: Tu
 }
 
 test "quitting with nothing to save is a success, even if the records are replaced or moved" {
-  scenarios.run(main, autostart: false, () => {
-    till = start_in_the_evening()
+  on_new_machine(() => {
+    till = start_with(evening_book())
     is_moved = each(true, false)
     if is_moved {
       main_host().run_function(() => io.rename("shop", "old"))
@@ -843,8 +776,8 @@ test "quitting with nothing to save is a success, even if the records are replac
 }
 
 test "quitting says so if a deleted book can't be saved again" {
-  scenarios.run(main, autostart: false, () => {
-    till = start_in_the_evening()
+  on_new_machine(() => {
+    till = start_with(evening_book())
     remove_file("shop/book.json")
     main_host().edit_disk(disk => disk.free_bytes = 0)
     till.type_text("q")
@@ -853,8 +786,8 @@ test "quitting says so if a deleted book can't be saved again" {
 }
 
 test "of two windows that save at the same time, one is saved and the other is told" {
-  scenarios.run(main, autostart: false, () => {
-    first = start_in_the_evening()
+  on_new_machine(() => {
+    first = start_with(evening_book())
     replace_folder_with_copy()
     second = start()
     operation = each(1..=30)
@@ -877,8 +810,8 @@ test "of two windows that save at the same time, one is saved and the other is t
 }
 
 test "a signal in the middle of a save loses nothing, and isn't taken for a change" {
-  scenarios.run(main, autostart: false, () => {
-    till = start_in_the_evening()
+  on_new_machine(() => {
+    till = start_with(evening_book())
     (_, paused) = sim.pause_at_file_operation(
       each(1..=30),
       1s,
@@ -893,7 +826,7 @@ test "a signal in the middle of a save loses nothing, and isn't taken for a chan
 }
 
 test "a line feed after a count is an Enter, and with a carriage return it's still one" {
-  scenarios.run(main, autostart: false, () => {
+  on_new_machine(() => {
     (keys, rows, counted) = each(
       ("2\n5\n8\n", "$1,000 2 · 2\n$500 5 · 5\n$200 8 · 8", "$6,100.00"),
       ("2\r\n5\r\n8\r\n", "$1,000 2 · 2\n$500 5 · 5\n$200 8 · 8", "$6,100.00"),
@@ -912,7 +845,7 @@ test "a line feed after a count is an Enter, and with a carriage return it's sti
 }
 
 test "a line feed ends a note, and shows a closing's slips" {
-  scenarios.run(main, autostart: false, () => {
+  on_new_machine(() => {
     till = after_day_1()
     see(till, "\ta\n\n5\npan\na")
     expect saved_book().vouchers.map(voucher => voucher.note) == ["pan", ""]
@@ -929,7 +862,7 @@ fn expect_correction(till: HostProcess, number: Int) {
 }
 
 test "the slips of a day that's closed again say which correction they are" {
-  scenarios.run(main, autostart: false, () => {
+  on_new_machine(() => {
     first_run = after_day_1()
     expect read_file("shop/slips/1.txt") is some(paper) and not paper.contains("Correction")
 
@@ -950,7 +883,7 @@ test "the slips of a day that's closed again say which correction they are" {
 }
 
 test "saved slips with no book are reported and left alone, until they're moved out" {
-  scenarios.run(main, autostart: false, () => {
+  on_new_machine(() => {
     first_run = after_day_1()
     first_run.type_text("q")
     expect first_run.wait_for_exit(1s) == 0
@@ -976,7 +909,7 @@ fn saved_slips() -> List<Text> {
 }
 
 test "no day's saved slips are lost, whatever happens to the book between days" (mishaps: Mishaps) {
-  scenarios.run(main, autostart: false, () => {
+  on_new_machine(() => {
     Exec.register("lp", Script {})
     var backups: List<Text> = [json.encode(mistaken_book())], printed = List<Text>()
     write_file("shop/book.json", backups[0])
@@ -1007,7 +940,7 @@ test "no day's saved slips are lost, whatever happens to the book between days" 
 }
 
 test "after a backup is put back, the slips of the days that it lacks are set aside" {
-  scenarios.run(main, autostart: false, () => {
+  on_new_machine(() => {
     var till = after_day_1(), papers = List<Text>()
     backup = book_text()
     for _ in 0..3 {
@@ -1022,7 +955,7 @@ test "after a backup is put back, the slips of the days that it lacks are set as
     }
 
     // A day's own slips are replaced when it's corrected.
-    press(till, reopen + "cy", "gone to the printer")
+    see(till, reopen + "cy", ["gone to the printer"])
     expect saved_slips().size == 4
   })
 }
