@@ -25,8 +25,19 @@ fn after_typing(keys: Str, take book: Book = Book.new(), size: (Int, Int) = (80,
   Screen { app, text: frame.text(), has_quit: session.has_quit() }
 }
 
+// The screen's lines, with one space between their words and without a dialog's sides.
+fn Screen.rows(self) -> List<Text> {
+  squeezed(@text.replace("│", " ")).lines().map(row => Text(row))
+}
+
+fn bottom_line(screen: Screen) -> Text { screen.text.lines().last() else panic("it has lines") }
+
 // The keys that lead from the count to a page.
 fn way_to(tab: Tab) -> Text { "\t".repeat(Int(tab)) }
+
+type Presses = List<u8> where it.size <= 40
+
+// Moving and typing
 
 test "Enter goes down a drawer's column, and then on to the next drawer" {
   screen = after_typing("500\r\r1\r\r\r1\r1\r\r\r\r\r\r\r120\r\r130\r")
@@ -40,52 +51,6 @@ test "a number is kept when the cursor leaves it" {
   expect after_typing("12" + each(down, right)).app.book.entries[0].opening == 12
 }
 
-test "Backspace takes back a digit, Esc takes back the number, and Delete clears the cell" {
-  expect after_typing("123\x7f").text.contains("12_")
-  expect after_typing("5\r{up}7{escape}\r").app.book.entries[0].opening == 5
-  expect after_typing("5\r{up}{delete}").app.book.entries[0].opening == 0
-}
-
-test "a rejected number stays in its cell, and the message goes at the next key" {
-  screen = after_typing("\r1.5" + each("\r", down, "\t"))
-  expect screen.text.contains("A count is a whole number") and screen.text.contains("1.5_")
-  expect screen.app.cursor == Cursor { row: 1 } and screen.app.book == Book.new()
-  expect not screen.has_quit
-  expect not after_typing("\r1.5\r\x7f").text.contains("A count is")
-}
-
-test "a total can't be typed in" {
-  screen = after_typing("{right}{right}5")
-  expect screen.text.contains("can't be typed in") and screen.app.typed.is_empty()
-}
-
-test "drawers are added and removed, and the table scrolls to the new one" {
-  screen = after_typing("aaaaaa")
-  expect screen.text.contains("Drawer 8") and screen.text.contains("◂")
-  expect after_typing("aaxx").app.book == Book.new()
-  expect after_typing("a5\rx").text.contains("Clear Drawer 3's column")
-}
-
-test "x removes the cursor's drawer, and the cursor goes to the next, or else the one before" {
-  (column, numbers, after) = each((0, [2, 3], 0), (1, [1, 3], 1), (2, [1, 2], 1))
-  row = each(0, 13, 17)
-  screen = after_typing("a\t{back_tab}" + down.repeat(row) + right.repeat(column) + "x")
-  expect screen.app.book.numbers() == numbers and screen.app.cursor == Cursor { row, column: after }
-  expect bottom_line(screen)
-    == "tab next page  a add drawer  x remove drawer  c close the day  q quit"
-}
-
-test "x under All removes nothing, even if there's just one drawer" {
-  way = each("", "x") + right.repeat(2)
-  screen = after_typing(way + "x")
-  expect screen.app.book == after_typing(way).app.book and screen.text.contains("Move to a drawer")
-}
-
-test "the cursor goes to a drawer that's added before the others" {
-  expect after_typing("x{down}a5\r").app.book.entries
-    == [Entry { number: 1, opening: 5 }, Entry { number: 2 }]
-}
-
 test "Tab and Shift-Tab turn the pages, and keep a number that was being typed" {
   screen = after_typing("12\t\t")
   expect screen.text.contains("Paid with") and screen.app.book.entries[0].opening == 12
@@ -93,56 +58,44 @@ test "Tab and Shift-Tab turn the pages, and keep a number that was being typed" 
   expect after_typing(back_tab).app.tab == Tab.all.last()
 }
 
-test "there's no plan until the sales are entered" {
-  expect after_typing(way_to(:change)).text.contains("Enter every drawer's cash sales first")
+test "an amount can be typed as the screen writes it" (amount: Opening) {
+  expect after_typing(money(amount) + "\r").app.book.entries[0].opening == amount
 }
 
-test "a purchase is filled in along its row, and the need for change follows it" {
-  screen = after_typing(way_to(:purchases) + "a6\r50\r3\r{up}x\t", evening_book())
-  expect screen.app.book.purchases == [Purchase { price: 6, paid: 50, customers: 3 }]
-  expect screen.text.contains("30 /   40")
-  expect after_typing(way_to(:purchases) + "x", evening_book()).text
-    .contains("at least one purchase")
+test "Backspace takes back a digit, Esc takes back the number, and Delete clears the cell" {
+  expect after_typing("123\x7f").text.contains("12_")
+  expect after_typing("5\r{up}7{escape}\r").app.book.entries[0].opening == 5
+  expect after_typing("5\r{up}{delete}").app.book.entries[0].opening == 0
 }
 
-test "the order follows the size of the bank's rolls" {
-  to_two_pesos = way_to(:rolls) + down.repeat(3)
-  expect after_typing(to_two_pesos + "10\r", evening_book()).text.contains("$70.00")
-  expect after_typing(to_two_pesos + "0\r", evening_book()).text.contains("A roll holds from 1")
+test "Backspace takes back a digit, whichever code the terminal sends for it" {
+  expect after_typing("12" + each("\x7f", "\x08") + "3\r").app.book.entries[0].opening == 13
 }
 
-test "it says so if there's nothing to swap" {
-  var book = evening_book()
-  book.entries.truncate(1)
-  expect after_typing(way_to(:swaps), book).text.contains("nothing to swap")
+test "pasted text is ignored" {
+  screen = after_typing("1\x1b[200~3x50\x1b[201~")
+  expect screen.app.typed == "1" and screen.app.book == Book.new()
 }
 
-test "closing asks first, and then shows the slips" {
-  question = after_typing("c\r", evening_book())
-  expect question.text.contains("Drawer 1: short $50.00")
-    and question.text.contains("Deposit: $570.00")
-  expect after_typing("c" + each("n", escape) + "y", evening_book()).app.book == evening_book()
+test "Enter does the same, however the terminal sends it" (presses: Presses, seed: u32) {
+  keys: List<Text> = ["\r", "\r", "\r", "2\r", "1.5\r", "3", "ñ", up, down, down.repeat(13), right]
+    + ["\t", "{back_tab}{down}{down}", "\ta", "a", "x", "c", "y", "n", "\x7f"]
+  plain = presses.map(press => keys[press % keys.size]).join("")
+  var rng = random.new(seed), sent = ""
+  for key in plain.chars {
+    // Right after a carriage return, a line feed wouldn't be another Enter.
+    spellings: List<Text> = if sent.ends_with("\r") { ["\r", "\r\n"] } else { ["\r", "\r\n", "\n"] }
+    sent += if key == '\r' { spellings[rng.below(spellings.size)] } else { "{key}" }
+  }
 
-  closed = after_typing("cy", evening_book())
-  expect closed.app.book.closings.size == 1 and closed.text.contains("Closing #1 2027-01-08 21:40")
-  expect after_typing("cy{page_down}{page_down}", evening_book()).text.contains("Signed")
+  (expected, screen) = (after_typing(plain, mistaken_book()), after_typing(sent, mistaken_book()))
+  expect screen.text == expected.text and screen.app.book == expected.app.book
+  expect screen.app.cursor == expected.app.cursor
 }
 
-test "a day isn't closed without its sales, so it can't be closed twice by mistake" {
-  screen = after_typing("cyc", evening_book())
-  expect screen.text.contains("Enter every drawer's cash sales") and screen.app.question is none
+test "the line feed after a carriage return doesn't take away a refusal" {
+  expect after_typing("\r1.5\r\n").text.contains("A count is a whole number")
 }
-
-test "the history leads to a closing's slips, and can reopen the last one" {
-  expect after_typing("cy\t{down}{down}\r", evening_book()).app.shown_closing == 0
-  expect after_typing("cy\t\r", evening_book()).app.tab == :history
-
-  reopened = after_typing("cy\try", evening_book())
-  expect is_evening_reopened(reopened.app.book) and reopened.app.tab == :count
-  expect after_typing("{back_tab}ry").text.contains("No day has been closed")
-}
-
-type Presses = List<u8> where it.size <= 40
 
 test "no keys upset the screen, whatever its size" (presses: Presses, columns: u8, rows: u8) {
   keys: List<Text> = [
@@ -174,11 +127,19 @@ test "no keys upset the screen, whatever its size" (presses: Presses, columns: u
   expect app.sheet().moved(app.cursor, 0, 0) == app.cursor
 }
 
-test "only a day that is closed gets printed" {
-  proposal = after_typing("{back_tab}{back_tab}p", evening_book())
-  expect proposal.text.contains("printed when you close") and proposal.app.to_print.is_empty()
-  expect after_typing("cyp", evening_book()).app.to_print == [0]
-  expect after_typing("cy\try", evening_book()).app.to_print.is_empty()
+// Numbers that are refused
+
+test "a rejected number stays in its cell, and the message goes at the next key" {
+  screen = after_typing("\r1.5" + each("\r", down, "\t"))
+  expect screen.text.contains("A count is a whole number") and screen.text.contains("1.5_")
+  expect screen.app.cursor == Cursor { row: 1 } and screen.app.book == Book.new()
+  expect not screen.has_quit
+  expect not after_typing("\r1.5\r\x7f").text.contains("A count is")
+}
+
+test "a total can't be typed in" {
+  screen = after_typing("{right}{right}5")
+  expect screen.text.contains("can't be typed in") and screen.app.typed.is_empty()
 }
 
 test "a sum, a sign or a decimal comma isn't taken for another number" {
@@ -209,46 +170,7 @@ test "a number with any stray key in it is refused, in every kind of cell" {
   }
 }
 
-test "an amount can be typed as the screen writes it" (amount: Opening) {
-  expect after_typing(money(amount) + "\r").app.book.entries[0].opening == amount
-}
-
-test "Backspace takes back a digit, whichever code the terminal sends for it" {
-  expect after_typing("12" + each("\x7f", "\x08") + "3\r").app.book.entries[0].opening == 13
-}
-
-test "reopening doesn't undo a correction for rolls that never came" {
-  screen = after_typing("cy\t\t70\r{back_tab}ry", evening_book())
-  expect screen.app.book.entries[0].opening == 70 and screen.app.book.closings.size == 1
-}
-
-test "correcting a closed day's sales changes its result, and not its deposit" {
-  screen = after_typing(reopen + down.repeat(14) + "210\rcy", mistaken_book())
-  closing = screen.app.book.closings[0]
-  expect closing.plan.deposit(closing.vouchers) == Cash.of([(20, :bill_20)])
-  expect closing.shortage(1) == 0 and screen.app.book.entries == [Entry { number: 1, opening: 760 }]
-  expect screen.text.count("Closing #1 2027-01-02 21:30") == 2
-
-  expect after_typing(reopen, mistaken_book()).rows().has("Sales tomorrow $120.00")
-}
-
-test "a reopened day is planned afresh if its sales tomorrow are cleared" {
-  book = after_typing(reopen + down.repeat(14) + "210\r{delete}cy", mistaken_book()).app.book
-  expect book.closings[0].plan.deposit(book.closings[0].vouchers) == Cash.of([(12, :bill_20)])
-  expect book.closings[0].shortage(1) == 0 and book.entries == [Entry { number: 1, opening: 920 }]
-  expect book.closings[0].time == evening_of(2)
-}
-
-test "the question before reopening warns where a new plan starts" {
-  screen = after_typing("{back_tab}r", mistaken_book())
-  words = screen.rows().join(" ")
-  expect words.contains("A new plan starts from the count before any swaps or deposit")
-  expect words.contains("the purchases or roll sizes after you reopen it")
-  expect words.contains("or vouchers keeps its swaps") and words.contains("Today's vouchers wait")
-  expect words.contains("y yes") and screen.app.book == mistaken_book()
-}
-
-fn bottom_line(screen: Screen) -> Text { screen.text.lines().last() else panic("it has lines") }
+// Letters in the middle of a number
 
 test "a letter in a count is refused, and doesn't remove or add a drawer" {
   number = each("3x50", "1a5")
@@ -311,23 +233,36 @@ test "the letter commands come back once a number is accepted or taken back" {
   }
 }
 
-test "pasted text is ignored" {
-  screen = after_typing("1\x1b[200~3x50\x1b[201~")
-  expect screen.app.typed == "1" and screen.app.book == Book.new()
+// Drawers
+
+test "drawers are added and removed, and the table scrolls to the new one" {
+  screen = after_typing("aaaaaa")
+  expect screen.text.contains("Drawer 8") and screen.text.contains("◂")
+  expect after_typing("aaxx").app.book == Book.new()
+  expect after_typing("a5\rx").text.contains("Clear Drawer 3's column")
 }
 
-test "a result allows for the vouchers wherever it's shown" {
-  keys = each("", way_to(:deposit), way_to(:slips), "c", "cy", "cy\t")
-  screen = after_typing(keys, bakery_book(bakery_vouchers()))
-  expect screen.text.contains("short $14.50") and screen.text.contains("exact")
-  expect not screen.text.contains("short $500") and not screen.text.contains("over $")
+test "x removes the cursor's drawer, and the cursor goes to the next, or else the one before" {
+  (column, numbers, after) = each((0, [2, 3], 0), (1, [1, 3], 1), (2, [1, 2], 1))
+  row = each(0, 13, 17)
+  screen = after_typing("a\t{back_tab}" + down.repeat(row) + right.repeat(column) + "x")
+  expect screen.app.book.numbers() == numbers and screen.app.cursor == Cursor { row, column: after }
+  expect bottom_line(screen)
+    == "tab next page  a add drawer  x remove drawer  c close the day  q quit"
 }
 
-test "the deposit includes the safe's bills wherever it's shown" {
-  bank_slip = right.repeat(2)
-  keys = each(way_to(:deposit), way_to(:slips) + bank_slip, "c", "cy" + bank_slip)
-  expect after_typing(keys, bakery_book(bakery_vouchers())).text.contains("$800.00")
+test "x under All removes nothing, even if there's just one drawer" {
+  way = each("", "x") + right.repeat(2)
+  screen = after_typing(way + "x")
+  expect screen.app.book == after_typing(way).app.book and screen.text.contains("Move to a drawer")
 }
+
+test "the cursor goes to a drawer that's added before the others" {
+  expect after_typing("x{down}a5\r").app.book.entries
+    == [Entry { number: 1, opening: 5 }, Entry { number: 2 }]
+}
+
+// Vouchers
 
 test "vouchers are entered along their rows, before anything is counted" {
   expect after_typing("\t").text.contains("The day has no vouchers")
@@ -383,10 +318,17 @@ test "x removes the cursor's voucher, after asking" {
   expect emptied.app.book == bakery_book() and emptied.text.contains("no voucher to remove")
 }
 
-test "the day isn't closed while a voucher is unfinished, and the refusal says which" {
-  screen = after_typing("\ta4\r\r3\r\tc", bakery_book(bakery_vouchers()))
-  expect screen.text.contains("Voucher 5 is unfinished. It needs the denomination of its bills.")
-  expect screen.app.question is none
+test "a result allows for the vouchers wherever it's shown" {
+  keys = each("", way_to(:deposit), way_to(:slips), "c", "cy", "cy\t")
+  screen = after_typing(keys, bakery_book(bakery_vouchers()))
+  expect screen.text.contains("short $14.50") and screen.text.contains("exact")
+  expect not screen.text.contains("short $500") and not screen.text.contains("over $")
+}
+
+test "the deposit includes the safe's bills wherever it's shown" {
+  bank_slip = right.repeat(2)
+  keys = each(way_to(:deposit), way_to(:slips) + bank_slip, "c", "cy" + bank_slip)
+  expect after_typing(keys, bakery_book(bakery_vouchers())).text.contains("$800.00")
 }
 
 test "no keys upset the vouchers, whatever the screen's size" (presses: Presses, size: (u8, u8)) {
@@ -398,9 +340,138 @@ test "no keys upset the vouchers, whatever the screen's size" (presses: Presses,
   expect app.sheet().moved(app.cursor, 0, 0) == app.cursor and app.book.vouchers_fit()
 }
 
-// The screen's lines, with one space between their words and without a dialog's sides.
-fn Screen.rows(self) -> List<Text> {
-  squeezed(@text.replace("│", " ")).lines().map(row => Text(row))
+// The plan
+
+test "there's no plan until the sales are entered" {
+  expect after_typing(way_to(:change)).text.contains("Enter every drawer's cash sales first")
+}
+
+test "a purchase is filled in along its row, and the need for change follows it" {
+  screen = after_typing(way_to(:purchases) + "a6\r50\r3\r{up}x\t", evening_book())
+  expect screen.app.book.purchases == [Purchase { price: 6, paid: 50, customers: 3 }]
+  expect screen.text.contains("30 /   40")
+  expect after_typing(way_to(:purchases) + "x", evening_book()).text
+    .contains("at least one purchase")
+}
+
+test "the order follows the size of the bank's rolls" {
+  to_two_pesos = way_to(:rolls) + down.repeat(3)
+  expect after_typing(to_two_pesos + "10\r", evening_book()).text.contains("$70.00")
+  expect after_typing(to_two_pesos + "0\r", evening_book()).text.contains("A roll holds from 1")
+}
+
+test "it says so if there's nothing to swap" {
+  var book = evening_book()
+  book.entries.truncate(1)
+  expect after_typing(way_to(:swaps), book).text.contains("nothing to swap")
+}
+
+// Closing
+
+test "closing asks first, and then shows the slips" {
+  question = after_typing("c\r", evening_book())
+  expect question.text.contains("Drawer 1: short $50.00")
+    and question.text.contains("Deposit: $570.00")
+  expect after_typing("c" + each("n", escape) + "y", evening_book()).app.book == evening_book()
+
+  closed = after_typing("cy", evening_book())
+  expect closed.app.book.closings.size == 1 and closed.text.contains("Closing #1 2027-01-08 21:40")
+  expect after_typing("cy{page_down}{page_down}", evening_book()).text.contains("Signed")
+}
+
+test "a day isn't closed without its sales, so it can't be closed twice by mistake" {
+  screen = after_typing("cyc", evening_book())
+  expect screen.text.contains("Enter every drawer's cash sales") and screen.app.question is none
+}
+
+test "the day isn't closed while a voucher is unfinished, and the refusal says which" {
+  screen = after_typing("\ta4\r\r3\r\tc", bakery_book(bakery_vouchers()))
+  expect screen.text.contains("Voucher 5 is unfinished. It needs the denomination of its bills.")
+  expect screen.app.question is none
+}
+
+test "only a day that is closed gets printed" {
+  proposal = after_typing("{back_tab}{back_tab}p", evening_book())
+  expect proposal.text.contains("printed when you close") and proposal.app.to_print.is_empty()
+  expect after_typing("cyp", evening_book()).app.to_print == [0]
+  expect after_typing("cy\try", evening_book()).app.to_print.is_empty()
+}
+
+// Correcting a day
+
+test "the question before reopening warns where a new plan starts" {
+  screen = after_typing("{back_tab}r", mistaken_book())
+  words = screen.rows().join(" ")
+  expect words.contains("A new plan starts from the count before any swaps or deposit")
+  expect words.contains("the purchases or roll sizes after you reopen it")
+  expect words.contains("or vouchers keeps its swaps") and words.contains("Today's vouchers wait")
+  expect words.contains("y yes") and screen.app.book == mistaken_book()
+}
+
+test "reopening doesn't undo a correction for rolls that never came" {
+  screen = after_typing("cy\t\t70\r{back_tab}ry", evening_book())
+  expect screen.app.book.entries[0].opening == 70 and screen.app.book.closings.size == 1
+}
+
+test "the whole count still fits under the name of a reopened day" {
+  rows = after_typing(reopen, mistaken_book()).rows()
+  expect rows[1..3] == ["Correcting #1 2027-01-02 21:30", "Drawer 1 All"]
+  expect rows[20..22] == ["Sales tomorrow $120.00", ""] and rows[23].ends_with("q quit")
+}
+
+test "correcting a closed day's sales changes its result, and not its deposit" {
+  screen = after_typing(reopen + down.repeat(14) + "210\rcy", mistaken_book())
+  closing = screen.app.book.closings[0]
+  expect closing.plan.deposit(closing.vouchers) == Cash.of([(20, :bill_20)])
+  expect closing.shortage(1) == 0 and screen.app.book.entries == [Entry { number: 1, opening: 760 }]
+  expect screen.text.count("Closing #1 2027-01-02 21:30") == 2
+
+  expect after_typing(reopen, mistaken_book()).rows().has("Sales tomorrow $120.00")
+}
+
+test "a reopened day is planned afresh if its sales tomorrow are cleared" {
+  book = after_typing(reopen + down.repeat(14) + "210\r{delete}cy", mistaken_book()).app.book
+  expect book.closings[0].plan.deposit(book.closings[0].vouchers) == Cash.of([(12, :bill_20)])
+  expect book.closings[0].shortage(1) == 0 and book.entries == [Entry { number: 1, opening: 920 }]
+  expect book.closings[0].time == evening_of(2)
+}
+
+test "the last results are those of the drawers and the vouchers that the day had then" {
+  var book = bakery_book(bakery_vouchers())
+  book.close(closing_time())
+  book.reopen()
+  for _ in bakery_vouchers() { book.remove_voucher(0) }
+  book.entries[1].number = 3
+
+  question = after_typing("c", book).text.lines().filter_map(row => row.split_text("│").get(1))
+  expect question.map(row => row.trim()).join("\n").starts_with("""
+    Correcting #1 2027-01-08 21:40
+    Drawer 1: short $500.00
+    Drawer 3: over $160.00
+    Deposit: $600.00
+    Rolls to order: $0.00
+
+    It was last closed with:
+    Drawer 1: short $14.50
+    Drawer 2: exact
+    """)
+  expect after_typing(back_tab, book).rows()[2..6] == [
+    "Drawer 1 Drawer 2 Drawer 3",
+    "Short in all $14.50 $0.00 $0.00",
+    "Over in all $0.00 $0.00 $0.00",
+    "#1 2027-01-08 21:40 reopened short $14.50 exact",
+  ]
+}
+
+// The history, after any closings and reopenings
+
+test "the history leads to a closing's slips, and can reopen the last one" {
+  expect after_typing("cy\t{down}{down}\r", evening_book()).app.shown_closing == 0
+  expect after_typing("cy\t\r", evening_book()).app.tab == :history
+
+  reopened = after_typing("cy\try", evening_book())
+  expect is_evening_reopened(reopened.app.book) and reopened.app.tab == :count
+  expect after_typing("{back_tab}ry").text.contains("No day has been closed")
 }
 
 // The day at this position is first closed on that day of January.
@@ -475,57 +546,4 @@ test "any page and the closing question name a reopened day" (visits: Visits, ta
   } else {
     expect not page.any(row => row.contains("Correcting")) and not question.contains("Correcting")
   }
-}
-
-test "the whole count still fits under the name of a reopened day" {
-  rows = after_typing(reopen, mistaken_book()).rows()
-  expect rows[1..3] == ["Correcting #1 2027-01-02 21:30", "Drawer 1 All"]
-  expect rows[20..22] == ["Sales tomorrow $120.00", ""] and rows[23].ends_with("q quit")
-}
-
-test "the last results are those of the drawers and the vouchers that the day had then" {
-  var book = bakery_book(bakery_vouchers())
-  book.close(closing_time())
-  book.reopen()
-  for _ in bakery_vouchers() { book.remove_voucher(0) }
-  book.entries[1].number = 3
-
-  question = after_typing("c", book).text.lines().filter_map(row => row.split_text("│").get(1))
-  expect question.map(row => row.trim()).join("\n").starts_with("""
-    Correcting #1 2027-01-08 21:40
-    Drawer 1: short $500.00
-    Drawer 3: over $160.00
-    Deposit: $600.00
-    Rolls to order: $0.00
-
-    It was last closed with:
-    Drawer 1: short $14.50
-    Drawer 2: exact
-    """)
-  expect after_typing(back_tab, book).rows()[2..6] == [
-    "Drawer 1 Drawer 2 Drawer 3",
-    "Short in all $14.50 $0.00 $0.00",
-    "Over in all $0.00 $0.00 $0.00",
-    "#1 2027-01-08 21:40 reopened short $14.50 exact",
-  ]
-}
-
-test "Enter does the same, however the terminal sends it" (presses: Presses, seed: u32) {
-  keys: List<Text> = ["\r", "\r", "\r", "2\r", "1.5\r", "3", "ñ", up, down, down.repeat(13), right]
-    + ["\t", "{back_tab}{down}{down}", "\ta", "a", "x", "c", "y", "n", "\x7f"]
-  plain = presses.map(press => keys[press % keys.size]).join("")
-  var rng = random.new(seed), sent = ""
-  for key in plain.chars {
-    // Right after a carriage return, a line feed wouldn't be another Enter.
-    spellings: List<Text> = if sent.ends_with("\r") { ["\r", "\r\n"] } else { ["\r", "\r\n", "\n"] }
-    sent += if key == '\r' { spellings[rng.below(spellings.size)] } else { "{key}" }
-  }
-
-  (expected, screen) = (after_typing(plain, mistaken_book()), after_typing(sent, mistaken_book()))
-  expect screen.text == expected.text and screen.app.book == expected.app.book
-  expect screen.app.cursor == expected.app.cursor
-}
-
-test "the line feed after a carriage return doesn't take away a refusal" {
-  expect after_typing("\r1.5\r\n").text.contains("A count is a whole number")
 }
