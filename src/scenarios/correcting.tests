@@ -1,10 +1,13 @@
 // Reopening a day, and closing it again.
+import exec { Script }
 import server/scenarios { HostProcess, read_file }
 import ../key_codes { back_tab, delete, down, reopen, right }
 import ../samples { bakery_book, bakery_vouchers, mistaken_book }
 import ../screen_text { expect_all }
 import ./days { after_day_1, after_day_2, close_day_2, day_1, day_2 }
-import ./driver { close_day, on_new_machine, restart, screen, see, set_clock, start, start_with }
+import ./driver {
+  close_day, on_new_machine, restart, screen, see, set_clock, start, start, start_with,
+}
 
 with scenarios
 
@@ -114,6 +117,37 @@ test "the slips of a day that's closed again say which correction they are" {
     expect close_day_2(till).all(slip => not slip.contains("Correction"))
     see(till, back_tab + down.repeat(3) + "\r")
     expect_correction(till, 2)
+  })
+}
+
+test "of two reasons not to close or reopen, the one about sales or counts comes first" {
+  on_new_machine(() => {
+    Exec.register("lp", Script {})
+    till = start()
+    see(till, "\tac", ["Enter every drawer's cash sales first"])
+    see(till, back_tab + down.repeat(14) + "0{right}0\rc", [
+      "Voucher 1 is unfinished. It needs an amount.",
+    ])
+    see(till, "\txy")
+    _ = close_day(till)
+
+    see(till, "100\r1\r{reopen}", ["Clear today's counts and sales"])
+    see(till, "\t{down}{delete}{reopen}", ["First put the drawers"])
+  })
+}
+
+test "a reopened day's proposal has no correction's number, and its last slips keep theirs" {
+  on_new_machine(() => {
+    till = after_day_1()
+    see(till, reopen)
+    _ = close_day(till)
+    see(till, reopen + back_tab.repeat(2), ["Correcting #1", "Proposal, not closed yet"])
+    expect not screen(till).contains("Correction")
+
+    see(till, "p", ["These slips are printed when you close the day."])
+    see(till, "\t{down}{down}\r", ["Correction 1"])
+    see(till, "p", ["This day has been reopened."])
+    expect Exec.calls.size == 2
   })
 }
 

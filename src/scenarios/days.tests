@@ -15,11 +15,16 @@ fn day_keys(bills_of_500: Int, sales: Int) -> Text {
 }
 
 // Drawer 1 alone has 4 x $500, and is exact.
-pub fn after_day_1() -> HostProcess {
-  Exec.register("lp", Script {})
+pub fn before_closing_day_1(lp: Script) -> HostProcess {
+  Exec.register("lp", lp)
   set_clock("2027-01-08T21:30:00Z")
   till = start()
   see(till, right + "x" + day_keys(4, 2_000))
+  till
+}
+
+pub fn after_day_1() -> HostProcess {
+  till = before_closing_day_1(Script {})
   _ = close_day(till)
   set_clock("2027-01-09T20:15:00Z")
   till

@@ -3,7 +3,7 @@ import exec { Script }
 import server/scenarios { HostProcess }
 import ../book { Entry }
 import ../cash { Cash }
-import ../key_codes { back_tab, down, escape, left, reopen, right, up }
+import ../key_codes { back_tab, delete, down, escape, left, reopen, right, up }
 import ../screen_text { expect_all }
 import ./driver {
   close_day, closings_saved, columns, on_new_machine, restart, saved_book, see, start,
@@ -79,6 +79,16 @@ test "a drawer can be removed only once no voucher names it" {
     till = start()
     see(till, "\ta3\r\r2\r50\r\r{back_tab}{right}x", ["Drawer 2", "A voucher names Drawer 2"])
     see(till, "\txy{back_tab}{right}x", ["Drawer 1 All"])
+  })
+}
+
+test "a voucher is the first reason given for keeping a drawer, unless it's the only one" {
+  on_new_machine(() => {
+    till = start()
+    see(till, "{right}100\r\ta\r2\r50\r\r{back_tab}{right}x", ["A voucher names Drawer 2"])
+    see(till, "\txy{back_tab}{right}x", ["Clear Drawer 2's column"])
+    see(till, delete + "x", [columns([1])])
+    see(till, "100\rx", ["Drawer 1 can't be removed"])
   })
 }
 

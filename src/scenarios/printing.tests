@@ -3,9 +3,10 @@ import exec { Script }
 import json
 import tasks
 import server/scenarios { main_host, read_file, write_file }
-import ../key_codes { down }
+import ../key_codes { down, escape }
 import ../samples { closing_time, evening_book }
-import ./driver { closings_saved, on_new_machine, screen, see, start, start_with }
+import ./days { before_closing_day_1 }
+import ./driver { book_text, closings_saved, on_new_machine, screen, see, start, start_with }
 
 with scenarios
 
@@ -114,5 +115,43 @@ test "slips are no longer reported once they're printed, or their day is reopene
 
     till.type_text("q")
     expect till.wait_for_exit(1s) == 0
+  })
+}
+
+test "slips wait while the records have changed, and are printed if the change is undone" {
+  on_new_machine(() => {
+    till = before_closing_day_1(Script {})
+    see(till, "cy", ["gone to the printer"])
+    saved = book_text()
+    write_file("shop/book.json", saved + " ")
+    see(till, "p", ["Not printed: the records have changed. Quit and start again."])
+
+    if each(true, false) {
+      till.type_text("q")
+      expect till.wait_for_exit(1s) == 1 and Exec.calls.size == 1
+      expect screen(till).contains("the slips weren't printed: the records have changed")
+    } else {
+      write_file("shop/book.json", saved)
+      see(till, "", ["The slips have gone to the printer."])
+      till.type_text("q")
+      expect till.wait_for_exit(1s) == 0 and Exec.calls.size == 2
+    }
+  })
+}
+
+test "a refusal hides a failed save, which hides a failed printing, and each comes back" {
+  on_new_machine(() => {
+    till = before_closing_day_1(Script { code: 1 })
+    see(till, "cy", ["Not printed, as lp failed"])
+    saved = book_text()
+    write_file("shop/book.json", saved + " ")
+    see(till, "\t\t5\r", ["Not saved: the records have changed"])
+    see(till, "1.5\r", ["A count is a whole number"])
+    see(till, escape, ["Not saved"])
+
+    write_file("shop/book.json", saved)
+    see(till, "", ["Not printed, as lp failed"])
+    till.type_text("q")
+    expect till.wait_for_exit(1s) == 1 and screen(till).contains("shop/slips/1.txt")
   })
 }

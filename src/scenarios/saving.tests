@@ -1,4 +1,5 @@
 // What has been entered is saved, or else the manager is told.
+import io
 import sim
 import tasks
 import server/scenarios { becomes_true, main_host, power_loss, read_file }
@@ -38,6 +39,22 @@ test "a failed save is shown, and tried again until it works" {
     main_host().edit_disk(disk => disk.free_bytes = 1 << 20)
     expect becomes_true(1s, () => not screen(till).contains("Not saved"))
     expect read_file("shop/book.json") is some(saved) and saved.contains("750.00")
+  })
+}
+
+test "a folder that's moved away isn't made again, and saving goes on once it's back" {
+  on_new_machine(() => {
+    till = start()
+    see(till, "100\r")
+    main_host().run_function(() => io.rename("shop", "away"))
+    see(till, "2\r", ["Not saved"])
+    expect not main_host().run_function(() => io.exists("shop"))
+
+    main_host().run_function(() => io.rename("away", "shop"))
+    see(till, "", ["Type a number and press Enter"])
+    till.type_text("7\x03")
+    expect till.wait_for_exit(1s) == 130
+    see(start(), "", ["Opened with $100.00", "Counted $2,000.00"])
   })
 }
 

@@ -1,8 +1,8 @@
 // Keys as a terminal sends them.
 import server/scenarios
-import ../key_codes { back_tab, down }
+import ../key_codes { back_tab, delete, down, escape, right }
 import ./days { after_day_1, day_1 }
-import ./driver { on_new_machine, saved_book, screen, see, start }
+import ./driver { book_text, on_new_machine, saved_book, screen, see, start }
 
 with scenarios
 
@@ -15,6 +15,26 @@ test "q quits only once the number is accepted, and then it's there on the next 
     till.type_text("\x7f\rq")
     expect till.wait_for_exit(1s) == 0
     expect screen(start()).contains("$50.00")
+  })
+}
+
+test "each cell refuses a stray letter, or being cleared, in its own words" {
+  on_new_machine(() => {
+    till = start()
+    see(till, "\ta4\r\t{back_tab}")
+    before = book_text()
+    (keys, reason) = each(
+      ("3x5\r", "Type 1 for Paid out, 2 for Put in, 3 for Passed or 4 for To safe."),
+      ("{right}3x5\r", "There's no such drawer"),
+      (right.repeat(3) + "3x5\r", "The number of bills is a whole number"),
+      (right.repeat(4) + "3x5\r", "Only bills go to the safe"),
+      ("\t3x5\r", "Type just one number"),
+      ("\t{delete}", "A price or a payment goes in steps of 50c"),
+      ("\t{right}{right}{delete}", "The number of customers is from 1 to 999"),
+    )
+    see(till, keys, [reason])
+    see(till, escape)
+    expect book_text() == before
   })
 }
 
