@@ -1,6 +1,6 @@
 // The state of the interface, and what the manager can do to it. There are no ports here.
 import zone { LocalTime }
-import ./book { Book, Refusal, Unfinished, is_clear, keeps_dates, keeps_others, same_drawers }
+import ./book { Book, is_clear, keeps_dates, keeps_others, same_drawers }
 import ./field { enter }
 import ./plan { Plan }
 import ./sheet { Cursor, Sheet }
@@ -259,15 +259,14 @@ pub fn App.add_purchase(edit self) {
 pub fn App.remove_purchase(edit self) {
   proved require not @is_typing()
 
-  @book.remove_purchase(@cursor.row) catch refusal { return @warn(refusal.message) }
+  @book.remove_purchase(@cursor.row) catch refusal { return @warn(refusal.message()) }
   @note_change()
 }
 
 pub fn App.ask_to_close(edit self) {
   proved require not @is_typing()
 
-  if @plan is none { return @warn(Refusal.sales_missing.message) }
-  if @book.unfinished() is some(voucher) { return @warn(voucher.message()) }
+  if @book.refusal_to_close() is some(refusal) { return @warn(refusal.message()) }
   @question = :close
 }
 
@@ -279,13 +278,7 @@ pub fn App.close(edit self, now: LocalTime) {
   )
 
   @question = none
-  @book.close(now) catch e {
-    return match e {
-      Refusal(refusal) => @warn(refusal.message)
-      Unfinished(voucher) => @warn(voucher.message())
-    }
-  }
-
+  @book.close(now) catch refusal { return @warn(refusal.message()) }
   @open(:slips, closing: @book.closings.size - 1)
   @print_shown_closing()
   @note_change()
@@ -293,7 +286,7 @@ pub fn App.close(edit self, now: LocalTime) {
 
 pub fn App.reopen(edit self) {
   @question = none
-  @book.reopen() catch refusal { return @warn(refusal.message) }
+  @book.reopen() catch refusal { return @warn(refusal.message()) }
   @to_print.retain(at => @book.is_closed(at))
   @print_errors.retain((at, _) => @book.is_closed(at))
   @open(:count)

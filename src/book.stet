@@ -2,11 +2,12 @@
 import json { Json }
 import zone { LocalTime }
 import ./cash { Cash, Denomination, Pesos }
-import ./drawer { Counted, Drawer, DrawerNumber, Opening, Sales, are_in_order, drawer_name }
+import ./drawer { Counted, Drawer, DrawerNumber, Opening, Sales, are_in_order }
 import ./plan { Plan, is_planned_for, moves_alike, propose }
+import ./refusal { Refusal }
 import ./replay { Purchase, Purchases, change_needed, usual_purchases }
 import ./reserve { RollSizes }
-import ./voucher { Part, Voucher, net_centavos }
+import ./voucher { Voucher, net_centavos }
 
 part book_v1, proofs/book
 
@@ -39,36 +40,6 @@ pub data Closing {
 
 // How things stood when a day was reopened. `waiting` has the next day's vouchers.
 pub data Reopening { purchases: Purchases, rolls: RollSizes, waiting: List<Voucher> }
-
-pub table Refusal  | message: Str {
-  sales_missing    | "Enter every drawer's cash sales first, even if they were 0."
-  only_purchase    | "There has to be at least one purchase."
-  nothing_closed   | "No day has been closed yet."
-  next_day_started | "Clear today's counts and sales before you reopen the last day."
-  opening_changed  | "First put the drawers and \"Opened with\" back as the last day's slips have them."
-}
-
-pub type Obstacle = only_drawer | in_use | named | awaited
-
-// This drawer can't be removed, for this reason.
-pub data Unremovable { number: DrawerNumber, obstacle: Obstacle }
-
-pub fn Unremovable.message(self) -> Text {
-  name = drawer_name(@number)
-  match @obstacle {
-    :only_drawer => "{name} can't be removed. There has to be at least one drawer."
-    :in_use => "Clear {name}'s column before you remove it."
-    :named => "A voucher names {name}. Change or remove that voucher first."
-    :awaited => "A later day's voucher names {name}, so it can't be removed."
-  }
-}
-
-// The voucher at this position lacks this part.
-pub data Unfinished { at: Size, lacked: Part }
-
-pub fn Unfinished.message(self) -> Text {
-  "Voucher {@at + 1} is unfinished. It needs {@lacked.label}."
-}
 
 pub type Entries = List<Entry> where it.size > 0 and are_in_order(it.map(entry => entry.number))
 
@@ -227,13 +198,16 @@ spec fn follows(entries: [Entry], plan: Plan) -> Bool {
   }
 }
 
-// The first voucher on the page that's unfinished.
-pub fn Book.unfinished(self) -> Unfinished? {
-  claim (result is none) == @vouchers.all(voucher => voucher.is_finished())
-  claim if result is some(found) { @vouchers[found.at].missing() == found.lacked }
+// Missing sales come first, and then the first voucher on the page that's unfinished.
+pub fn Book.refusal_to_close(self) -> Refusal? {
+  claim (result is none)
+    == (@entries.all(entry => entry.sales is not none)
+      and @vouchers.all(voucher => voucher.is_finished()))
+  claim if result is some(:unfinished_voucher(at, lacked)) { @vouchers[at].missing() == lacked }
 
+  if @entries.any(entry => entry.sales is none) { return :sales_missing }
   for at, voucher in @vouchers {
-    if voucher.missing() is some(lacked) { return Unfinished { at, lacked } }
+    if voucher.missing() is some(lacked) { return :unfinished_voucher(at, lacked) }
   }
 
   none
@@ -284,8 +258,8 @@ pub fn Book.close(edit self, now: LocalTime) {
     }
   }
 
-  plan = @proposal() else fail Refusal.sales_missing
-  if @unfinished() is some(voucher) { fail voucher }
+  if @refusal_to_close() is some(refusal) { fail refusal }
+  plan = @proposal() else panic("there's a plan once every drawer has its sales")
 
   @entries = List.filled_by(@entries.size, at => {
     Entry { number: plan.number(at), opening: plan.opening(at).value() }
@@ -386,9 +360,7 @@ pub fn Book.remove_drawer(edit self, at: Size) {
       and not (old self).has_voucher_for((old @entries)[at].number))
   claim if (old self).vouchers_fit() { @vouchers_fit() }
 
-  if @obstacle_to_removing(at) is some(obstacle) {
-    fail Unremovable { number: @entries[at].number, obstacle }
-  }
+  if @refusal_to_remove_drawer(at) is some(refusal) { fail refusal }
 
   spec before = @numbers()
   _ = @entries.remove(at)
@@ -403,15 +375,15 @@ spec fn Book.has_voucher_for(self, number: DrawerNumber) -> Bool {
     }
 }
 
-fn Book.obstacle_to_removing(self, at: Size) -> Obstacle? {
+fn Book.refusal_to_remove_drawer(self, at: Size) -> Refusal? {
   number = @entries[at].number
-  if @entries.size == 1 { return :only_drawer }
-  if @vouchers.any(voucher => voucher.names(number)) { return :named }
+  if @entries.size == 1 { return :only_drawer(number) }
+  if @vouchers.any(voucher => voucher.names(number)) { return :named_by_voucher(number) }
   if @reopenings.any(reopening => reopening.waiting.any(voucher => voucher.names(number))) {
-    return :awaited
+    return :named_by_waiting_voucher(number)
   }
 
-  if @entries[at] != Entry { number } { :in_use } else { none }
+  if @entries[at] != Entry { number } { :column_in_use(number) } else { none }
 }
 
 pub fn Book.add_voucher(edit self) {

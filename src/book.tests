@@ -286,7 +286,7 @@ test "vouchers are recorded with the closing, and come back when it's reopened" 
 test "a day can't be closed while a voucher is unfinished" {
   var book = bakery_book(bakery_vouchers() + [Voucher { kind: :passed, amount: 5 }, Voucher {}])
   before = book
-  expect book.close(closing_time()) fails Unfinished { at: 4, lacked: :to }
+  expect book.close(closing_time()) fails :unfinished_voucher(4, :to)
   expect book == before
 }
 
@@ -376,12 +376,12 @@ test "only a drawer with a clear column can be removed, and one always stays" {
     Entry { number, sales_tomorrow: 0 },
     Entry { number, counted: Cash.of([(1, :coin_50c)]) },
   )
-  expect book.remove_drawer(at) fails Unremovable { number, obstacle: :in_use }
+  expect book.remove_drawer(at) fails :column_in_use(number)
 
   book.entries[at] = Entry { number }
   book.remove_drawer(at)
   expect book.entries == [Entry { number: other }]
-  expect book.remove_drawer(0) fails Unremovable { number: other, obstacle: :only_drawer }
+  expect book.remove_drawer(0) fails :only_drawer(other)
 }
 
 test "a drawer stays while a voucher names it, on the page or waiting" {
@@ -389,11 +389,11 @@ test "a drawer stays while a voucher names it, on the page or waiting" {
   for edit entry in book.entries { entry.sales = 0 }
   book.close(closing_time())
   add_vouchers(edit book, [each(Voucher { drawer: 2 }, Voucher { kind: :passed, to: 2 })])
-  expect book.remove_drawer(1) fails Unremovable { number: 2, obstacle: :named }
+  expect book.remove_drawer(1) fails :named_by_voucher(2)
 
   book.reopen()
   book.entries[1] = Entry { number: 2 }
-  expect book.remove_drawer(1) fails Unremovable { number: 2, obstacle: :awaited }
+  expect book.remove_drawer(1) fails :named_by_waiting_voucher(2)
 
   book.entries[1].sales = 0
   book.close(closing_time())
@@ -417,7 +417,7 @@ test "every drawer keeps its number and its results, whatever is done after it" 
         expect today[book.add_drawer()] == number
       }
       :remove(column) => if today.size == 1 {
-        expect book.remove_drawer(0) fails Unremovable { obstacle: :only_drawer, .. }
+        expect book.remove_drawer(0) fails :only_drawer(_)
       } else {
         book.remove_drawer(column % today.size)
         _ = today.remove(column % today.size)

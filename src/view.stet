@@ -3,11 +3,12 @@ import zone { LocalTime }
 import extra/term_ui as ui
 import extra/tui { Run, Style }
 import ./app { App, Tab }
-import ./book { Book, Refusal }
+import ./book { Book }
 import ./cash { money, signed_money }
 import ./drawer { drawer_name }
 import ./grid
 import ./plan { Plan }
+import ./refusal { Refusal }
 import ./sheet { Sheet }
 import ./slips { closing_name, describe_shortage }
 import ./voucher { Voucher }
@@ -30,7 +31,7 @@ pub fn show(edit app: App, now: LocalTime) {
     if sheet.rows.is_empty() and app.tab == :vouchers {
       ui.text("The day has no vouchers. Press a to add one.")
     } else if sheet.rows.is_empty() {
-      ui.text(Refusal.sales_missing.message)
+      ui.text(Refusal.sales_missing.message())
     } else if sheet.titles.is_empty() {
       ui.text("The drawers have nothing to swap.")
     } else {
