@@ -1,6 +1,6 @@
 // The state of the interface, and what the manager can do to it. There are no ports here.
 import zone { LocalTime }
-import ./book { Book, is_clear, keeps_dates, keeps_others, same_drawers }
+import ./book { Book, is_clear_including_opening, keeps_dates, keeps_others, same_drawers }
 import ./field { enter }
 import ./plan { Plan }
 import ./sheet { Cursor, Sheet }
@@ -93,7 +93,7 @@ pub type App {
   // No drawer goes with anything entered in its column.
   claim every method {
     every entry in old @book.entries {
-      is_clear(entry) or any kept in @book.entries { kept.number == entry.number }
+      is_clear_including_opening(entry) or any kept in @book.entries { kept.number == entry.number }
     }
   }
   // No change to the book is left out of the next save.

@@ -27,8 +27,9 @@ pub fn Entry.completed(self) -> Drawer? {
   Drawer { number: @number, opening: @opening, sales, sales_tomorrow, counted: @counted }
 }
 
-// Whether nothing has been entered about the day.
-fn Entry.is_blank(self) -> Bool { self == Entry { number: @number, opening: @opening } }
+fn Entry.is_blank_except_opening(self) -> Bool {
+  self == Entry { number: @number, opening: @opening }
+}
 
 pub data Closing {
   time: LocalTime,
@@ -89,8 +90,15 @@ pub spec fn same_drawers(before: [Entry], after: [Entry]) -> Bool {
   before.size == after.size and every at, entry in before { after[at].number == entry.number }
 }
 
-// Whether nothing at all is entered in this drawer's column.
-pub spec fn is_clear(entry: Entry) -> Bool { entry.opening == 0 and is_unstarted(entry) }
+spec fn is_clear_except_opening(entry: Entry) -> Bool {
+  entry.sales is none
+    and entry.sales_tomorrow is none
+    and every kind in Denomination.all { entry.counted.count(kind) == 0 }
+}
+
+pub spec fn is_clear_including_opening(entry: Entry) -> Bool {
+  entry.opening == 0 and is_clear_except_opening(entry)
+}
 
 // The vouchers of the day at this position, whether it's closed, on the table or still to come.
 pub spec fn Book.vouchers_on(self, day: Int) -> [Voucher] {
@@ -181,17 +189,10 @@ spec fn records(plan: Plan, entries: [Entry]) -> Bool {
   }
 }
 
-// Whether the table has no count and no sales for this drawer.
-spec fn is_unstarted(entry: Entry) -> Bool {
-  entry.sales is none
-    and entry.sales_tomorrow is none
-    and every kind in Denomination.all { entry.counted.count(kind) == 0 }
-}
-
 // Whether this is a fresh table, on which each drawer opens with what it kept and its rolls.
 spec fn follows(entries: [Entry], plan: Plan) -> Bool {
   entries.size == plan.settlement.tills.size and every at, entry in entries {
-    is_unstarted(entry)
+    is_clear_except_opening(entry)
       and entry.number == plan.settlement.tills[at].drawer.number
       and entry.opening.units
         == plan.settlement.tills[at].kept.value().units + plan.ordered[at].value().units
@@ -278,7 +279,9 @@ pub fn Book.close(edit self, now: LocalTime) {
 
 // Whether the table still has the drawers and the opening cash that the plan left it.
 fn opens_as_planned(entries: [Entry], plan: Plan) -> Bool {
-  claim if every entry in entries { is_unstarted(entry) } { result == follows(entries, plan) }
+  claim if every entry in entries { is_clear_except_opening(entry) } {
+    result == follows(entries, plan)
+  }
 
   if entries.size != plan.settlement.tills.size { return false }
   for at, entry in entries {
@@ -316,7 +319,7 @@ pub fn Book.reopen(edit self) {
   }
 
   closing = @closings.last() else fail Refusal.nothing_closed
-  if not @entries.all(entry => entry.is_blank()) { fail Refusal.next_day_started }
+  if not @entries.all(entry => entry.is_blank_except_opening()) { fail Refusal.next_day_started }
   if not opens_as_planned(@entries, closing.plan) { fail Refusal.opening_changed }
 
   @entries = closing.plan.settlement.drawers().map(drawer => Entry {
@@ -337,7 +340,7 @@ pub fn Book.add_drawer(edit self) -> Size {
   claim never panics
   claim identical(self, Book { ..old self, entries: @entries })
   claim @entries == (old @entries)[..result] + [@entries[result]] + (old @entries)[result..]
-  claim is_clear(@entries[result])
+  claim is_clear_including_opening(@entries[result])
   claim every entry in old @entries { entry.number != @entries[result].number }
   claim every lower in 1..@entries[result].number { (old @entries)[lower - 1].number == lower }
 
@@ -356,7 +359,7 @@ pub fn Book.remove_drawer(edit self, at: Size) {
     == if fails { old @entries } else { (old @entries)[..at] + (old @entries)[at + 1..] }
   claim succeeds
     == ((old @entries).size > 1
-      and is_clear((old @entries)[at])
+      and is_clear_including_opening((old @entries)[at])
       and not (old self).has_voucher_for((old @entries)[at].number))
   claim if (old self).vouchers_fit() { @vouchers_fit() }
 
