@@ -68,14 +68,8 @@ pub type App {
     @book.closings.size >= (old @book.closings).size
       and @book.closings[..(old @book.closings).size] == old @book.closings
   }
-  // Not even reopening changes its number, date or time.
-  claim every method {
-    keeps_dates(old @book.closings + old @book.reopened, @book.closings + @book.reopened)
-  }
   // A day stays as it was last closed, until that day is closed again.
-  claim every method except [close] {
-    @book.closings + @book.reopened == old @book.closings + old @book.reopened
-  }
+  claim every method except [close] { @book.days() == (old @book).days() }
   // Nothing touches the vouchers of a day that isn't on the table.
   claim every method {
     every day: Int {
@@ -271,11 +265,8 @@ pub fn App.ask_to_close(edit self) {
 }
 
 pub fn App.close(edit self, now: LocalTime) {
-  claim keeps_others(
-    old @book.closings + old @book.reopened,
-    @book.closings + @book.reopened,
-    (old @book.closings).size,
-  )
+  claim keeps_others((old @book).days(), @book.days(), (old @book.closings).size)
+  claim keeps_dates((old @book).days(), @book.days())
 
   @question = none
   @book.close(now) catch refusal { return @warn(refusal.message()) }

@@ -59,15 +59,12 @@ pub type Book {
   // reopened them.
   pub readonly reopenings: List<Frozen<Reopening>> = [],
 }
-  // Nothing changes a day's number, date or time.
-  claim every method {
-    keeps_dates(old @closings + old @reopened, @closings + @reopened)
-  }
   // A closing stays on record, unless the manager reopens it.
   claim every method except [reopen] {
     @closings.size >= (old @closings).size and @closings[..(old @closings).size] == old @closings
   }
-  // Reopened or not, a day stays as it was last closed, until it's closed again.
+  // Reopened or not, a day stays as it was last closed, until it's closed again. A claim here
+  // can't call `days`, since a method may read the fields that other modules change.
   claim every method except [close] { @closings + @reopened == old @closings + old @reopened }
 
 pub Book is Json {
@@ -243,7 +240,9 @@ pub fn Book.close(edit self, now: LocalTime) {
       == if (old @reopened).is_empty() { 0 } else { (old @reopened)[0].corrections + 1 }
   }
 
-  claim keeps_others(old @closings + old @reopened, @closings + @reopened, (old @closings).size)
+  // No other day changes, and a corrected one keeps its number, date and time.
+  claim keeps_others((old self).days(), @days(), (old @closings).size)
+  claim keeps_dates((old self).days(), @days())
 
   claim if succeeds { follows(@entries, @closings[@closings.size - 1].plan) }
 
