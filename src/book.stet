@@ -9,7 +9,7 @@ import ./replay { Purchase, Purchases, change_needed, usual_purchases }
 import ./reserve { RollSizes }
 import ./voucher { Voucher, net_centavos }
 
-part book_v1, proofs/book
+part book_json, book_v1, proofs/book
 
 // A drawer's column of the table, which may not be complete yet.
 pub data Entry {
@@ -42,6 +42,18 @@ pub data Closing {
 // How things stood when a day was reopened. `waiting` has the next day's vouchers.
 pub data Reopening { purchases: Purchases, rolls: RollSizes, waiting: List<Voucher> }
 
+pub data ReopenedDay {
+  // The day as it was last closed.
+  closing: Frozen<Closing>,
+  // This is none if an earlier version reopened it.
+  when_reopened: Frozen<Reopening>?,
+}
+
+// The next day's vouchers, which come back when this one is closed again.
+pub fn ReopenedDay.waiting(self) -> [Voucher] {
+  if @when_reopened is some(then) { then.waiting } else { [] }
+}
+
 pub type Entries = List<Entry> where it.size > 0 and are_in_order(it.map(entry => entry.number))
 
 // A drawer is known by its number, here and in every closing.
@@ -54,10 +66,10 @@ pub type Book {
   // The screen copies the book for every key, so the closings are shared.
   pub readonly closings: List<Frozen<Closing>> = [],
   // The days after those, which were closed and have been reopened. The first is on the table.
-  pub readonly reopened: List<Frozen<Closing>> = [],
-  // One for each of those, in the same order. The last days have none if an earlier version
-  // reopened them.
-  pub readonly reopenings: List<Frozen<Reopening>> = [],
+  pub readonly reopened: List<ReopenedDay> = [],
+  // Only a file that was written by hand has reopenings with no day. Their vouchers wait all the
+  // same, for the days after those.
+  pub readonly dayless: List<Frozen<Reopening>> = [],
 }
   // A closing stays on record, unless the manager reopens it.
   claim every method except [reopen] {
@@ -65,13 +77,9 @@ pub type Book {
   }
   // Reopened or not, a day stays as it was last closed, until it's closed again. A claim here
   // can't call `days`, since a method may read the fields that other modules change.
-  claim every method except [close] { @closings + @reopened == old @closings + old @reopened }
-
-pub Book is Json {
-  is_saved = true
-  version = 2
-  fn upgrade(take old: BookV1) -> Book { old.numbered() }
-}
+  claim every method except [close] {
+    days_of(@closings, @reopened) == days_of(old @closings, old @reopened)
+  }
 
 // Every day is still at its position, with its time.
 pub spec fn keeps_dates(before: [Frozen<Closing>], after: [Frozen<Closing>]) -> Bool {
@@ -102,14 +110,20 @@ pub spec fn Book.vouchers_on(self, day: Int) -> [Voucher] {
   if 0 <= day < @closings.size { return @closings[day].vouchers }
   if day == @closings.size { return @vouchers }
   later = day - @closings.size - 1
-  if 0 <= later < @reopenings.size { @reopenings[later].waiting } else { [] }
+  if 0 <= later < @reopened.size { return @reopened[later].waiting() }
+  if 0 <= later - @reopened.size < @dayless.size {
+    @dayless[later - @reopened.size].waiting
+  } else {
+    []
+  }
 }
 
 // Whether every voucher names only drawers that its day has.
 pub fn Book.vouchers_fit(self) -> Bool {
   numbers = @numbers()
   all_fit(@vouchers, numbers)
-    and @reopenings.all(reopening => all_fit(reopening.waiting, numbers))
+    and @reopened.all(day => all_fit(day.waiting(), numbers))
+    and @dayless.all(reopening => all_fit(reopening.waiting, numbers))
     and @closings.all(closing => all_fit(closing.vouchers, closing.plan.settlement.numbers()))
 }
 
@@ -120,7 +134,11 @@ fn all_fit(vouchers: [Voucher], drawers: [DrawerNumber]) -> Bool {
 pub fn Book.new() -> Book { Book {} }
 
 // Every day that has ever been closed, in order. A reopened one is as it was last closed.
-pub fn Book.days(self) -> List<Frozen<Closing>> { @closings + @reopened }
+pub fn Book.days(self) -> List<Frozen<Closing>> { days_of(@closings, @reopened) }
+
+fn days_of(closings: [Frozen<Closing>], reopened: [ReopenedDay]) -> List<Frozen<Closing>> {
+  closings + reopened.map(day => day.closing)
+}
 
 // Whether the day at this position is closed now.
 pub fn Book.is_closed(self, at: Size) -> Bool { at < @closings.size }
@@ -138,7 +156,7 @@ pub fn Book.proposal(self) -> Plan? {
   // tomorrow, from the book's purchases.
   claim if result is some(plan) {
     if @keeps_moves(plan.settlement.drawers()) {
-      moves_alike(plan, @reopened[0].plan)
+      moves_alike(plan, @reopened[0].closing.plan)
     } else {
       plan == propose(plan.settlement.drawers(), @purchases, @rolls)
         and is_up_to_date(plan, @purchases, @rolls)
@@ -148,9 +166,10 @@ pub fn Book.proposal(self) -> Plan? {
   var drawers = List<Drawer>()
   for entry in @entries { drawers.push(try entry.completed()) }
   fresh = propose(drawers, @purchases, @rolls)
-  closing = @reopened.first() else return fresh
+  day = @reopened.first() else return fresh
+  closing = day.closing
   is_as_reopened =
-    @reopenings.first() is some(then) and then.purchases == @purchases and then.rolls == @rolls
+    day.when_reopened is some(then) and then.purchases == @purchases and then.rolls == @rolls
   is_as_closed = closing.plan.needs == fresh.needs and closing.plan.rolls == @rolls
   if is_as_reopened or is_as_closed { closing.plan.corrected(drawers) else fresh } else { fresh }
 }
@@ -160,11 +179,13 @@ pub fn Book.proposal(self) -> Plan? {
 // with its plan.
 spec fn Book.keeps_moves(self, drawers: [Drawer]) -> Bool {
   @reopened.size > 0
-    and is_planned_for(@reopened[0].plan, drawers)
-    and (is_up_to_date(@reopened[0].plan, @purchases, @rolls)
-      or (@reopenings.size > 0
-        and @reopenings[0].purchases == @purchases
-        and @reopenings[0].rolls == @rolls))
+    and is_planned_for(@reopened[0].closing.plan, drawers)
+    and (is_up_to_date(@reopened[0].closing.plan, @purchases, @rolls)
+      or @reopened[0].was_reopened_with(@purchases, @rolls))
+}
+
+spec fn ReopenedDay.was_reopened_with(self, purchases: Purchases, rolls: RollSizes) -> Bool {
+  @when_reopened is some(then) and then.purchases == purchases and then.rolls == rolls
 }
 
 // Whether the plan has these roll sizes, and the estimates that these purchases give.
@@ -237,7 +258,7 @@ pub fn Book.close(edit self, now: LocalTime) {
   // A first closing is no correction, and each one after it is numbered one higher.
   claim if succeeds {
     @closings[@closings.size - 1].corrections
-      == if (old @reopened).is_empty() { 0 } else { (old @reopened)[0].corrections + 1 }
+      == if (old @reopened).is_empty() { 0 } else { (old @reopened)[0].closing.corrections + 1 }
   }
 
   // No other day changes, and a corrected one keeps its number, date and time.
@@ -267,13 +288,15 @@ pub fn Book.close(edit self, now: LocalTime) {
 
   prove @numbers() == (old self).numbers() and @numbers() == plan.settlement.numbers()
   var closing = Closing { time: now, plan, vouchers: @vouchers }
-  if not @reopened.is_empty() {
-    before = @reopened.remove(0)
-    (closing.time, closing.corrections) = (before.time, before.corrections + 1)
+  if @reopened.is_empty() {
+    @vouchers = if @dayless.is_empty() { [] } else { @dayless.remove(0).waiting }
+  } else {
+    day = @reopened.remove(0)
+    (closing.time, closing.corrections) = (day.closing.time, day.closing.corrections + 1)
+    @vouchers = day.waiting()
   }
 
   @closings.push(Frozen.of(closing))
-  @vouchers = if @reopenings.is_empty() { [] } else { @reopenings.remove(0).waiting }
 }
 
 // Whether the table still has the drawers and the opening cash that the plan left it.
@@ -308,9 +331,7 @@ pub fn Book.reopen(edit self) {
   claim every day: Int { @vouchers_on(day) == (old self).vouchers_on(day) }
 
   // From now on, the purchases and roll sizes are compared with these.
-  claim if succeeds {
-    @reopenings[0].purchases == @purchases and @reopenings[0].rolls == @rolls
-  }
+  claim if succeeds { @reopened[0].was_reopened_with(@purchases, @rolls) }
 
   // Sales tomorrow come back as amounts, so that they can't follow a correction of the day's sales.
   claim if succeeds {
@@ -330,8 +351,8 @@ pub fn Book.reopen(edit self) {
   })
 
   waiting = replace(edit @vouchers, closing.vouchers)
-  @reopened.insert(0, @closings.remove(@closings.size - 1))
-  @reopenings.insert(0, Frozen.of(Reopening { purchases: @purchases, rolls: @rolls, waiting }))
+  when_reopened = Frozen.of(Reopening { purchases: @purchases, rolls: @rolls, waiting })
+  @reopened.insert(0, ReopenedDay { closing: @closings.remove(@closings.size - 1), when_reopened })
 }
 
 // Adds the lowest number that isn't on the table, and returns its position.
@@ -371,21 +392,29 @@ pub fn Book.remove_drawer(edit self, at: Size) {
 
 // Whether a voucher names this drawer, on the page or waiting.
 spec fn Book.has_voucher_for(self, number: DrawerNumber) -> Bool {
-  (any voucher in @vouchers { voucher.drawer == number or voucher.to == number })
-    or any reopening in @reopenings {
-      any voucher in reopening.waiting { voucher.drawer == number or voucher.to == number }
-    }
+  is_named_in(@vouchers, number)
+    or (any day in @reopened { is_named_in(day.waiting(), number) })
+    or any reopening in @dayless { is_named_in(reopening.waiting, number) }
+}
+
+spec fn is_named_in(vouchers: [Voucher], number: DrawerNumber) -> Bool {
+  any voucher in vouchers { voucher.drawer == number or voucher.to == number }
 }
 
 fn Book.refusal_to_remove_drawer(self, at: Size) -> Refusal? {
   number = @entries[at].number
   if @entries.size == 1 { return :only_drawer(number) }
-  if @vouchers.any(voucher => voucher.names(number)) { return :named_by_voucher(number) }
-  if @reopenings.any(reopening => reopening.waiting.any(voucher => voucher.names(number))) {
+  if any_names(@vouchers, number) { return :named_by_voucher(number) }
+  if @reopened.any(day => any_names(day.waiting(), number))
+      or @dayless.any(reopening => any_names(reopening.waiting, number)) {
     return :named_by_waiting_voucher(number)
   }
 
   if @entries[at] != Entry { number } { :column_in_use(number) } else { none }
+}
+
+fn any_names(vouchers: [Voucher], number: DrawerNumber) -> Bool {
+  vouchers.any(voucher => voucher.names(number))
 }
 
 pub fn Book.add_voucher(edit self) {

@@ -268,7 +268,7 @@ test "the purchases that a day was reopened with are remembered after a restart"
   book.purchases[0].paid = 20
   book.reopen()
   save(book)
-  expect load().proposal() == book.reopened[0].plan
+  expect load().proposal() == book.reopened[0].closing.plan
 }
 
 // Vouchers
@@ -352,7 +352,7 @@ test "every voucher stays with its own day, whatever is done after it" (chores: 
     }
 
     expect book.closings.map(closing => closing.vouchers) + [book.vouchers] == days[..=today]
-    expect book.reopenings.map(reopening => reopening.waiting)
+    expect book.reopened.map(day => copy day.waiting())
       == days[today + 1..=today + book.reopened.size]
   }
 }

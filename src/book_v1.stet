@@ -22,7 +22,7 @@ data BookV1 {
 
 pub BookV1 is Json
 
-fn BookV1.numbered(take self) -> Book {
+fn BookV1.numbered(take self) -> SavedBook {
   claim never panics
 
   BookV1 { entries, vouchers, purchases, rolls, closings, reopened, reopenings } = take self
@@ -31,5 +31,5 @@ fn BookV1.numbered(take self) -> Book {
     Entry { number: at + 1, opening, sales, sales_tomorrow, counted }
   })
 
-  Book { entries: numbered, vouchers, purchases, rolls, closings, reopened, reopenings }
+  SavedBook { entries: numbered, vouchers, purchases, rolls, closings, reopened, reopenings }
 }

@@ -41,7 +41,7 @@ pub table Rejection | message: Str {
 pub fn enter(edit book: Book, field: Field, text: Str) {
   claim if fails { identical(book, old book) }
   claim book.closings == old book.closings and book.reopened == old book.reopened
-  claim book.reopenings == old book.reopenings and same_drawers(old book.entries, book.entries)
+  claim book.dayless == old book.dayless and same_drawers(old book.entries, book.entries)
 
   // No voucher changes but the one that's typed in.
   claim book.vouchers.size == (old book.vouchers).size and every other, voucher in book.vouchers {

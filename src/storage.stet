@@ -2,7 +2,7 @@
 import file_changes { Snapshot }
 import io
 import json
-import ./book { Book, Closing }
+import ./book { Book, Closing, SavedBook }
 import ./drawer { are_in_order }
 import ./printer { has_saved_slips }
 
@@ -47,8 +47,10 @@ pub fn BookFile.load(edit self) -> Book {
   book
 }
 
+pub fn encode(book: Book) -> Text { json.encode(book.to_saved()) }
+
 fn decode(saved: [u8]) -> Book {
-  book = json.decode_saved<Book>(saved)
+  book = Book.from_saved(json.decode_saved<SavedBook>(saved))
   if book.days().find_where(closing => not is_usable(closing)) is some(at) {
     fail BadClosing { number: at + 1 }
   }
@@ -79,7 +81,7 @@ pub fn BookFile.save(edit self, book: Book) {
   }
 
   found = @read_own()
-  contents = Frozen.of(json.encode(book).into_bytes())
+  contents = Frozen.of(encode(book).into_bytes())
   @attempted = contents
   found.replace_if_unchanged(@path(), contents)
   (@seen, @attempted) = (contents, none)

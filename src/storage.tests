@@ -82,7 +82,7 @@ test "what a failed save left in the file isn't taken for somebody else's" {
 
 // Saves the book with one part of its text replaced.
 fn save_forged(book: Book, honest: Str, forged: Str) {
-  saved = json.encode(book)
+  saved = encode(book)
   expect saved.count(honest) == 1
   write_book(saved.replace(honest, forged))
 }
@@ -127,7 +127,7 @@ test "a reopened closing is checked like any other, since its order may be used 
   var book = evening_book()
   book.close(closing_time())
   book.reopen()
-  write_book(json.encode(book).replace("[0,50,50,", "[0,49,50,"))
+  write_book(encode(book).replace("[0,50,50,", "[0,49,50,"))
   expect load() fails BadClosing { number: 1 }
 }
 

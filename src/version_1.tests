@@ -1,7 +1,7 @@
 // Records that earlier versions saved.
 import system { FakeDisk }
-import ./book { Entry }
-import ./samples { closing_time, evening_of }
+import ./book { Book, Entry }
+import ./samples { add_vouchers, closing_time, evening_of }
 import ./saved_books { after_restart, load, save, unswapped_book, unswapped_closing, write_book }
 import ./voucher { Voucher }
 
@@ -39,8 +39,7 @@ test "an earlier version's vouchers stay with their drawers, closed, on the page
   book = load()
   expect book.entries == [Entry { number: 1 }, Entry { number: 2 }, Entry { number: 3, opening: 3 }]
   expect book.vouchers == [Voucher { kind: :to_safe, drawer: 2, bills: 4, bill: :bill_20 }]
-  expect book.reopenings[0].waiting
-    == [Voucher { kind: :put_in, drawer: 3, amount: 7, note: "hoy" }]
+  expect book.dayless[0].waiting == [Voucher { kind: :put_in, drawer: 3, amount: 7, note: "hoy" }]
   expect book.closings[0].vouchers
     == [Voucher { kind: :passed, drawer: 2, to: 1, amount: 5, note: "monedas" }]
   expect book.closings[0].shortage(1) == 15 and book.closings[0].shortage(2) == 15
@@ -70,6 +69,15 @@ test "a day that's planned afresh gets the swap that an earlier version missed" 
   expect book.closings[0].plan.order().value() == 50
 }
 
+test "vouchers that wait in the file with no reopened day come back after the next closing" {
+  write_book(vouchers_by_position)
+  var book = load()
+  for edit entry in book.entries { entry.sales = 0 }
+  book.close(closing_time())
+  expect book.vouchers == [Voucher { kind: :put_in, drawer: 3, amount: 7, note: "hoy" }]
+  expect book.dayless.is_empty() and book.closings[1].corrections == 0
+}
+
 // This is what the version before `reopened` saved, once it had reopened its only day.
 const left_reopened = """
   \{"entries":[\{"opening":950.00,"sales":120.00,"counted":\{"counts":[0,20,20,20,40,0,30,0,0,0,0,0]}}],
@@ -88,7 +96,7 @@ test "a day that an earlier version reopened keeps its moves while its estimate 
   purchases = unswapped_book().purchases
   write_book(unswapped_closing.replace(`"closings"`, `"reopened"`))
   var book = load()
-  plan = book.reopened[0].plan
+  plan = book.reopened[0].closing.plan
   book.entries = plan.settlement.drawers().map(drawer => {
     Entry { number: drawer.number, sales: 120, counted: drawer.counted }
   })
@@ -98,4 +106,17 @@ test "a day that an earlier version reopened keeps its moves while its estimate 
   book.purchases = purchases
   book.close(evening_of(9))
   expect book.closings[0].plan.ordered == plan.ordered and book.reopened.is_empty()
+}
+
+test "a day can be reopened before one that an earlier version reopened, and each stays as it is" {
+  var saved = unswapped_book().to_saved()
+  saved.reopened = saved.closings
+  var book = Book.from_saved(saved)
+  add_vouchers(edit book, [Voucher { amount: 5 }])
+  book.reopen()
+  expect book.reopened.map(day => day.when_reopened is none) == [false, true]
+  expect after_restart(book) == book
+
+  book.close(evening_of(9))
+  expect book.vouchers == [Voucher { amount: 5 }] and after_restart(book) == book
 }

@@ -68,7 +68,7 @@ fn is_enter_pressed(help: Str = "") -> Bool {
 // It's blank unless Count holds a reopened day.
 fn correcting_line(book: Book) {
   day = book.reopened.first() else return ui.label("")
-  name = closing_name(book.closings.size, day)
+  name = closing_name(book.closings.size, day.closing)
   ui.label("Correcting {name}", style: Style { color: :yellow, bold: true })
 }
 
@@ -91,7 +91,7 @@ fn close_dialog(edit app: App, plan: Plan, now: LocalTime) {
     if app.book.reopened.first() is some(day) {
       ui.label("")
       ui.label("It was last closed with:")
-      result_lines(day.plan, day.vouchers)
+      result_lines(day.closing.plan, day.closing.vouchers)
     }
 
     if is_confirmed(edit app) { app.close(now) }

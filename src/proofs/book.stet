@@ -1,4 +1,4 @@
-// What holds across a closing, a reopening and a second closing.
+// What holds across a closing, a reopening and a second closing, and as the book is read.
 part of book
 
 // Closes a day, changes the purchases and roll sizes, reopens it, changes any of its cash sales and
@@ -38,4 +38,11 @@ pub fn correcting_moves_nothing(
       and second.time == first.time
       and (book.entries, book.vouchers) == tomorrow,
   )
+}
+
+proof fn reopenings_come_back(days: [ReopenedDay], reopenings: [Frozen<Reopening>]) {
+  require every at, day in days { day.when_reopened == reopenings.get(at) }
+  claim days.filter_map(day => day.when_reopened) == reopenings[..min(days.size, reopenings.size)]
+
+  if days.size > 0 { reopenings_come_back(days[..days.size - 1], reopenings) }
 }

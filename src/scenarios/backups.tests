@@ -1,7 +1,6 @@
 // Records that are replaced, moved or deleted, while a window is open or between days.
 import exec { Script }
 import io
-import json
 import sim
 import tasks
 import server/scenarios { main_host, move_clock, read_file, remove_file, start_command, write_file }
@@ -9,6 +8,7 @@ import ../cash { Pesos, money }
 import ../key_codes { back_tab, delete, down, reopen, right, up }
 import ../samples { evening_book, mistaken_book }
 import ../screen_text { expect_all }
+import ../storage { encode }
 import ./days { after_day_1, after_day_2, close_day_2 }
 import ./driver {
   book_text, close_day, closings_saved, on_new_machine, restart, saved_book, screen, see, start,
@@ -196,7 +196,7 @@ type Mishaps = List<Mishap> where it.size <= 5
 test "no day's saved slips are lost, whatever happens to the book between days" (mishaps: Mishaps) {
   on_new_machine(() => {
     Exec.register("lp", Script {})
-    var backups: List<Text> = [json.encode(mistaken_book())], printed = List<Text>()
+    var backups: List<Text> = [encode(mistaken_book())], printed = List<Text>()
     write_file("shop/book.json", backups[0])
     for mishap in mishaps {
       match mishap {

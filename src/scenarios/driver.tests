@@ -5,9 +5,10 @@ import tasks
 import time
 import extra/tui
 import server/scenarios { HostProcess, move_clock, read_file, start_command, write_file }
-import ../book { Book }
+import ../book { Book, SavedBook }
 import ../main
 import ../screen_text { expect_all }
+import ../storage { encode }
 
 with scenarios
 
@@ -37,7 +38,7 @@ pub fn start() -> HostProcess {
 // `lp` stands in for the printer.
 pub fn start_with(book: Book, lp: Script = Script {}) -> HostProcess {
   Exec.register("lp", lp)
-  write_file("shop/book.json", json.encode(book))
+  write_file("shop/book.json", encode(book))
   start()
 }
 
@@ -61,7 +62,7 @@ pub fn set_clock(moment: Str) {
 
 pub fn book_text() -> Text { read_file("shop/book.json") else panic("there's a book") }
 
-pub fn saved_book() -> Book { json.decode<Book>(book_text()) }
+pub fn saved_book() -> Book { Book.from_saved(json.decode<SavedBook>(book_text())) }
 
 pub fn closings_saved() -> Size { saved_book().closings.size }
 

@@ -1,10 +1,10 @@
 // The slips of a saved day are printed, or else the manager is told.
 import exec { Script }
-import json
 import tasks
 import server/scenarios { main_host, read_file, write_file }
 import ../key_codes { down, escape }
 import ../samples { closing_time, evening_book }
+import ../storage { encode }
 import ./days { before_closing_day_1 }
 import ./driver { book_text, closings_saved, on_new_machine, screen, see, start, start_with }
 
@@ -48,7 +48,7 @@ test "if the printer fails, the day is still closed and the slips are in a file"
 test "if there's no lp, the day is still closed and the slips are in a file" {
   on_new_machine(() => {
     Exec.only_scripts = true
-    write_file("shop/book.json", json.encode(evening_book()))
+    write_file("shop/book.json", encode(evening_book()))
     see(start(), "cy", ["Not printed. The slips are in shop/slips/1.txt"])
     expect closings_saved() == 1
   })
@@ -80,7 +80,7 @@ test "every closing that's sent to print is printed, or else named at the exit" 
     var book = evening_book()
     book.close(closing_time())
     book.entries = evening_book().entries
-    write_file("shop/book.json", json.encode(book))
+    write_file("shop/book.json", encode(book))
     jobs = [(2, each(false, true)), (1, each(false, true))]
     for (_, is_jammed) in jobs {
       Exec.register_once("lp", if is_jammed { jammed } else { Script {} })

@@ -1,8 +1,8 @@
 // Starting and quitting, and the records that stop a start.
 import io
-import json
 import server/scenarios { main_host, read_file, remove_file, start_command, write_file }
 import ../samples { bakery_book, bakery_vouchers, closing_time, evening_book }
+import ../storage { encode }
 import ./days { after_day_1 }
 import ./driver { columns, on_new_machine, screen, see, start }
 
@@ -54,7 +54,7 @@ test "a damaged closing is reported by its number, and left alone" {
   on_new_machine(() => {
     var book = evening_book()
     book.close(closing_time())
-    damaged = json.encode(book).replace("[0,50,50,", "[0,49,50,")
+    damaged = encode(book).replace("[0,50,50,", "[0,49,50,")
     write_file("shop/book.json", damaged)
     till = start_command("shop", has_terminal: true)
     expect till.wait_for_exit(1s) == 1 and screen(till).contains("damaged, in closing #1")
@@ -64,7 +64,7 @@ test "a damaged closing is reported by its number, and left alone" {
 
 test "a voucher for a drawer that isn't there is reported, and the book is left alone" {
   on_new_machine(() => {
-    damaged = json.encode(bakery_book(bakery_vouchers())).replace(`"to":2`, `"to":3`)
+    damaged = encode(bakery_book(bakery_vouchers())).replace(`"to":2`, `"to":3`)
     write_file("shop/book.json", damaged)
     till = start_command("shop", has_terminal: true)
     expect till.wait_for_exit(1s) == 1 and screen(till).contains("a voucher names a drawer")
