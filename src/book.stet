@@ -166,12 +166,24 @@ pub fn Book.proposal(self) -> Plan? {
   var drawers = List<Drawer>()
   for entry in @entries { drawers.push(try entry.completed()) }
   fresh = propose(drawers, @purchases, @rolls)
-  day = @reopened.first() else return fresh
-  closing = day.closing
-  is_as_reopened =
+  @kept_plan(drawers, fresh) else fresh
+}
+
+// A reopened day's own moves, with its corrected sales and opening cash. Returns none if the day
+// has to get the `fresh` plan.
+fn Book.kept_plan(self, drawers: [Drawer], fresh: Plan) -> Plan? {
+  day = try @reopened.first()
+  last = day.closing.plan
+
+  // Other purchases or roll sizes count only if they were changed after it was reopened, and they
+  // make a difference.
+  are_as_reopened =
     day.when_reopened is some(then) and then.purchases == @purchases and then.rolls == @rolls
-  is_as_closed = closing.plan.needs == fresh.needs and closing.plan.rolls == @rolls
-  if is_as_reopened or is_as_closed { closing.plan.corrected(drawers) else fresh } else { fresh }
+  are_as_closed = last.needs == fresh.needs and last.rolls == @rolls
+  if not are_as_reopened and not are_as_closed { return none }
+
+  // Any change to the drawers, their counts or their sales tomorrow counts.
+  last.corrected(drawers)
 }
 
 // Whether the day is a reopened one, with the drawers, counts and sales tomorrow that it was closed
