@@ -7,9 +7,10 @@ import ./plan { Plan, is_planned_for, moves_alike, propose }
 import ./refusal { Refusal }
 import ./replay { Purchase, Purchases, change_needed, usual_purchases }
 import ./reserve { RollSizes }
+import ./version_1 { BookV1 }
 import ./voucher { Voucher, net_centavos }
 
-part book_json, book_v1, proofs/book
+part book_json, proofs/book
 
 // A drawer's column of the table, which may not be complete yet.
 pub data Entry {

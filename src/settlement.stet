@@ -2,7 +2,8 @@
 // here hold for whatever a planner proposes.
 import json { Json }
 import ./cash { Cash, Denomination, share_nothing }
-import ./drawer { Counted, Drawer, DrawerNumber, Opening, Sales }
+import ./drawer { Drawer, DrawerNumber }
+import ./version_1 { MovesV1 }
 
 // A trade between two drawers, which are named by their positions in the settlement.
 pub data Swap { first: Size, second: Size, from_first: Cash, from_second: Cash }
@@ -213,20 +214,8 @@ pub data Moves { drawers: List<Drawer>, swaps: List<Swap>, banked: List<Cash> }
 
 pub Moves is Json {
   version = 2
-  fn upgrade(take old: MovesV1) -> Moves {
-    drawers = List.filled_by(old.drawers.size, at => {
-      DrawerV1 { opening, sales, sales_tomorrow, counted } = old.drawers[at]
-      Drawer { number: at + 1, opening, sales, sales_tomorrow, counted }
-    })
-
-    Moves { drawers, swaps: old.swaps, banked: old.banked }
-  }
+  fn upgrade(take old: MovesV1) -> Moves { old.numbered() }
 }
-
-// In the first version, a drawer's position gave its number.
-data MovesV1 { drawers: List<DrawerV1>, swaps: List<Swap>, banked: List<Cash> }
-data DrawerV1 { opening: Opening, sales: Sales, sales_tomorrow: Sales, counted: Counted }
-pub MovesV1 is Json
 
 pub Settlement is StandIn {
   rejection = "must have only equal swaps, and move only pieces that are there"

@@ -3,6 +3,7 @@ import json { Json }
 import unicode
 import ./cash { Cash, Denomination, Pesos }
 import ./drawer { DrawerNumber, are_in_order }
+import ./version_1 { VoucherV1 }
 
 part proofs/voucher
 
@@ -44,34 +45,8 @@ pub data Voucher {
 
 pub Voucher is Json {
   version = 2
-  fn upgrade(take old: VoucherV1) -> Voucher {
-    Voucher {
-      kind: old.kind,
-      drawer: old.drawer + 1,
-      to: old.to.map(to => to + 1),
-      amount: old.amount,
-      bills: old.bills,
-      bill: old.bill,
-      note: old.note,
-    }
-  }
+  fn upgrade(take old: VoucherV1) -> Voucher { old.numbered() }
 }
-
-// The first version named a drawer by its position, which was one less than its number.
-data VoucherV1 {
-  kind: Kind = :paid_out,
-  drawer: Size = 0,
-  to: Size? = none,
-  amount: Amount? = none,
-  bills: BillCount? = none,
-  bill: Bill? = none,
-  note: Note = "",
-}
-  where to != drawer
-    and (to is none or kind == :passed)
-    and if kind == :to_safe { amount is none } else { bills is none and bill is none }
-
-pub VoucherV1 is Json
 
 // Keeps the parts that the other kind has too.
 pub fn Voucher.with_kind(self, kind: Kind) -> Voucher {
