@@ -3,7 +3,8 @@ import json { Json }
 import zone { LocalTime }
 import ./cash { Cash, Denomination, Pesos }
 import ./drawer { Counted, Drawer, DrawerNumber, Opening, Sales, are_in_order }
-import ./plan { Plan, is_planned_for, moves_alike, propose }
+import ./plan { Plan, is_planned_for, moves_alike }
+import ./planner { propose }
 import ./refusal { Refusal }
 import ./replay { Purchase, Purchases, change_needed, usual_purchases }
 import ./reserve { RollSizes }

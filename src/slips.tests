@@ -1,5 +1,5 @@
 import random
-import ./plan { propose }
+import ./planner { propose }
 import ./replay { usual_purchases }
 import ./reserve { RollSizes }
 import ./samples {

@@ -1,5 +1,5 @@
 // Why the plan's rules still hold after each swap, and after the deposit.
-part of plan
+part of planner
 
 proof fn spare_pieces_are_not_missed(before: [Till], after: [Till], needs: [Cash]) {
   require all_gave_only_spare(before, after, needs)
