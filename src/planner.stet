@@ -13,6 +13,8 @@ import ./swaps { Trader, find_swap }
 
 part planner/rules, planner/swapping, proofs/planner
 
+// Estimates each drawer's need for change, makes the swaps, banks the bills that are still spare,
+// and orders rolls for what's still lacking.
 pub fn propose(drawers: [Drawer], purchases: Purchases, rolls: RollSizes) -> Plan {
   claim result.settlement.drawers() == drawers and result.rolls == rolls
   claim is_tidy(result.settlement.swaps)
@@ -46,21 +48,10 @@ pub fn propose(drawers: [Drawer], purchases: Purchases, rolls: RollSizes) -> Pla
   claim leaves_no_saving(result.settlement.tills, result.needs, rolls, drawers.size)
 
   needs = drawers.map(drawer => change_needed(purchases, drawer.sales_tomorrow))
-  var settlement = after_swaps(drawers, needs)
+  var settlement = after_mixed_swaps(drawers, needs)
   add_plain_swaps(edit settlement, needs, rolls)
-  spec swapped = settlement.tills
   bank_spare_bills(edit settlement, needs)
-  proof spare_pieces_are_not_missed(swapped, settlement.tills, needs)
-  proof banking_leaves_no_saving(swapped, settlement.tills, needs, rolls)
-  ordered = List.filled_by(needs.size, at => to_order(needs[at], settlement.tills[at].kept, rolls))
-  prove every at, till in settlement.tills {
-    orders_what_it_lacks(till, needs[at], ordered[at], rolls)
-      and rolls.total_in(ordered[at]) <= rolls_short(needs[at], till.drawer.counted, rolls)
-  } by {
-    lacks_no_more_rolls(needs[at], till.drawer.counted, till.kept, rolls)
-    banking_leaves_the_order(till, needs[at], ordered[at], rolls)
-  }
-
+  ordered = orders_for(settlement.tills, needs, rolls)
   Plan { settlement, needs, ordered, rolls }
 }
 
@@ -74,6 +65,21 @@ fn bank_spare_bills(edit settlement: Settlement, needs: [Cash]) {
 
   claim only_banks((old settlement).tills, settlement.tills)
   claim all_gave_only_spare((old settlement).tills, settlement.tills, needs)
+
+  // It undoes nothing that the swaps have gained.
+  claim if none_worse_off((old settlement).tills, needs) {
+    none_worse_off(settlement.tills, needs)
+  } by {
+    spare_pieces_are_not_missed((old settlement).tills, settlement.tills, needs)
+  }
+
+  claim every rolls: RollSizes {
+    if leaves_no_saving((old settlement).tills, needs, rolls, needs.size) {
+      leaves_no_saving(settlement.tills, needs, rolls, needs.size)
+    }
+  } by {
+    banking_leaves_no_saving((old settlement).tills, settlement.tills, needs, rolls)
+  }
 
   for at, need in needs {
     invariant only_banks((old settlement).tills, settlement.tills)
@@ -89,4 +95,28 @@ fn bank_spare_bills(edit settlement: Settlement, needs: [Cash]) {
 
     settlement.bank(at, to_bank(need, settlement.tills[at].kept))
   }
+}
+
+// The coins to order for each drawer, once it has banked its spare bills.
+fn orders_for(tills: [Till], needs: [Cash], rolls: RollSizes) -> List<Cash> {
+  proved require none_worse_off(tills, needs)
+  proved require every at, till in tills {
+    keeps_its_change(till, needs[at]) and banks_its_spare_bills(till, needs[at])
+  }
+
+  claim result.size == tills.size and every at, till in tills {
+    covers(till.kept, result[at], needs[at])
+      and is_whole_rolls(result[at], rolls)
+      and is_just_enough(result[at], till.kept, needs[at], rolls)
+  }
+
+  claim every at, till in tills {
+    orders_what_it_lacks(till, needs[at], result[at], rolls)
+      and rolls.total_in(result[at]) <= rolls_short(needs[at], till.drawer.counted, rolls)
+  } by {
+    lacks_no_more_rolls(needs[at], till.drawer.counted, till.kept, rolls)
+    banking_leaves_the_order(till, needs[at], result[at], rolls)
+  }
+
+  List.filled_by(needs.size, at => to_order(needs[at], tills[at].kept, rolls))
 }

@@ -1,8 +1,9 @@
 // The two passes of swapping. The searches that they use are in swaps.stet and plain_swaps.stet.
 part of planner
 
-// Each pair of drawers swaps at most once.
-fn after_swaps(drawers: [Drawer], needs: [Cash]) -> Settlement {
+// Each pair of drawers trades what one lacks and the other can spare, in at most one swap. Earlier
+// drawers choose first.
+fn after_mixed_swaps(drawers: [Drawer], needs: [Cash]) -> Settlement {
   require needs.size == drawers.size
   claim result.drawers() == drawers
   claim can_swap(result.tills, needs) and is_tidy(result.swaps)
