@@ -129,8 +129,8 @@ pub fn Book.vouchers_fit(self) -> Bool {
     and @closings.all(closing => all_fit(closing.vouchers, closing.plan.settlement.numbers()))
 }
 
-fn all_fit(vouchers: [Voucher], drawers: [DrawerNumber]) -> Bool {
-  vouchers.all(voucher => voucher.fits(drawers))
+fn all_fit(vouchers: [Voucher], numbers: [DrawerNumber]) -> Bool {
+  vouchers.all(voucher => voucher.fits(numbers))
 }
 
 pub fn Book.new() -> Book { Book {} }
@@ -297,7 +297,7 @@ pub fn Book.close(edit self, now: LocalTime) {
   plan = @proposal() else panic("there's a plan once every drawer has its sales")
 
   @entries = List.filled_by(@entries.size, at => {
-    Entry { number: plan.number(at), opening: plan.opening(at).value() }
+    Entry { number: plan.number_at(at), opening: plan.opening_at(at).value() }
   })
 
   prove @numbers() == (old self).numbers() and @numbers() == plan.settlement.numbers()
@@ -321,7 +321,9 @@ fn opens_as_planned(entries: [Entry], plan: Plan) -> Bool {
 
   if entries.size != plan.settlement.tills.size { return false }
   for at, entry in entries {
-    if entry.number != plan.number(at) or entry.opening != plan.opening(at).value() { return false }
+    if entry.number != plan.number_at(at) or entry.opening != plan.opening_at(at).value() {
+      return false
+    }
   }
 
   true
@@ -463,7 +465,7 @@ pub fn Book.remove_purchase(edit self, at: Size) {
 }
 
 // Returns none if the drawer didn't exist on that day.
-pub fn Closing.shortage(self, number: DrawerNumber) -> Pesos? {
+pub fn Closing.shortage_of(self, number: DrawerNumber) -> Pesos? {
   claim (result is none) == not @plan.settlement.numbers().has(number)
 
   // It's just what is missing from this drawer's own money, after its vouchers and swaps.
@@ -476,5 +478,5 @@ pub fn Closing.shortage(self, number: DrawerNumber) -> Pesos? {
   }
 
   at = try @plan.settlement.tills.find_where(till => till.drawer.number == number)
-  @plan.shortage(at, @vouchers)
+  @plan.shortage_at(at, @vouchers)
 }

@@ -16,7 +16,9 @@ test "closing records each shortage, and carries the drawers over to tomorrow" {
   book.close(closing_time())
   closing = book.closings[0]
   expect closing.plan.settlement.swaps.size == 1
-  expect closing.shortage(1) == 50 and closing.shortage(2) == -3 and closing.shortage(3) is none
+  expect closing.shortage_of(1) == 50
+    and closing.shortage_of(2) == -3
+    and closing.shortage_of(3) is none
 
   // The first can pay for only $70 of the coins that it wants, and gets a roll each of $1 and $2.
   // The second banks those $70 in bills.
@@ -28,11 +30,11 @@ test "a shortage isn't counted again the next day" {
   book.close(closing_time())
   for at, edit entry in book.entries {
     entry.sales = 0
-    entry.counted = book.closings[0].plan.opening(at)
+    entry.counted = book.closings[0].plan.opening_at(at)
   }
 
   book.close(closing_time())
-  expect book.closings.map(closing => closing.shortage(1)) == [50, 0]
+  expect book.closings.map(closing => closing.shortage_of(1)) == [50, 0]
 }
 
 test "a day can't be closed while a drawer's sales are missing" {
@@ -112,7 +114,7 @@ test "every day has the time of its first closing, whatever is done after it" (s
       }
       :reopen => if book.closings.last() is some(closing) {
         book.entries = List.filled_by(2, at => {
-          Entry { number: at + 1, opening: closing.plan.opening(at).value() }
+          Entry { number: at + 1, opening: closing.plan.opening_at(at).value() }
         })
 
         book.reopen()
@@ -137,7 +139,7 @@ test "every slip says how often its day was corrected, whatever is done after it
       }
       :reopen => if book.closings.last() is some(closing) {
         book.entries = List.filled_by(closing.plan.ordered.size, at => {
-          Entry { number: at + 1, opening: closing.plan.opening(at).value() }
+          Entry { number: at + 1, opening: closing.plan.opening_at(at).value() }
         })
 
         book.reopen()
@@ -181,7 +183,7 @@ test "correcting sales and opening cash changes the results, and moves nothing" 
     expect again.plan.ordered == first.ordered and book.entries == tomorrow
     for at, entry in corrected {
       expect again.plan.settlement.tills[at].banked == first.settlement.tills[at].banked
-      expect again.shortage(entry.number)
+      expect again.shortage_of(entry.number)
         == entry.sales.map(sales => entry.opening + sales - entry.counted.value())
     }
   }
@@ -442,7 +444,7 @@ test "every drawer keeps its number and its results, whatever is done after it" 
 
     expect book.entries == today.map(number => Entry { number })
     for number in 1..=errands.size + 2 {
-      expect book.closings.map(closing => closing.shortage(number))
+      expect book.closings.map(closing => closing.shortage_of(number))
         == days.map(day => if day.has(number) { some(Pesos(number)) } else { none })
     }
   }

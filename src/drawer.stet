@@ -11,7 +11,8 @@ pub type Counted = Cash where it.counts.all(count => count <= max_count)
 pub type Opening = Pesos where 0 <= it <= 9_999_999_999.99
 
 // What's painted on the register. It's never a position in a list, since a shop can have just
-// Drawers 1 and 3.
+// Drawers 1 and 3. A parameter that takes one is called `number`. One that takes a position is
+// called `at`, and a plan's methods that do end in `_at`.
 pub type DrawerNumber = Int where it >= 1
 
 pub fn drawer_name(number: DrawerNumber) -> Text { "Drawer {number}" }

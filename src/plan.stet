@@ -9,11 +9,10 @@ import ./voucher { Voucher, bills_in_safe, in_safe, net }
 pub data Plan { settlement: Settlement, needs: List<Cash>, ordered: List<Cash>, rolls: RollSizes }
   where needs.size == settlement.tills.size and ordered.size == settlement.tills.size
 
-// The number of the drawer at this position.
-pub fn Plan.number(self, at: Size) -> DrawerNumber { @settlement.tills[at].drawer.number }
+pub fn Plan.number_at(self, at: Size) -> DrawerNumber { @settlement.tills[at].drawer.number }
 
-pub fn Plan.shortage(self, at: Size, vouchers: [Voucher]) -> Pesos {
-  @settlement.tills[at].drawer.shortage(net(vouchers, @number(at)))
+pub fn Plan.shortage_at(self, at: Size, vouchers: [Voucher]) -> Pesos {
+  @settlement.tills[at].drawer.shortage(net(vouchers, @number_at(at)))
 }
 
 // The safe's bills are sealed, so the plan knows nothing of them until here.
@@ -27,7 +26,7 @@ pub fn Plan.deposit(self, vouchers: [Voucher]) -> Cash {
 }
 
 // What a drawer holds once its rolls have come.
-pub fn Plan.opening(self, at: Size) -> Cash { @settlement.tills[at].kept.plus(@ordered[at]) }
+pub fn Plan.opening_at(self, at: Size) -> Cash { @settlement.tills[at].kept.plus(@ordered[at]) }
 
 // All of the coins that are ordered.
 pub fn Plan.order(self) -> Cash {

@@ -37,13 +37,13 @@ test "a lone drawer keeps its change, banks its bills and orders what it lacks" 
   plan = propose([drawer], [Purchase { price: 12, paid: 20, customers: 1 }], RollSizes {})
   expect plan.settlement.banked() == Cash.of([(4, :bill_100)])
   expect plan.order() == Cash.of([(50, :coin_1)])
-  expect plan.opening(0) == Cash.of([(53, :coin_1), (40, :coin_2), (10, :coin_5)])
+  expect plan.opening_at(0) == Cash.of([(53, :coin_1), (40, :coin_2), (10, :coin_5)])
 }
 
 test "with the plan carried out, no customer goes without change" (samples: [Sample; 3]) {
   drawers = samples.map(sample => sample.drawer())
   plan = propose(drawers, usual_purchases, RollSizes {})
-  for at, drawer in drawers { expect can_serve_everyone(plan.opening(at), drawer) }
+  for at, drawer in drawers { expect can_serve_everyone(plan.opening_at(at), drawer) }
 }
 
 test "coins come from another drawer before any are ordered" {
@@ -59,7 +59,7 @@ test "coins come from another drawer before any are ordered" {
   rich = Drawer { number: 2, opening: 120, sales: 120, sales_tomorrow: 120, counted: coins }
   plan = propose([poor, rich], [Purchase { price: 12, paid: 20, customers: 1 }], RollSizes {})
   expect plan.settlement.swaps.size == 1 and plan.order().is_empty()
-  expect plan.opening(0) == Cash.of([(10, :coin_1), (10, :coin_2), (14, :coin_5)])
+  expect plan.opening_at(0) == Cash.of([(10, :coin_1), (10, :coin_2), (14, :coin_5)])
 
   // The bill is banked from the other drawer, but the shortage doesn't go with it.
   expect plan.settlement.tills[1].banked == Cash.of([(1, :bill_100)])
@@ -185,7 +185,7 @@ fn Plan.held(self, at: Size) -> Cash {
 // The pieces that were counted in a drawer, that no swap hands over, and that it can do without.
 fn Plan.still_spare(self, at: Size) -> Cash {
   var own = @settlement.tills[at].drawer.counted
-  for swap in @settlement.swaps { own = own.minus(swap.given_by(at)) }
+  for swap in @settlement.swaps { own = own.minus(swap.given_at(at)) }
   own.shared_with(spare(@needs[at], @held(at)))
 }
 

@@ -17,14 +17,14 @@ pub fn Swap.between(one: Size, from_one: Cash, other: Size, from_other: Cash) ->
   }
 }
 
-// What this swap takes out of a drawer.
-pub fn Swap.given_by(self, drawer: Size) -> Cash {
-  if drawer == @first { @from_first } else if drawer == @second { @from_second } else { Cash {} }
+// What this swap takes out of the drawer at this position.
+pub fn Swap.given_at(self, at: Size) -> Cash {
+  if at == @first { @from_first } else if at == @second { @from_second } else { Cash {} }
 }
 
-// What this swap puts into a drawer.
-pub fn Swap.received_by(self, drawer: Size) -> Cash {
-  if drawer == @first { @from_second } else if drawer == @second { @from_first } else { Cash {} }
+// What this swap puts into the drawer at this position.
+pub fn Swap.received_at(self, at: Size) -> Cash {
+  if at == @first { @from_second } else if at == @second { @from_first } else { Cash {} }
 }
 
 fn Swap.pair(self) -> (Size, Size) { (@first, @second) }
@@ -64,8 +64,8 @@ pub type Settlement { pub readonly tills: List<Till>, pub readonly swaps: List<S
   // A drawer's totals are those of the swaps that are listed.
   claim every at, till in @tills {
     every kind in Denomination.all {
-      till.given.count(kind) == @swaps.sum(swap => swap.given_by(at).count(kind))
-        and till.received.count(kind) == @swaps.sum(swap => swap.received_by(at).count(kind))
+      till.given.count(kind) == @swaps.sum(swap => swap.given_at(at).count(kind))
+        and till.received.count(kind) == @swaps.sum(swap => swap.received_at(at).count(kind))
     }
   }
   // All of its swaps together take only pieces that were counted in it, and it keeps what's left
@@ -119,8 +119,8 @@ pub fn Settlement.swap(edit self, swap: Swap) {
   claim @swaps == old @swaps + [swap] and @tills.size == (old @tills).size
   claim every at, till in @tills {
     till.banked == (old @tills)[at].banked and every kind in Denomination.all {
-      till.kept.count(kind) + swap.given_by(at).count(kind)
-        == (old @tills)[at].kept.count(kind) + swap.received_by(at).count(kind)
+      till.kept.count(kind) + swap.given_at(at).count(kind)
+        == (old @tills)[at].kept.count(kind) + swap.received_at(at).count(kind)
     }
   }
 
@@ -140,8 +140,8 @@ pub fn Settlement.merge_swap(edit self, swap: Swap) {
   claim @tills.size == (old @tills).size
   claim every at, till in @tills {
     till.banked == (old @tills)[at].banked and every kind in Denomination.all {
-      till.kept.count(kind) + swap.given_by(at).count(kind)
-        == (old @tills)[at].kept.count(kind) + swap.received_by(at).count(kind)
+      till.kept.count(kind) + swap.given_at(at).count(kind)
+        == (old @tills)[at].kept.count(kind) + swap.received_at(at).count(kind)
     }
   }
 

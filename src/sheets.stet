@@ -187,7 +187,7 @@ fn cash_column(title: Str, cash: Cash) -> Column {
 pub fn swaps_sheet(plan: Plan) -> Sheet {
   var columns = List<Column>()
   for swap in plan.settlement.swaps {
-    (first, second) = (plan.number(swap.first), plan.number(swap.second))
+    (first, second) = (plan.number_at(swap.first), plan.number_at(swap.second))
     columns.push(cash_column("{first} to {second}", swap.from_first))
     columns.push(cash_column("{second} to {first}", swap.from_second))
   }
@@ -199,7 +199,7 @@ pub fn deposit_sheet(plan: Plan, vouchers: [Voucher]) -> Sheet {
   var columns = List<Column>(), counted = Cash {}
   for at, till in plan.settlement.tills {
     columns.push(cash_column(drawer_name(till.drawer.number), till.kept))
-    columns[at].cells.push(shortage_cell(plan.shortage(at, vouchers)))
+    columns[at].cells.push(shortage_cell(plan.shortage_at(at, vouchers)))
     counted = counted.plus(till.drawer.counted)
   }
 
@@ -230,7 +230,7 @@ pub fn rolls_sheet(plan: Plan, rolls: RollSizes) -> Sheet {
   }
 
   drawers = List.filled_by(plan.ordered.size, at => {
-    rolls_column(drawer_name(plan.number(at)), coins, plan.ordered[at], plan.rolls)
+    rolls_column(drawer_name(plan.number_at(at)), coins, plan.ordered[at], plan.rolls)
   })
 
   order = rolls_column("Order", coins, plan.order(), plan.rolls)
@@ -276,7 +276,7 @@ pub fn history_sheet(book: Book) -> Sheet {
   }
 
   from_columns(labels, numbers.keys().sorted().map(number => {
-    shortages = days.reversed().map(closing => closing.shortage(number))
+    shortages = days.reversed().map(closing => closing.shortage_of(number))
     amounts = shortages.filter_map(shortage => shortage)
     Column {
       title: drawer_name(number),

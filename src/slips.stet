@@ -53,13 +53,13 @@ fn drawer_slip(plan: Plan, vouchers: [Voucher], at: Size, caption: Str) -> Slip 
 
   slip += [
     line("Counted", money(drawer.counted.value())),
-    line("Result", describe_shortage(plan.shortage(at, vouchers))),
+    line("Result", describe_shortage(plan.shortage_at(at, vouchers))),
   ]
   for swap in plan.settlement.swaps {
     if at != swap.first and at != swap.second { continue }
-    other = drawer_name(plan.number(if at == swap.first { swap.second } else { swap.first }))
-    slip += section("Give to {other}", swap.given_by(at))
-    slip += section("Get from {other}", swap.received_by(at))
+    other = drawer_name(plan.number_at(if at == swap.first { swap.second } else { swap.first }))
+    slip += section("Give to {other}", swap.given_at(at))
+    slip += section("Get from {other}", swap.received_at(at))
   }
 
   slip += section("Put in the deposit", till.banked)
@@ -67,7 +67,7 @@ fn drawer_slip(plan: Plan, vouchers: [Voucher], at: Size, caption: Str) -> Slip 
   slip += rolls_section("Add from the bank", plan, plan.ordered[at])
   slip + [
     "",
-    line("Opens tomorrow", money(plan.opening(at).value())),
+    line("Opens tomorrow", money(plan.opening_at(at).value())),
     "",
     "Signed ".pad_end(slip_width, '_'),
   ]

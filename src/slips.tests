@@ -182,7 +182,7 @@ test "cashiers who follow only the slips account for every piece" (seed: u32, ro
     banked = listed(slip, "Put in the deposit", rolls)
     left = listed(slip, "Leave in the drawer", rolls)
     added = listed(slip, "Add from the bank", rolls)
-    expect own.plus(received) == banked.plus(left) and left.plus(added) == plan.opening(at)
+    expect own.plus(received) == banked.plus(left) and left.plus(added) == plan.opening_at(at)
     expect slip.has(line("Result", describe_shortage(drawer.sales - drawer.counted.value())))
     expect slip.has(line("Opens tomorrow", money(left.value() + added.value())))
     (deposit, order) = (deposit.plus(banked), order.plus(added))

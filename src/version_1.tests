@@ -10,7 +10,7 @@ with Fs, Disk, FileInfo, FileControl = FakeDisk.new()
 test "an earlier version's drawers are numbered from 1" {
   book = unswapped_book()
   expect book.numbers() == [1, 2] and book.closings[0].plan.settlement.numbers() == [1, 2]
-  expect book.closings[0].shortage(1) == 41 and book.closings[0].shortage(2) == 0
+  expect book.closings[0].shortage_of(1) == 41 and book.closings[0].shortage_of(2) == 0
 }
 
 test "an earlier version's records have no vouchers" {
@@ -42,7 +42,7 @@ test "an earlier version's vouchers stay with their drawers, closed, on the page
   expect book.dayless[0].waiting == [Voucher { kind: :put_in, drawer: 3, amount: 7, note: "hoy" }]
   expect book.closings[0].vouchers
     == [Voucher { kind: :passed, drawer: 2, to: 1, amount: 5, note: "monedas" }]
-  expect book.closings[0].shortage(1) == 15 and book.closings[0].shortage(2) == 15
+  expect book.closings[0].shortage_of(1) == 15 and book.closings[0].shortage_of(2) == 15
 
   save(book)
   expect load() == book
@@ -58,7 +58,7 @@ test "correcting the sales of a day that an earlier version planned moves nothin
   closing = book.closings[0]
   expect closing.plan.settlement.swaps.is_empty() and closing.plan.order().value() == 700
   expect book.entries == [Entry { number: 1, opening: 729 }, Entry { number: 2, opening: 731 }]
-  expect closing.shortage(1) == 131
+  expect closing.shortage_of(1) == 131
 }
 
 test "a day that's planned afresh gets the swap that an earlier version missed" {

@@ -100,7 +100,9 @@ fn close_dialog(edit app: App, plan: Plan, now: LocalTime) {
 
 fn result_lines(plan: Plan, vouchers: [Voucher]) {
   for at in 0..plan.settlement.tills.size {
-    ui.label("{drawer_name(plan.number(at))}: {describe_shortage(plan.shortage(at, vouchers))}")
+    ui.label(
+      "{drawer_name(plan.number_at(at))}: {describe_shortage(plan.shortage_at(at, vouchers))}"
+    )
   }
 }
 

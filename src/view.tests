@@ -423,7 +423,8 @@ test "correcting a closed day's sales changes its result, and not its deposit" {
   screen = after_typing(reopen + down.repeat(14) + "210\rcy", mistaken_book())
   closing = screen.app.book.closings[0]
   expect closing.plan.deposit(closing.vouchers) == Cash.of([(20, :bill_20)])
-  expect closing.shortage(1) == 0 and screen.app.book.entries == [Entry { number: 1, opening: 760 }]
+  expect closing.shortage_of(1) == 0
+    and screen.app.book.entries == [Entry { number: 1, opening: 760 }]
   expect screen.text.count("Closing #1 2027-01-02 21:30") == 2
 
   expect after_typing(reopen, mistaken_book()).rows().has("Sales tomorrow $120.00")
@@ -432,7 +433,8 @@ test "correcting a closed day's sales changes its result, and not its deposit" {
 test "a reopened day is planned afresh if its sales tomorrow are cleared" {
   book = after_typing(reopen + down.repeat(14) + "210\r{delete}cy", mistaken_book()).app.book
   expect book.closings[0].plan.deposit(book.closings[0].vouchers) == Cash.of([(12, :bill_20)])
-  expect book.closings[0].shortage(1) == 0 and book.entries == [Entry { number: 1, opening: 920 }]
+  expect book.closings[0].shortage_of(1) == 0
+    and book.entries == [Entry { number: 1, opening: 920 }]
   expect book.closings[0].time == evening_of(2)
 }
 

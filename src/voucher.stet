@@ -98,11 +98,11 @@ pub fn Voucher.is_finished(self) -> Bool {
   @missing() is none
 }
 
-pub fn Voucher.names(self, drawer: DrawerNumber) -> Bool { @drawer == drawer or @to == drawer }
+pub fn Voucher.names(self, number: DrawerNumber) -> Bool { @drawer == number or @to == number }
 
 // Whether it names only drawers that are among these.
-pub fn Voucher.fits(self, drawers: [DrawerNumber]) -> Bool {
-  drawers.has(@drawer) and not (@to is some(to) and not drawers.has(to))
+pub fn Voucher.fits(self, numbers: [DrawerNumber]) -> Bool {
+  numbers.has(@drawer) and not (@to is some(to) and not numbers.has(to))
 }
 
 // The bills that it takes to the safe.
@@ -117,36 +117,36 @@ pub fn Voucher.sealed(self) -> Cash {
 
 // What it brings into a drawer, which is negative if it takes cash out. An unfinished one moves
 // nothing.
-pub fn Voucher.brought_to(self, drawer: DrawerNumber) -> Pesos {
-  claim result.units == @centavos_to(drawer)
-  claim if not @names(drawer) { result == 0 }
+pub fn Voucher.brought_to(self, number: DrawerNumber) -> Pesos {
+  claim result.units == @centavos_to(number)
+  claim if not @names(number) { result == 0 }
 
-  if not @is_finished() or not @names(drawer) { return 0 }
+  if not @is_finished() or not @names(number) { return 0 }
   value: Pesos = @amount else @sealed().value()
-  if @kind == :put_in or @to == drawer { value } else { -value }
+  if @kind == :put_in or @to == number { value } else { -value }
 }
 
 // The same, spelled out for each kind.
-spec fn Voucher.centavos_to(self, drawer: Int) -> Int {
+spec fn Voucher.centavos_to(self, number: Int) -> Int {
   match (@kind, @amount, @to, @bills, @bill) {
-    (:paid_out, some(amount), _, _, _) if drawer == @drawer => -amount.units
-    (:put_in, some(amount), _, _, _) if drawer == @drawer => amount.units
-    (:passed, some(amount), some(_), _, _) if drawer == @drawer => -amount.units
-    (:passed, some(amount), some(to), _, _) if drawer == to => amount.units
-    (:to_safe, _, _, some(count), some(bill)) if drawer == @drawer => -count * bill.value.units
+    (:paid_out, some(amount), _, _, _) if number == @drawer => -amount.units
+    (:put_in, some(amount), _, _, _) if number == @drawer => amount.units
+    (:passed, some(amount), some(_), _, _) if number == @drawer => -amount.units
+    (:passed, some(amount), some(to), _, _) if number == to => amount.units
+    (:to_safe, _, _, some(count), some(bill)) if number == @drawer => -count * bill.value.units
     else => 0
   }
 }
 
 // What the vouchers bring into a drawer, less what they take out of it.
-pub fn net(vouchers: [Voucher], drawer: DrawerNumber) -> Pesos {
-  claim result.units == net_centavos(vouchers, drawer)
+pub fn net(vouchers: [Voucher], number: DrawerNumber) -> Pesos {
+  claim result.units == net_centavos(vouchers, number)
 
-  vouchers.sum(voucher => voucher.brought_to(drawer))
+  vouchers.sum(voucher => voucher.brought_to(number))
 }
 
-pub spec fn net_centavos(vouchers: [Voucher], drawer: Int) -> Int {
-  vouchers.sum(voucher => voucher.centavos_to(drawer))
+pub spec fn net_centavos(vouchers: [Voucher], number: Int) -> Int {
+  vouchers.sum(voucher => voucher.centavos_to(number))
 }
 
 // All of the bills that the vouchers take to the safe.
