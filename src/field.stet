@@ -48,149 +48,147 @@ pub fn enter(edit book: Book, field: Field, text: Str) {
     (field is :voucher(at, _) and at == other) or voucher == (old book.vouchers)[other]
   }
 
-  // Not every part of a voucher is a number.
-  typed: Text = if field is :voucher(_, _) {
-    text
-  } else {
-    bare_number(text) else fail Rejection.not_a_number
-  }
-
   match field {
     :pieces(at, kind) => {
-      count = if typed.is_empty() { 0 } else { read_count(typed) else fail Rejection.bad_count }
       var counted = book.entries[at].counted
-      counted.set(kind, count)
+      counted.set(kind, read_count(text))
 
       // allow(slow-guard): there are only twelve counts.
       book.entries[at].counted = counted
     }
-    :opening(at) => book.entries[at].opening = if typed.is_empty() {
-      0
-    } else {
-      read_opening(typed)
-    }
-    :sales(at) => book.entries[at].sales = read_sales(typed)
-    :sales_tomorrow(at) => book.entries[at].sales_tomorrow = read_sales(typed)
+    :opening(at) => book.entries[at].opening = read_opening(text)
+    :sales(at) => book.entries[at].sales = read_sales(text)
+    :sales_tomorrow(at) => book.entries[at].sales_tomorrow = read_sales(text)
     :price(at) => {
       // The price is typed first, so the payment rises with it if it has to.
-      price = read_price(typed)
+      price = read_price(text)
       purchase = book.purchases[at]
       book.purchases[at] = Purchase { ..purchase, price, paid: max(purchase.paid, price) }
     }
     :paid(at) => {
-      paid = read_price(typed)
+      paid = read_price(text)
       if paid < book.purchases[at].price { fail Rejection.underpaid }
       book.purchases[at].paid = paid
     }
-    :customers(at) => {
-      number = typed.to_int() else fail Rejection.bad_customers
-      book.purchases[at].customers = Customers.of(number) else fail Rejection.bad_customers
-    }
-    :roll_size(coin) => {
-      number = typed.to_int() else fail Rejection.bad_roll_size
-      book.rolls.set(coin, RollSize.of(number) else fail Rejection.bad_roll_size)
-    }
+    :customers(at) => book.purchases[at].customers = read_customers(text)
+    :roll_size(coin) => book.rolls.set(coin, read_roll_size(text))
     :voucher(at, part) => {
-      book.replace_voucher(at, with_part(book.vouchers[at], part, typed, book.numbers()))
+      book.replace_voucher(at, with_part(book.vouchers[at], part, text, book.numbers()))
     }
   }
 }
 
-// `drawers` has those that are on Count.
-fn with_part(voucher: Voucher, part: Part, text: Str, drawers: [DrawerNumber]) -> Voucher {
+// `numbers` has the drawers that are on Count.
+fn with_part(voucher: Voucher, part: Part, text: Str, numbers: [DrawerNumber]) -> Voucher {
   require voucher.kind.has(part)
-  claim if succeeds and voucher.fits(drawers) { result.fits(drawers) }
+  claim if succeeds and voucher.fits(numbers) { result.fits(numbers) }
 
   match part {
-    :kind => {
-      at = read_position(text, Kind.all.size) else fail Rejection.bad_kind
-      voucher.with_kind(Kind.all[at])
-    }
+    :kind => voucher.with_kind(read_kind(text))
     :drawer => {
-      drawer = read_drawer(text, drawers)
+      drawer = read_drawer(text, numbers)
       if voucher.to == drawer { fail Rejection.same_drawer }
       Voucher { ..voucher, drawer }
     }
     :to => {
-      if text.is_empty() { return Voucher { ..voucher, to: none } }
-      to = read_drawer(text, drawers)
+      to = read_recipient(text, numbers)
       if to == voucher.drawer { fail Rejection.same_drawer }
       Voucher { ..voucher, to }
     }
     :bills => Voucher { ..voucher, bills: read_bill_count(text) }
     :bill => Voucher { ..voucher, bill: read_bill(text) }
     :amount => Voucher { ..voucher, amount: read_amount(text) }
-    :note => Voucher { ..voucher, note: Note.of(text) else fail Rejection.bad_note }
+    :note => Voucher { ..voucher, note: read_note(text) }
   }
 }
 
-// Leaves only digits and points. A $ and commas may stand only where the screen would put them.
-fn bare_number(text: Str) -> Text? {
-  if text.is_empty() { return "" }
+// Each reader takes a cell's text just as it was typed, and fails with a Rejection if the cell
+// can't hold it. One that returns none does so only for a cell that's been cleared.
 
-  number = text.trim().trim_prefix("$")
-  whole = number.cut('.').0
-  digits = whole.replace(",", "")
-  if whole != digits and whole != (try digits.to_int()).with_commas() { return none }
-
-  bare = digits + number.trim_prefix(whole)
-  if bare.is_empty() or bare.bytes.any(byte => byte is not '0'..='9' | '.') { none } else { bare }
+fn read_count(text: Str) -> Size {
+  if text.is_empty() { return 0 }
+  count = bare_number(text).to_int() else fail Rejection.bad_count
+  if not 0 <= count <= max_count { fail Rejection.bad_count }
+  count
 }
 
-fn read_count(typed: Str) -> Size? {
-  count = try typed.to_int()
-  if 0 <= count <= max_count { count } else { none }
-}
-
-fn read_opening(typed: Str) -> Opening {
-  amount = Pesos.read(typed) else fail Rejection.bad_opening
+fn read_opening(text: Str) -> Opening {
+  if text.is_empty() { return 0 }
+  amount = Pesos.read(bare_number(text)) else fail Rejection.bad_opening
   Opening.of(amount) else fail Rejection.bad_opening
 }
 
-fn read_sales(typed: Str) -> Sales? {
-  if typed.is_empty() { return none }
-  amount = Pesos.read(typed) else fail Rejection.bad_sales
+fn read_sales(text: Str) -> Sales? {
+  if text.is_empty() { return none }
+  amount = Pesos.read(bare_number(text)) else fail Rejection.bad_sales
   some(Sales.of(amount) else fail Rejection.bad_sales)
 }
 
-fn read_price(typed: Str) -> Price {
-  amount = Pesos.read(typed) else fail Rejection.bad_price
+fn read_price(text: Str) -> Price {
+  amount = Pesos.read(bare_number(text)) else fail Rejection.bad_price
   Price.of(amount) else fail Rejection.bad_price
 }
 
-fn read_whole(text: Str) -> Int? { (try bare_number(text)).to_int() }
-
-// Reads a number from 1 to `count`, and returns one less.
-fn read_position(text: Str, count: Size) -> Size? {
-  number = try read_whole(text)
-  if 1 <= number <= count { number - 1 } else { none }
+fn read_customers(text: Str) -> Customers {
+  count = bare_number(text).to_int() else fail Rejection.bad_customers
+  Customers.of(count) else fail Rejection.bad_customers
 }
 
-fn read_drawer(text: Str, drawers: [DrawerNumber]) -> DrawerNumber {
-  number = read_whole(text)
-  drawers.first_where(drawer => number == drawer) else fail Rejection.no_such_drawer
+fn read_roll_size(text: Str) -> RollSize {
+  size = bare_number(text).to_int() else fail Rejection.bad_roll_size
+  RollSize.of(size) else fail Rejection.bad_roll_size
 }
 
-fn read_amount(text: Str) -> Amount? {
-  if text.is_empty() { return none }
-  typed = bare_number(text) else fail Rejection.not_a_number
-  amount = Pesos.read(typed) else fail Rejection.bad_amount
-  some(Amount.of(amount) else fail Rejection.bad_amount)
+fn read_kind(text: Str) -> Kind {
+  choice = bare_number(text, if_not: :bad_kind).to_int() else fail Rejection.bad_kind
+  Kind.all.get(choice - 1) else fail Rejection.bad_kind
+}
+
+fn read_drawer(text: Str, numbers: [DrawerNumber]) -> DrawerNumber {
+  typed = bare_number(text, if_not: :no_such_drawer).to_int()
+  numbers.first_where(number => typed == number) else fail Rejection.no_such_drawer
+}
+
+fn read_recipient(text: Str, numbers: [DrawerNumber]) -> DrawerNumber? {
+  if text.is_empty() { none } else { read_drawer(text, numbers) }
 }
 
 fn read_bill_count(text: Str) -> BillCount? {
   if text.is_empty() { return none }
-  count = read_whole(text) else fail Rejection.bad_bill_count
+  count = bare_number(text, if_not: :bad_bill_count).to_int() else fail Rejection.bad_bill_count
   some(BillCount.of(count) else fail Rejection.bad_bill_count)
 }
 
 // A bare 20 is the bill, since the coin can't go to the safe.
 fn read_bill(text: Str) -> Bill? {
   if text.is_empty() { return none }
-  typed = bare_number(text.trim().trim_suffix(" bill")) else fail Rejection.bad_bill
+  value = Pesos.read(bare_number(text.trim().trim_suffix(" bill"), if_not: :bad_bill))
   for kind in Denomination.all {
-    if not kind.is_coin and Pesos.read(typed) == kind.value { return kind }
+    if not kind.is_coin and value == kind.value { return kind }
   }
 
   fail Rejection.bad_bill
+}
+
+fn read_amount(text: Str) -> Amount? {
+  if text.is_empty() { return none }
+  amount = Pesos.read(bare_number(text)) else fail Rejection.bad_amount
+  some(Amount.of(amount) else fail Rejection.bad_amount)
+}
+
+fn read_note(text: Str) -> Note { Note.of(text) else fail Rejection.bad_note }
+
+// Leaves only digits and points. A $ and commas may stand only where the screen would put them, and
+// it fails with `if_not` for any other mark. An empty text stays empty, for its reader to reject.
+fn bare_number(text: Str, if_not: Rejection = :not_a_number) -> Text {
+  if text.is_empty() { return "" }
+
+  number = text.trim().trim_prefix("$")
+  whole = number.cut('.').0
+  digits = whole.replace(",", "")
+  if whole != digits and whole != (digits.to_int() else fail if_not).with_commas() { fail if_not }
+
+  bare = digits + number.trim_prefix(whole)
+  if bare.is_empty() or bare.bytes.any(byte => byte is not '0'..='9' | '.') { fail if_not }
+  bare
 }
