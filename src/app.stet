@@ -1,6 +1,7 @@
 // The state of the interface, and what the manager can do to it. There are no ports here.
 import zone { LocalTime }
 import ./book { Book, is_clear_including_opening, keeps_dates, keeps_others, same_drawers }
+import ./enter_key { EnterKey }
 import ./field { enter }
 import ./plan { Plan }
 import ./sheet { Cursor, Sheet }
@@ -43,9 +44,8 @@ pub type App {
   // What has been typed in the cursor's cell, and isn't in the book yet.
   pub readonly typed: Text = "",
   // A number has been begun in a cell that can't take one, and only characters have followed.
-  pub is_typing_astray: Bool = false,
-  // The last key was a carriage return, so a line feed now would be part of that Enter.
-  pub follows_return: Bool = false,
+  is_typing_astray: Bool = false,
+  pub enter_key: EnterKey = EnterKey(),
   // The day whose last slips are shown, in place of the proposal's. It may have been reopened.
   pub readonly shown_closing: Size? = none,
   pub question: Question? = none,
@@ -145,6 +145,8 @@ fn App.is_on_note(self) -> Bool {
   @tab == :vouchers and @cursor.column == Int(Part.note) and not @book.vouchers.is_empty()
 }
 
+// A digit in a cell that can't take one begins a stray number. It's kept nowhere, but it turns the
+// letter commands off like any other, so that the x of 3x50 removes nothing.
 pub fn App.type_char(edit self, char: Char) {
   claim identical(@book, old @book)
 
@@ -152,6 +154,9 @@ pub fn App.type_char(edit self, char: Char) {
   if char.is_digit() { @is_typing_astray = true }
   @warn("That cell can't be typed in." + if @is_typing_astray { " Press Esc." } else { "" })
 }
+
+// Any key that isn't a character does this.
+pub fn App.end_stray_number(edit self) { @is_typing_astray = false }
 
 pub fn App.delete_char(edit self) { _ = @typed.pop() }
 

@@ -1,11 +1,12 @@
 // What the screen shows, and what each key does.
 import zone { LocalTime }
 import extra/term_ui as ui
-import extra/tui { Run, Style }
+import extra/tui { Event, Run, Style }
 import ./app { App, Tab }
 import ./book { Book }
 import ./cash { money, signed_money }
 import ./drawer { drawer_name }
+import ./enter_key { is_enter_pressed }
 import ./grid
 import ./plan { Plan }
 import ./refusal { Refusal }
@@ -15,14 +16,7 @@ import ./voucher { Voucher }
 
 // This runs again after every key or timer, so it changes the state only inside a handler.
 pub fn show(edit app: App, now: LocalTime) {
-  ui.intercept_keys(event => {
-    followed_return = replace(edit app.follows_return, event is :key(:enter, _))
-    if followed_return and event is :key(:char('j'), :ctrl) { return true }
-
-    app.notice = none
-    if event is :key(_, _) and event is not :key(:char(_), :plain) { app.is_typing_astray = false }
-    false
-  })
+  ui.intercept_keys(event => before_key(edit app, event))
 
   tab_bar(app.tab)
   sheet = app.sheet()
@@ -60,9 +54,13 @@ pub fn show(edit app: App, now: LocalTime) {
   if app.question is some(:remove_voucher(at)) { remove_voucher_dialog(edit app, at) }
 }
 
-// Enter may arrive as a line feed, which is read as Ctrl-J.
-fn is_enter_pressed(help: Str = "") -> Bool {
-  ui.is_pressed(:enter, help: help) or ui.is_pressed(:char('j'), mods: :ctrl)
+// Sees each key and paste before its handler does, even in a dialog. Returns true to drop it.
+fn before_key(edit app: App, event: Event) -> Bool {
+  if app.enter_key.absorb(event) { return true }
+
+  app.notice = none
+  if event is :key(_, _) and event is not :key(:char(_), :plain) { app.end_stray_number() }
+  false
 }
 
 // It's blank unless Count holds a reopened day.
