@@ -11,6 +11,7 @@ import zone { Zone }
 import extra/term_ui as ui
 import ./app { App, Notice }
 import ./printer
+import ./slip_files
 import ./storage { BookFile }
 import ./view
 
@@ -25,10 +26,11 @@ const save_interval = 200ms
 
 // The book counts as saved only once it has been, and slips aren't printed until then.
 claim never uses App.note_saved except [save_changes]
+claim never uses slip_files.save except [print_waiting]
 claim never uses printer.print except [print_waiting]
 
 // Nothing else can write over the records.
-claim never uses files except [files.read, BookFile.save, printer.print, lock]
+claim never uses files except [files.read, BookFile.save, slip_files.save, printer.print, lock]
 
 type Failure { message: LogLine }
 
@@ -52,7 +54,14 @@ fn print_waiting(folder: Path, edit app: App) {
 
   for at in replace(edit app.to_print, []) {
     app.print_errors.retain((closing, _) => closing != at)
-    printer.print(folder, app.book, at) catch e { app.print_errors[at] = e.message }
+
+    // They're saved as a file first, for a shop that has no printer.
+    file = slip_files.save(folder, at, app.book.closings[at]) catch e {
+      app.print_errors[at] = "Not printed: {e}"
+      continue
+    }
+
+    printer.print(file) catch e { app.print_errors[at] = e.message }
   }
 }
 
@@ -109,7 +118,8 @@ fn run_on_screen(local: Zone, edit window: Window) -> ui.Ending {
   ending
 }
 
-// Of two copies of the program, only the first to save could go on.
+// Makes the folder if it's missing, and keeps any other window out of it until the result is
+// dropped. Fails at once if another has it open.
 fn lock(folder: Path) -> io.Lock {
   {
     io.make_folders(folder)

@@ -4,7 +4,7 @@ import io
 import json
 import ./book { Book, Closing, SavedBook }
 import ./drawer { are_in_order }
-import ./printer { has_saved_slips }
+import ./slip_files { has_saved_slips }
 
 // A closing that this program can't have made. `number` is the one on its slips.
 pub data BadClosing { number: Int }
@@ -80,7 +80,10 @@ pub fn BookFile.save(edit self, book: Book) {
     if found.bytes is some(replaced) { (old self).knows(replaced) }
   }
 
-  found = @read_own()
+  found = file_changes.snapshot(@path())
+  @recognize_attempt(found)
+  @check_unchanged(found)
+
   contents = Frozen.of(encode(book).into_bytes())
   @attempted = contents
   found.replace_if_unchanged(@path(), contents)
@@ -89,14 +92,21 @@ pub fn BookFile.save(edit self, book: Book) {
 
 // Makes sure that the book is still on record, though nothing in it has changed.
 pub fn BookFile.confirm(edit self, book: Book) {
-  if @read_own().bytes is none and @seen is not none { @save(book) }
+  found = file_changes.snapshot(@path())
+  @recognize_attempt(found)
+  @check_unchanged(found)
+  if found.bytes is none and @seen is not none { @save(book) }
 }
 
-// Fails unless the file is missing, or as this window left it.
-fn BookFile.read_own(edit self) -> Snapshot {
-  found = file_changes.snapshot(@path())
-  contents = found.bytes else return found
-  if @attempted is some(own) and own[..] == contents { @seen = own }
+// If a save that failed has reached the file after all, that's now what this window last saved.
+fn BookFile.recognize_attempt(edit self, found: Snapshot) {
+  if @attempted is some(own) and found.bytes is some(contents) and own[..] == contents {
+    @seen = own
+  }
+}
+
+// Fails unless the file is missing, or as this window last read or saved it.
+fn BookFile.check_unchanged(self, found: Snapshot) {
+  contents = found.bytes else return
   if not (@seen is some(own) and own[..] == contents) { fail Changed {} }
-  found
 }
