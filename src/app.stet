@@ -3,6 +3,7 @@ import zone { LocalTime }
 import ./book { Book, is_clear_including_opening, keeps_dates, keeps_others, same_drawers }
 import ./enter_key { EnterKey }
 import ./field { enter }
+import ./outbox { Outbox }
 import ./plan { Plan }
 import ./sheet { Cursor, Sheet }
 import ./sheets
@@ -51,13 +52,7 @@ pub type App {
   pub question: Question? = none,
   // This is shown until the next key.
   pub notice: Notice? = none,
-  // The closings whose slips are waiting to be printed.
-  pub to_print: List<Size> = [],
-  // Why a closing's slips weren't printed. This is shown until they are.
-  pub print_errors: Map<Size, Text> = Map(),
-  pub readonly is_unsaved: Bool = false,
-  // This is shown until a save succeeds.
-  pub save_error: Text? = none,
+  pub readonly outbox: Outbox = Outbox(),
 }
   // The plan on the screen is never out of date.
   claim every method {
@@ -92,7 +87,7 @@ pub type App {
   }
   // No change to the book is left out of the next save.
   claim every method except [note_saved] {
-    @is_unsaved or (not old @is_unsaved and identical(@book, old @book))
+    @outbox.is_unsaved() or (not (old @outbox).is_unsaved() and identical(@book, old @book))
   }
 
 pub fn App.new(take book: Book) -> App {
@@ -283,8 +278,7 @@ pub fn App.close(edit self, now: LocalTime) {
 pub fn App.reopen(edit self) {
   @question = none
   @book.reopen() catch refusal { return @warn(refusal.message()) }
-  @to_print.retain(at => @book.is_closed(at))
-  @print_errors.retain((at, _) => @book.is_closed(at))
+  @outbox.drop_slips(@book.closings.size)
   @open(:count)
   @note_change()
 }
@@ -300,20 +294,30 @@ pub fn App.print_shown_closing(edit self) {
     return @warn("This day has been reopened. Its slips are printed when it's closed again.")
   }
 
-  @to_print.push_unique(at)
+  @outbox.queue_slips(at)
 }
 
 // Every change to the book is followed by this.
 fn App.note_change(edit self) {
-  @is_unsaved = true
+  @outbox.note_change()
   @plan = @book.proposal()
   @cursor = @sheet().moved(@cursor, 0, 0)
 }
 
+// window.stet reports its work through these three. The outbox is read-only outside App, so that
+// the claims above can cover it.
 pub fn App.note_saved(edit self) {
-  claim identical(@book, old @book) and not @is_unsaved and @save_error is none
+  claim identical(@book, old @book) and @outbox.is_saved()
 
-  (@is_unsaved, @save_error) = (false, none)
+  @outbox.note_saved()
 }
+
+pub fn App.note_records_failure(edit self, reason: Str) { @outbox.note_records_failure(reason) }
+
+pub fn App.note_printing(edit self, at: Size, take error: Text?) {
+  @outbox.note_printing(at, error)
+}
+
+pub fn App.inform(edit self, text: Str) { @notice = Notice { text, is_problem: false } }
 
 pub fn App.warn(edit self, text: Str) { @notice = Notice { text, is_problem: true } }

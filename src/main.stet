@@ -9,11 +9,12 @@ import system
 import terminal
 import zone { Zone }
 import extra/term_ui as ui
-import ./app { App, Notice }
+import ./app { App }
 import ./printer
 import ./slip_files
 import ./storage { BookFile }
 import ./view
+import ./window { Window, print_waiting, save_changes }
 
 // Counts down the registers at closing time, and keeps the records in FOLDER.
 data Options { folder: cli.File }
@@ -34,82 +35,13 @@ claim never uses files except [files.read, BookFile.save, slip_files.save, print
 
 type Failure { message: LogLine }
 
-// All that changes while the screen is up.
-type Window { file: BookFile, app: App }
-
-// Even with nothing new to save, this fails if the book isn't the one on record.
-fn save_changes(edit file: BookFile, edit app: App) {
-  claim if succeeds { not app.is_unsaved }
-  claim before App.note_saved(noted) {
-    not noted.is_unsaved
-      or (last BookFile.save(_, saved) returned _ and identical(saved, noted.book))
-  }
-
-  if app.is_unsaved { file.save(app.book) } else { file.confirm(app.book) }
-  app.note_saved()
-}
-
-fn print_waiting(folder: Path, edit app: App) {
-  proved require not app.is_unsaved
-
-  for at in replace(edit app.to_print, []) {
-    app.print_errors.retain((closing, _) => closing != at)
-
-    // They're saved as a file first, for a shop that has no printer.
-    file = slip_files.save(folder, at, app.book.closings[at]) catch e {
-      app.print_errors[at] = "Not printed: {e}"
-      continue
-    }
-
-    printer.print(file) catch e { app.print_errors[at] = e.message }
-  }
-}
-
-// The count goes on after a save has failed, and the save is tried again. Slips wait for it, so
-// that nobody acts on a closing that isn't on record.
-fn save_and_print(edit file: BookFile, edit app: App) {
-  save_changes(edit file, edit app) catch e {
-    app.save_error = if e is storage.Changed(_) { "{e}. Quit and start again." } else { "{e}" }
-    return
-  }
-
-  if app.to_print.is_empty() { return }
-  sent = app.to_print
-  print_waiting(file.folder, edit app)
-  if not sent.any(at => app.print_errors.has(at)) {
-    app.notice = Notice { text: "The slips have gone to the printer.", is_problem: false }
-  }
-}
-
-fn save_and_print_at_exit(edit file: BookFile, edit app: App) {
-  save_changes(edit file, edit app) catch e {
-    if app.is_unsaved {
-      fail Failure { message: "the latest changes weren't saved: {e}" }
-    }
-
-    if not app.to_print.is_empty() { fail Failure { message: "the slips weren't printed: {e}" } }
-
-    // This window had saved everything before its records were replaced, or their folder moved.
-    if e is not storage.Changed(_) | io.Error { reason: :missing, .. } {
-      fail Failure { message: "the book may not be on record: {e}" }
-    }
-  }
-
-  print_waiting(file.folder, edit app)
-  if not app.print_errors.is_empty() {
-    fail Failure { message: "{app.print_errors.values().join("; ")}" }
-  }
-}
-
 // Takes over the terminal, runs the view until it ends, and then puts the terminal back.
 fn run_on_screen(local: Zone, edit window: Window) -> ui.Ending {
   options = ui.Options { uses_mouse: false, uses_alt: false }
   (ending, received) = terminal.full_screen(time_to_stop, screen => with ScreenIo = screen.io() {
     ui.run(edit window, options, (edit draft, edit provider) => with ui.View = edit provider {
-      edit app = draft.app
-      view.show(edit app, local.to_local(Clock.now()))
-      has_work = app.is_unsaved or not app.to_print.is_empty()
-      if has_work and ui.every("save", save_interval) { save_and_print(edit draft.file, edit app) }
+      view.show(edit draft.app, local.to_local(Clock.now()))
+      if draft.app.outbox.has_work() and ui.every("save", save_interval) { draft.save_and_print() }
     })
   })
 
@@ -158,7 +90,7 @@ fn run(folder: Path) -> ui.Ending {
     fail Failure { message: "can't use the terminal: {e}" }
   }
 
-  save_and_print_at_exit(edit window.file, edit window.app)
+  window.save_and_print_at_exit() catch e { fail Failure { message: e.message } }
   ending
 }
 

@@ -187,10 +187,8 @@ fn status_line(app: App) {
   alarm = Style { color: :red, bold: true }
   if app.notice is some(notice) {
     ui.label(notice.text, style: if notice.is_problem { alarm } else { Style { color: :green } })
-  } else if app.save_error is some(error) {
-    ui.label("Not {if app.is_unsaved { "saved" } else { "printed" }}: {error}", style: alarm)
-  } else if app.print_errors.values().last() is some(error) {
-    ui.label(error, style: alarm)
+  } else if app.outbox.problem() is some(problem) {
+    ui.label(problem, style: alarm)
   } else {
     ui.label(app.hint(), style: Style { dim: true })
   }

@@ -392,9 +392,10 @@ test "the day isn't closed while a voucher is unfinished, and the refusal says w
 
 test "only a day that is closed gets printed" {
   proposal = after_typing("{back_tab}{back_tab}p", evening_book())
-  expect proposal.text.contains("printed when you close") and proposal.app.to_print.is_empty()
-  expect after_typing("cyp", evening_book()).app.to_print == [0]
-  expect after_typing("cy\try", evening_book()).app.to_print.is_empty()
+  expect proposal.text.contains("printed when you close")
+    and proposal.app.outbox.to_print.is_empty()
+  expect after_typing("cyp", evening_book()).app.outbox.to_print == [0]
+  expect after_typing("cy\try", evening_book()).app.outbox.to_print.is_empty()
 }
 
 // Correcting a day
@@ -533,7 +534,7 @@ test "any day's last slips can be seen, and only a closed day's printed" (visits
   slips = after_typing(back_tab + down.repeat(2 + latest) + "\rp", book)
   expect slips.text.contains("Closing {day_name(at)}")
   expect slips.rows().any(line => line.starts_with("Result {describe_shortage(shortages[at])}"))
-  expect slips.app.to_print == if at < book.closings.size { [at] } else { [] }
+  expect slips.app.outbox.to_print == if at < book.closings.size { [at] } else { [] }
 }
 
 test "any page and the closing question name a reopened day" (visits: Visits, tab: Tab) {
