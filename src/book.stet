@@ -136,7 +136,12 @@ fn all_fit(vouchers: [Voucher], numbers: [DrawerNumber]) -> Bool {
 pub fn Book.new() -> Book { Book {} }
 
 // Every day that has ever been closed, in order. A reopened one is as it was last closed.
-pub fn Book.days(self) -> List<Frozen<Closing>> { days_of(@closings, @reopened) }
+pub fn Book.days(self) -> List<Frozen<Closing>> {
+  claim result.size == @closings.size + @reopened.size and result[..@closings.size] == @closings
+  claim every at, day in @reopened { result[@closings.size + at] == day.closing }
+
+  days_of(@closings, @reopened)
+}
 
 fn days_of(closings: [Frozen<Closing>], reopened: [ReopenedDay]) -> List<Frozen<Closing>> {
   closings + reopened.map(day => day.closing)

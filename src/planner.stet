@@ -67,11 +67,7 @@ fn bank_spare_bills(edit settlement: Settlement, needs: [Cash]) {
   claim all_gave_only_spare((old settlement).tills, settlement.tills, needs)
 
   // It undoes nothing that the swaps have gained.
-  claim if none_worse_off((old settlement).tills, needs) {
-    none_worse_off(settlement.tills, needs)
-  } by {
-    spare_pieces_are_not_missed((old settlement).tills, settlement.tills, needs)
-  }
+  claim if none_worse_off((old settlement).tills, needs) { none_worse_off(settlement.tills, needs) }
 
   claim every rolls: RollSizes {
     if leaves_no_saving((old settlement).tills, needs, rolls, needs.size) {

@@ -26,6 +26,9 @@ pub fn correcting_moves_nothing(
 
   (book.purchases, book.rolls) = (purchases, rolls)
   book.reopen()
+
+  // So the day keeps its moves, whatever those purchases and roll sizes are.
+  prove book.reopened[0].closing == first and book.reopened[0].was_reopened_with(purchases, rolls)
   book.entries = List.filled_by(corrections.size, at => {
     Entry { ..book.entries[at], opening: corrections[at].0, sales: corrections[at].1 }
   })

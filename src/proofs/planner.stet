@@ -7,6 +7,7 @@ proof fn spare_pieces_are_not_missed(before: [Till], after: [Till], needs: [Cash
 
   // No drawer lacks more than it did before this step, and so no more than when it was counted.
   prove every at, till in after { lacks_no_more(needs[at], till.kept, before[at].kept) } by {
+    // It gave only what was spare, so it still has its stand-ins for missing bills.
     lacks_no_more_pieces(needs[at], before[at].kept, before[at].kept, till.kept)
   }
 }
