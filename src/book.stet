@@ -384,10 +384,16 @@ pub fn Book.add_drawer(edit self) -> Size {
   claim is_clear_including_opening(@entries[result])
   claim every entry in old @entries { entry.number != @entries[result].number }
   claim every lower in 1..@entries[result].number { (old @entries)[lower - 1].number == lower }
+  claim if (old self).vouchers_fit() { @vouchers_fit() }
 
   var at = 0
   while at < @entries.size and @entries[at].number == at + 1 { at += 1 }
+  spec before = @numbers()
   @entries.insert(at, Entry { number: at + 1 })
+
+  // Every drawer that a voucher could name is still there.
+  prove @numbers() == before[..at] + [@entries[at].number] + before[at..]
+  prove every number in before { @numbers().has(number) }
   at
 }
 
